@@ -1,0 +1,35 @@
+# Notes
+
+## Open questions
+The brief leaves these open. Each has the answer that the app gives today.
+
+- **How many wearers make a complaint?** At least half of a size's wearers. So two of four is a complaint, and a size that's split evenly between tight and loose has both.
+- **What if a wearer says loose in one movement, and right in the others?** They count as loose. Tight in any movement still wins over loose.
+- **May a firefighter try two sizes of one revision?** No, since they'd then count twice for each area. They have one fitting of each revision, and can correct its size.
+- **Can a complaint run "through all the sizes" while some sizes have too few wearers?** Yes, if three sizes have enough, and they lie on both sides of the middle of the range. The verdict is then marked as provisional.
+- **What if a complaint is in every size, and is also worse at one end?** It's put down to the basic pattern, which has to be mended first. The chart still shows the slope.
+
+## Rules that always hold
+Who may see and do what:
+- A visitor sees nothing but the forms for signing in.
+- A firefighter sees the trials whose code they've entered, without their drafts.
+- A firefighter sees only their own fittings. They see no results, counts or names of other wearers.
+- Only a pattern cutter changes a trial or a revision, or sees the results. Every cutter sees every trial, and each fitting with its wearer's name. An admin is a cutter who also gives out roles.
+- Nobody is put on a trial by someone else.
+- Nobody writes, changes or withdraws someone else's fitting, not even an admin.
+
+Fittings:
+- A fitting stays attached to the revision that was worn.
+- Once a revision has a fitting, its sizes and areas can't change, and it can't be deleted.
+- A fitting is only saved, changed or withdrawn while its revision is open, by someone on that trial.
+- A fitting names one of its revision's sizes, and rates each of its areas once for standing, reaching and crawling.
+
+Verdicts:
+- Each wearer counts once per area.
+- Any tight movement makes the area tight for that wearer.
+- A size with fewer than three wearers supports no verdict, for or against.
+- The basic pattern is never blamed while a size with enough wearers is free of the complaint.
+- An area is never said to fit while a size with enough wearers has a complaint there.
+
+## Other rules
+- Anyone can create an account, and starts as a firefighter.

@@ -1,0 +1,49 @@
+// A cutter's list of trials, and the form that starts another.
+import icons { Icon }
+import widgets/dialog
+import ../../src/trials { TrialSummary }
+import ./layout { Field }
+
+pub view TrialList(summaries: List<TrialSummary>) {
+  var is_adding = false
+
+  <title>"Trials"</title>
+  <header>
+    <hgroup><h1>"Trials"</h1><p>"The jackets that firefighters are trying on."</p></hgroup>
+    <button class="primary" on.click={@is_adding = true}>
+      <Icon name={icons.plus}/>"New trial"
+    </button>
+  </header>
+  if summaries.is_empty() {
+    <div class="empty">
+      <h2>"No trials yet"</h2>
+      <p>"Start one, list the jacket's sizes and areas, and give its code to the firefighters."</p>
+    </div>
+  }
+  for trial in summaries {
+    <article class="card"><h2>{trial.details.name}</h2></article>
+  }
+  if @is_adding { <NewTrialDialog on.close={@is_adding = false}/> }
+}
+
+view NewTrialDialog(on.close) {
+  <dialog.Dialog aria-label="Start a trial" on.close={on.close()}>
+    <form
+      on.submit={
+        _ = await Server.trials.create(form)
+        await on.close()
+      }
+    >
+      <h2>"Start a trial"</h2>
+      <Field label="Jacket" name="name" placeholder="Structural turnout coat" required autofocus/>
+      <label>
+        "Instructions for wearers"
+        <textarea name="instructions" placeholder="Wear it over your station shirt."></textarea>
+      </label>
+      <footer>
+        <button type="button" on.click={on.close()}>"Cancel"</button>
+        <button class="primary">"Start the trial"</button>
+      </footer>
+    </form>
+  </dialog.Dialog>
+}

@@ -1,0 +1,32 @@
+import test_tabs { css }
+import server/scenarios { anonymous }
+import ./account { joined, signed_in }
+import ./main { play }
+
+with scenarios
+
+test "a cutter starts trials, and sees the newest first" with test_tabs {
+  play(() => {
+    tab = signed_in("admin").open_tab("/")
+    expect tab.is_visible("No trials yet")
+    for name in ["Turnout coat", "Wildland shell"] {
+      tab.click("New trial")
+      tab.type("Jacket", name)
+      tab.click("Start the trial")
+      tab.visit("/")
+    }
+
+    expect tab.texts(css("main h2")) == ["Wildland shell", "Turnout coat"]
+  })
+}
+
+test "a firefighter can't start a trial or list them" {
+  play(() => {
+    creating = Server.trials.create(TrialDetails { name: "Turnout coat" })
+    _ = signed_in("admin").send(creating)
+    ann = joined("ann")
+    expect ann.send(creating) fails e and e.kind is :forbidden
+    expect ann.send(Server.trials.list()).is_empty()
+    expect anonymous().send(Server.trials.list()) fails e and e.kind is :signed_out
+  })
+}

@@ -1,12 +1,30 @@
 // Who may see what. Queries and mutations get their rows from these functions, and don't test the
 // user themselves. `Staff` is a caller who is a pattern cutter or an admin.
-import server/backend { User }
+import calls
+import server/backend { Staff, User }
 import ./roles { Role }
-import ./state { State, Trial }
+import ./state { Revision, State, Trial }
+
+fn is_cutter(user: User) -> Bool { user.role >= Role.cutter.rank() }
 
 // The trials that this user runs, newest first. That's all of them for a cutter, and otherwise
 // none.
 pub fn trials_run_by(db: State, user: User) -> List<(Text, Trial)> {
-  if user.role < Role.cutter.rank() { return [] }
+  if not is_cutter(user) { return [] }
   db.trials.all().reversed().to_list()
+}
+
+pub fn trial(db: State, _cutter: Staff, id: Str) -> Trial {
+  db.trials.get(id) else fail calls.not_found("There's no such trial. It may have been deleted.")
+}
+
+pub fn revision(db: State, _cutter: Staff, id: Str) -> Revision {
+  db.revisions.get(id)
+    else fail calls.not_found("There's no such revision. It may have been deleted.")
+}
+
+// A trial's revisions and their ids, oldest first. Only a cutter gets the drafts.
+pub fn revisions_of(db: State, user: User, trial_id: Str) -> List<(Text, Revision)> {
+  all = db.revisions.all_with_key(it => it.trial, trial_id).to_list()
+  all.filter(((_, saved)) => is_cutter(user) or saved.status != :draft)
 }

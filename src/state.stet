@@ -3,7 +3,7 @@
 import server/members
 import server/saved_state
 import server/store
-import ../share/jacket { TrialDetails }
+import ../share/jacket { Sheet, Status, TrialDetails }
 import ./roles { Role }
 
 // A form shows the message that follows each `where`.
@@ -13,10 +13,20 @@ pub type UserName = Text
 // One jacket design, through all of its revisions.
 pub data Trial { details: TrialDetails }
 
+// One cut of the jacket. A trial's revisions are numbered from 1.
+pub data Revision { trial_id: Text, number: Int, sheet: Sheet, status: Status = :draft }
+
+pub data RevisionIndexes { trial: store.Index<Text> }
+
+pub RevisionIndexes is store.Indexes<Text, Revision> {
+  fn add_keys(edit self, _id: Text, revision: Revision) { @trial.add(revision.trial_id) }
+}
+
 pub type State {
   // By user id. Show these to others, and not email addresses.
   pub names: store.Table<Text, UserName> = store.Table(),
   pub trials: store.Table<Text, Trial> = store.Table(),  // by id
+  pub revisions: store.Table<Text, Revision, store.InMemory, RevisionIndexes> = store.Table(),
 }
 
 pub State is store.Tables
@@ -43,14 +53,16 @@ pub State is saved_state.Stored {
   // nothing is saved.
   fn rules(before: State, after: State, edit tx: saved_state.Tx) {
     // A new table won't compile until it's listed here. Give it a rule, or write `name: _`.
-    State { names, trials } = after
+    State { names, trials, revisions } = after
     is_cutter = tx.role >= Role.cutter.rank()
 
     only_own_name = names.all_changes(before.names, (member_id, _, _) => member_id == tx.user_id)
     tx.guard_rule("only a cutter can set someone else's name", only_own_name or is_cutter)
 
     same_trials = trials.all_changes(before.trials, (_, _, _) => false)
-    kept_trials = tx.keeps_rule("only a cutter changes a trial", is_cutter or same_trials)
+      and revisions.all_changes(before.revisions, (_, _, _) => false)
+    kept_trials =
+      tx.keeps_rule("only a cutter changes a trial or a revision", is_cutter or same_trials)
     proved require kept_trials
   }
 }

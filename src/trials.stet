@@ -1,17 +1,61 @@
 // The trials, as a pattern cutter sees them.
+import calls { Edit, Seen }
 import server/backend { Staff, Tx, User }
 import ../share/jacket { TrialDetails }
 import ./access
-import ./state { State, Trial }
+import ./revisions { ShownRevision }
+import ./state { Revision, State, Trial }
 
-pub data TrialSummary { key id: Text, details: TrialDetails }
+pub data ShownTrial { key id: Text, details: TrialDetails, revisions: List<ShownRevision> }
 
-export query list(user: User, db: State) -> List<TrialSummary> {
-  access.trials_run_by(db, user).map(((id, trial)) => TrialSummary { id, details: trial.details })
+fn shown(db: State, user: User, id: Str, trial: Trial) -> ShownTrial {
+  ShownTrial {
+    id,
+    details: trial.details,
+    revisions: access.revisions_of(db, user, id).map(((key, saved)) => ShownRevision(key, saved)),
+  }
 }
 
+export query list(user: User, db: State) -> List<ShownTrial> {
+  access.trials_run_by(db, user).map(((id, trial)) => shown(db, user, id, trial))
+}
+
+export query one(cutter: Staff, db: State, id: Text) -> ShownTrial {
+  shown(db, User.of_staff(cutter), id, access.trial(db, cutter, id))
+}
+
+// Returns the trial's id. It starts with a draft of its first revision.
 export mutation create(_: Staff, edit db: State, edit tx: Tx, details: TrialDetails) -> Text {
   id = tx.new_id()
   db.trials.insert(id, Trial { details })
+  db.revisions.insert(tx.new_id(), Revision {
+    trial_id: id,
+    number: 1,
+    sheet: jacket.usual_sheet(),
+  })
+
   id
+}
+
+export mutation update(
+  cutter: Staff,
+  edit db: State,
+  id: Text,
+  change: Edit<TrialDetails>,
+) -> TrialDetails {
+  var trial = access.trial(db, cutter, id)
+  trial.details = change.over(trial.details)
+  db.trials.put(id, trial)
+  trial.details
+}
+
+export mutation delete(cutter: Staff, edit db: State, seen: Seen<ShownTrial>) {
+  trial = one(cutter, db, seen.value.id)
+  if trial.revisions.any(revision => revision.status != :draft) {
+    fail calls.invalid("This trial has been opened to firefighters, so it can't be deleted.")
+  }
+
+  seen.check_unchanged(trial)
+  for revision in trial.revisions { db.revisions.remove(revision.id) }
+  db.trials.remove(trial.id)
 }

@@ -1,6 +1,7 @@
 import test_tabs { css }
 import server/scenarios { anonymous }
 import ./account { joined, signed_in }
+import ./helpers { draft_trial, open_trial }
 import ./main { play }
 
 with scenarios
@@ -28,5 +29,19 @@ test "a firefighter can't start a trial or list them" {
     expect ann.send(creating) fails e and e.kind is :forbidden
     expect ann.send(Server.trials.list()).is_empty()
     expect anonymous().send(Server.trials.list()) fails e and e.kind is :signed_out
+  })
+}
+
+test "a trial can be deleted until one of its revisions is opened" {
+  play(() => {
+    cutter = signed_in("admin")
+    (unused, used) = (draft_trial(cutter), open_trial(cutter))
+    cutter.send(Server.trials.delete(Seen.of(cutter.send(Server.trials.one(unused.id)))))
+    expect cutter.send(Server.revisions.one(unused.revision_id)) fails e and e.kind is :not_found
+
+    seen = cutter.send(Server.trials.one(used.id))
+    expect cutter.send(Server.trials.delete(Seen.of(seen))) fails e
+      and e.message.contains("has been opened")
+    expect cutter.send(Server.trials.list()) == [seen]
   })
 }

@@ -1,10 +1,10 @@
 // A cutter's list of trials, and the form that starts another.
 import icons { Icon }
 import widgets/dialog
-import ../../src/trials { TrialSummary }
+import ../../src/trials { ShownTrial }
 import ./layout { Field }
 
-pub view TrialList(summaries: List<TrialSummary>) {
+pub view TrialList(summaries: List<ShownTrial>) {
   var is_adding = false
 
   <title>"Trials"</title>

@@ -1,0 +1,43 @@
+// Shortcuts that scenes use to set up a trial.
+import calls { Edit, Seen }
+import server/scenarios { TestClient }
+import ../share/jacket { Area, Sheet, TrialDetails }
+import ./revisions
+import ./trials
+
+pub data TestTrial { id: Text, revision_id: Text }
+
+pub fn small_sheet() -> Sheet {
+  Sheet {
+    sizes: ["S", "M", "L", "XL"],
+    areas: [
+      Area { name: "Shoulders", zone: :shoulders },
+      Area { name: "Cuffs", zone: :cuffs },
+      Area { name: "Waist", zone: :waist },
+    ],
+  }
+}
+
+// Starts a trial whose draft has the small sheet.
+pub fn draft_trial(cutter: TestClient, name: Str = "Turnout coat") -> TestTrial {
+  id = cutter.send(Server.trials.create(TrialDetails { name }))
+  shown = cutter.send(Server.trials.one(id))
+  set_sheet(cutter, shown.revisions[0].id, small_sheet())
+  TestTrial { id, revision_id: shown.revisions[0].id }
+}
+
+pub fn open_trial(cutter: TestClient, name: Str = "Turnout coat") -> TestTrial {
+  trial = draft_trial(cutter, name)
+  set_open(cutter, trial.revision_id, true)
+  trial
+}
+
+pub fn set_sheet(cutter: TestClient, revision_id: Str, sheet: Sheet) {
+  seen = cutter.send(Server.revisions.one(revision_id))
+  _ = cutter.send(Server.revisions.update(revision_id, Edit.of(seen.sheet, sheet)))
+}
+
+pub fn set_open(cutter: TestClient, revision_id: Str, is_open: Bool) {
+  seen = cutter.send(Server.revisions.one(revision_id))
+  cutter.send(Server.revisions.set_open(Seen.of(seen), is_open))
+}

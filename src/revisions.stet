@@ -1,0 +1,63 @@
+// How a pattern cutter drafts a revision, opens it for fittings and closes it.
+import calls { Edit, Seen }
+import server/backend { Staff, Tx, User }
+import ../share/jacket { Sheet, Status }
+import ./access
+import ./state { Revision, State }
+
+pub data ShownRevision { key id: Text, number: Int, sheet: Sheet, status: Status }
+
+pub fn ShownRevision.new(id: Str, saved: Revision) -> ShownRevision {
+  ShownRevision { id, number: saved.number, sheet: saved.sheet, status: saved.status }
+}
+
+export query one(cutter: Staff, db: State, id: Text) -> ShownRevision {
+  ShownRevision(id, access.revision(db, cutter, id))
+}
+
+// Drafts the trial's next revision, with the sizes and areas of its latest, and returns its id.
+export mutation add(cutter: Staff, edit db: State, edit tx: Tx, trial_id: Text) -> Text {
+  earlier = access.revisions_of(db, User.of_staff(cutter), trial_id)
+  (_, latest) = earlier.last() else fail calls.not_found("That trial has been deleted.")
+  if latest.status == :draft {
+    fail calls.invalid("Revision {latest.number} is still a draft. Open or delete that first.")
+  }
+
+  id = tx.new_id()
+  sheet = Sheet { ..latest.sheet, changes: "" }
+  db.revisions.insert(id, Revision { trial_id, number: latest.number + 1, sheet })
+  id
+}
+
+export mutation update(cutter: Staff, edit db: State, id: Text, change: Edit<Sheet>) -> Sheet {
+  saved = access.revision(db, cutter, id)
+  sheet = change.over(saved.sheet)
+  db.revisions.put(id, Revision { ..saved, sheet })
+  sheet
+}
+
+export mutation set_open(cutter: Staff, edit db: State, seen: Seen<ShownRevision>, is_open: Bool) {
+  id = seen.value.id
+  saved = access.revision(db, cutter, id)
+  seen.check_unchanged(ShownRevision(id, saved))
+  if saved.status == :draft and not is_open {
+    fail calls.invalid("This revision is still a draft, so there's nothing to close.")
+  }
+
+  db.revisions.put(id, Revision { ..saved, status: if is_open { :open } else { :closed } })
+}
+
+export mutation delete(cutter: Staff, edit db: State, seen: Seen<ShownRevision>) {
+  id = seen.value.id
+  saved = access.revision(db, cutter, id)
+  if saved.status != :draft {
+    fail calls.invalid("This revision has been opened to firefighters, so it can't be deleted.")
+  }
+
+  if saved.number == 1 {
+    fail calls.invalid("This is the only revision. Delete the trial instead.")
+  }
+
+  seen.check_unchanged(ShownRevision(id, saved))
+  db.revisions.remove(id)
+}

@@ -1,0 +1,56 @@
+import tasks
+import server/scenarios
+import ./account { signed_in }
+import ./helpers { draft_trial, open_trial, small_sheet }
+import ./main { play }
+import ./people { invited }
+import ./trials
+
+with scenarios
+
+test "the next revision is a draft with the same sizes and areas" {
+  play(() => {
+    cutter = signed_in("admin")
+    trial = open_trial(cutter)
+    helpers.set_sheet(cutter, trial.revision_id, Sheet { ..small_sheet(), changes: "First cut" })
+    id = cutter.send(Server.revisions.add(trial.id))
+    expect cutter.send(Server.revisions.one(id))
+      == ShownRevision { id, number: 2, sheet: small_sheet(), status: :draft }
+  })
+}
+
+test "two cutters who draft the next revision at once make only one" {
+  play(() => {
+    cutters = [signed_in("admin"), invited("cat", :cutter).0]
+    trial = open_trial(cutters[0])
+    replies = tasks.map_index(2, i => cutters[i].post_call(Server.revisions.add(trial.id)))
+    expect replies.count(reply => reply.contains("Revision 2 is still a draft")) == 1
+    expect cutters[0].send(Server.trials.one(trial.id)).revisions.map(it => it.number) == [1, 2]
+  })
+}
+
+test "a draft isn't opened if it has changed since the cutter saw it" {
+  play(() => {
+    cutter = signed_in("admin")
+    seen = cutter.send(Server.revisions.one(draft_trial(cutter).revision_id))
+    helpers.set_sheet(cutter, seen.id, Sheet { ..small_sheet(), sizes: ["38", "40"] })
+    expect cutter.send(Server.revisions.set_open(Seen.of(seen), true)) fails e
+      and e.code == "changed_elsewhere"
+    expect helpers.set_open(cutter, seen.id, false) fails e and e.message.contains("still a draft")
+  })
+}
+
+test "only a draft that follows another revision can be deleted" {
+  play(() => {
+    cutter = signed_in("admin")
+    trial = draft_trial(cutter)
+    first = Seen.of(cutter.send(Server.revisions.one(trial.revision_id)))
+    expect cutter.send(Server.revisions.delete(first)) fails e and e.message.contains("the only")
+    helpers.set_open(cutter, trial.revision_id, true)
+    expect cutter.send(Server.revisions.delete(first)) fails e and e.message.contains("been opened")
+
+    second = cutter.send(Server.revisions.one(cutter.send(Server.revisions.add(trial.id))))
+    cutter.send(Server.revisions.delete(Seen.of(second)))
+    expect cutter.send(Server.trials.one(trial.id)).revisions.size == 1
+  })
+}

@@ -18,3 +18,24 @@
 .sign-in-again > .row { order: -1 }
 .sign-in-again::backdrop { background: var(--background) }
 fieldset[name=code] { display: contents }
+
+/* What people type may have its own line breaks, or none at all. */
+main { overflow-wrap: anywhere }
+.written { white-space: pre-line }
+
+.back-link { display: flex; width: fit-content; align-items: center; gap: 0.35rem; color: var(--muted-foreground); text-decoration: none }
+.back-link:hover { color: var(--foreground) }
+
+.cards { display: grid; gap: 1rem; grid-template-columns: repeat(auto-fill, minmax(min(100%, 20rem), 1fr)) }
+.cards:empty { display: none }
+.tile { color: inherit; text-decoration: none; align-content: start }
+.tile:hover { border-color: var(--primary-text) }
+
+.with-aside { display: grid; gap: 1.5rem; align-items: start; grid-template-columns: minmax(0, 1fr) }
+@media (min-width: 56rem) {
+  .with-aside { grid-template-columns: minmax(0, 1fr) 22rem }
+}
+
+.facts { display: grid; grid-template-columns: max-content 1fr; gap: 0.35rem 1rem; margin: 0 }
+.facts dt { color: var(--muted-foreground) }
+.facts dd { margin: 0 }

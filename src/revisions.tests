@@ -1,4 +1,5 @@
 import tasks
+import test_tabs { css }
 import server/scenarios
 import ./account { signed_in }
 import ./helpers { draft_trial, open_trial, small_sheet }
@@ -52,5 +53,26 @@ test "only a draft that follows another revision can be deleted" {
     second = cutter.send(Server.revisions.one(cutter.send(Server.revisions.add(trial.id))))
     cutter.send(Server.revisions.delete(Seen.of(second)))
     expect cutter.send(Server.trials.one(trial.id)).revisions.size == 1
+  })
+}
+
+test "a cutter opens, closes and reopens a revision, and deletes the next draft" with test_tabs {
+  play(() => {
+    cutter = signed_in("admin")
+    trial = draft_trial(cutter)
+    tab = cutter.open_tab("/trials/{trial.id}")
+    expect tab.is_visible("S, M, L, XL") and tab.is_visible("Shoulders, Cuffs, Waist")
+    expect not tab.is_visible("Delete draft") and not tab.is_visible("New revision")
+    tab.click("Open it for fittings")
+    tab.click("Close to fittings")
+    expect tab.texts(css("article .badge")) == ["Closed"]
+    tab.click("Reopen")
+
+    _ = cutter.send(Server.revisions.add(trial.id))
+    tab.reload()
+    expect tab.texts(css("article .badge")) == ["Draft", "Open for fittings"]
+    tab.click("Delete draft")
+    tab.click("Delete")
+    expect tab.texts(css("article h2")) == ["Revision 1"]
   })
 }

@@ -45,3 +45,20 @@ test "a trial can be deleted until one of its revisions is opened" {
     expect cutter.send(Server.trials.list()) == [seen]
   })
 }
+
+test "a cutter renames a trial, and then deletes it" with test_tabs {
+  play(() => {
+    cutter = signed_in("admin")
+    tab = cutter.open_tab("/trials/{draft_trial(cutter).id}")
+    tab.click("Edit details")
+    tab.type("Jacket", " ")
+    tab.click("Save")
+    expect tab.is_visible("Enter a name of up to 80 characters.")
+    tab.type("Jacket", "Rescue jacket")
+    tab.click("Save")
+    expect tab.texts(css("h1")) == ["Rescue jacket"]
+    tab.click("Delete trial")
+    tab.click("Delete")
+    expect tab.is_visible("No trials yet")
+  })
+}

@@ -8,5 +8,5 @@ view HomeScreen() at "/" in Shell {
   live is_cutter = await Server.account.is_cutter()
   live trials_run = await Server.trials.list()
 
-  if @is_cutter { <TrialList summaries={@trials_run}/> } else { <h1>"My fittings"</h1> }
+  if @is_cutter { <TrialList listed={@trials_run}/> } else { <h1>"My fittings"</h1> }
 }

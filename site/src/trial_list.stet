@@ -1,10 +1,12 @@
 // A cutter's list of trials, and the form that starts another.
 import icons { Icon }
+import router
 import widgets/dialog
 import ../../src/trials { ShownTrial }
 import ./layout { Field }
+import ./revision_card { StatusBadge }
 
-pub view TrialList(summaries: List<ShownTrial>) {
+pub view TrialList(listed: List<ShownTrial>) {
   var is_adding = false
 
   <title>"Trials"</title>
@@ -14,24 +16,35 @@ pub view TrialList(summaries: List<ShownTrial>) {
       <Icon name={icons.plus}/>"New trial"
     </button>
   </header>
-  if summaries.is_empty() {
+  if listed.is_empty() {
     <div class="empty">
       <h2>"No trials yet"</h2>
       <p>"Start one, list the jacket's sizes and areas, and give its code to the firefighters."</p>
     </div>
   }
-  for trial in summaries {
-    <article class="card"><h2>{trial.details.name}</h2></article>
-  }
+  <div class="cards">
+    for trial in listed { <TrialCard trial={trial}/> }
+  </div>
   if @is_adding { <NewTrialDialog on.close={@is_adding = false}/> }
+}
+
+view TrialCard(trial: ShownTrial) {
+  <a class="card stack tile" href="/trials/{trial.id}" aria-label={trial.details.name}>
+    <h2>{trial.details.name}</h2>
+    <ul class="list">
+      for revision in trial.revisions.reversed() {
+        <li><div>"Revision {revision.number}"</div><StatusBadge status={revision.status}/></li>
+      }
+    </ul>
+  </a>
 }
 
 view NewTrialDialog(on.close) {
   <dialog.Dialog aria-label="Start a trial" on.close={on.close()}>
     <form
       on.submit={
-        _ = await Server.trials.create(form)
-        await on.close()
+        id = await Server.trials.create(form)
+        router.push("/trials/{id}")
       }
     >
       <h2>"Start a trial"</h2>

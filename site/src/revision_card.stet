@@ -1,0 +1,64 @@
+// A revision on its trial's screen, with the buttons that move it along.
+import calls
+import widgets/dialog
+import ../../share/jacket { Status }
+import ../../src/revisions { ShownRevision }
+
+pub view RevisionCard(revision: ShownRevision) {
+  live sheet = revision.sheet
+
+  <article class="card stack" aria-label="Revision {revision.number}">
+    <div class="row">
+      <h2>"Revision {revision.number}"</h2><StatusBadge status={revision.status}/>
+    </div>
+    if not @sheet.changes.is_blank() { <p class="written">{@sheet.changes}</p> }
+    <dl class="facts">
+      <dt>"Sizes"</dt><dd>{@sheet.sizes.join(", ")}</dd>
+      <dt>"Areas"</dt><dd>{@sheet.areas.map(area => area.name).join(", ")}</dd>
+    </dl>
+    <RevisionButtons revision={revision}/>
+  </article>
+}
+
+pub view StatusBadge(status: Status) {
+  <span class="badge" class.success={status == :open} class.warning={status == :draft}>
+    {status.label}
+  </span>
+}
+
+view RevisionButtons(revision: ShownRevision) {
+  live decision = calls.deciding_on(revision)
+
+  <div class="row">
+    if revision.status == :draft {
+      <button class="primary" on.click={await Server.revisions.set_open(@decision.seen, true)}>
+        "Open it for fittings"
+      </button>
+    }
+    match revision.status {
+      :draft => {
+        <button
+          class="ghost end"
+          on.click={
+            if await dialog.confirm("Delete this draft?", accept: "Delete", is_destructive: true) {
+              await Server.revisions.delete(@decision.seen)
+            }
+          }
+          hidden={revision.number == 1}
+        >
+          "Delete draft"
+        </button>
+      }
+      :open => {
+        <button class="ghost end" on.click={await Server.revisions.set_open(@decision.seen, false)}>
+          "Close to fittings"
+        </button>
+      }
+      :closed => {
+        <button class="ghost end" on.click={await Server.revisions.set_open(@decision.seen, true)}>
+          "Reopen"
+        </button>
+      }
+    }
+  </div>
+}

@@ -6,7 +6,21 @@
 :root {
   /* A jacket's reflective trim. */
   --trim: linear-gradient(#e3e635 34%, #c4c7cc 34% 66%, #e3e635 66%);
+  --seam: light-dark(#3d362b, #cfc7b8);
+  --tight: light-dark(#d33f2a, #f0654f);
+  --loose: light-dark(#2569c4, #5a9cf2);
+  --right: light-dark(#c3dcc0, #40614a);
 }
+
+/* The diagram, the charts and the swatches all color themselves from --tone. */
+.tone-listed { --tone: light-dark(#e3cd9c, #6e5a2e) }
+.tone-unknown { --tone: light-dark(#dedbd5, #46433e) }
+.tone-right { --tone: var(--right) }
+.tone-tight { --tone: var(--tight) }
+.tone-loose { --tone: var(--loose) }
+.tone-partly_tight { --tone: light-dark(#f6b3a3, #8f4a3f) }
+.tone-partly_loose { --tone: light-dark(#a9c9f3, #3b5d8c) }
+.tone-mixed { --tone: light-dark(#9560c4, #b088dc) }
 
 .shell > header { border-block-end: 6px solid transparent; background: linear-gradient(var(--card), var(--card)) padding-box, var(--trim) bottom / 100% 6px no-repeat border-box }
 .short-form { max-width: 30rem }
@@ -31,9 +45,10 @@ main { overflow-wrap: anywhere }
 .tile { color: inherit; text-decoration: none; align-content: start }
 .tile:hover { border-color: var(--primary-text) }
 
-.with-aside { display: grid; gap: 1.5rem; align-items: start; grid-template-columns: minmax(0, 1fr) }
+.with-aside, .halves { display: grid; gap: 1.5rem; align-items: start; grid-template-columns: minmax(0, 1fr) }
 @media (min-width: 56rem) {
   .with-aside { grid-template-columns: minmax(0, 1fr) 22rem }
+  .halves { grid-template-columns: repeat(2, minmax(0, 1fr)) }
 }
 
 .facts { display: grid; grid-template-columns: max-content 1fr; gap: 0.35rem 1rem; margin: 0 }

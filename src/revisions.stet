@@ -5,10 +5,16 @@ import ../share/jacket { Sheet, Status }
 import ./access
 import ./state { Revision, State }
 
-pub data ShownRevision { key id: Text, number: Int, sheet: Sheet, status: Status }
+pub data ShownRevision { key id: Text, trial_id: Text, number: Int, sheet: Sheet, status: Status }
 
 pub fn ShownRevision.new(id: Str, saved: Revision) -> ShownRevision {
-  ShownRevision { id, number: saved.number, sheet: saved.sheet, status: saved.status }
+  ShownRevision {
+    id,
+    trial_id: saved.trial_id,
+    number: saved.number,
+    sheet: saved.sheet,
+    status: saved.status,
+  }
 }
 
 export query one(cutter: Staff, db: State, id: Text) -> ShownRevision {

@@ -16,7 +16,7 @@ test "the next revision is a draft with the same sizes and areas" {
     helpers.set_sheet(cutter, trial.revision_id, Sheet { ..small_sheet(), changes: "First cut" })
     id = cutter.send(Server.revisions.add(trial.id))
     expect cutter.send(Server.revisions.one(id))
-      == ShownRevision { id, number: 2, sheet: small_sheet(), status: :draft }
+      == ShownRevision { id, trial_id: trial.id, number: 2, sheet: small_sheet(), status: :draft }
   })
 }
 
@@ -74,5 +74,41 @@ test "a cutter opens, closes and reopens a revision, and deletes the next draft"
     tab.click("Delete draft")
     tab.click("Delete")
     expect tab.texts(css("article h2")) == ["Revision 1"]
+  })
+}
+
+test "a cutter lists sizes and areas, and the diagram follows" with test_tabs {
+  play(() => {
+    cutter = signed_in("admin")
+    tab = cutter.open_tab("/trials/{draft_trial(cutter).id}")
+    tab.click("Edit sizes and areas")
+    tab.click("Remove S")
+    tab.type("Sizes to add", "3XL, xl, 2XL,")
+    tab.press_in("Sizes to add", "enter")
+    tab.focus(css(".size-chips li:last-child button:not(.remove)"))
+    for key in ["space", "left", "space"] { tab.press(key) }
+
+    tab.click("Remove Cuffs")
+    tab.type("Name of the area", "waist")
+    tab.click("Add area")
+    expect tab.is_visible("Waist is already listed.") and not tab.is_visible("Back")
+    tab.type("Name of the area", "Drop tail")
+    tab.type("Part of the diagram", "Lower back")
+    tab.click("Add area")
+    expect tab.count(css(".side-back .zone-lower_back.tone-listed")) == 1
+    expect tab.count(css(".side-front .tone-listed")) == 2
+
+    tab.click("Save")
+    expect tab.is_visible("M, L, XL, 2XL, 3XL") and tab.is_visible("Shoulders, Waist, Drop tail")
+  })
+}
+
+test "a range of one size is refused" with test_tabs {
+  play(() => {
+    cutter = signed_in("admin")
+    tab = cutter.open_tab("/revisions/{draft_trial(cutter).revision_id}/sheet")
+    for size in ["S", "M", "L"] { tab.click("Remove {size}") }
+    tab.click("Save")
+    expect tab.has_text(css("form"), "List from 2 to 24 sizes")
   })
 }

@@ -35,6 +35,7 @@ view RevisionButtons(revision: ShownRevision) {
         "Open it for fittings"
       </button>
     }
+    <a class="button" href="/revisions/{revision.id}/sheet">"Edit sizes and areas"</a>
     match revision.status {
       :draft => {
         <button

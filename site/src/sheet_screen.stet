@@ -1,0 +1,61 @@
+// Where a cutter lists a revision's sizes and areas.
+import editing { Draft }
+import router
+import ../../src/revisions
+import ./diagram { Diagram, Mark }
+import ./layout { Shell }
+import ./sheet_lists { AreaList, SizeList }
+
+view SheetScreen(id: Text) at "/revisions/{id}/sheet" in Shell {
+  live revision = await Server.revisions.one(id)
+  var draft = Draft.of(@revision.sheet)
+  live sizes = @draft.sizes.filter_map(size => size.value())
+  live areas = @draft.areas.filter_map(area => area.value())
+
+  <title>"Sizes and areas"</title>
+  <h1>"Sizes and areas of revision {@revision.number}"</h1>
+  <form
+    edits={edit @draft}
+    key={id}
+    on.submit={
+      await Server.revisions.update(id, form)
+      router.push("/trials/{@revision.trial_id}")
+    }
+  >
+    <div class="halves">
+      <div class="stack">
+        <SizeList
+          sizes={@sizes}
+          on.change={
+            @draft.sizes.clear()
+            for size in value { @draft.sizes.add().set(size) }
+          }
+        />
+        <AreaList
+          areas={@areas}
+          on.change={
+            @draft.areas.clear()
+            for area in value { @draft.areas.add().set(area) }
+          }
+        />
+      </div>
+      <div class="card stack">
+        <Diagram
+          marks={@areas.map(area => Mark { zone: area.zone, tone: :listed, label: area.name })}
+        />
+        <label>
+          "What changed in this revision"
+          <textarea
+            value={edit @draft.changes}
+            placeholder="Added 2 cm across the back yoke."
+          ></textarea>
+        </label>
+        <small class="muted">"Wearers aren't shown this, so it can't sway their ratings."</small>
+      </div>
+    </div>
+    <footer>
+      <button type="button" on.click={router.push("/trials/{@revision.trial_id}")}>"Cancel"</button>
+      <button class="primary">"Save"</button>
+    </footer>
+  </form>
+}

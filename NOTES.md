@@ -36,3 +36,6 @@ Verdicts:
 - A revision lists 2 to 24 sizes and 1 to 24 areas. Names that differ only in case are the same, and two areas can't share a part of the diagram.
 - A revision starts as a draft, copied from the one before, and a trial has one draft at a time. Several revisions may be open at once, and a closed one can be opened again.
 - Only a draft can be deleted, or a trial that has nothing but a draft.
+- A cutter or an admin can't join a trial as a wearer.
+- Replacing a trial's code stops the old one working. Those who have joined stay on.
+- Wearers aren't told what changed in a revision, since that could sway their ratings.

@@ -23,7 +23,7 @@
 .tone-mixed { --tone: light-dark(#9560c4, #b088dc) }
 
 .shell > header { border-block-end: 6px solid transparent; background: linear-gradient(var(--card), var(--card)) padding-box, var(--trim) bottom / 100% 6px no-repeat border-box }
-.short-form { max-width: 30rem }
+.wide-form { max-width: none }
 
 .sign-in { width: 100%; max-width: 24rem; margin-inline: auto }
 .signed-out { visibility: hidden }
@@ -54,3 +54,10 @@ main { overflow-wrap: anywhere }
 .facts { display: grid; grid-template-columns: max-content 1fr; gap: 0.35rem 1rem; margin: 0 }
 .facts dt { color: var(--muted-foreground) }
 .facts dd { margin: 0 }
+
+.code { padding: 0.6rem; border-radius: var(--radius); background: var(--muted); font: 600 1.35rem ui-monospace, monospace; letter-spacing: 0.05em; text-align: center }
+.wearers { columns: 2; margin: 0; padding: 0; list-style: none; line-height: 1.8 }
+
+@media print {
+  .unprinted, .back-link, .shell > header { display: none }
+}

@@ -2,6 +2,7 @@
 // user themselves. `Staff` is a caller who is a pattern cutter or an admin.
 import calls
 import server/backend { Staff, User }
+import ../share/codes
 import ./roles { Role }
 import ./state { Revision, State, Trial }
 
@@ -12,6 +13,25 @@ fn is_cutter(user: User) -> Bool { user.role >= Role.cutter.rank() }
 pub fn trials_run_by(db: State, user: User) -> List<(Text, Trial)> {
   if not is_cutter(user) { return [] }
   db.trials.all().reversed().to_list()
+}
+
+// The trials that this user has joined, newest first.
+pub fn trials_joined_by(db: State, user: User) -> List<(Text, Trial)> {
+  keys = db.wearers.all_with_key(it => it.wearer, user.id).reversed().keys()
+  keys.filter_map(((id, _)) => db.trials.get(id).map(saved => (Text(id), saved)))
+}
+
+// Returns the id of the trial that has this code.
+pub fn trial_to_join(db: State, user: User, typed_code: Str) -> Text {
+  if is_cutter(user) {
+    fail calls.forbidden("You're signed in as a pattern cutter, and only firefighters join trials.")
+  }
+
+  (id, _) = db.trials.find(it => it.code, codes.from_typed(typed_code)) else fail calls.invalid(
+    "No trial has that code. Check it, or ask for a new one.",
+    field: "code",
+  )
+  id
 }
 
 pub fn trial(db: State, _cutter: Staff, id: Str) -> Trial {

@@ -2,10 +2,12 @@
 import calls { Edit, Seen }
 import server/scenarios { TestClient }
 import ../share/jacket { Area, Sheet, TrialDetails }
+import ./account { joined }
 import ./revisions
 import ./trials
+import ./wearing
 
-pub data TestTrial { id: Text, revision_id: Text }
+pub data TestTrial { id: Text, revision_id: Text, code: Text }
 
 pub fn small_sheet() -> Sheet {
   Sheet {
@@ -23,7 +25,7 @@ pub fn draft_trial(cutter: TestClient, name: Str = "Turnout coat") -> TestTrial 
   id = cutter.send(Server.trials.create(TrialDetails { name }))
   shown = cutter.send(Server.trials.one(id))
   set_sheet(cutter, shown.revisions[0].id, small_sheet())
-  TestTrial { id, revision_id: shown.revisions[0].id }
+  TestTrial { id, revision_id: shown.revisions[0].id, code: shown.code }
 }
 
 pub fn open_trial(cutter: TestClient, name: Str = "Turnout coat") -> TestTrial {
@@ -40,4 +42,10 @@ pub fn set_sheet(cutter: TestClient, revision_id: Str, sheet: Sheet) {
 pub fn set_open(cutter: TestClient, revision_id: Str, is_open: Bool) {
   seen = cutter.send(Server.revisions.one(revision_id))
   cutter.send(Server.revisions.set_open(Seen.of(seen), is_open))
+}
+
+pub fn wearer_on(trial: TestTrial, name: Str) -> TestClient {
+  wearer = joined(name)
+  wearer.send(Server.wearing.join(trial.code))
+  wearer
 }

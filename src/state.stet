@@ -10,8 +10,14 @@ import ./roles { Role }
 pub type UserName = Text
   where not it.is_blank() and it.char_count() <= 100, "Enter a name of up to 100 characters."
 
-// One jacket design, through all of its revisions.
-pub data Trial { details: TrialDetails }
+// One jacket design, through all of its revisions. Firefighters join it by its code.
+pub data Trial { details: TrialDetails, code: Text }
+
+pub data TrialIndexes { code: store.Index<Text> }
+
+pub TrialIndexes is store.Indexes<Text, Trial> {
+  fn add_keys(edit self, _id: Text, trial: Trial) { @code.add_unique(trial.code) }
+}
 
 // One cut of the jacket. A trial's revisions are numbered from 1.
 pub data Revision { trial_id: Text, number: Int, sheet: Sheet, status: Status = :draft }
@@ -22,11 +28,20 @@ pub RevisionIndexes is store.Indexes<Text, Revision> {
   fn add_keys(edit self, _id: Text, revision: Revision) { @trial.add(revision.trial_id) }
 }
 
+pub data WearerIndexes { wearer: store.Index<Text> }
+
+pub WearerIndexes is store.Indexes<(Text, Text), Moment> {
+  fn add_keys(edit self, key: (Text, Text), _joined_at: Moment) { @wearer.add(key.1) }
+}
+
 pub type State {
   // By user id. Show these to others, and not email addresses.
   pub names: store.Table<Text, UserName> = store.Table(),
-  pub trials: store.Table<Text, Trial> = store.Table(),  // by id
+  pub trials: store.Table<Text, Trial, store.InMemory, TrialIndexes> = store.Table(),
   pub revisions: store.Table<Text, Revision, store.InMemory, RevisionIndexes> = store.Table(),
+
+  // When each firefighter joined a trial, by the trial's id and theirs.
+  pub wearers: store.Table<(Text, Text), Moment, store.InMemory, WearerIndexes> = store.Table(),
 }
 
 pub State is store.Tables
@@ -53,7 +68,7 @@ pub State is saved_state.Stored {
   // nothing is saved.
   fn rules(before: State, after: State, edit tx: saved_state.Tx) {
     // A new table won't compile until it's listed here. Give it a rule, or write `name: _`.
-    State { names, trials, revisions } = after
+    State { names, trials, revisions, wearers } = after
     is_cutter = tx.role >= Role.cutter.rank()
 
     only_own_name = names.all_changes(before.names, (member_id, _, _) => member_id == tx.user_id)
@@ -64,5 +79,9 @@ pub State is saved_state.Stored {
     kept_trials =
       tx.keeps_rule("only a cutter changes a trial or a revision", is_cutter or same_trials)
     proved require kept_trials
+
+    only_oneself = wearers.all_changes(before.wearers, (key, _, _) => key.1 == tx.user_id)
+    kept_wearers = tx.keeps_rule("nobody is put on a trial by someone else", only_oneself)
+    proved require kept_wearers
   }
 }

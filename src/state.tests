@@ -10,7 +10,7 @@ fn revision(number: Int, status: Status) -> Revision {
 // revision.
 fn is_allowed(user_id: Str, role: Int = 0, make_edit: fn(edit State)) -> Bool {
   var before = State {}
-  before.trials.insert("trial", Trial { details: TrialDetails { name: "Turnout coat" } })
+  before.trials.insert("trial", Trial { details: TrialDetails { name: "Turnout coat" }, code: "1" })
   before.revisions.insert("first", revision(1, :open))
   var after = copy before, tx = saved_state.fake_tx(user_id, Moment.epoch(), role)
   make_edit(edit after)
@@ -25,7 +25,7 @@ test "only a cutter can set someone else's name" {
 }
 
 test "only a cutter changes a trial" {
-  other = Trial { details: TrialDetails { name: "Wildland shell" } }
+  other = Trial { details: TrialDetails { name: "Wildland shell" }, code: "2" }
   id = each("trial", "another")
   expect is_allowed("cat", Role.cutter.rank(), current => current.trials.put(id, other))
   expect not is_allowed("ann", current => current.trials.put(id, other))
@@ -36,4 +36,13 @@ test "only a cutter changes a revision" {
   closed = revision(1, :closed)
   expect is_allowed("cat", Role.cutter.rank(), current => current.revisions.put("first", closed))
   expect not is_allowed("ann", current => current.revisions.put("first", closed))
+}
+
+test "nobody is put on a trial by someone else" {
+  expect is_allowed("di", current => current.wearers.put(("trial", "di"), Moment.epoch()))
+  expect not is_allowed(
+    "cat",
+    Role.admin.rank(),
+    current => current.wearers.put(("trial", "di"), Moment.epoch()),
+  )
 }

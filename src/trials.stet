@@ -1,17 +1,27 @@
 // The trials, as a pattern cutter sees them.
 import calls { Edit, Seen }
 import server/backend { Staff, Tx, User }
+import ../share/codes
 import ../share/jacket { TrialDetails }
 import ./access
+import ./account
 import ./revisions { ShownRevision }
 import ./state { Revision, State, Trial }
 
-pub data ShownTrial { key id: Text, details: TrialDetails, revisions: List<ShownRevision> }
+pub data ShownTrial {
+  key id: Text,
+  details: TrialDetails,
+  code: Text,
+  wearers: List<Text>,
+  revisions: List<ShownRevision>,
+}
 
 fn shown(db: State, user: User, id: Str, trial: Trial) -> ShownTrial {
   ShownTrial {
     id,
     details: trial.details,
+    code: codes.with_hyphens(trial.code),
+    wearers: db.wearers.all().under(id).keys().map(key => account.name_of(db, key.1)).sorted(),
     revisions: access.revisions_of(db, user, id).map(((key, saved)) => ShownRevision(key, saved)),
   }
 }
@@ -27,7 +37,7 @@ export query one(cutter: Staff, db: State, id: Text) -> ShownTrial {
 // Returns the trial's id. It starts with a draft of its first revision.
 export mutation create(_: Staff, edit db: State, edit tx: Tx, details: TrialDetails) -> Text {
   id = tx.new_id()
-  db.trials.insert(id, Trial { details })
+  db.trials.insert(id, Trial { details, code: codes.from_id(tx.new_id()) })
   db.revisions.insert(tx.new_id(), Revision {
     trial_id: id,
     number: 1,
@@ -47,6 +57,11 @@ export mutation update(
   trial.details = change.over(trial.details)
   db.trials.put(id, trial)
   trial.details
+}
+
+// For when a code has reached the wrong people.
+export mutation replace_code(cutter: Staff, edit db: State, edit tx: Tx, id: Text) {
+  db.trials.put(id, Trial { ..access.trial(db, cutter, id), code: codes.from_id(tx.new_id()) })
 }
 
 export mutation delete(cutter: Staff, edit db: State, seen: Seen<ShownTrial>) {

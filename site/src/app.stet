@@ -5,10 +5,12 @@ import site
 import ./layout { Layout }
 import ./account_screen
 import ./home_screen
+import ./join_screen
 import ./people_screen
 import ./reset_screens
 import ./sheet_screen
 import ./sign_in { SignInForm }
+import ./tags_screen
 import ./trial_screen
 
 // The page's settings, which an ordinary app leaves as they are.

@@ -36,6 +36,7 @@ view RevisionButtons(revision: ShownRevision) {
       </button>
     }
     <a class="button" href="/revisions/{revision.id}/sheet">"Edit sizes and areas"</a>
+    <a class="button" href="/trials/{revision.trial_id}/tags/{revision.number}">"Hang tags"</a>
     match revision.status {
       :draft => {
         <button

@@ -15,6 +15,7 @@ view SheetScreen(id: Text) at "/revisions/{id}/sheet" in Shell {
   <title>"Sizes and areas"</title>
   <h1>"Sizes and areas of revision {@revision.number}"</h1>
   <form
+    class="wide-form"
     edits={edit @draft}
     key={id}
     on.submit={

@@ -8,6 +8,7 @@ import ../../src/revisions
 import ../../src/trials { ShownTrial }
 import ./layout { BackLink, Field, Shell }
 import ./revision_card { RevisionCard }
+import ./wearers_panel { WearersPanel }
 
 view TrialScreen(id: Text) at "/trials/{id}" in Shell {
   live trial = await Server.trials.one(id)
@@ -38,6 +39,7 @@ view TrialScreen(id: Text) at "/trials/{id}" in Shell {
     <div class="stack">
       for revision in @trial.revisions.reversed() { <RevisionCard revision={revision}/> }
     </div>
+    <WearersPanel trial={@trial}/>
   </div>
   if @is_editing {
     <DetailsDialog trial={@trial} on.close={@is_editing = false}/>

@@ -1,0 +1,32 @@
+// Joining a trial by its code, which is typed in or comes in a link.
+import router
+import ../../src/wearing
+import ./layout { Field, Shell }
+
+view JoinScreen(code: Text) at "/join/{code}" in Shell {
+  <title>"Join a trial"</title>
+  <h1>"You've been asked to try a jacket"</h1>
+  <CodeForm code={code}/>
+}
+
+pub view CodeForm(code: Str = "", is_primary: Bool = true) {
+  <form
+    class="card"
+    on.submit={
+      await Server.wearing.join(form)
+      form.reset()
+      router.replace("/")
+    }
+  >
+    <hgroup><h2>"Join a trial"</h2><p>"The code is on the jacket's hang tag."</p></hgroup>
+    <Field
+      label="Trial code"
+      name="code"
+      value={code}
+      required
+      autocomplete="off"
+      autocapitalize="characters"
+    />
+    <button class.primary={is_primary}>"Join the trial"</button>
+  </form>
+}

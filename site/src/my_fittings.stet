@@ -1,0 +1,41 @@
+// A firefighter's first screen.
+import ../../src/wearing { MyRevision, MyTrial }
+import ./join_screen { CodeForm }
+
+pub view MyFittings(joined: List<MyTrial>) {
+  <title>"My fittings"</title>
+  <hgroup>
+    <h1>"My fittings"</h1>
+    <p>
+      "Say where a trial jacket binds or hangs loose. Only you and the pattern cutters see your answers."
+    </p>
+  </hgroup>
+  if joined.is_empty() {
+    <CodeForm/>
+  } else {
+    <div class="with-aside">
+      <div class="stack">
+        for trial in joined { <TrialCard trial={trial}/> }
+      </div>
+      <CodeForm is_primary={false}/>
+    </div>
+  }
+}
+
+view TrialCard(trial: MyTrial) {
+  <article class="card stack">
+    <hgroup>
+      <h2>{trial.details.name}</h2><p class="written">{trial.details.instructions}</p>
+    </hgroup>
+    if trial.revisions.is_empty() {
+      <p class="muted">"You're on this trial. The cutter hasn't opened it for fittings yet."</p>
+    }
+    <ul class="list">
+      for revision in trial.revisions.reversed() { <RevisionRow revision={revision}/> }
+    </ul>
+  </article>
+}
+
+view RevisionRow(revision: MyRevision) {
+  <li>"Revision {revision.number}"</li>
+}

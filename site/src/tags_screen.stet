@@ -1,0 +1,36 @@
+// Tags to print and tie to a revision's jackets, so that wearers know just what they have on.
+import icons { Icon }
+import ../../src/revisions
+import ../../src/trials
+import ./layout { BackLink, Shell }
+import ./wearers_panel { join_link }
+
+view TagsScreen(trial_id: Text, number: Int) at "/trials/{trial_id}/tags/{number}" in Shell {
+  live trial = await Server.trials.one(trial_id)
+
+  <title>"Hang tags"</title>
+  <BackLink href="/trials/{trial_id}">{@trial.details.name}</BackLink>
+  <header class="unprinted">
+    <hgroup>
+      <h1>"Hang tags"</h1>
+      <p>"Tie one to each jacket, so that its wearer reports the right revision and size."</p>
+    </hgroup>
+    <button class="primary" on.click={Window.print()}><Icon name={icons.printer}/>"Print"</button>
+  </header>
+
+  revision = @trial.revisions.first_where(it => it.number == number) else return
+
+  <div class="cards">
+    for size in revision.sheet.sizes {
+      <div class="tag stack">
+        <div class="row">
+          <hgroup><h2>{@trial.details.name}</h2><p>"Revision {number}"</p></hgroup>
+          <b class="size end">{size}</b>
+        </div>
+        <p>"Stand, reach and crawl in it. Then tell us where it binds or hangs loose."</p>
+        <p class="code">{@trial.code}</p>
+        <small>{join_link(@trial.code)}</small>
+      </div>
+    }
+  </div>
+}

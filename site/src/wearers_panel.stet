@@ -1,0 +1,46 @@
+// A trial's code, and the firefighters who have used it.
+import browser
+import icons { Icon }
+import widgets/dialog
+import widgets/toasts
+import ../../src/trials { ShownTrial }
+
+pub fn join_link(code: Str) -> Text { "{window.origin}/join/{code}" }
+
+pub view WearersPanel(trial: ShownTrial) {
+  action copy_link() {
+    skip if running
+
+    if await Clipboard.write(join_link(trial.code)) {
+      toasts.show("The link has been copied.", kind: :success)
+    } else {
+      toasts.show("This browser wouldn't copy {join_link(trial.code)}", kind: :error, duration: 0s)
+    }
+  }
+
+  action replace_code() {
+    skip if running
+
+    detail = "The old code and its hang tags stop working. Those who have joined stay on the trial."
+    if await dialog.confirm("Replace the code?", detail, accept: "Replace") {
+      await Server.trials.replace_code(trial.id)
+    }
+  }
+
+  <aside class="card stack">
+    <hgroup><h2>"Wearers"</h2><p>"Firefighters join the trial with this code."</p></hgroup>
+    <p class="code">{trial.code}</p>
+    <div class="row">
+      <button on.click={copy_link()}><Icon name={icons.link}/>"Copy link"</button>
+      <button class="ghost" on.click={replace_code()}>"Replace code"</button>
+    </div>
+    if trial.wearers.is_empty() {
+      <p class="muted">"Nobody has joined yet."</p>
+    } else {
+      <h3>{trial.wearers.size.with_noun("has joined", "have joined")}</h3>
+      <ul class="wearers">
+        for i, name in trial.wearers key i { <li>{name}</li> }
+      </ul>
+    }
+  </aside>
+}

@@ -80,7 +80,10 @@ pub State is saved_state.Stored {
       tx.keeps_rule("only a cutter changes a trial or a revision", is_cutter or same_trials)
     proved require kept_trials
 
-    only_oneself = wearers.all_changes(before.wearers, (key, _, _) => key.1 == tx.user_id)
+    only_oneself = wearers.all_changes(before.wearers, (key, _, joined_at) => {
+      key.1 == tx.user_id or (is_cutter and joined_at is none)
+    })
+
     kept_wearers = tx.keeps_rule("nobody is put on a trial by someone else", only_oneself)
     proved require kept_wearers
   }

@@ -36,6 +36,7 @@ test "a trial can be deleted until one of its revisions is opened" {
   play(() => {
     cutter = signed_in("admin")
     (unused, used) = (draft_trial(cutter), open_trial(cutter))
+    _ = helpers.wearer_on(unused, "ann")
     cutter.send(Server.trials.delete(Seen.of(cutter.send(Server.trials.one(unused.id)))))
     expect cutter.send(Server.revisions.one(unused.revision_id)) fails e and e.kind is :not_found
 

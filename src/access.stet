@@ -2,9 +2,10 @@
 // user themselves. `Staff` is a caller who is a pattern cutter or an admin.
 import calls
 import server/backend { Staff, User }
+import server/private_rows { Private }
 import ../share/codes
 import ./roles { Role }
-import ./state { Revision, State, Trial }
+import ./state { Fitting, Revision, State, Trial }
 
 fn is_cutter(user: User) -> Bool { user.role >= Role.cutter.rank() }
 
@@ -47,4 +48,27 @@ pub fn revision(db: State, _cutter: Staff, id: Str) -> Revision {
 pub fn revisions_of(db: State, user: User, trial_id: Str) -> List<(Text, Revision)> {
   all = db.revisions.all_with_key(it => it.trial, trial_id).to_list()
   all.filter(((_, saved)) => is_cutter(user) or saved.status != :draft)
+}
+
+// To someone who isn't on its trial, a revision doesn't seem to exist. Nor does a draft.
+pub fn revision_to_wear(db: State, wearer_id: Str, id: Str) -> Revision {
+  if db.revisions.get(id) is some(saved)
+      and saved.status != :draft
+      and db.wearers.has((saved.trial_id, wearer_id)) {
+    return saved
+  }
+
+  fail calls.not_found("That jacket isn't in any trial that you've joined.")
+}
+
+pub fn own_fitting(db: State, user: User, revision_id: Str) -> Fitting? {
+  stored = try db.fittings.get((revision_id, user.id))
+  read_fitting(user, stored)
+}
+
+// This is the only way that a query or a mutation can look inside a saved fitting.
+pub fn read_fitting(user: User, stored: Private<Fitting>) -> Fitting? {
+  claim (result is not none) == (stored.owner == user.id or user.role >= Role.cutter.rank())
+
+  stored.read(private_rows.read_as(if is_cutter(user) { stored.owner } else { user.id }))
 }

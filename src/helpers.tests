@@ -1,8 +1,10 @@
 // Shortcuts that scenes use to set up a trial.
-import calls { Edit, Seen }
+import calls { Edit, ExportCall, Seen }
 import server/scenarios { TestClient }
+import ../share/fit { Fit, Rating, Report }
 import ../share/jacket { Area, Sheet, TrialDetails }
 import ./account { joined }
+import ./fittings
 import ./revisions
 import ./trials
 import ./wearing
@@ -48,4 +50,36 @@ pub fn wearer_on(trial: TestTrial, name: Str) -> TestClient {
   wearer = joined(name)
   wearer.send(Server.wearing.join(trial.code))
   wearer
+}
+
+// A report on the small sheet. Each area has a letter for standing, reaching and crawling, so "RTL"
+// is right, tight and loose.
+pub fn report(size: Str, shoulders: Str = "RRR", cuffs: Str = "RRR", waist: Str = "RRR") -> Report {
+  Report {
+    size,
+    ratings: [rating("Shoulders", shoulders), rating("Cuffs", cuffs), rating("Waist", waist)],
+  }
+}
+
+pub fn rating(area: Str, letters: Str) -> Rating {
+  Rating {
+    area,
+    standing: fit_for(letters[0]),
+    reaching: fit_for(letters[1]),
+    crawling: fit_for(letters[2]),
+  }
+}
+
+table fit_for(letter: u8) -> Fit {
+  'T'  => :tight
+  'L'  => :loose
+  else => :right
+}
+
+pub fn first_save(revision_id: Str, first: Report) -> ExportCall<Report?> {
+  Server.fittings.save(revision_id, Edit.of(none, some(first)))
+}
+
+pub fn saved_report(wearer: TestClient, revision_id: Str) -> Report? {
+  wearer.send(Server.wearing.my_jacket(revision_id)).revision.report
 }

@@ -38,6 +38,13 @@ export mutation add(cutter: Staff, edit db: State, edit tx: Tx, trial_id: Text) 
 export mutation update(cutter: Staff, edit db: State, id: Text, change: Edit<Sheet>) -> Sheet {
   saved = access.revision(db, cutter, id)
   sheet = change.over(saved.sheet)
+  if db.fitting_count(id) > 0
+      and (sheet.sizes != saved.sheet.sizes or sheet.areas != saved.sheet.areas) {
+    fail calls.invalid(
+      "This revision has been worn, so its sizes and areas are fixed. Start a new revision to change them."
+    )
+  }
+
   db.revisions.put(id, Revision { ..saved, sheet })
   sheet
 }

@@ -1,8 +1,10 @@
 // What the server saves, and the rules that it follows. Rows are held in memory, and each change is
 // synced to a log on disk before the reply is sent.
 import server/members
+import server/private_rows { Private }
 import server/saved_state
 import server/store
+import ../share/fit { Report }
 import ../share/jacket { Sheet, Status, TrialDetails }
 import ./roles { Role }
 
@@ -34,6 +36,8 @@ pub WearerIndexes is store.Indexes<(Text, Text), Moment> {
   fn add_keys(edit self, key: (Text, Text), _joined_at: Moment) { @wearer.add(key.1) }
 }
 
+pub data Fitting { report: Report, saved_at: Moment }
+
 pub type State {
   // By user id. Show these to others, and not email addresses.
   pub names: store.Table<Text, UserName> = store.Table(),
@@ -42,9 +46,14 @@ pub type State {
 
   // When each firefighter joined a trial, by the trial's id and theirs.
   pub wearers: store.Table<(Text, Text), Moment, store.InMemory, WearerIndexes> = store.Table(),
+
+  // By the revision's id and the wearer's, so nobody can have two fittings of one revision.
+  pub fittings: store.Table<(Text, Text), Private<Fitting>> = store.Table(),
 }
 
 pub State is store.Tables
+
+pub fn State.fitting_count(self, revision_id: Str) -> Int { @fittings.count_under(revision_id) }
 
 pub const database = saved_state.Database<State>.new()
 
@@ -53,8 +62,7 @@ pub const store_options: saved_state.Options = saved_state.Options {
   members: members.Options {
     token_transport: :cookie,
     names: :confirmed_emails,
-    // So that an admin who leaves can be removed by another. Any admin can then demote or disable
-    // the rest, so say that in your README.
+    // So that an admin who leaves can be removed by another.
     top_role: Role.admin.rank(),
   },
 }
@@ -68,7 +76,7 @@ pub State is saved_state.Stored {
   // nothing is saved.
   fn rules(before: State, after: State, edit tx: saved_state.Tx) {
     // A new table won't compile until it's listed here. Give it a rule, or write `name: _`.
-    State { names, trials, revisions, wearers } = after
+    State { names, trials, revisions, wearers, fittings } = after
     is_cutter = tx.role >= Role.cutter.rank()
 
     only_own_name = names.all_changes(before.names, (member_id, _, _) => member_id == tx.user_id)
@@ -86,5 +94,54 @@ pub State is saved_state.Stored {
 
     kept_wearers = tx.keeps_rule("nobody is put on a trial by someone else", only_oneself)
     proved require kept_wearers
+
+    only_own = fittings.all_changes(before.fittings, (key, _, row) => {
+      key.1 == tx.user_id and (row is none or row?.owner == tx.user_id)
+    })
+
+    kept_own = tx.keeps_rule("only its wearer saves or withdraws a fitting", only_own)
+    proved require kept_own
+
+    while_open = fittings.all_changes(before.fittings, (key, _, _) => {
+      before.revisions.get(key.0) is some(worn)
+        and worn.status == :open
+        and before.wearers.has((worn.trial_id, key.1))
+    })
+
+    kept_open =
+      tx.keeps_rule("a fitting only changes on an open revision of its wearer's trial", while_open)
+    proved require kept_open
+
+    is_complete = fittings.all_changes(before.fittings, (key, _, row) => {
+      stored = row else return true
+      stored.read(private_rows.read_as(stored.owner)) is some(fitting)
+        and revisions.get(key.0) is some(worn)
+        and fitting.report.follows(worn.sheet)
+    })
+
+    kept_complete = tx.keeps_rule("a fitting has its revision's size and areas", is_complete)
+    proved require kept_complete
+
+    // To move a fitting, a change would have to remove one row and add another.
+    is_unmoved = fittings.all_changes(before.fittings, (_, old_row, _) => old_row is not none)
+      or fittings.all_changes(before.fittings, (_, _, new_row) => new_row is not none)
+    kept_unmoved = tx.keeps_rule("a fitting isn't moved to another revision", is_unmoved)
+    proved require kept_unmoved
+
+    stays_as_worn = revisions.all_changes(before.revisions, (id, old_row, new_row) => {
+      worn = old_row else return true
+      after.fitting_count(id) == 0 or (new_row is some(now) and is_same_jacket(worn, now))
+    })
+
+    kept_as_worn =
+      tx.keeps_rule("a revision that has a fitting stays as it was worn", stays_as_worn)
+    proved require kept_as_worn
   }
+}
+
+fn is_same_jacket(a: Revision, b: Revision) -> Bool {
+  a.trial_id == b.trial_id
+    and a.number == b.number
+    and a.sheet.sizes == b.sheet.sizes
+    and a.sheet.areas == b.sheet.areas
 }

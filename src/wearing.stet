@@ -1,5 +1,7 @@
-// What a firefighter sees and does.
+// How a firefighter joins a trial, and what they see of it.
+import calls
 import server/backend { Tx, User }
+import ../share/fit { Report }
 import ../share/jacket { Area, SizeName, TrialDetails }
 import ./access
 import ./state { Revision, State }
@@ -11,17 +13,21 @@ pub data MyRevision {
   sizes: List<SizeName>,
   areas: List<Area>,
   is_open: Bool,
+  report: Report?,
 }
 
 pub data MyTrial { key id: Text, details: TrialDetails, revisions: List<MyRevision> }
 
-fn shown(id: Str, revision: Revision) -> MyRevision {
+pub data MyJacket { trial: TrialDetails, revision: MyRevision }
+
+fn shown(db: State, user: User, id: Str, revision: Revision) -> MyRevision {
   MyRevision {
     id,
     number: revision.number,
     sizes: revision.sheet.sizes,
     areas: revision.sheet.areas,
     is_open: revision.status == :open,
+    report: access.own_fitting(db, user, id)?.report,
   }
 }
 
@@ -29,8 +35,15 @@ export query my_trials(user: User, db: State) -> List<MyTrial> {
   access.trials_joined_by(db, user).map(((trial_id, trial)) => MyTrial {
     id: trial_id,
     details: trial.details,
-    revisions: access.revisions_of(db, user, trial_id).map(((id, revision)) => shown(id, revision)),
+    revisions: access.revisions_of(db, user, trial_id)
+      .map(((id, revision)) => shown(db, user, id, revision)),
   })
+}
+
+export query my_jacket(user: User, db: State, revision_id: Text) -> MyJacket {
+  revision = access.revision_to_wear(db, user.id, revision_id)
+  trial = db.trials.get(revision.trial_id) else fail calls.not_found()
+  MyJacket { trial: trial.details, revision: shown(db, user, revision_id, revision) }
 }
 
 // Joining a second time changes nothing.

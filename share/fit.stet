@@ -1,0 +1,41 @@
+// What a wearer reports, and how their three movements come down to one answer for an area.
+import ./jacket { AreaName, Note, Sheet, SizeName }
+
+pub table Fit | label: Str {
+  tight       | "Tight"
+  right       | "Right"
+  loose       | "Loose"
+}
+
+pub table Movement | label: Str {
+  standing         | "Standing"
+  reaching         | "Reaching"
+  crawling         | "Crawling"
+}
+
+pub data Rating { key area: AreaName, standing: Fit, reaching: Fit, crawling: Fit, note: Note = "" }
+
+pub data Report { size: SizeName, ratings: List<Rating> }
+
+pub fn Rating.during(self, movement: Movement) -> Fit {
+  match movement {
+    :standing => @standing
+    :reaching => @reaching
+    :crawling => @crawling
+  }
+}
+
+// A jacket that binds in any movement is a danger, however loosely it hangs in the others.
+pub fn Rating.overall(self) -> Fit {
+  claim (result == :tight) == (@standing == :tight or @reaching == :tight or @crawling == :tight)
+  claim (result == :right) == (@standing == :right and @reaching == :right and @crawling == :right)
+
+  fits = [@standing, @reaching, @crawling]
+  if fits.has(:tight) { :tight } else if fits.has(:loose) { :loose } else { :right }
+}
+
+// Whether this names one of the sheet's sizes, and rates just its areas, in their order.
+pub fn Report.follows(self, sheet: Sheet) -> Bool {
+  sheet.sizes.has(@size)
+    and @ratings.map(rating => rating.area) == sheet.areas.map(area => area.name)
+}

@@ -1,0 +1,121 @@
+import tasks
+import server/scenarios { anonymous, kill, start }
+import ../share/jacket { Sheet }
+import ./account { joined, signed_in }
+import ./helpers { first_save, open_trial, report, saved_report, small_sheet, wearer_on }
+import ./main { play }
+import ./revisions
+
+with scenarios
+
+test "a fitting stays with the revision that was worn, through a new one and a restart" {
+  play(() => {
+    cutter = signed_in("admin")
+    trial = open_trial(cutter)
+    ann = wearer_on(trial, "ann")
+    _ = ann.send(first_save(trial.revision_id, report("M", "RTR")))
+    second = cutter.send(Server.revisions.add(trial.id))
+    helpers.set_sheet(cutter, second, Sheet { ..small_sheet(), sizes: ["38", "40"] })
+    helpers.set_open(cutter, second, true)
+    expect saved_report(ann, second) is none
+
+    _ = ann.send(first_save(second, report("40", "RRR")))
+    kill()
+    start([])
+    expect saved_report(ann, trial.revision_id) == report("M", "RTR")
+    expect saved_report(ann, second) == report("40", "RRR")
+  })
+}
+
+test "sizes and areas are fixed by the first fitting" {
+  play(() => {
+    cutter = signed_in("admin")
+    trial = open_trial(cutter)
+    _ = wearer_on(trial, "ann").send(first_save(trial.revision_id, report("M")))
+    sheet = small_sheet()
+    for changed in [
+      Sheet { ..sheet, sizes: ["XL", "L", "M", "S"] },
+      Sheet { ..sheet, areas: [sheet.areas[0]] },
+    ] {
+      expect helpers.set_sheet(cutter, trial.revision_id, changed) fails e
+        and e.message.contains("Start a new revision")
+    }
+
+    helpers.set_sheet(cutter, trial.revision_id, Sheet { ..sheet, changes: "First cut" })
+  })
+}
+
+test "a fitting needs one of the sizes, and each area exactly once" {
+  play(() => {
+    trial = open_trial(signed_in("admin"))
+    (ann, ratings) = (wearer_on(trial, "ann"), report("M").ratings)
+    for wrong in [
+      report("9XL"),
+      Report { size: "M", ratings: [ratings[0], ratings[1]] },
+      Report { size: "M", ratings: [ratings[0], ratings[0], ratings[2]] },
+      Report { size: "M", ratings: ratings + ratings },
+    ] {
+      expect ann.send(first_save(trial.revision_id, wrong)) fails e and e.kind is :invalid
+    }
+  })
+}
+
+test "strangers can't report on a revision, and nobody can on a draft" {
+  play(() => {
+    cutter = signed_in("admin")
+    trial = open_trial(cutter)
+    saving = first_save(trial.revision_id, report("M"))
+    expect anonymous().send(saving) fails e and e.kind is :signed_out
+    expect joined("mal").send(saving) fails e and e.kind is :not_found
+    expect cutter.send(saving) fails e and e.kind is :not_found
+
+    (ann, draft) = (wearer_on(trial, "ann"), cutter.send(Server.revisions.add(trial.id)))
+    expect ann.send(first_save(draft, report("M"))) fails e and e.kind is :not_found
+    expect saved_report(ann, draft) fails e and e.kind is :not_found
+  })
+}
+
+test "a closed revision's fittings can be read, but not changed or withdrawn" {
+  play(() => {
+    cutter = signed_in("admin")
+    trial = open_trial(cutter)
+    (ann, id) = (wearer_on(trial, "ann"), trial.revision_id)
+    _ = ann.send(first_save(id, report("M")))
+    helpers.set_open(cutter, id, false)
+    withdrawing = Server.fittings.withdraw(id, Seen.of(report("M")))
+    expect ann.send(withdrawing) fails e and e.message.contains("has been closed")
+    expect ann.send(Server.fittings.save(id, Edit.of(some(report("M")), some(report("L"))))) fails e
+      and e.message.contains("has been closed")
+    expect saved_report(ann, id) == report("M")
+
+    helpers.set_open(cutter, id, true)
+    ann.send(withdrawing)
+    expect saved_report(ann, id) is none
+  })
+}
+
+test "of two devices that send a first fitting at once, one is refused" {
+  play(() => {
+    trial = open_trial(signed_in("admin"))
+    (ann, reports) = (wearer_on(trial, "ann"), [report("M"), report("L")])
+    replies = tasks.map_index(2, i => ann.post_call(first_save(trial.revision_id, reports[i])))
+    expect replies.count(reply => reply.status() == 200) == 1
+    loser = if replies[0].status() == 200 { 1 } else { 0 }
+    expect saved_report(ann, trial.revision_id) == reports[1 - loser]
+    expect ann.send(Server.fittings.withdraw(trial.revision_id, Seen.of(reports[loser]))) fails e
+      and e.code == "changed_elsewhere"
+  })
+}
+
+test "a fitting that's sent again is saved, even if the server crashed or its disk failed" {
+  set_time_limit(3m)
+  play(() => {
+    trial = open_trial(signed_in("admin"))
+    ann = wearer_on(trial, "ann")
+    (same_call, saving) =
+      (ann.with_header("idempotency-key", "k1"), first_save(trial.revision_id, report("M")))
+    _ = simulate(() => same_call.post_call(saving))
+    expect same_call.send(saving) == report("M")
+    expect saved_report(ann, trial.revision_id) == report("M")
+  })
+}

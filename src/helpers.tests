@@ -83,3 +83,9 @@ pub fn first_save(revision_id: Str, first: Report) -> ExportCall<Report?> {
 pub fn saved_report(wearer: TestClient, revision_id: Str) -> Report? {
   wearer.send(Server.wearing.my_jacket(revision_id)).revision.report
 }
+
+pub fn open_next_revision(cutter: TestClient, trial: TestTrial) -> Text {
+  id = cutter.send(Server.revisions.add(trial.id))
+  set_open(cutter, id, true)
+  id
+}

@@ -72,5 +72,10 @@ export mutation delete(cutter: Staff, edit db: State, seen: Seen<ShownRevision>)
   }
 
   seen.check_unchanged(ShownRevision(id, saved))
+  remove_draft(edit db, id)
+}
+
+pub fn remove_draft(edit db: State, id: Str) {
+  if db.fitting_count(id) > 0 { panic("a draft has never been open, so nobody has worn it") }
   db.revisions.remove(id)
 }

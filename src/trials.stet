@@ -71,7 +71,7 @@ export mutation delete(cutter: Staff, edit db: State, seen: Seen<ShownTrial>) {
   }
 
   seen.check_unchanged(trial)
-  for revision in trial.revisions { db.revisions.remove(revision.id) }
+  for revision in trial.revisions { revisions.remove_draft(edit db, revision.id) }
   for key in db.wearers.all().under(trial.id).keys() { db.wearers.remove(key) }
   db.trials.remove(trial.id)
 }

@@ -1,5 +1,6 @@
 // The drawing of a jacket, whose parts take their colors from the areas on them.
-import ../../share/jacket { Zone }
+import ../../share/fit { Fit }
+import ../../share/jacket { Area, Zone }
 
 // `letter` is pinned on a part, so that the drawing doesn't depend on color alone.
 pub table Tone | letter: Str {
@@ -15,6 +16,19 @@ pub table Tone | letter: Str {
 
 // `label` is the part's tooltip, such as "Cuffs: Loose".
 pub data Mark { zone: Zone, tone: Tone, label: Text }
+
+pub table fit_tone(fit: Fit) -> Tone {
+  :tight => :tight
+  :right => :right
+  :loose => :loose
+}
+
+// Marks an area with one wearer's answer, if they've given it.
+pub fn fit_mark(area: Area, answer: Fit?) -> Mark {
+  given = answer
+    else return Mark { zone: area.zone, tone: :unknown, label: "{area.name}: Not rated" }
+  Mark { zone: area.zone, tone: fit_tone(given), label: "{area.name}: {given.label}" }
+}
 
 table Side | label: Str | hidden: List<Zone> {
   front    | "Front"    | [:upper_back, :lower_back, :undrawn]
@@ -98,3 +112,5 @@ view Part(zone: Zone, mark: Mark?) {
 pub view Swatch(tone: Tone, children: view()) {
   <span class="swatch tone-{tone.name}">children()</span>
 }
+
+pub view FitSwatch(fit: Fit) { <Swatch tone={fit_tone(fit)}>{fit.label}</Swatch> }

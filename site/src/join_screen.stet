@@ -13,6 +13,7 @@ pub view CodeForm(code: Str = "", is_primary: Bool = true) {
   <form
     class="card"
     on.submit={
+      // allow(unchecked-edit): The code comes from the link, and replaces nothing.
       await Server.wearing.join(form)
       form.reset()
       router.replace("/")

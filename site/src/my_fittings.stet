@@ -37,5 +37,26 @@ view TrialCard(trial: MyTrial) {
 }
 
 view RevisionRow(revision: MyRevision) {
-  <li>"Revision {revision.number}"</li>
+  <li>
+    <div>
+      <b>"Revision {revision.number}"</b>
+      <small>
+        if revision.report is some(report) {
+          "You wore size {report.size}."
+        } else {
+          "You haven't reported on this one."
+        }
+        if not revision.is_open { " It's closed." }
+      </small>
+    </div>
+    if revision.report is none and revision.is_open {
+      <a
+        class="button primary"
+        href="/fittings/{revision.id}/edit"
+        aria-label="Start a fitting of revision {revision.number}"
+      >
+        "Start a fitting"
+      </a>
+    }
+  </li>
 }

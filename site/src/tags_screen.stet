@@ -1,12 +1,16 @@
 // Tags to print and tie to a revision's jackets, so that wearers know just what they have on.
+import browser
 import icons { Icon }
 import ../../src/revisions
 import ../../src/trials
 import ./layout { BackLink, Shell }
-import ./wearers_panel { join_link }
 
 view TagsScreen(trial_id: Text, number: Int) at "/trials/{trial_id}/tags/{number}" in Shell {
   live trial = await Server.trials.one(trial_id)
+  var origin = ""
+
+  // The server may draw this screen first, and only the browser knows the address.
+  task read_origin { @origin = window.origin }
 
   <title>"Hang tags"</title>
   <BackLink href="/trials/{trial_id}">{@trial.details.name}</BackLink>
@@ -29,7 +33,7 @@ view TagsScreen(trial_id: Text, number: Int) at "/trials/{trial_id}/tags/{number
         </div>
         <p>"Stand, reach and crawl in it. Then tell us where it binds or hangs loose."</p>
         <p class="code">{@trial.code}</p>
-        <small>{join_link(@trial.code)}</small>
+        <small>"{@origin}/join/{@trial.code}"</small>
       </div>
     }
   </div>

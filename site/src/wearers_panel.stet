@@ -5,16 +5,15 @@ import widgets/dialog
 import widgets/toasts
 import ../../src/trials { ShownTrial }
 
-pub fn join_link(code: Str) -> Text { "{window.origin}/join/{code}" }
-
 pub view WearersPanel(trial: ShownTrial) {
   action copy_link() {
     skip if running
 
-    if await Clipboard.write(join_link(trial.code)) {
+    link = "{window.origin}/join/{trial.code}"
+    if await Clipboard.write(link) {
       toasts.show("The link has been copied.", kind: :success)
     } else {
-      toasts.show("This browser wouldn't copy {join_link(trial.code)}", kind: :error, duration: 0s)
+      toasts.show("This browser wouldn't copy {link}", kind: :error, duration: 0s)
     }
   }
 

@@ -1,0 +1,124 @@
+// The form that a firefighter fills in with the jacket on. It has a step for each movement, so that
+// they get down on the floor only once.
+import drafts
+import editing { Draft }
+import router
+import widgets/tabs
+import widgets/toasts
+import ../../share/fit { Movement, Rating, Report }
+import ../../src/fittings
+import ../../src/wearing { MyRevision }
+import ./fitting_steps { MovementStep, NotesStep, SizeStep }
+import ./layout { BackLink, Shell }
+
+table Step | label: Str | movement: Movement? {
+  size     | "Size"     | none
+  stand    | "Stand"    | some(:standing)
+  reach    | "Reach"    | some(:reaching)
+  crawl    | "Crawl"    | some(:crawling)
+  send     | "Send"     | none
+}
+
+view FittingFormScreen(id: Text) at "/fittings/{id}/edit" in Shell {
+  live jacket = await Server.wearing.my_jacket(id)
+
+  <title>"Fitting of {@jacket.trial.name}"</title>
+  <BackLink href="/">"My fittings"</BackLink>
+  <h1>"{@jacket.trial.name}, revision {@jacket.revision.number}"</h1>
+  if not @jacket.revision.is_open {
+    <p class="alert warning">"The cutter has closed this revision, so answers can't be saved."</p>
+  }
+
+  // Until the first fitting, the cutter may change the areas. The form then starts over.
+  <FittingForm
+    key={@jacket.revision.areas.map(area => area.name).join("\n")}
+    revision={@jacket.revision}
+    instructions={@jacket.trial.instructions}
+  />
+}
+
+view FittingForm(revision: MyRevision, instructions: Str) {
+  var draft = Draft.of(revision.report).preset((edit new) => if revision.report is none {
+    for area in revision.areas { new.ratings.add().area.set(area.name) }
+  })
+
+  var step = Step.size
+  var is_held_back = false
+
+  // Says what's still needed to finish a step, if anything is.
+  fn lack(checked: Step) -> Text? {
+    if checked == :size and @draft.size.value() is none {
+      return "Choose the size on the jacket's tag."
+    }
+
+    movement = try checked.movement
+    unrated = @draft.ratings.filter(rating => fitting_steps.answer(rating, movement) is none)
+    if unrated.is_empty() { return none }
+    "Still to rate: {unrated.map(rating => Text(rating.area.text())).join(", ")}."
+  }
+
+  // Stops early at any step that's unfinished.
+  fn go_to(wanted: Step) {
+    @step = Step.all.first_where(it => it == wanted or lack(it) is not none) else wanted
+    @is_held_back = @step != wanted
+  }
+
+  <form
+    class="wide-form"
+    edits={edit @draft}
+    key={revision.id}
+    on.submit={
+      if Step.all.get(Int(@step) + 1) is some(next) {
+        go_to(next)
+        if not @is_held_back { Window.focus("step-title") }
+      } else {
+        await Server.fittings.save(revision.id, form)
+        toasts.show("Thank you. Your fitting has been sent.", kind: :success)
+        router.push("/")
+      }
+    }
+  >
+    <drafts.Autosave name="fitting"/>
+    <tabs.Tabs
+      id="steps"
+      aria-label="Steps"
+      items={Step.all}
+      selected={@step}
+      on.select={go_to(value)}
+    >
+      view label(shown) { {shown.label} }
+    </tabs.Tabs>
+    <tabs.Panel id="steps">
+      if @step.movement is some(movement) {
+        <MovementStep
+          key={movement}
+          movement={movement}
+          areas={revision.areas}
+          ratings={edit @draft.ratings}
+        />
+      } else if @step == :size {
+        <SizeStep revision={revision} instructions={instructions} size={edit @draft.size}/>
+      } else {
+        <NotesStep areas={revision.areas} ratings={edit @draft.ratings}/>
+      }
+    </tabs.Panel>
+    if @is_held_back and lack(@step) is some(needed) {
+      <p class="alert warning" role="alert">{needed}</p>
+    }
+    <footer>
+      <button
+        type="button"
+        class="ghost"
+        on.click={
+          form.reset()
+          router.push("/")
+        }
+      >
+        "Discard"
+      </button>
+      <button class="primary">
+        if @step == :send { "Send my fitting" } else { "Next" }
+      </button>
+    </footer>
+  </form>
+}

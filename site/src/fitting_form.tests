@@ -1,0 +1,105 @@
+import test_tabs { BrowserTab, css }
+import server/scenarios { wait }
+import /share/jacket { Sheet }
+import /src/account { signed_in }
+import /src/helpers { open_trial, report, saved_report, small_sheet, wearer_on }
+import /src/main { play }
+
+with scenarios, test_tabs
+
+fn click_all(tab: BrowserTab, targets: [Str]) {
+  for target in targets { tab.click(target) }
+}
+
+const the_rest = "Everything else feels right"
+
+fn fill_in(tab: BrowserTab) {
+  click_all(tab, ["L", "Next", "Cuffs loose", "Shoulders loose", the_rest, "Next"])
+  click_all(tab, ["Shoulders tight", the_rest, "Next", "Waist loose", the_rest, "Next"])
+}
+
+test "each answer is saved under its own movement and area, whatever the network does" {
+  play(() => {
+    trial = open_trial(signed_in("admin"))
+    ann = wearer_on(trial, "ann")
+    tab = ann.open_tab("/")
+    tab.click("Start a fitting of revision 1")
+    fill_in(tab)
+    expect tab.name_of(css(".diagram svg"))
+      == "Front of the jacket. Shoulders: Tight. Cuffs: Loose. Waist: Loose"
+    tab.type("Note on Cuffs", "Covers my hands")
+    tab.set_network(each(:ok, :lost_request(1), :lost_reply(1)))
+    tab.click("Send my fitting")
+    wait(45s)
+
+    var expected = report("L", shoulders: "LTR", cuffs: "LRR", waist: "RRL")
+    expected.ratings[1].note = "Covers my hands"
+    expect saved_report(ann, trial.revision_id) == expected
+    expect not tab.is_visible("Send my fitting")
+  })
+}
+
+test "a step can't be skipped, and answers last through a reload" {
+  play(() => {
+    trial = open_trial(signed_in("admin"))
+    tab = wearer_on(trial, "ann").open_tab("/fittings/{trial.revision_id}/edit")
+    tab.click("Next")
+    expect tab.is_visible("Choose the size on the jacket's tag.")
+    click_all(tab, ["M", "Next", "Cuffs tight", "Send"])
+    expect tab.is_visible("Still to rate: Shoulders, Waist.")
+
+    wait(2s)
+    tab.reload()
+    expect tab.is_checked("M")
+    tab.click("Next")
+    expect tab.is_checked("Cuffs tight") and not tab.is_checked("Waist right")
+  })
+}
+
+test "a wearer is told if the revision closes while they're filling in the form" {
+  play(() => {
+    cutter = signed_in("admin")
+    trial = open_trial(cutter)
+    ann = wearer_on(trial, "ann")
+    tab = ann.open_tab("/fittings/{trial.revision_id}/edit")
+    fill_in(tab)
+    helpers.set_open(cutter, trial.revision_id, false)
+    tab.click("Send my fitting")
+    expect tab.has_text(css("form"), "Revision 1 has been closed")
+    expect saved_report(ann, trial.revision_id) is none
+  })
+}
+
+test "a form that was begun before the next revision opened is saved under the one that was worn" {
+  play(() => {
+    cutter = signed_in("admin")
+    trial = open_trial(cutter)
+    ann = wearer_on(trial, "ann")
+    tab = ann.open_tab("/fittings/{trial.revision_id}/edit")
+    fill_in(tab)
+    second = helpers.open_next_revision(cutter, trial)
+    wait(20s)
+    tab.click("Send my fitting")
+    expect saved_report(ann, trial.revision_id)?.size == "L" and saved_report(ann, second) is none
+  })
+}
+
+test "the form starts over if the cutter changes the areas" {
+  play(() => {
+    cutter = signed_in("admin")
+    trial = open_trial(cutter)
+    ann = wearer_on(trial, "ann")
+    tab = ann.open_tab("/fittings/{trial.revision_id}/edit")
+    fill_in(tab)
+    helpers.set_sheet(cutter, trial.revision_id, Sheet {
+      ..small_sheet(),
+      areas: [small_sheet().areas[2]],
+    })
+
+    wait(20s)
+    click_all(tab, ["M", "Next", "Waist tight", "Next", the_rest, "Next", the_rest, "Next"])
+    tab.click("Send my fitting")
+    expect saved_report(ann, trial.revision_id)
+      == Report { size: "M", ratings: [helpers.rating("Waist", "TRR")] }
+  })
+}

@@ -34,6 +34,10 @@ pub fn Rating.overall(self) -> Fit {
   if fits.has(:tight) { :tight } else if fits.has(:loose) { :loose } else { :right }
 }
 
+pub fn Report.rating_of(self, area: Str) -> Rating? {
+  @ratings.first_where(rating => rating.area == area)
+}
+
 // Whether this names one of the sheet's sizes, and rates just its areas, in their order.
 pub fn Report.follows(self, sheet: Sheet) -> Bool {
   sheet.sizes.has(@size)

@@ -7,6 +7,7 @@ import ./account_screen
 import ./fitting_form
 import ./home_screen
 import ./join_screen
+import ./my_fitting_screen
 import ./people_screen
 import ./reset_screens
 import ./sheet_screen

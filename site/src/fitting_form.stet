@@ -74,7 +74,7 @@ view FittingForm(revision: MyRevision, instructions: Str) {
       } else {
         await Server.fittings.save(revision.id, form)
         toasts.show("Thank you. Your fitting has been sent.", kind: :success)
-        router.push("/")
+        router.replace("/fittings/{revision.id}")
       }
     }
   >

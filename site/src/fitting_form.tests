@@ -103,3 +103,27 @@ test "the form starts over if the cutter changes the areas" {
       == Report { size: "M", ratings: [helpers.rating("Waist", "TRR")] }
   })
 }
+
+test "a wearer reads their fitting back, corrects it and withdraws it" {
+  play(() => {
+    trial = open_trial(signed_in("admin"))
+    ann = wearer_on(trial, "ann")
+    _ = ann.send(helpers.first_save(trial.revision_id, report("M", "LRT", cuffs: "RLR")))
+    tab = ann.open_tab("/")
+    tab.click("See my fitting of revision 1")
+    expect tab.texts(css("tbody .swatch")).chunks(4).map(row => row.join(" "))
+      == ["Loose Right Tight Tight", "Right Loose Right Loose", "Right Right Right Right"]
+    expect tab.count(
+      css(".zone-shoulders.tone-tight, .zone-cuffs.tone-loose, .zone-waist.tone-right")
+    ) == 3
+
+    click_all(tab, [
+      "Change my answers", "XL", "Crawl", "Shoulders right", "Next", "Send my fitting",
+    ])
+    expect tab.is_visible("You wore size XL.")
+    expect saved_report(ann, trial.revision_id) == report("XL", "LRR", cuffs: "RLR")
+
+    click_all(tab, ["Withdraw", "Withdraw it"])
+    expect tab.is_visible("Start a fitting of revision 1")
+  })
+}

@@ -49,7 +49,15 @@ view RevisionRow(revision: MyRevision) {
         if not revision.is_open { " It's closed." }
       </small>
     </div>
-    if revision.report is none and revision.is_open {
+    if revision.report is not none {
+      <a
+        class="button"
+        href="/fittings/{revision.id}"
+        aria-label="See my fitting of revision {revision.number}"
+      >
+        "See my fitting"
+      </a>
+    } else if revision.is_open {
       <a
         class="button primary"
         href="/fittings/{revision.id}/edit"

@@ -1,0 +1,1 @@
+.area-note q { display: block; font-weight: 400 }

@@ -1,9 +1,13 @@
+import calls { Edit, Seen }
 import server/access_test { Customer }
 import server/scenarios { anonymous }
 import server/two_worlds
 import ./account { joined, signed_in }
+import ./fittings
+import ./helpers { first_save, open_trial, report, wearer_on }
 import ./main { play }
 import ./people { invited }
+import ./wearing
 
 // This fails if a user can see or change what's another's, or use what's only for staff. It finds
 // each export by itself.
@@ -12,12 +16,13 @@ test "each route keeps users apart" with scenarios {
   access_test.run(play, set_up_users, [
     :shared("/_calls/account/join"),
     :shared("/_calls/reset/*"),
+    :shared_input("/_calls/wearing/join", "code"),  // A code works for whoever has it.
   ])
 }
 
 // The test above lets a `:shared` route send anything. This one plays a scene twice, changing only
 // a secret, and fails if any route then sends an outsider something different.
-test "only staff can tell what a member's email address is" with scenarios {
+test "only a cutter can tell what someone's email address is" with scenarios {
   set_time_limit(5m)
   two_worlds.run(play, worlds => {
     (admin, (bo, _)) = (signed_in("admin"), invited("bo"))
@@ -27,6 +32,22 @@ test "only staff can tell what a member's email address is" with scenarios {
       () => admin.post_call(Server.people.invite("Ann", "ann@example.com", :firefighter)),
       () => admin.post_call(Server.people.invite("Ann", "amy@example.com", :firefighter)),
     )
+  })
+}
+
+test "nothing tells a wearer that someone else on their trial has sent a fitting" with scenarios {
+  set_time_limit(5m)
+  two_worlds.run(play, worlds => {
+    trial = open_trial(signed_in("admin"))
+    (ann, bo, id) = (wearer_on(trial, "ann"), wearer_on(trial, "bo"), trial.revision_id)
+    _ = worlds.secretly(
+      owner: ann,
+      outsiders: [copy bo, anonymous()],
+      () => ann.post_call(first_save(id, report("XL", waist: "TTT"))),
+    )
+
+    _ = bo.send(first_save(id, report("XL")))
+    bo.send(Server.fittings.withdraw(id, Seen.of(report("XL"))))
   })
 }
 
@@ -43,6 +64,14 @@ fn set_up_users(name: Str) -> Customer {
   expect signed_out.post("/_calls/sign_out", "").status() == 204
   ((clerk, _), (leaver, leaver_id)) =
     (invited("clerk-{name}", :cutter), invited("left-{name}", :cutter))
+
+  trial = open_trial(admin, "Coat for {name}")
+  for is_open in [false, true] { helpers.set_open(admin, trial.revision_id, is_open) }
+  user.send(Server.wearing.join(trial.code))
+  var answers = report("M")
+  answers.ratings[0].note = "A note by {name}"
+  _ = user.send(first_save(trial.revision_id, answers))
+
   Customer {
     people: [user],
     staff: [copy admin, copy clerk],  // They may see every user's data.

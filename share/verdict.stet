@@ -1,0 +1,97 @@
+// Telling a flaw in the basic pattern from a flaw in certain sizes. Each list of tallies is for one
+// area, and runs from the smallest size to the largest.
+import ./tally { Complaint, Tally }
+
+// It takes this many sizes to tell a trend from a single size, unless the range has fewer.
+const sizes_to_compare = 3
+
+// How a complaint lies across the sizes. It's `undecided` if too few sizes have enough wearers.
+pub type Spread = every_size | large_end | small_end | one_size | scattered | undecided
+
+pub data Finding { complaint: Complaint, spread: Spread }
+
+// An area can have two findings, as when it's loose in the small sizes and tight in the large ones.
+pub type Verdict = too_few_wearers | fits | flawed(List<Finding>)
+
+pub fn judge(tallies: [Tally]) -> Verdict {
+  claim (result is :too_few_wearers) == every size in tallies { size.wearers() < 3 }
+
+  // A jacket that binds or hangs loose in some size is never passed as fitting.
+  claim (result is :flawed(_)) == any size in tallies { size.has(:tight) or size.has(:loose) }
+
+  if not tallies.any(size => size.has_enough()) { return :too_few_wearers }
+  var findings = List<Finding>()
+  if spread_of(tallies, :tight) is some(spread) {
+    findings.push(Finding { complaint: :tight, spread })
+  }
+
+  if spread_of(tallies, :loose) is some(spread) {
+    findings.push(Finding { complaint: :loose, spread })
+  }
+
+  if findings.is_empty() { :fits } else { :flawed(findings) }
+}
+
+// Returns none if no size has the complaint.
+fn spread_of(tallies: [Tally], complaint: Complaint) -> Spread? {
+  claim (result is none) == every size in tallies { not size.has(complaint) }
+
+  // The cutter is never sent to alter the basic pattern when that would spoil a size that fits.
+  claim if result == :every_size {
+    every size in tallies { size.wearers() < 3 or size.has(complaint) }
+  }
+
+  // Nor to alter one size when another has the same complaint.
+  claim if result == :one_size { tallies.count(size => size.has(complaint)) == 1 }
+
+  complaining = tallies.count(size => size.has(complaint))
+  if complaining == 0 { return none }
+
+  judged = tallies.filter(size => size.has_enough())
+  if judged.size < min(sizes_to_compare, tallies.size) { return :undecided }
+  if judged.all(size => size.has(complaint)) {
+    return if covers_both_halves(tallies) { :every_size } else { :undecided }
+  }
+
+  if grows_toward_last(judged, complaint) { return :large_end }
+  if grows_toward_last(judged.reversed(), complaint) { return :small_end }
+  if complaining == 1 { :one_size } else { :scattered }
+}
+
+// With only the large sizes worn, a flaw in all sizes looks just like one in the large ones. The
+// middle size of an odd number is in neither half.
+fn covers_both_halves(tallies: [Tally]) -> Bool {
+  half = tallies.size / 2
+  tallies[..half].any(size => size.has_enough())
+    and tallies[tallies.size - half..].any(size => size.has_enough())
+}
+
+// Whether the complaint begins at some size and holds from there to the last. One wearer moves a
+// share a long way, so a single dip is allowed, but a steady fall isn't. If only the last size has
+// the complaint, it takes a steady rise to tell that from a flaw in that one size.
+fn grows_toward_last(judged: [Tally], complaint: Complaint) -> Bool {
+  first = judged.find_where(size => size.has(complaint)) else return false
+  if judged.size < 3 or not judged[first..].all(size => size.has(complaint)) { return false }
+
+  last = judged.size - 1
+  (a, b, c) = (judged[last - 2], judged[last - 1], judged[last])
+  if first == last { rises(a, b, c, complaint) } else { not rises(c, b, a, complaint) }
+}
+
+fn rises(a: Tally, b: Tally, c: Tally, complaint: Complaint) -> Bool {
+  has_smaller_share(a, b, complaint) and has_smaller_share(b, c, complaint)
+}
+
+fn has_smaller_share(a: Tally, b: Tally, complaint: Complaint) -> Bool {
+  i128(a.count(complaint)) * b.wearers() < i128(b.count(complaint)) * a.wearers()
+}
+
+// Whatever is said in the sizes that have fewer than three wearers, the verdict is the same.
+pub proof fn thin_sizes_change_nothing(these: [Tally], those: [Tally]) {
+  require these.size == those.size
+  require every i in 0..these.size {
+    these[i] == those[i] or (these[i].wearers() < 3 and those[i].wearers() < 3)
+  }
+
+  claim judge(these) == judge(those)
+}

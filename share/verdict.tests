@@ -1,0 +1,70 @@
+// Each word is a size, with a letter for each wearer. A dot is a size that nobody has worn.
+fn sizes(text: Str) -> List<Tally> {
+  text.words().list().map(word => Tally {
+    tight: word.bytes.count(it => it == 'T'),
+    right: word.bytes.count(it => it == 'r'),
+    loose: word.bytes.count(it => it == 'L'),
+  })
+}
+
+fn tight(text: Str) -> Spread? { spread_of(sizes(text), :tight) }
+
+test "a complaint in every size is the basic pattern's, even with a slope or a gap" {
+  expect tight(each("TTT TTr TTrr", "TTrr TTr TTT", "TTT rr TTT . TTT", "TTT TTT")) == :every_size
+}
+
+test "a complaint that holds from some size onward grows toward that end" {
+  expect tight(each("rrr Trr TTr TTT", "rrr rrr TTT TTr", "rrr TTT . TTT r")) == :large_end
+  expect tight("TTT TTr rrr rrr") == :small_end
+}
+
+test "an end size is only part of a trend if the share rises steadily toward it" {
+  expect tight("rrr rrr Trr TTT") == :large_end
+  expect tight(each("rrr rrr rrr TTT", "rrr Trr Trr TTT", "TTT rrr rrr", "rrr TTT")) == :one_size
+
+  // More wearers complain in the middle size, but they're a smaller share of it.
+  expect tight("Trr TTrrrrr TTT") == :one_size
+}
+
+test "a complaint in one size belongs to that size" {
+  expect tight(each("rrr TTr Trr rrr", "rrr TTT TT rrr")) == :one_size
+}
+
+test "a complaint that skips sizes, or fades toward the end, follows no trend" {
+  expect tight(each("TTT rrr TTT", "rrr TTT TTT rrr", "rrr TTT TTTr TTrr", "TTT rrr TTT TTT"))
+    == :scattered
+}
+
+test "too few sizes, or only half of the range, can't place a complaint" {
+  expect tight(each("rr TTT rr", "TTT . TTT", "rrr TTT .", ". rr TTT TTT TTT", "TTT TTT TTT . ."))
+    == :undecided
+}
+
+test "sizes with fewer than three wearers neither make a complaint nor clear one" {
+  expect judge(sizes(each("", ". .", "TT TT TT", "rr rr rr"))) == :too_few_wearers
+  expect judge(sizes("rrr TTrrr TT")) == :fits
+}
+
+test "an area can be loose at one end and tight at the other" {
+  expect judge(sizes("LLL LLr rrr TTr TTT")) == :flawed([
+    Finding { complaint: :tight, spread: :large_end },
+    Finding { complaint: :loose, spread: :small_end },
+  ])
+}
+
+type Few = Int where 0 <= it <= 4
+
+test "reversing the range swaps the ends, and loose is judged as tight is" (
+  counts: List<(Few, Few, Few)>,
+) {
+  tallies = counts.map(it => Tally { tight: it.0, right: it.1, loose: it.2 })
+  mirrored = counts.reversed().map(it => Tally { loose: it.0, right: it.1, tight: it.2 })
+  found = spread_of(tallies, :tight)
+  expected: Spread? = match found {
+    some(:large_end) => :small_end
+    some(:small_end) => :large_end
+    else => found
+  }
+
+  expect spread_of(mirrored, :loose) == expected
+}

@@ -19,7 +19,7 @@ pub fn judge(tallies: [Tally]) -> Verdict {
   // A jacket that binds or hangs loose in some size is never passed as fitting.
   claim (result is :flawed(_)) == any size in tallies { size.has(:tight) or size.has(:loose) }
 
-  if not tallies.any(size => size.has_enough()) { return :too_few_wearers }
+  if with_enough(tallies).is_empty() { return :too_few_wearers }
   var findings = List<Finding>()
   if spread_of(tallies, :tight) is some(spread) {
     findings.push(Finding { complaint: :tight, spread })
@@ -31,6 +31,8 @@ pub fn judge(tallies: [Tally]) -> Verdict {
 
   if findings.is_empty() { :fits } else { :flawed(findings) }
 }
+
+fn with_enough(tallies: [Tally]) -> List<Tally> { tallies.filter(size => size.has_enough()) }
 
 // Returns none if no size has the complaint.
 fn spread_of(tallies: [Tally], complaint: Complaint) -> Spread? {
@@ -44,10 +46,10 @@ fn spread_of(tallies: [Tally], complaint: Complaint) -> Spread? {
   // Nor to alter one size when another has the same complaint.
   claim if result == :one_size { tallies.count(size => size.has(complaint)) == 1 }
 
-  complaining = tallies.count(size => size.has(complaint))
+  judged = with_enough(tallies)
+  complaining = judged.count(size => size.has(complaint))
   if complaining == 0 { return none }
 
-  judged = tallies.filter(size => size.has_enough())
   if judged.size < min(sizes_to_compare, tallies.size) { return :undecided }
   if judged.all(size => size.has(complaint)) {
     return if covers_both_halves(tallies) { :every_size } else { :undecided }
@@ -86,12 +88,30 @@ fn has_smaller_share(a: Tally, b: Tally, complaint: Complaint) -> Bool {
   i128(a.count(complaint)) * b.wearers() < i128(b.count(complaint)) * a.wearers()
 }
 
-// Whatever is said in the sizes that have fewer than three wearers, the verdict is the same.
-pub proof fn thin_sizes_change_nothing(these: [Tally], those: [Tally]) {
-  require these.size == those.size
-  require every i in 0..these.size {
+// ## Proofs
+
+spec fn differ_only_in_thin_sizes(these: [Tally], those: [Tally]) -> Bool {
+  these.size == those.size and every i in 0..these.size {
     these[i] == those[i] or (these[i].wearers() < 3 and those[i].wearers() < 3)
   }
+}
 
+// Whatever is said in the sizes that have fewer than three wearers, the verdict is the same.
+pub proof fn thin_sizes_change_nothing(these: [Tally], those: [Tally]) {
+  require differ_only_in_thin_sizes(these, those)
   claim judge(these) == judge(those)
+
+  same_sizes_are_judged(these, those)
+  prove covers_both_halves(these) == covers_both_halves(those)
+  prove spread_of(these, :tight) == spread_of(those, :tight)
+  prove spread_of(these, :loose) == spread_of(those, :loose)
+}
+
+proof fn same_sizes_are_judged(these: [Tally], those: [Tally]) {
+  require differ_only_in_thin_sizes(these, those)
+  claim identical(with_enough(these), with_enough(those))
+
+  if these.size > 0 {
+    same_sizes_are_judged(these[..these.size - 1], those[..those.size - 1])
+  }
 }

@@ -66,6 +66,12 @@ pub fn own_fitting(db: State, user: User, revision_id: Str) -> Fitting? {
   read_fitting(user, stored)
 }
 
+// All of a revision's fittings, each with its wearer's id.
+pub fn fittings_of(db: State, cutter: Staff, revision_id: Str) -> List<(Text, Fitting)> {
+  rows = db.fittings.all().under(revision_id).values()
+  rows.filter_map(row => read_fitting(User.of_staff(cutter), row).map(it => (Text(row.owner), it)))
+}
+
 // This is the only way that a query or a mutation can look inside a saved fitting.
 pub fn read_fitting(user: User, stored: Private<Fitting>) -> Fitting? {
   claim (result is not none) == (stored.owner == user.id or user.role >= Role.cutter.rank())

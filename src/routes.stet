@@ -6,6 +6,7 @@ import ./account_mail
 import ./fittings
 import ./people
 import ./reset
+import ./results
 import ./revisions
 import ./state { database }
 import ./trials
@@ -24,6 +25,7 @@ pub fn add(edit router: backend.Router) {
   fittings.add_routes(edit router)
   people.add_routes(edit router)
   reset.add_routes(edit router)
+  results.add_routes(edit router)
   revisions.add_routes(edit router)
   trials.add_routes(edit router)
   wearing.add_routes(edit router)

@@ -58,6 +58,8 @@ main { overflow-wrap: anywhere }
 .code { padding: 0.6rem; border-radius: var(--radius); background: var(--muted); font: 600 1.35rem ui-monospace, monospace; letter-spacing: 0.05em; text-align: center }
 .wearers { columns: 2; margin: 0; padding: 0; list-style: none; line-height: 1.8 }
 
+.legend { display: flex; flex-wrap: wrap; gap: 0.25rem 1rem; font-size: 0.8rem; color: var(--muted-foreground) }
+
 @media print {
   .unprinted, .back-link, .shell > header { display: none }
 }

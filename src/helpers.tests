@@ -89,3 +89,29 @@ pub fn open_next_revision(cutter: TestClient, trial: TestTrial) -> Text {
   set_open(cutter, id, true)
   id
 }
+
+// The shoulders are tight throughout, the cuffs are loose in S and M, and the waist is tight in M.
+// XL has only two wearers, whose answers would change all three verdicts if they counted.
+pub fn worn_trial(cutter: TestClient) -> TestTrial {
+  trial = open_trial(cutter)
+  var anns = report("S", "RTR", cuffs: "LLL")
+  anns.ratings[0].note = "Pulls at the seam"
+  for (name, answers) in [
+    ("ann", anns),
+    ("bo", report("S", "TTT", cuffs: "LRR")),
+    ("cy", report("S", "LLT", cuffs: "RRL", waist: "RRT")),
+    ("di", report("M", "RTT", cuffs: "LRR", waist: "TRR")),
+    ("ed", report("M", "RTR", cuffs: "LLR", waist: "TTT")),
+    ("flo", report("M", "RRR", cuffs: "LLT", waist: "RRT")),
+    ("gus", report("M", "LRR")),
+    ("hal", report("L", "RTR")),
+    ("ivy", report("L", "RRT", waist: "LRR")),
+    ("jo", report("L", "RRR")),
+    ("kim", report("XL", "RRR", cuffs: "LLL", waist: "TTT")),
+    ("lee", report("XL", "RRR", cuffs: "LLL", waist: "TTT")),
+  ] {
+    _ = wearer_on(trial, name).send(first_save(trial.revision_id, answers))
+  }
+
+  trial
+}

@@ -1,37 +1,11 @@
 import tasks
-import server/scenarios { TestClient }
+import server/scenarios
 import ../share/verdict { Finding }
 import ./account { signed_in }
-import ./helpers { TestTrial, first_save, open_trial, report, wearer_on }
+import ./helpers { first_save, open_trial, report, wearer_on, worn_trial }
 import ./main { play }
 
 with scenarios
-
-// The shoulders are tight throughout, the cuffs are loose in S and M, and the waist is tight in M.
-// XL has only two wearers, whose answers would change all three verdicts if they counted.
-pub fn worn_trial(cutter: TestClient) -> TestTrial {
-  trial = open_trial(cutter)
-  var anns = report("S", "RTR", cuffs: "LLL")
-  anns.ratings[0].note = "Pulls at the seam"
-  for (name, answers) in [
-    ("ann", anns),
-    ("bo", report("S", "TTT", cuffs: "LRR")),
-    ("cy", report("S", "LLT", cuffs: "RRL", waist: "RRT")),
-    ("di", report("M", "RTT", cuffs: "LRR", waist: "TRR")),
-    ("ed", report("M", "RTR", cuffs: "LLR", waist: "TTT")),
-    ("flo", report("M", "RRR", cuffs: "LLT", waist: "RRT")),
-    ("gus", report("M", "LRR")),
-    ("hal", report("L", "RTR")),
-    ("ivy", report("L", "RRT", waist: "LRR")),
-    ("jo", report("L", "RRR")),
-    ("kim", report("XL", "RRR", cuffs: "LLL", waist: "TTT")),
-    ("lee", report("XL", "RRR", cuffs: "LLL", waist: "TTT")),
-  ] {
-    _ = wearer_on(trial, name).send(first_save(trial.revision_id, answers))
-  }
-
-  trial
-}
 
 test "each area is counted by size and judged" {
   play(() => {

@@ -10,6 +10,7 @@ import ./join_screen
 import ./my_fitting_screen
 import ./people_screen
 import ./reset_screens
+import ./results_screen
 import ./sheet_screen
 import ./sign_in { SignInForm }
 import ./tags_screen

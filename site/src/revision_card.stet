@@ -34,6 +34,10 @@ view RevisionButtons(revision: ShownRevision) {
       <button class="primary" on.click={await Server.revisions.set_open(@decision.seen, true)}>
         "Open it for fittings"
       </button>
+    } else {
+      <a class="button" class.primary={revision.status == :open} href="/revisions/{revision.id}">
+        "See results"
+      </a>
     }
     <a class="button" href="/revisions/{revision.id}/sheet">"Edit sizes and areas"</a>
     <a class="button" href="/trials/{revision.trial_id}/tags/{revision.number}">"Hang tags"</a>

@@ -1,0 +1,42 @@
+// The jacket, colored by the verdicts on the whole range or by the wearers of one size.
+import widgets/tabs
+import ../../src/results { Results }
+import ./diagram { Diagram, Swatch }
+import ./wording
+
+pub view ResultsDiagram(shown: Results) {
+  var size: Text? = none
+  live position = shown.sizes.find_where(it => it.name == @size)
+  live choices: List<Text?> = [none] + shown.sizes.map(it => some(it.name))
+  live marks = shown.areas.map(result => match @position {
+    some(chosen) => wording.mark_for_size(result, chosen)
+    none => wording.mark_for_range(result, shown.sizes)
+  })
+
+  <div class="card stack">
+    <tabs.Tabs
+      id="sizes"
+      aria-label="Size to show"
+      items={@choices}
+      selected={@size}
+      on.select={@size = value}
+    >
+      view label(choice) { {choice else "All sizes"} }
+    </tabs.Tabs>
+    <tabs.Panel id="sizes"><Diagram marks={@marks}/></tabs.Panel>
+    <p class="legend">
+      if @position is none {
+        <Swatch tone={:tight}>"Tight throughout"</Swatch>
+        <Swatch tone={:partly_tight}>"Tight in some sizes"</Swatch>
+        <Swatch tone={:loose}>"Loose throughout"</Swatch>
+        <Swatch tone={:partly_loose}>"Loose in some sizes"</Swatch>
+      } else {
+        <Swatch tone={:tight}>"Tight"</Swatch>
+        <Swatch tone={:loose}>"Loose"</Swatch>
+      }
+      <Swatch tone={:mixed}>"Both"</Swatch>
+      <Swatch tone={:right}>"Fits"</Swatch>
+      <Swatch tone={:unknown}>"No verdict"</Swatch>
+    </p>
+  </div>
+}

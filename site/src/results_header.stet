@@ -1,0 +1,19 @@
+// The top of each screen about one revision's results.
+import ../../src/results { Results }
+import ./layout { BackLink }
+import ./revision_card { StatusBadge }
+
+pub view ResultsHeader(shown: Results) {
+  live revision = shown.revision
+  live wearers = shown.sizes.sum(size => size.wearers)
+
+  <title>"{shown.trial_name}, revision {@revision.number}"</title>
+  <BackLink href="/trials/{@revision.trial_id}">"All revisions"</BackLink>
+  <header>
+    <hgroup>
+      <h1>"{shown.trial_name}, revision {@revision.number}"</h1>
+      <p>"{@wearers.with_noun("wearer", "wearers")} counted. {@revision.sheet.changes}"</p>
+    </hgroup>
+    <StatusBadge status={@revision.status}/>
+  </header>
+}

@@ -1,0 +1,81 @@
+// A revision's verdicts, as a colored jacket and a list of what to alter.
+import locale
+import ../../share/tally { min_wearers }
+import ../../share/verdict { Finding }
+import ../../src/results { AreaResult, Results }
+import ./diagram { Swatch }
+import ./layout { Shell }
+import ./results_header { ResultsHeader }
+import ./results_diagram { ResultsDiagram }
+import ./wording
+
+view ResultsScreen(id: Text) at "/revisions/{id}" in Shell {
+  live shown = await Server.results.of_revision(id)
+
+  <ResultsHeader shown={@shown}/>
+  <ThinSizes shown={@shown}/>
+  <div class="halves">
+    <ResultsDiagram shown={@shown}/>
+    <Findings shown={@shown}/>
+  </div>
+}
+
+pub view ThinSizes(shown: Results) {
+  live thin = shown.sizes.filter(size => size.wearers < min_wearers)
+  live needed = locale.list(@thin.map(size => "{min_wearers - size.wearers} more in {size.name}"))
+
+  if not @thin.is_empty() {
+    <p class="alert warning">
+      if @thin.size < shown.sizes.size { "These verdicts are provisional. " }
+      "A size counts once it has three wearers, which takes {@needed}."
+    </p>
+  }
+}
+
+// Flaws in the basic pattern come first, since mending one changes every size.
+fn in_order_to_mend(areas: [AreaResult]) -> List<(AreaResult, Finding)> {
+  var listed = List<(AreaResult, Finding)>()
+  for result in areas {
+    :flawed(findings) = result.verdict else continue
+    for finding in findings { listed.push((result, finding)) }
+  }
+
+  listed.sorted_by(((_, finding)) => Int(finding.spread))
+}
+
+view Findings(shown: Results) {
+  live fitting = shown.areas.filter(it => it.verdict is :fits).map(it => Text(it.area.name))
+
+  <div class="card stack">
+    <h2>"What the fittings say"</h2>
+    if shown.areas.all(it => it.verdict is :too_few_wearers) {
+      <p class="empty">"There's no verdict yet, since no size has three wearers."</p>
+    }
+    <ul class="list findings">
+      for (result, finding) in in_order_to_mend(shown.areas)
+          key (result.area.name, finding.complaint.name) {
+        <li>
+          <div>
+            <Swatch tone={wording.finding_tone(finding.spread, finding.complaint)}>
+              <span>
+                <b>"{result.area.name}: "</b>
+                {wording.headline(finding, result.tallies, shown.sizes)}
+              </span>
+            </Swatch>
+            <small>{wording.advice(finding.spread, finding.complaint)}</small>
+          </div>
+          <span class="badge" class.primary={finding.spread == :every_size}>
+            {wording.cause(finding.spread)}
+          </span>
+        </li>
+      }
+      if not @fitting.is_empty() {
+        <li>
+          <Swatch tone={:right}>
+            <span><b>"{locale.list(@fitting)}: "</b>"No flaw found"</span>
+          </Swatch>
+        </li>
+      }
+    </ul>
+  </div>
+}

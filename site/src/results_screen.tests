@@ -1,0 +1,66 @@
+import test_tabs { BrowserTab, css }
+import server/scenarios { becomes_true }
+import /src/account { signed_in }
+import /src/helpers { first_save, open_trial, report, wearer_on, worn_trial }
+import /src/main { play }
+
+with scenarios, test_tabs
+
+// The colors of the shoulders, the cuffs and the waist.
+fn tones(tab: BrowserTab) -> List<Text> {
+  ["shoulders", "cuffs", "waist"].map(zone => {
+    classes = tab.attribute(css(".zone-{zone}"), "class") else ""
+    Text(classes.cut_text("tone-").1 else "")
+  })
+}
+
+test "the verdicts and the diagram leave out a size until its third wearer reports" {
+  play(() => {
+    cutter = signed_in("admin")
+    trial = worn_trial(cutter)
+    tab = cutter.open_tab("/trials/{trial.id}")
+    tab.click("See results")
+    expect tab.has_text(css("main header"), "12 wearers counted.")
+    expect tab.texts(css(".alert")) == [
+      "These verdicts are provisional. A size counts once it has three wearers, which takes 1 more in XL.",
+    ]
+    expect tab.texts(css(".findings .swatch")) == [
+      "Shoulders: Tight across every size judged",
+      "Cuffs: Grows loose toward the small end, in S and M",
+      "Waist: Tight in M only",
+    ]
+    expect tab.texts(css(".findings .badge")) == ["Basic pattern", "Grading", "Single size"]
+    expect tab.texts(css(".findings small"))[1] == "Take off more with each step down in size."
+    expect tones(tab) == ["tight", "partly_loose", "partly_tight"]
+    tab.click("S")
+    expect tones(tab) == ["tight", "loose", "right"]
+    tab.click("XL")
+    expect tones(tab) == ["unknown", "unknown", "unknown"]
+
+    _ = wearer_on(trial, "max").send(first_save(trial.revision_id, report("XL")))
+    expect becomes_true(20s, () => tab.count(css(".alert")) == 0)
+    expect tones(tab) == ["right", "loose", "tight"]
+    expect tab.texts(css(".findings .swatch")) == [
+      "Shoulders: Grows tight toward the small end, in S, M, and L",
+      "Cuffs: Loose in S, M, and XL, with no trend",
+      "Waist: Tight in M and XL, with no trend",
+    ]
+  })
+}
+
+test "one size's wearers can raise a complaint, but can't place it" {
+  play(() => {
+    cutter = signed_in("admin")
+    trial = open_trial(cutter)
+    tab = cutter.open_tab("/revisions/{trial.revision_id}")
+    for name in ["ann", "bo", "cy"] {
+      expect tab.is_visible("There's no verdict yet, since no size has three wearers.")
+      expect tones(tab) == ["unknown", "unknown", "unknown"]
+      _ = wearer_on(trial, name).send(first_save(trial.revision_id, report("L", waist: "TTT")))
+      tab.reload()
+    }
+
+    expect tab.texts(css(".findings .swatch"))
+      == ["Waist: Tight in L so far", "Shoulders and Cuffs: No flaw found"]
+  })
+}

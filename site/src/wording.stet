@@ -1,0 +1,87 @@
+// How a verdict is put into words and colors.
+import locale
+import ../../share/tally { Complaint, Tally }
+import ../../share/verdict { Finding, Spread }
+import ../../src/results { AreaResult, SizeCount }
+import ./diagram { Mark, Tone }
+
+pub table cause(spread: Spread) -> Str {
+  :every_size              => "Basic pattern"
+  :large_end or :small_end => "Grading"
+  :one_size                => "Single size"
+  :scattered               => "Several sizes"
+  :undecided               => "Too early to place"
+}
+
+pub table advice(spread: Spread, complaint: Complaint) -> Str {
+  :every_size | :tight => "Add ease to the basic pattern, and grade it again."
+  :every_size | :loose => "Take ease out of the basic pattern, and grade it again."
+  :large_end  | :tight => "Add more with each step up in size."
+  :large_end  | :loose => "Add less with each step up in size."
+  :small_end  | :tight => "Take off less with each step down in size."
+  :small_end  | :loose => "Take off more with each step down in size."
+  :one_size   | _      => "Check that size's pieces, and measure its sample."
+  :scattered  | _      => "Measure those samples before you change the pattern."
+  :undecided  | _      => "Find wearers for more of the range before you change anything."
+}
+
+// Only a flaw in the basic pattern gets the full color.
+pub table finding_tone(spread: Spread, complaint: Complaint) -> Tone {
+  :every_size | :tight => :tight
+  :every_size | :loose => :loose
+  _           | :tight => :partly_tight
+  _           | :loose => :partly_loose
+}
+
+pub fn headline(finding: Finding, tallies: [Tally], sizes: [SizeCount]) -> Text {
+  var names = List<Text>()
+  for i, size in sizes {
+    if tallies[i].has(finding.complaint) { names.push(size.name) }
+  }
+
+  (complaint, named) = (finding.complaint, locale.list(names))
+  match finding.spread {
+    :every_size if names.size == sizes.size => "{complaint.label} across every size"
+    :every_size => "{complaint.label} across every size judged"
+    :large_end => "Grows {complaint.name} toward the large end, in {named}"
+    :small_end => "Grows {complaint.name} toward the small end, in {named}"
+    :one_size => "{complaint.label} in {named} only"
+    :scattered => "{complaint.label} in {named}, with no trend"
+    :undecided => "{complaint.label} in {named} so far"
+  }
+}
+
+pub fn summary(result: AreaResult, sizes: [SizeCount]) -> (Tone, Text) {
+  match result.verdict {
+    :too_few_wearers => (:unknown, "No verdict yet")
+    :fits if result.tallies.all(size => size.has_enough()) => (:right, "Fits in every size")
+    :fits => (:right, "Fits in the sizes judged")
+    :flawed(findings) => (
+      if findings is [only] { finding_tone(only.spread, only.complaint) } else { :mixed },
+      findings.map(finding => headline(finding, result.tallies, sizes)).join(". "),
+    )
+  }
+}
+
+pub fn mark_for_range(result: AreaResult, sizes: [SizeCount]) -> Mark {
+  (tone, words) = summary(result, sizes)
+  Mark { zone: result.area.zone, tone, label: "{result.area.name}: {words}" }
+}
+
+pub fn mark_for_size(result: AreaResult, position: Int) -> Mark {
+  counted = result.tallies[position]
+  tone = size_tone(counted.has_enough(), counted.has(:tight), counted.has(:loose))
+  Mark { zone: result.area.zone, tone, label: "{result.area.name}: {counts(counted)}" }
+}
+
+table size_tone(has_enough: Bool, is_tight: Bool, is_loose: Bool) -> Tone {
+  false | _     | _     => :unknown
+  true  | true  | true  => :mixed
+  true  | true  | false => :tight
+  true  | false | true  => :loose
+  true  | false | false => :right
+}
+
+pub fn counts(counted: Tally) -> Text {
+  "{counted.tight} tight, {counted.right} right, {counted.loose} loose"
+}

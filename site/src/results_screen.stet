@@ -3,6 +3,7 @@ import locale
 import ../../share/tally { min_wearers }
 import ../../share/verdict { Finding }
 import ../../src/results { AreaResult, Results }
+import ./chart { Chart, ChartLegend }
 import ./diagram { Swatch }
 import ./layout { Shell }
 import ./results_header { ResultsHeader }
@@ -18,6 +19,23 @@ view ResultsScreen(id: Text) at "/revisions/{id}" in Shell {
     <ResultsDiagram shown={@shown}/>
     <Findings shown={@shown}/>
   </div>
+  <section>
+    <h2>"Every area across the sizes"</h2>
+    <ChartLegend/>
+    <div class="cards charts">
+      for result in @shown.areas key result.area.name { <AreaCard result={result} shown={@shown}/> }
+    </div>
+  </section>
+}
+
+view AreaCard(result: AreaResult, shown: Results) {
+  live summary = wording.summary(result, shown.sizes)
+
+  <article class="card stack">
+    <h3>{result.area.name}</h3>
+    <Chart label="{result.area.name} by size" sizes={shown.sizes} tallies={result.tallies}/>
+    <Swatch tone={@summary.0}>{@summary.1}</Swatch>
+  </article>
 }
 
 pub view ThinSizes(shown: Results) {

@@ -1,0 +1,14 @@
+.chart { display: flex; overflow-x: auto }
+.column { flex: 1 0 1.9rem; display: grid; gap: 0.3rem; text-align: center; font-size: 0.75rem; align-content: start }
+
+.bar { position: relative; display: flex; flex-direction: column; height: 8rem; margin-inline: 3px; border-radius: 4px; background: var(--muted); print-color-adjust: exact }
+.bar::before { content: ""; position: absolute; inset: 50% -3px auto; border-top: 1px dashed var(--seam); opacity: 0.6 }
+
+.segment { display: grid; min-height: 0; overflow: hidden; place-content: start center; line-height: 1.6; background: var(--tone); font-weight: 600 }
+.segment:first-child { border-start-start-radius: 4px; border-start-end-radius: 4px }
+.segment:last-child { border-end-start-radius: 4px; border-end-end-radius: 4px }
+.segment:not(.tone-right) { color: light-dark(white, black) }
+.segment.tone-tight { align-content: end }
+
+.thin .segment.segment { color: var(--foreground); background: repeating-linear-gradient(135deg, color-mix(in srgb, var(--tone) 40%, var(--card)) 0 4px, var(--muted) 4px 8px) }
+.thin b { color: var(--muted-foreground); font-weight: 400 }

@@ -1,0 +1,49 @@
+// One area across the sizes. Tight wearers stack up from the bottom of each bar and loose ones down
+// from its top, so either is a complaint once it reaches the line across the middle.
+import ../../share/tally { Tally }
+import ../../src/results { SizeCount }
+import ./diagram { Swatch, Tone }
+import ./wording
+
+pub view Chart(label: Str, sizes: List<SizeCount>, tallies: List<Tally>) {
+  <div class="chart" role="group" aria-label={label}>
+    for i, size in sizes { <Column size={size.name} counted={tallies[i]}/> }
+  </div>
+}
+
+view Column(size: Str, counted: Tally) {
+  live caveat = if counted.has_enough() { "" } else { ", too few to count" }
+  live description = "{size}: {wording.counts(counted)}{@caveat}"
+
+  <div
+    class="column"
+    class.thin={not counted.has_enough()}
+    role="img"
+    aria-label={@description}
+    data-tip={@description}
+  >
+    <div class="bar">
+      <Segment tone={:loose} count={counted.loose} total={counted.wearers()}/>
+      <Segment tone={:right} count={counted.right} total={counted.wearers()}/>
+      <Segment tone={:tight} count={counted.tight} total={counted.wearers()}/>
+    </div>
+    <b>{size}</b>
+  </div>
+}
+
+view Segment(tone: Tone, count: Int, total: Int) {
+  if count > 0 {
+    <span class="segment tone-{tone.name}" style.height="{F64(count) * 100.0 / F64(total)}%">
+      "{count}"
+    </span>
+  }
+}
+
+pub view ChartLegend() {
+  <p class="legend">
+    <Swatch tone={:tight}>"Tight"</Swatch>
+    <Swatch tone={:right}>"Right"</Swatch>
+    <Swatch tone={:loose}>"Loose"</Swatch>
+    <span>"The dashed line is half of a size's wearers. A faded bar has fewer than three."</span>
+  </p>
+}

@@ -23,7 +23,7 @@
 .tone-mixed { --tone: light-dark(#9560c4, #b088dc) }
 
 .shell > header { border-block-end: 6px solid transparent; background: linear-gradient(var(--card), var(--card)) padding-box, var(--trim) bottom / 100% 6px no-repeat border-box }
-.wide-form { max-width: none }
+.wide-form, .alert, .legend { max-width: none }
 
 .sign-in { width: 100%; max-width: 24rem; margin-inline: auto }
 .signed-out { visibility: hidden }

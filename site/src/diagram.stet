@@ -8,9 +8,9 @@ pub table Tone | letter: Str {
   unknown      | "?"
   right        | "✓"
   tight        | "T"
-  partly_tight | "t"
+  partly_tight | "T"
   loose        | "L"
-  partly_loose | "l"
+  partly_loose | "L"
   mixed        | "TL"
 }
 
@@ -99,7 +99,7 @@ view Jacket(side: Side, marks: List<Mark>) {
 view Part(zone: Zone, mark: Mark?) {
   <g class="part zone-{zone.name} tone-{mark?.tone.name else "none"}" data-tip={mark?.label}>
     <path d={outline(zone)}/>
-    <path d={outline(zone)} transform="translate(0.3) scale(-1 1)"/>
+    <path d={outline(zone)} transform="translate(1) scale(-1 1)"/>
     if mark is some(marked) and marked.tone != :listed {
       (x, y) = pin_position(zone)
       <circle cx={x} cy={y} r="7.5"/>

@@ -24,7 +24,7 @@ view FittingFormScreen(id: Text) at "/fittings/{id}/edit" in Shell {
 
   <title>"Fitting of {@jacket.trial.name}"</title>
   <BackLink href="/">"My fittings"</BackLink>
-  <h1>"{@jacket.trial.name}, revision {@jacket.revision.number}"</h1>
+  <header><h1>"{@jacket.trial.name}, revision {@jacket.revision.number}"</h1></header>
   if not @jacket.revision.is_open {
     <p class="alert warning">"The cutter has closed this revision, so answers can't be saved."</p>
   }
@@ -106,16 +106,6 @@ view FittingForm(revision: MyRevision, instructions: Str) {
       <p class="alert warning" role="alert">{needed}</p>
     }
     <footer>
-      <button
-        type="button"
-        class="ghost"
-        on.click={
-          form.reset()
-          router.push("/")
-        }
-      >
-        "Discard"
-      </button>
       <button class="primary">
         if @step == :send { "Send my fitting" } else { "Next" }
       </button>

@@ -39,7 +39,7 @@ test "each answer is saved under its own movement and area, whatever the network
   })
 }
 
-test "a step can't be skipped, and answers last through a reload" {
+test "a step can't be skipped, and answers last through a reload until they're discarded" {
   play(() => {
     trial = open_trial(signed_in("admin"))
     tab = wearer_on(trial, "ann").open_tab("/fittings/{trial.revision_id}/edit")
@@ -53,6 +53,9 @@ test "a step can't be skipped, and answers last through a reload" {
     expect tab.is_checked("M")
     tab.click("Next")
     expect tab.is_checked("Cuffs tight") and not tab.is_checked("Waist right")
+
+    click_all(tab, ["Discard", "Size"])
+    expect not tab.is_checked("M")
   })
 }
 

@@ -54,7 +54,7 @@ pub view MovementStep(movement: Movement, areas: List<Area>, edit ratings: Draft
   }
 
   <div class="halves">
-    <div class="stack">
+    <div class="stack ratings">
       <hgroup>
         <h2 id="step-title" tabindex="-1">{movement.label}</h2><p>{prompt(movement)}</p>
       </hgroup>

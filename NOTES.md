@@ -39,3 +39,5 @@ Verdicts:
 - A cutter or an admin can't join a trial as a wearer.
 - Replacing a trial's code stops the old one working. Those who have joined stay on.
 - Wearers aren't told what changed in a revision, since that could sway their ratings.
+- A cutter can set a fitting aside, even after its revision closes, with a reason that its wearer sees. It stays out of the results, however its wearer changes or resends it, until a cutter counts it again.
+- The fittings of someone who is disabled, or is made a cutter, still count.

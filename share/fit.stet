@@ -17,6 +17,10 @@ pub data Rating { key area: AreaName, standing: Fit, reaching: Fit, crawling: Fi
 
 pub data Report { size: SizeName, ratings: List<Rating> }
 
+// Why a cutter has left a fitting out of the results.
+pub type Reason = Text
+  where not it.is_blank() and it.char_count() <= 200, "Give a reason, in up to 200 characters."
+
 pub fn Rating.during(self, movement: Movement) -> Fit {
   match movement {
     :standing => @standing

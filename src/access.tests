@@ -76,9 +76,9 @@ fn set_up_users(name: Str) -> Customer {
     people: [user],
     staff: [copy admin, copy clerk],  // They may see every user's data.
     staff_only: [
-      "/_calls/people/*", "/_calls/results/*", "/_calls/revisions/*", "/_calls/trials/create",
-      "/_calls/trials/one", "/_calls/trials/update", "/_calls/trials/replace_code",
-      "/_calls/trials/delete",
+      "/_calls/people/*", "/_calls/results/*", "/_calls/review/*", "/_calls/revisions/*",
+      "/_calls/trials/create", "/_calls/trials/one", "/_calls/trials/update",
+      "/_calls/trials/replace_code", "/_calls/trials/delete",
     ],
     refused: [(signed_out, "/_calls/account/my_name"), (clerk, only_for_admins)],
     leavers: [(leaver, admin.new_call(Server.people.set_disabled(leaver_id, true)))],

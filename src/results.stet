@@ -22,7 +22,10 @@ pub data Results {
 export query of_revision(cutter: Staff, db: State, id: Text) -> Results {
   revision = access.revision(db, cutter, id)
   sheet = revision.sheet
-  reports = access.fittings_of(db, cutter, id).map(((_, fitting)) => fitting.report)
+  reports = access.fittings_of(db, cutter, id)
+    .filter(((wearer_id, _)) => not db.set_aside.has((id, wearer_id)))
+    .map(((_, fitting)) => fitting.report)
+
   var areas = List<AreaResult>()
   for position, area in sheet.areas {
     tallies = sheet.sizes.map(size => tally.of_size(reports, size, position))

@@ -7,6 +7,7 @@ import ./fittings
 import ./people
 import ./reset
 import ./results
+import ./review
 import ./revisions
 import ./state { database }
 import ./trials
@@ -26,6 +27,7 @@ pub fn add(edit router: backend.Router) {
   people.add_routes(edit router)
   reset.add_routes(edit router)
   results.add_routes(edit router)
+  review.add_routes(edit router)
   revisions.add_routes(edit router)
   trials.add_routes(edit router)
   wearing.add_routes(edit router)

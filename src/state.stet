@@ -4,7 +4,7 @@ import server/members
 import server/private_rows { Private }
 import server/saved_state
 import server/store
-import ../share/fit { Report }
+import ../share/fit { Reason, Report }
 import ../share/jacket { Sheet, Status, TrialDetails }
 import ./roles { Role }
 
@@ -49,6 +49,9 @@ pub type State {
 
   // By the revision's id and the wearer's, so nobody can have two fittings of one revision.
   pub fittings: store.Table<(Text, Text), Private<Fitting>> = store.Table(),
+
+  // By the same key. A row outlasts a withdrawal, so that sending a fitting afresh can't undo it.
+  pub set_aside: store.Table<(Text, Text), Reason> = store.Table(),
 }
 
 pub State is store.Tables
@@ -76,7 +79,7 @@ pub State is saved_state.Stored {
   // nothing is saved.
   fn rules(before: State, after: State, edit tx: saved_state.Tx) {
     // A new table won't compile until it's listed here. Give it a rule, or write `name: _`.
-    State { names, trials, revisions, wearers, fittings } = after
+    State { names, trials, revisions, wearers, fittings, set_aside } = after
     is_cutter = tx.role >= Role.cutter.rank()
 
     only_own_name = names.all_changes(before.names, (member_id, _, _) => member_id == tx.user_id)
@@ -87,6 +90,11 @@ pub State is saved_state.Stored {
     kept_trials =
       tx.keeps_rule("only a cutter changes a trial or a revision", is_cutter or same_trials)
     proved require kept_trials
+
+    same_set_aside = set_aside.all_changes(before.set_aside, (_, _, _) => false)
+    kept_set_aside =
+      tx.keeps_rule("only a cutter says which fittings count", is_cutter or same_set_aside)
+    proved require kept_set_aside
 
     only_oneself = wearers.all_changes(before.wearers, (key, _, joined_at) => {
       key.1 == tx.user_id or (is_cutter and joined_at is none)

@@ -100,3 +100,12 @@ test "a revision that has a fitting stays as it was worn" {
   expect not is_allowed("cat", cutter, current => current.revisions.put("first", changed))
   expect not is_allowed("cat", cutter, current => current.revisions.remove("first"))
 }
+
+test "only a cutter says which fittings count" {
+  expect is_allowed(
+    "cat",
+    Role.cutter.rank(),
+    current => current.set_aside.put(("first", "ann"), "No liner"),
+  )
+  expect not is_allowed("bo", current => current.set_aside.put(("first", "ann"), "No liner"))
+}

@@ -1,7 +1,7 @@
 // How a firefighter joins a trial, and what they see of it.
 import calls
 import server/backend { Tx, User }
-import ../share/fit { Report }
+import ../share/fit { Reason, Report }
 import ../share/jacket { Area, SizeName, TrialDetails }
 import ./access
 import ./state { Revision, State }
@@ -14,6 +14,7 @@ pub data MyRevision {
   areas: List<Area>,
   is_open: Bool,
   report: Report?,
+  set_aside: Reason?,
 }
 
 pub data MyTrial { key id: Text, details: TrialDetails, revisions: List<MyRevision> }
@@ -28,6 +29,7 @@ fn shown(db: State, user: User, id: Str, revision: Revision) -> MyRevision {
     areas: revision.sheet.areas,
     is_open: revision.status == :open,
     report: access.own_fitting(db, user, id)?.report,
+    set_aside: db.set_aside.get((id, user.id)),
   }
 }
 

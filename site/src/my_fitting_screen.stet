@@ -31,6 +31,9 @@ view MyFittingScreen(id: Text) at "/fittings/{id}" in Shell {
       <a class="button primary" href="/fittings/{id}/edit">"Change my answers"</a>
     }
   </header>
+  if @revision.set_aside is some(reason) {
+    <p class="alert warning">"The cutter has left this fitting out of the results: {reason}"</p>
+  }
   if @revision.report is some(report) { <ReportView report={report} areas={@revision.areas}/> }
 }
 

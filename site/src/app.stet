@@ -11,9 +11,11 @@ import ./my_fitting_screen
 import ./people_screen
 import ./reset_screens
 import ./results_screen
+import ./review_screen
 import ./sheet_screen
 import ./sign_in { SignInForm }
 import ./tags_screen
+import ./their_fitting_screen
 import ./trial_screen
 
 // The page's settings, which an ordinary app leaves as they are.

@@ -3,7 +3,7 @@ import ../../src/results { Results }
 import ./layout { BackLink }
 import ./revision_card { StatusBadge }
 
-pub view ResultsHeader(shown: Results) {
+pub view ResultsHeader(shown: Results, is_on_fittings: Bool = false) {
   live revision = shown.revision
   live wearers = shown.sizes.sum(size => size.wearers)
 
@@ -15,5 +15,13 @@ pub view ResultsHeader(shown: Results) {
       <p>"{@wearers.with_noun("wearer", "wearers")} counted. {@revision.sheet.changes}"</p>
     </hgroup>
     <StatusBadge status={@revision.status}/>
+    <nav class="segmented" aria-label="Results">
+      <a href="/revisions/{@revision.id}" aria-current={if not is_on_fittings { "page" }}>
+        "Verdicts"
+      </a>
+      <a href="/revisions/{@revision.id}/fittings" aria-current={if is_on_fittings { "page" }}>
+        "Fittings"
+      </a>
+    </nav>
   </header>
 }

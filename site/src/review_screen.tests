@@ -1,0 +1,45 @@
+import test_tabs { css }
+import server/scenarios
+import /src/account { signed_in }
+import /src/helpers { worn_trial }
+import /src/main { play }
+
+with scenarios, test_tabs
+
+test "the table and the spreadsheet have every fitting" {
+  play(() => {
+    cutter = signed_in("admin")
+    tab = cutter.open_tab("/revisions/{worn_trial(cutter).revision_id}")
+    tab.click("Fittings")
+    expect tab.texts(css(".row-link")).join(" ") == "ann bo cy di ed flo gus hal ivy jo kim lee"
+    expect tab.texts(css("tbody .swatch"))[6..9] == ["Tight", "Loose", "Tight"]
+
+    tab.click("Download CSV")
+    text = tab.downloads()[0].text().replace(`"`, "")
+    expect text.lines().size == 1 + 12 * 3
+    expect text.lines().has("ann,S,Shoulders,right,tight,right,tight,Pulls at the seam,")
+    expect text.lines().has("cy,S,Cuffs,right,right,loose,loose,,")
+  })
+}
+
+test "setting a fitting aside changes the verdicts, and tells its wearer why" {
+  play(() => {
+    cutter = signed_in("admin")
+    trial = worn_trial(cutter)
+    tab = cutter.open_tab("/revisions/{trial.revision_id}/fittings")
+    tab.click("bo")
+    expect tab.texts(css("h1")) == ["bo in size S"]
+    tab.type("Reason", "No liner")
+    tab.click("Set it aside")
+    expect signed_in("bo")
+      .open_tab("/fittings/{trial.revision_id}")
+      .has_text(css(".alert"), "No liner")
+
+    tab.click("All fittings")
+    expect tab.texts(css("tbody .badge")) == ["Set aside"]
+    tab.click("Verdicts")
+    expect tab.texts(css(".findings .swatch"))[0] == "Shoulders: Tight in M and L so far"
+    for target in ["Fittings", "bo", "Count it again", "All fittings"] { tab.click(target) }
+    expect tab.has_text(css("main header"), "12 wearers counted.")
+  })
+}

@@ -4,6 +4,7 @@ import calls { CallError }
 import site
 import ./layout { Layout }
 import ./account_screen
+import ./area_screen
 import ./fitting_form
 import ./home_screen
 import ./join_screen

@@ -1,4 +1,5 @@
 // A revision's verdicts, as a colored jacket and a list of what to alter.
+import icons { Icon }
 import locale
 import ../../share/tally { min_wearers }
 import ../../share/verdict { Finding }
@@ -23,19 +24,21 @@ view ResultsScreen(id: Text) at "/revisions/{id}" in Shell {
     <h2>"Every area across the sizes"</h2>
     <ChartLegend/>
     <div class="cards charts">
-      for result in @shown.areas key result.area.name { <AreaCard result={result} shown={@shown}/> }
+      for i, result in @shown.areas key result.area.name {
+        <AreaCard position={i} result={result} shown={@shown}/>
+      }
     </div>
   </section>
 }
 
-view AreaCard(result: AreaResult, shown: Results) {
+view AreaCard(position: Int, result: AreaResult, shown: Results) {
   live summary = wording.summary(result, shown.sizes)
 
-  <article class="card stack">
-    <h3>{result.area.name}</h3>
+  <a class="card stack tile" href="/revisions/{shown.revision.id}/areas/{position}">
+    <h3 class="row">{result.area.name}<Icon name={icons.chevron_right} class="end muted"/></h3>
     <Chart label="{result.area.name} by size" sizes={shown.sizes} tallies={result.tallies}/>
     <Swatch tone={@summary.0}>{@summary.1}</Swatch>
-  </article>
+  </a>
 }
 
 pub view ThinSizes(shown: Results) {

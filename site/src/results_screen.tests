@@ -90,3 +90,26 @@ test "each bar shows one size's wearers, in proportion" {
     expect tab.attribute(css("{cuffs_in_m} .tone-tight"), "style")?.contains("25") == true
   })
 }
+
+test "an area's screen splits it by movement, and leaves out what's set aside" {
+  play(() => {
+    cutter = signed_in("admin")
+    tab = cutter.open_tab("/revisions/{worn_trial(cutter).revision_id}")
+    tab.click(css(".charts > :first-child"))
+    expect tab.texts(css(".charts h2")) == ["Counted as", "Standing", "Reaching", "Crawling"]
+    expect [1, 2, 3, 4].map(chart => bars(tab, chart)[0]) == [
+      "S: 3 tight, 0 right, 0 loose",
+      "S: 1 tight, 1 right, 1 loose",
+      "S: 2 tight, 0 right, 1 loose",
+      "S: 2 tight, 1 right, 0 loose",
+    ]
+    expect tab.texts(css("q")) == ["Pulls at the seam"]
+
+    tab.click("ann, size S")
+    tab.type("Reason", "No liner")
+    tab.click("Set it aside")
+    tab.back()
+    expect tab.is_visible("Nobody has left a note about this area.")
+    expect bars(tab, 3)[0] == "S: 1 tight, 0 right, 1 loose, too few to count"
+  })
+}

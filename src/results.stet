@@ -1,5 +1,5 @@
 // What a revision's fittings add up to. Only cutters see this.
-import server/backend { Staff }
+import server/backend { Staff, User }
 import ../share/jacket { Area }
 import ../share/tally { Tally }
 import ../share/verdict { Verdict }
@@ -15,6 +15,7 @@ pub data SizeCount { key name: Text, wearers: Int }
 pub data Results {
   trial_name: Text,
   revision: ShownRevision,
+  is_worn: Bool,  // This counts fittings that are set aside too.
   sizes: List<SizeCount>,
   areas: List<AreaResult>,
 }
@@ -35,10 +36,16 @@ export query of_revision(cutter: Staff, db: State, id: Text) -> Results {
   Results {
     trial_name: access.trial(db, cutter, revision.trial_id).details.name,
     revision: ShownRevision(id, revision),
+    is_worn: db.fitting_count(id) > 0,
     sizes: sheet.sizes.map(name => SizeCount {
       name,
       wearers: reports.count(it => it.size == name),
     }),
     areas,
   }
+}
+
+// The results of each of a trial's revisions, oldest first.
+export query of_trial(cutter: Staff, db: State, id: Text) -> List<Results> {
+  access.revisions_of(db, User.of_staff(cutter), id).map(((key, _)) => of_revision(cutter, db, key))
 }

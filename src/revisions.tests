@@ -65,12 +65,12 @@ test "a cutter opens, closes and reopens a revision, and deletes the next draft"
     expect not tab.is_visible("Delete draft") and not tab.is_visible("New revision")
     tab.click("Open it for fittings")
     tab.click("Close to fittings")
-    expect tab.texts(css("article .badge")) == ["Closed"]
+    expect tab.texts(css("article .stage")) == ["Closed"]
     tab.click("Reopen")
 
     _ = cutter.send(Server.revisions.add(trial.id))
     tab.reload()
-    expect tab.texts(css("article .badge")) == ["Draft", "Open for fittings"]
+    expect tab.texts(css("article .stage")) == ["Draft", "Open for fittings"]
     tab.click("Delete draft")
     tab.click("Delete")
     expect tab.texts(css("article h2")) == ["Revision 1"]

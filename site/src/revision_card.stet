@@ -2,31 +2,54 @@
 import calls
 import widgets/dialog
 import ../../share/jacket { Status }
+import ../../share/tally { min_wearers }
+import ../../src/results { Results, SizeCount }
 import ../../src/revisions { ShownRevision }
+import ./diagram { Diagram }
+import ./wording
 
-pub view RevisionCard(revision: ShownRevision) {
-  live sheet = revision.sheet
+pub view RevisionCard(shown: Results) {
+  live revision = shown.revision
+  live sheet = @revision.sheet
 
-  <article class="card stack" aria-label="Revision {revision.number}">
-    <div class="row">
-      <h2>"Revision {revision.number}"</h2><StatusBadge status={revision.status}/>
+  <article class="card stack" aria-label="Revision {@revision.number}">
+    <div class="summary">
+      <div class="stack">
+        <div class="row">
+          <h2>"Revision {@revision.number}"</h2><StatusBadge status={@revision.status}/>
+        </div>
+        if not @sheet.changes.is_blank() { <p class="written">{@sheet.changes}</p> }
+        <dl class="facts">
+          <dt>"Sizes"</dt><dd>{@sheet.sizes.join(", ")}</dd>
+          <dt>"Areas"</dt><dd>{@sheet.areas.map(area => area.name).join(", ")}</dd>
+          if @revision.status != :draft {
+            <dt>"Wearers"</dt><dd><WearerCounts sizes={shown.sizes}/></dd>
+          }
+        </dl>
+      </div>
+      <Diagram marks={shown.areas.map(result => wording.mark_for_range(result, shown.sizes))}/>
     </div>
-    if not @sheet.changes.is_blank() { <p class="written">{@sheet.changes}</p> }
-    <dl class="facts">
-      <dt>"Sizes"</dt><dd>{@sheet.sizes.join(", ")}</dd>
-      <dt>"Areas"</dt><dd>{@sheet.areas.map(area => area.name).join(", ")}</dd>
-    </dl>
-    <RevisionButtons revision={revision}/>
+    <RevisionButtons revision={@revision} is_worn={shown.is_worn}/>
   </article>
 }
 
+view WearerCounts(sizes: List<SizeCount>) {
+  <div class="row counts">
+    for size in sizes {
+      <span class="badge" class.warning={size.wearers < min_wearers}>
+        "{size.wearers} in {size.name}"
+      </span>
+    }
+  </div>
+}
+
 pub view StatusBadge(status: Status) {
-  <span class="badge" class.success={status == :open} class.warning={status == :draft}>
+  <span class="badge stage" class.success={status == :open} class.warning={status == :draft}>
     {status.label}
   </span>
 }
 
-view RevisionButtons(revision: ShownRevision) {
+view RevisionButtons(revision: ShownRevision, is_worn: Bool) {
   live decision = calls.deciding_on(revision)
 
   <div class="row">
@@ -39,7 +62,9 @@ view RevisionButtons(revision: ShownRevision) {
         "See results"
       </a>
     }
-    <a class="button" href="/revisions/{revision.id}/sheet">"Edit sizes and areas"</a>
+    <a class="button" href="/revisions/{revision.id}/sheet">
+      if is_worn { "Edit what changed" } else { "Edit sizes and areas" }
+    </a>
     <a class="button" href="/trials/{revision.trial_id}/tags/{revision.number}">"Hang tags"</a>
     match revision.status {
       :draft => {

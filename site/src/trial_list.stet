@@ -30,7 +30,10 @@ pub view TrialList(listed: List<ShownTrial>) {
 
 view TrialCard(trial: ShownTrial) {
   <a class="card stack tile" href="/trials/{trial.id}" aria-label={trial.details.name}>
-    <h2>{trial.details.name}</h2>
+    <hgroup>
+      <h2>{trial.details.name}</h2>
+      <p>{trial.wearers.size.with_noun("firefighter", "firefighters")}</p>
+    </hgroup>
     <ul class="list">
       for revision in trial.revisions.reversed() {
         <li><div>"Revision {revision.number}"</div><StatusBadge status={revision.status}/></li>

@@ -4,14 +4,18 @@ import editing { Draft }
 import icons { Icon }
 import router
 import widgets/dialog
+import ../../src/results
 import ../../src/revisions
 import ../../src/trials { ShownTrial }
+import ./history_table { HistoryTable }
 import ./layout { BackLink, Field, Shell }
 import ./revision_card { RevisionCard }
 import ./wearers_panel { WearersPanel }
 
 view TrialScreen(id: Text) at "/trials/{id}" in Shell {
   live trial = await Server.trials.one(id)
+  live history = await Server.results.of_trial(id)
+  live tried = @history.filter(shown => shown.revision.status != :draft)
   var is_editing = false
 
   <title>{@trial.details.name}</title>
@@ -37,10 +41,11 @@ view TrialScreen(id: Text) at "/trials/{id}" in Shell {
   </header>
   <div class="with-aside">
     <div class="stack">
-      for revision in @trial.revisions.reversed() { <RevisionCard revision={revision}/> }
+      for shown in @history.reversed() key shown.revision.id { <RevisionCard shown={shown}/> }
     </div>
     <WearersPanel trial={@trial}/>
   </div>
+  if @tried.size > 1 { <HistoryTable history={@tried}/> }
   if @is_editing {
     <DetailsDialog trial={@trial} on.close={@is_editing = false}/>
   }

@@ -1,0 +1,54 @@
+import test_tabs { css }
+import server/scenarios { becomes_true }
+import /share/fit { Report }
+import /share/jacket { Area, Sheet }
+import /src/account { signed_in }
+import /src/helpers { first_save, open_trial, rating, report, wearer_on, worn_trial }
+import /src/main { play }
+
+with scenarios, test_tabs
+
+test "revisions are compared by their areas' names, wherever those are listed" {
+  play(() => {
+    cutter = signed_in("admin")
+    trial = worn_trial(cutter)
+    second = helpers.open_next_revision(cutter, trial)
+    helpers.set_sheet(cutter, second, Sheet {
+      sizes: ["S", "M"],
+      areas: [Area { name: "waist", zone: :waist }],
+    })
+
+    for name in ["ann", "bo", "cy"] {
+      _ = signed_in(name)
+        .send(first_save(second, Report { size: "M", ratings: [rating("waist", "RRR")] }))
+    }
+
+    tab = cutter.open_tab("/")
+    expect tab.is_visible("12 firefighters")
+    tab.click("Turnout coat")
+    expect tab.texts(css(".counts .badge"))
+      == ["0 in S", "3 in M", "3 in S", "4 in M", "3 in L", "2 in XL"]
+    expect tab.texts(css(".counts .warning")) == ["0 in S", "2 in XL"]
+    expect tab.texts(css("tbody b")) == ["waist", "Shoulders", "Cuffs"]
+    expect tab.texts(css("tbody .swatch, tbody .muted"))[..4] == [
+      "Tight in M only",
+      "Fits in the sizes judged",
+      "Tight across every size judged",
+      "Not listed",
+    ]
+  })
+}
+
+test "a fitting that arrives while the sizes are being edited fixes them" {
+  play(() => {
+    cutter = signed_in("admin")
+    trial = open_trial(cutter)
+    tab = cutter.open_tab("/revisions/{trial.revision_id}/sheet")
+    tab.click("Remove S")
+    tab.type("What changed in this revision", "First cut")
+    _ = wearer_on(trial, "ann").send(first_save(trial.revision_id, report("S")))
+    expect becomes_true(20s, () => tab.has_text(css("form"), "This revision has been worn"))
+    tab.click("Save")
+    expect tab.is_visible("S, M, L, XL") and tab.is_visible("First cut")
+  })
+}

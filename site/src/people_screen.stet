@@ -1,19 +1,57 @@
-// The staff's list of accounts. For anyone else the query is refused, and they get the error page.
+// The cutters' list of accounts. For anyone else the query is refused, and they get the error page.
+import icons { Icon }
+import extra/data_table { DataTable, FilterOption }
+import widgets/menus { Menu, MenuItem }
 import ../../src/account
 import ../../src/people { Person }
 import ../../src/roles { Role }
 import ./layout { Field, Shell }
 
+table role_label(role: Role) -> Str {
+  :firefighter => "Firefighter"
+  :cutter      => "Pattern cutter"
+  :admin       => "Admin"
+}
+
 view PeopleScreen() at "/people" in Shell {
   live everyone = await Server.people.list()
   live is_admin = await Server.account.is_admin()
+  live columns = [
+    data_table.column("name", "Name"),
+    data_table.column("email", "Email"),
+    data_table.column("role", "Role", options: Role.all.map(it => FilterOption {
+      value: it.name,
+      label: role_label(it),
+    })),
+    data_table.actions_column("Actions"),
+  ]
+  live table = data_table.table(@everyone, person => person.id, @columns, default_sort: "name")
 
   <title>"People"</title>
   <h1>"People"</h1>
-  <ul class="list">
-    for person in @everyone { <PersonRow person={person} is_admin={@is_admin}/> }
-  </ul>
-  <h2>"Invite someone"</h2>
+  <div class="with-aside">
+    <div>
+      <DataTable table={@table} label="People">
+        view cell(person, field) {
+          match field {
+            "role" => {
+              "{role_label(person.role)} "
+              if person.is_invited { <span class="badge">"Invited"</span> }
+              if person.is_disabled { <span class="badge danger">"Disabled"</span> }
+            }
+            "actions" => {
+              if person.may_change { <PersonMenu person={person} is_admin={@is_admin}/> }
+            }
+            else => "{@table.cell_text(person, field)}"
+          }
+        }
+      </DataTable>
+    </div>
+    <InviteForm is_admin={@is_admin}/>
+  </div>
+}
+
+view InviteForm(is_admin: Bool) {
   <form
     class="card"
     on.submit={
@@ -21,56 +59,39 @@ view PeopleScreen() at "/people" in Shell {
       form.reset()
     }
   >
+    <h2>"Invite someone"</h2>
     <Field label="Their name" name="name" required autocomplete="off"/>
     <Field label="Their email" name="email" type="email" required autocomplete="off"/>
     <label>
       "Their role"
       <select name="role">
-        for role in Role.all.filter(it => @is_admin or it is :firefighter) key role {
-          <option value={role}>{role.name}</option>
+        for role in Role.all.filter(it => is_admin or it is :firefighter) key role {
+          <option value={role}>{role_label(role)}</option>
         }
       </select>
     </label>
-    if @is_admin {
-      <p class="muted">"An admin can demote or disable any other admin, including you."</p>
+    if is_admin {
+      <p class="muted">
+        "A cutter sees every fitting. An admin can also demote or disable any other admin, including you."
+      </p>
     }
     <button class="primary">"Invite"</button>
   </form>
 }
 
-view PersonRow(person: Person, is_admin: Bool) {
-  <li tabindex="-1">
-    <div>
-      "{person.name} ({person.email})"
-      <small>
-        {person.role.name}
-        if person.is_invited { ", invited" }
-      </small>
-    </div>
-    if person.may_change {
-      for role in Role.all.filter(it => is_admin and it != person.role) key role {
-        <button
-          aria-label="Make {person.email} {role.name}"
-          on.click={await Server.people.set_role(person.id, role)}
-        >
-          "Make {role.name}"
-        </button>
-      }
-      verb = if person.is_disabled { "Enable" } else { "Disable" }
-      <button
-        aria-label="{verb} {person.email}"
-        on.click={await Server.people.set_disabled(person.id, not person.is_disabled)}
-      >
-        {verb}
-      </button>
-      if person.is_invited {
-        <button
-          aria-label="Delete {person.email}"
-          on.click={await Server.people.withdraw(person.id)}
-        >
-          "Delete"
-        </button>
-      }
+view PersonMenu(person: Person, is_admin: Bool) {
+  <Menu class="ghost icon small" aria-label="Change {person.email}">
+    view label() { <Icon name={icons.ellipsis}/> }
+    for role in Role.all.filter(it => is_admin and it != person.role) key role {
+      <MenuItem on.click={await Server.people.set_role(person.id, role)}>
+        "Make {role_label(role).lower_ascii()}"
+      </MenuItem>
     }
-  </li>
+    <MenuItem on.click={await Server.people.set_disabled(person.id, not person.is_disabled)}>
+      if person.is_disabled { "Enable" } else { "Disable" }
+    </MenuItem>
+    if person.is_invited {
+      <MenuItem on.click={await Server.people.withdraw(person.id)}>"Withdraw invitation"</MenuItem>
+    }
+  </Menu>
 }

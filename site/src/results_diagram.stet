@@ -38,5 +38,21 @@ pub view ResultsDiagram(shown: Results) {
       <Swatch tone={:right}>"Fits"</Swatch>
       <Swatch tone={:unknown}>"No verdict"</Swatch>
     </p>
+    <details>
+      <summary>"How a verdict is reached"</summary>
+      <ol>
+        <li>
+          "Each wearer counts once per area: as tight if any movement was, and otherwise as loose if any was."
+        </li>
+        <li>
+          "A size is judged once it has three wearers. It has a complaint if at least half of them make it."
+        </li>
+        <li>
+          "A complaint in every size judged, on both sides of the middle, is in the basic pattern."
+        </li>
+        <li>"One that begins at some size and holds to the end of the range is in the grading."</li>
+        <li>"One in a single size belongs to that size, unless it's the end of a steady rise."</li>
+      </ol>
+    </details>
   </div>
 }

@@ -35,6 +35,8 @@ fieldset[name=code] { display: contents }
 
 /* What people type may have its own line breaks, or none at all. */
 main { overflow-wrap: anywhere }
+.segmented > a { white-space: nowrap }
+.list small { white-space: normal }
 .written { white-space: pre-line }
 
 .back-link { display: flex; width: fit-content; align-items: center; gap: 0.35rem; color: var(--muted-foreground); text-decoration: none }
@@ -53,7 +55,7 @@ main { overflow-wrap: anywhere }
   .halves { grid-template-columns: repeat(2, minmax(0, 1fr)) }
 }
 
-.facts { display: grid; grid-template-columns: max-content 1fr; gap: 0.35rem 1rem; margin: 0 }
+.facts { display: grid; align-items: baseline; grid-template-columns: max-content 1fr; gap: 0.35rem 1rem; margin: 0 }
 .facts dt { color: var(--muted-foreground) }
 .facts dd { margin: 0 }
 

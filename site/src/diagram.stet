@@ -1,5 +1,5 @@
 // The drawing of a jacket, whose parts take their colors from the areas on them.
-import ../../share/fit { Fit }
+import ../../share/fit { Fit, Report }
 import ../../share/jacket { Area, Zone }
 
 // `letter` is pinned on a part, so that the drawing doesn't depend on color alone.
@@ -28,6 +28,10 @@ pub fn fit_mark(area: Area, answer: Fit?) -> Mark {
   given = answer
     else return Mark { zone: area.zone, tone: :unknown, label: "{area.name}: Not rated" }
   Mark { zone: area.zone, tone: fit_tone(given), label: "{area.name}: {given.label}" }
+}
+
+pub fn report_marks(report: Report, areas: [Area]) -> List<Mark> {
+  areas.map(area => fit_mark(area, report.rating_of(area.name)?.overall()))
 }
 
 table Side | label: Str | hidden: List<Zone> {

@@ -25,7 +25,7 @@ fn rows_for(history: [Results]) -> List<Row> {
 }
 
 fn columns_for(history: [Results]) -> List<Column> {
-  [data_table.column("area", "Area")] + history.map(shown => {
+  [data_table.column("area", "Area", width: 200)] + history.map(shown => {
     data_table.column(
       shown.revision.id,
       "Revision {shown.revision.number}",

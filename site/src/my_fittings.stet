@@ -1,5 +1,6 @@
 // A firefighter's first screen.
 import ../../src/wearing { MyRevision, MyTrial }
+import ./diagram { Diagram }
 import ./join_screen { CodeForm }
 
 pub view MyFittings(joined: List<MyTrial>) {
@@ -49,7 +50,10 @@ view RevisionRow(revision: MyRevision) {
         if not revision.is_open { " It's closed." }
       </small>
     </div>
-    if revision.report is not none {
+    if revision.report is some(report) {
+      <div class="thumbnail wide-only">
+        <Diagram marks={diagram.report_marks(report, revision.areas)}/>
+      </div>
       <a
         class="button"
         href="/fittings/{revision.id}"

@@ -37,9 +37,7 @@ pub view ReportView(report: Report, areas: List<Area>) {
       }
     </data_table.Table>
     <div class="card stack">
-      <Diagram
-        marks={areas.map(area => diagram.fit_mark(area, report.rating_of(area.name)?.overall()))}
-      />
+      <Diagram marks={diagram.report_marks(report, areas)}/>
       <small class="muted">"An area that's tight in any movement counts as tight."</small>
     </div>
   </div>

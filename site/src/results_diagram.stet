@@ -8,10 +8,10 @@ pub view ResultsDiagram(shown: Results) {
   var size: Text? = none
   live position = shown.sizes.find_where(it => it.name == @size)
   live choices: List<Text?> = [none] + shown.sizes.map(it => some(it.name))
-  live marks = shown.areas.map(result => match @position {
-    some(chosen) => wording.mark_for_size(result, chosen)
-    none => wording.mark_for_range(result, shown.sizes)
-  })
+  live marks = match @position {
+    some(chosen) => wording.marks_for_size(shown, chosen)
+    none => wording.marks_for_range(shown)
+  }
 
   <div class="card stack">
     <tabs.Tabs

@@ -27,7 +27,7 @@ pub view RevisionCard(shown: Results) {
           }
         </dl>
       </div>
-      <Diagram marks={shown.areas.map(result => wording.mark_for_range(result, shown.sizes))}/>
+      <Diagram marks={wording.marks_for_range(shown)}/>
     </div>
     <RevisionButtons revision={@revision} is_worn={shown.is_worn}/>
   </article>

@@ -2,9 +2,12 @@
 import icons { Icon }
 import router
 import widgets/dialog
+import ../../src/results
 import ../../src/trials { ShownTrial }
+import ./diagram { Diagram }
 import ./layout { Field }
 import ./revision_card { StatusBadge }
+import ./wording
 
 pub view TrialList(listed: List<ShownTrial>) {
   var is_adding = false
@@ -29,17 +32,26 @@ pub view TrialList(listed: List<ShownTrial>) {
 }
 
 view TrialCard(trial: ShownTrial) {
+  live latest = trial.revisions.last_where(it => it.status != :draft or it.number == 1)
+
   <a class="card stack tile" href="/trials/{trial.id}" aria-label={trial.details.name}>
     <hgroup>
       <h2>{trial.details.name}</h2>
       <p>{trial.wearers.size.with_noun("firefighter", "firefighters")}</p>
     </hgroup>
+    if @latest is some(revision) { <Thumbnail revision_id={revision.id}/> }
     <ul class="list">
       for revision in trial.revisions.reversed() {
         <li><div>"Revision {revision.number}"</div><StatusBadge status={revision.status}/></li>
       }
     </ul>
   </a>
+}
+
+view Thumbnail(revision_id: Str) {
+  live loaded = Server.results.of_revision(revision_id)
+
+  <Diagram marks={if @loaded is some(shown) { wording.marks_for_range(shown) } else { [] }}/>
 }
 
 view NewTrialDialog(on.close) {

@@ -2,7 +2,7 @@
 import locale
 import ../../share/tally { Complaint, Tally }
 import ../../share/verdict { Finding, Spread }
-import ../../src/results { AreaResult, SizeCount }
+import ../../src/results { AreaResult, Results, SizeCount }
 import ./diagram { Mark, Tone }
 
 pub table cause(spread: Spread) -> Str {
@@ -63,15 +63,19 @@ pub fn summary(result: AreaResult, sizes: [SizeCount]) -> (Tone, Text) {
   }
 }
 
-pub fn mark_for_range(result: AreaResult, sizes: [SizeCount]) -> Mark {
-  (tone, words) = summary(result, sizes)
-  Mark { zone: result.area.zone, tone, label: "{result.area.name}: {words}" }
+pub fn marks_for_range(shown: Results) -> List<Mark> {
+  shown.areas.map(result => {
+    (tone, words) = summary(result, shown.sizes)
+    Mark { zone: result.area.zone, tone, label: "{result.area.name}: {words}" }
+  })
 }
 
-pub fn mark_for_size(result: AreaResult, position: Int) -> Mark {
-  counted = result.tallies[position]
-  tone = size_tone(counted.has_enough(), counted.has(:tight), counted.has(:loose))
-  Mark { zone: result.area.zone, tone, label: "{result.area.name}: {counts(counted)}" }
+pub fn marks_for_size(shown: Results, position: Int) -> List<Mark> {
+  shown.areas.map(result => {
+    counted = result.tallies[position]
+    tone = size_tone(counted.has_enough(), counted.has(:tight), counted.has(:loose))
+    Mark { zone: result.area.zone, tone, label: "{result.area.name}: {counts(counted)}" }
+  })
 }
 
 table size_tone(has_enough: Bool, is_tight: Bool, is_loose: Bool) -> Tone {

@@ -1,0 +1,2 @@
+li { align-items: center }
+.thumbnail { flex: 0 0 17rem; --jacket-width: 6rem }

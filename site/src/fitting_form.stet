@@ -47,7 +47,7 @@ view FittingForm(revision: MyRevision, instructions: Str) {
 
   // Says what's still needed to finish a step, if anything is.
   fn lack(checked: Step) -> Text? {
-    if checked == :size and @draft.size.value() is none {
+    if checked == :size and not revision.sizes.any(size => size == @draft.size.text()) {
       return "Choose the size on the jacket's tag."
     }
 
@@ -68,9 +68,11 @@ view FittingForm(revision: MyRevision, instructions: Str) {
     edits={edit @draft}
     key={revision.id}
     on.submit={
-      if Step.all.get(Int(@step) + 1) is some(next) {
-        go_to(next)
-        if not @is_held_back { Window.focus("step-title") }
+      was_last = @step == :send
+      go_to(Step.all.get(Int(@step) + 1) else :send)
+      if @is_held_back { return }
+      if not was_last {
+        Window.focus("step-title")
       } else {
         await Server.fittings.save(revision.id, form)
         toasts.show("Thank you. Your fitting has been sent.", kind: :success)

@@ -130,3 +130,35 @@ test "a wearer reads their fitting back, corrects it and withdraws it" {
     expect tab.is_visible("Start a fitting of revision 1")
   })
 }
+
+test "a wearer chooses again if the cutter removes their size, and keeps their answers" {
+  play(() => {
+    cutter = signed_in("admin")
+    trial = open_trial(cutter)
+    ann = wearer_on(trial, "ann")
+    tab = ann.open_tab("/fittings/{trial.revision_id}/edit")
+    fill_in(tab)
+    helpers.set_sheet(cutter, trial.revision_id, Sheet { ..small_sheet(), sizes: ["40", "44"] })
+    wait(20s)
+    tab.click("Send my fitting")
+    expect tab.is_visible("Choose the size on the jacket's tag.")
+    click_all(tab, ["44", "Send", "Send my fitting"])
+    expect saved_report(ann, trial.revision_id) == report("44", "LTR", cuffs: "LRR", waist: "RRL")
+  })
+}
+
+test "a form doesn't overwrite another device's fitting until its wearer says so" {
+  play(() => {
+    trial = open_trial(signed_in("admin"))
+    ann = wearer_on(trial, "ann")
+    tab = ann.open_tab("/fittings/{trial.revision_id}/edit")
+    fill_in(tab)
+    _ = ann.send(
+      helpers.first_save(trial.revision_id, report("S", "LTR", cuffs: "LRR", waist: "RRL"))
+    )
+    tab.click("Send my fitting")
+    expect saved_report(ann, trial.revision_id)?.size == "S"
+    click_all(tab, ["Keep mine", "Send my fitting"])
+    expect saved_report(ann, trial.revision_id) == report("L", "LTR", cuffs: "LRR", waist: "RRL")
+  })
+}

@@ -19,6 +19,11 @@ pub fn judge(tallies: [Tally]) -> Verdict {
   // A jacket that binds or hangs loose in some size is never passed as fitting.
   claim (result is :flawed(_)) == any size in tallies { size.has(:tight) or size.has(:loose) }
 
+  // This makes what's claimed of `spread_of` true of each finding.
+  claim if result is :flawed(found) {
+    every finding in found { spread_of(tallies, finding.complaint) == finding.spread }
+  }
+
   if with_enough(tallies).is_empty() { return :too_few_wearers }
   var findings = List<Finding>()
   if spread_of(tallies, :tight) is some(spread) {
@@ -45,6 +50,9 @@ fn spread_of(tallies: [Tally], complaint: Complaint) -> Spread? {
 
   // Nor to alter one size when another has the same complaint.
   claim if result == :one_size { tallies.count(size => size.has(complaint)) == 1 }
+
+  // A complaint that all the sizes have is always put down to the basic pattern.
+  claim if tallies.size >= 2 and tallies.all(size => size.has(complaint)) { result == :every_size }
 
   judged = with_enough(tallies)
   complaining = judged.count(size => size.has(complaint))

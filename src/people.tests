@@ -60,3 +60,16 @@ test "an admin can disable another, even the first, but not themselves" with sce
     expect ann.send(Server.people.set_disabled(ann_id, true)) fails e and e.kind is :forbidden
   })
 }
+
+test "an invitation to be a cutter stops working after a week" with scenarios {
+  play(() => {
+    since = checkpoint()
+    signed_in("admin").send(Server.people.invite("ann", "ann@example.com", :cutter))
+    code = mailed_code("ann", since)
+    scenarios.kill()
+    scenarios.wait(169h)
+    scenarios.start([])
+    expect anonymous().send(Server.reset.set_password(code, "a-password")) fails e
+      and e.message.contains("expired")
+  })
+}

@@ -113,3 +113,28 @@ test "an area's screen splits it by movement, and leaves out what's set aside" {
     expect bars(tab, 3)[0] == "S: 1 tight, 0 right, 1 loose, too few to count"
   })
 }
+
+test "an area that's loose at one end and tight at the other gets both findings" {
+  play(() => {
+    cutter = signed_in("admin")
+    trial = open_trial(cutter)
+    for (size, waists) in [("S", "LLL LRR RRR"), ("M", "LRR RLR TRR RRT"), ("L", "TTT RTR LLT")] {
+      for i, waist in waists.words().list() {
+        _ = wearer_on(trial, "{size}{i}")
+          .send(first_save(trial.revision_id, report(size, waist: waist)))
+      }
+    }
+
+    tab = cutter.open_tab("/")
+    expect tones(tab) == ["right", "right", "mixed"]
+    tab.visit("/revisions/{trial.revision_id}")
+    expect tab.texts(css(".findings .swatch"))[..2] == [
+      "Waist: Grows tight toward the large end, in M and L",
+      "Waist: Grows loose toward the small end, in S and M",
+    ]
+    expect tab.texts(css(".findings small"))[0] == "Add more with each step up in size."
+    tab.click("M")
+    expect tones(tab) == ["right", "right", "mixed"]
+    expect tones(signed_in("S0").open_tab("/")) == ["right", "right", "loose"]
+  })
+}

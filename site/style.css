@@ -46,7 +46,7 @@ main { overflow-wrap: anywhere }
 .cards.charts { grid-template-columns: repeat(auto-fill, minmax(min(100%, 16rem), 1fr)) }
 .cards > * { min-width: 0; align-content: start }
 .cards:empty { display: none }
-.tile { color: inherit; text-decoration: none; align-content: start }
+.tile { color: inherit; text-decoration: none; --jacket-max-width: 10rem }
 .tile:hover { border-color: var(--primary-text) }
 
 .with-aside, .halves { display: grid; gap: 1.5rem; align-items: start; grid-template-columns: minmax(0, 1fr) }

@@ -1,5 +1,5 @@
 .diagram { display: flex; flex-wrap: wrap; gap: 0.75rem; justify-content: center }
-figure { flex: 1 1 var(--jacket-width, 8rem); max-width: 22rem; margin: 0 }
+figure { flex: 1 1 var(--jacket-width, 8rem); max-width: var(--jacket-max-width, 22rem); margin: 0 }
 figcaption { text-align: center; font-size: 0.8rem; color: var(--muted-foreground) }
 svg { display: block; width: 100%; height: auto }
 

@@ -6,7 +6,8 @@ The brief leaves these open. Each has the answer that the app gives today.
 - **How many wearers make a complaint?** At least half of a size's wearers. So two of four is a complaint, and a size that's split evenly between tight and loose has both.
 - **What if a wearer says loose in one movement, and right in the others?** They count as loose. Tight in any movement still wins over loose.
 - **May a firefighter try two sizes of one revision?** No, since they'd then count twice for each area. They have one fitting of each revision, and can correct its size.
-- **Can a complaint run "through all the sizes" while some sizes have too few wearers?** Yes, if three sizes have enough, and they lie on both sides of the middle of the range. The verdict is then marked as provisional.
+- **Can a complaint run "through all the sizes" while some sizes have too few wearers?** Yes, if at least three sizes have enough, and they lie on both sides of the middle of the range. The verdict is then marked as provisional.
+- **When does a complaint "grow toward one end"?** When it begins at some size and holds in each judged size from there to that end, unless its share falls steadily over the last three. If only the end size has it, the share has to rise steadily over those three, or else it belongs to that single size. Any other set of sizes is reported as having no trend.
 - **What if a complaint is in every size, and is also worse at one end?** It's put down to the basic pattern, which has to be mended first. The chart still shows the slope.
 
 ## Rules that always hold
@@ -40,4 +41,6 @@ Verdicts:
 - Replacing a trial's code stops the old one working. Those who have joined stay on.
 - Wearers aren't told what changed in a revision, since that could sway their ratings.
 - A cutter can set a fitting aside, even after its revision closes, with a reason that its wearer sees. It stays out of the results, however its wearer changes or resends it, until a cutter counts it again.
-- The fittings of someone who is disabled, or is made a cutter, still count.
+- The fittings of someone who is disabled, or is made a cutter, still count. A new cutter stays on the trials that they had joined.
+- Until three sizes have enough wearers, or both sizes of a range of two, a complaint is reported as too early to place.
+- An area is followed from one revision to the next by its name.

@@ -37,7 +37,7 @@ The proofs take Stet's store on trust.
 
 ## What's only tested
 - Telling a trend toward one end from a single size, from no trend, and from too little to go on.
-- Gathering a revision's fittings to be counted, without those that are set aside.
+- Gathering a revision's fittings to be counted, without those that are set aside, and splitting those that aren't tight into right and loose.
 - That a wearer can't learn of another's fitting from a count or a refusal, and that drafts, results and other trials are hidden from them.
 - Screens that are out of date, people acting at once, lost replies and crashes.
 - Accounts, and all of the page: its diagram, charts, wording, tables and forms.

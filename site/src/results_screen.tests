@@ -138,3 +138,21 @@ test "an area that's loose at one end and tight at the other gets both findings"
     expect tones(signed_in("S0").open_tab("/")) == ["right", "right", "loose"]
   })
 }
+
+test "once every size has three wearers, the verdicts speak for the whole range" {
+  play(() => {
+    cutter = signed_in("admin")
+    trial = open_trial(cutter)
+    for size in ["S", "M", "L", "XL"] {
+      for i in 0..3 {
+        _ = wearer_on(trial, "{size}{i}").send(first_save(trial.revision_id, report(size, "RTR")))
+      }
+    }
+
+    tab = cutter.open_tab("/revisions/{trial.revision_id}")
+    expect tab.texts(css(".charts .swatch"))
+      == ["Tight across every size", "Fits in every size", "Fits in every size"]
+    expect tab.texts(css(".findings small"))
+      == ["Add ease to the basic pattern, and grade it again."]
+  })
+}

@@ -29,6 +29,8 @@ test "revisions are compared by their areas' names, wherever those are listed" {
     expect tab.texts(css(".counts .badge"))
       == ["0 in S", "3 in M", "3 in S", "4 in M", "3 in L", "2 in XL"]
     expect tab.texts(css(".counts .warning")) == ["0 in S", "2 in XL"]
+    expect tab.count(css("article:first-child .zone-waist.tone-right")) == 1
+    expect tab.count(css("article:last-child .zone-waist.tone-partly_tight")) == 1
     expect tab.texts(css("tbody b")) == ["waist", "Shoulders", "Cuffs"]
     expect tab.texts(css("tbody .swatch, tbody .muted"))[..4] == [
       "Tight in M only",

@@ -44,6 +44,24 @@ pub fn Report.rating_of(self, area: Str) -> Rating? {
 
 // Whether this names one of the sheet's sizes, and rates just its areas, in their order.
 pub fn Report.follows(self, sheet: Sheet) -> Bool {
+  spec has_listed_size = any size in sheet.sizes { size == @size }
+  spec has_listed_areas = @ratings.size == sheet.areas.size
+    and every i, rating in @ratings { rating.area == sheet.areas[i].name }
+  claim result == (has_listed_size and has_listed_areas)
+
   sheet.sizes.has(@size)
     and @ratings.map(rating => rating.area) == sheet.areas.map(area => area.name)
+}
+
+// ## Proofs
+
+// A report that's been accepted can't count in two sizes or twice for an area, and an area's
+// position finds the same rating as its name does.
+pub proof fn counts_once(report: Report, sheet: Sheet, position: Int) {
+  require report.follows(sheet) and 0 <= position < sheet.areas.size
+
+  spec area = sheet.areas[position].name
+  claim sheet.sizes.count(size => size == report.size) == 1
+  claim report.ratings.count(rating => rating.area == area) == 1
+  claim report.rating_of(area) == report.ratings[position]
 }

@@ -13,6 +13,9 @@ pub data Tally { tight: Size = 0, right: Size = 0, loose: Size = 0 }
 
 pub fn Tally.new(fits: [Fit]) -> Tally {
   claim result.wearers() == fits.size
+  claim result.tight == fits.count(it => it == :tight)
+  claim result.right == fits.count(it => it == :right)
+  claim result.loose == fits.count(it => it == :loose)
 
   Tally {
     tight: fits.count(it => it == :tight),
@@ -25,23 +28,42 @@ pub fn Tally.new(fits: [Fit]) -> Tally {
 pub fn of_size(reports: [Report], size: Str, area: Size) -> Tally {
   require reports.all(report => area < report.ratings.size)
 
-  // Each wearer counts once, and as tight just if some movement was.
-  claim result.wearers() == reports.count(report => report.size == size)
-  claim result.tight
-    == reports.count(report => report.size == size and binds(report.ratings.get(area)))
+  claim is_tally_of(result, reports, size, area)
 
   Tally(reports.filter(report => report.size == size).map(report => report.ratings[area].overall()))
+}
+
+// Each wearer of the size counts once: as tight if any movement was, as right if all three were,
+// and otherwise as loose.
+pub spec fn is_tally_of(counted: Tally, reports: [Report], size: Str, area: Int) -> Bool {
+  counted.tight + counted.right + counted.loose == reports.count(it => it.size == size)
+    and counted.tight == reports.count(it => it.size == size and binds(it.ratings.get(area)))
+    and counted.right == reports.count(it => it.size == size and is_easy(it.ratings.get(area)))
 }
 
 spec fn binds(rating: Rating?) -> Bool {
   rating is some(it) and (it.standing == :tight or it.reaching == :tight or it.crawling == :tight)
 }
 
-pub fn Tally.wearers(self) -> Int { Int(@tight) + @right + @loose }
+spec fn is_easy(rating: Rating?) -> Bool {
+  rating is some(it) and it.standing == :right and it.reaching == :right and it.crawling == :right
+}
 
-pub fn Tally.has_enough(self) -> Bool { @wearers() >= min_wearers }
+pub fn Tally.wearers(self) -> Int {
+  claim result == @tight + @right + @loose
+
+  Int(@tight) + @right + @loose
+}
+
+pub fn Tally.has_enough(self) -> Bool {
+  claim result == (@tight + @right + @loose >= 3)
+
+  @wearers() >= min_wearers
+}
 
 pub fn Tally.count(self, complaint: Complaint) -> Size {
+  claim result == if complaint == :tight { @tight } else { @loose }
+
   match complaint {
     :tight => @tight
     :loose => @loose

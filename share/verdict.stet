@@ -24,6 +24,13 @@ pub fn judge(tallies: [Tally]) -> Verdict {
     every finding in found { spread_of(tallies, finding.complaint) == finding.spread }
   }
 
+  // Each complaint that some size has gets one finding, even if the area has both.
+  claim if result is :flawed(found) {
+    every complaint: Complaint {
+      found.count(it => it.complaint == complaint) == Int(tallies.any(size => size.has(complaint)))
+    }
+  }
+
   if with_enough(tallies).is_empty() { return :too_few_wearers }
   var findings = List<Finding>()
   if spread_of(tallies, :tight) is some(spread) {
@@ -51,8 +58,15 @@ fn spread_of(tallies: [Tally], complaint: Complaint) -> Spread? {
   // Nor to alter one size when another has the same complaint.
   claim if result == :one_size { tallies.count(size => size.has(complaint)) == 1 }
 
+  // Nor to alter the grading at one end when a size nearer that end is free of the complaint.
+  claim if result == :large_end { is_confined_to_large_end(tallies, complaint) }
+  claim if result == :small_end { is_confined_to_small_end(tallies, complaint) }
+
   // A complaint that all the sizes have is always put down to the basic pattern.
   claim if tallies.size >= 2 and tallies.all(size => size.has(complaint)) { result == :every_size }
+
+  // This says which spread it is in every case.
+  claim result == spread_by_the_rules(tallies, complaint)
 
   judged = with_enough(tallies)
   complaining = judged.count(size => size.has(complaint))
@@ -63,6 +77,7 @@ fn spread_of(tallies: [Tally], complaint: Complaint) -> Spread? {
     return if covers_both_halves(tallies) { :every_size } else { :undecided }
   }
 
+  proof ends_mirror_each_other(judged, complaint)
   if grows_toward_last(judged, complaint) { return :large_end }
   if grows_toward_last(judged.reversed(), complaint) { return :small_end }
   if complaining == 1 { :one_size } else { :scattered }
@@ -71,6 +86,8 @@ fn spread_of(tallies: [Tally], complaint: Complaint) -> Spread? {
 // With only the large sizes worn, a flaw in all sizes looks just like one in the large ones. The
 // middle size of an odd number is in neither half.
 fn covers_both_halves(tallies: [Tally]) -> Bool {
+  claim result == is_judged_on_both_sides(tallies)
+
   half = tallies.size / 2
   tallies[..half].any(size => size.has_enough())
     and tallies[tallies.size - half..].any(size => size.has_enough())
@@ -80,6 +97,10 @@ fn covers_both_halves(tallies: [Tally]) -> Bool {
 // share a long way, so a single dip is allowed, but a steady fall isn't. If only the last size has
 // the complaint, it takes a steady rise to tell that from a flaw in that one size.
 fn grows_toward_last(judged: [Tally], complaint: Complaint) -> Bool {
+  claim if not judged.all(size => size.has(complaint)) {
+    result == is_large_end_trend(judged, complaint)
+  }
+
   first = judged.find_where(size => size.has(complaint)) else return false
   if judged.size < 3 or not judged[first..].all(size => size.has(complaint)) { return false }
 
@@ -96,7 +117,119 @@ fn has_smaller_share(a: Tally, b: Tally, complaint: Complaint) -> Bool {
   i128(a.count(complaint)) * b.wearers() < i128(b.count(complaint)) * a.wearers()
 }
 
+// ## The rules
+// These follow NOTES.md, and use none of the code above, so that a slip there can't change them.
+
+spec fn spread_by_the_rules(tallies: [Tally], complaint: Complaint) -> Spread? {
+  judged = tallies.filter(size => size.wearers() >= 3)
+  complaining = judged.count(size => size.has(complaint))
+  if complaining == 0 { return none }
+  if judged.size < 3 and judged.size < tallies.size { return :undecided }
+  if complaining == judged.size {
+    return if is_judged_on_both_sides(tallies) { :every_size } else { :undecided }
+  }
+
+  if is_large_end_trend(judged, complaint) { return :large_end }
+  if is_small_end_trend(judged, complaint) { return :small_end }
+  if complaining == 1 { :one_size } else { :scattered }
+}
+
+// The middle of the range is at position `(size - 1) / 2`, which may lie between two sizes.
+spec fn is_judged_on_both_sides(tallies: [Tally]) -> Bool {
+  opaque
+
+  (any i, size in tallies { 2 * i < tallies.size - 1 and size.wearers() >= 3 })
+    and (any i, size in tallies { 2 * i > tallies.size - 1 and size.wearers() >= 3 })
+}
+
+spec fn is_large_end_trend(judged: [Tally], complaint: Complaint) -> Bool {
+  opaque
+
+  n = judged.size
+  n >= 3
+    and (any first in 1..n { begins_at(judged, complaint, first) })
+    and ends_as_a_trend(judged[n - 3], judged[n - 2], judged[n - 1], complaint)
+}
+
+spec fn is_small_end_trend(judged: [Tally], complaint: Complaint) -> Bool {
+  opaque
+
+  n = judged.size
+  n >= 3
+    and (any last in 0..n - 1 { ends_at(judged, complaint, last) })
+    and ends_as_a_trend(judged[2], judged[1], judged[0], complaint)
+}
+
+spec fn begins_at(judged: [Tally], complaint: Complaint, first: Int) -> Bool {
+  every i, size in judged { size.has(complaint) == (i >= first) }
+}
+
+spec fn ends_at(judged: [Tally], complaint: Complaint, last: Int) -> Bool {
+  every i, size in judged { size.has(complaint) == (i <= last) }
+}
+
+// If only the end size has the complaint, its share has to rise steadily over the three sizes at
+// that end. Otherwise it just mustn't fall steadily.
+spec fn ends_as_a_trend(inner: Tally, middle: Tally, end: Tally, complaint: Complaint) -> Bool {
+  if middle.has(complaint) {
+    not (is_worse(inner, middle, complaint) and is_worse(middle, end, complaint))
+  } else {
+    is_worse(middle, inner, complaint) and is_worse(end, middle, complaint)
+  }
+}
+
+// Whether a greater share of this size's wearers make the complaint than of that one's.
+spec fn is_worse(this: Tally, that: Tally, complaint: Complaint) -> Bool {
+  this.count(complaint) * that.wearers() > that.count(complaint) * this.wearers()
+}
+
+// Some size is free of the complaint, and each one that is is smaller than all those that have it.
+spec fn is_confined_to_large_end(tallies: [Tally], complaint: Complaint) -> Bool {
+  (any size in tallies { is_free_of(size, complaint) }) and every i, free in tallies {
+    every j, flawed in tallies {
+      if is_free_of(free, complaint) and flawed.has(complaint) { i < j }
+    }
+  }
+}
+
+spec fn is_confined_to_small_end(tallies: [Tally], complaint: Complaint) -> Bool {
+  (any size in tallies { is_free_of(size, complaint) }) and every i, free in tallies {
+    every j, flawed in tallies {
+      if is_free_of(free, complaint) and flawed.has(complaint) { i > j }
+    }
+  }
+}
+
+spec fn is_free_of(size: Tally, complaint: Complaint) -> Bool {
+  size.wearers() >= 3 and not size.has(complaint)
+}
+
 // ## Proofs
+
+// While some size has too few wearers, the basic pattern is blamed just when three sizes have the
+// complaint, on both sides of the middle, and none is free of it.
+pub proof fn provisional_basic_pattern(tallies: [Tally], complaint: Complaint) {
+  require tallies.any(size => size.wearers() < 3)
+
+  spec is_widespread = tallies.count(size => size.has(complaint)) >= 3
+    and is_judged_on_both_sides(tallies)
+    and not tallies.any(size => is_free_of(size, complaint))
+  claim (spread_of(tallies, complaint) == :every_size) == is_widespread
+}
+
+proof fn ends_mirror_each_other(judged: [Tally], complaint: Complaint) {
+  claim is_large_end_trend(judged.reversed(), complaint) == is_small_end_trend(judged, complaint)
+
+  (n, mirrored) = (judged.size, judged.reversed())
+  prove every i in 0..n { judged[i] == mirrored[n - 1 - i] }
+  prove every first in 1..n {
+    begins_at(mirrored, complaint, first) == ends_at(judged, complaint, n - 1 - first)
+  }
+
+  prove every last in 0..n - 1 {
+    ends_at(judged, complaint, last) == begins_at(mirrored, complaint, n - 1 - last)
+  }
+}
 
 spec fn differ_only_in_thin_sizes(these: [Tally], those: [Tally]) -> Bool {
   these.size == those.size and every i in 0..these.size {

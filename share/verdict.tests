@@ -52,6 +52,19 @@ test "an area can be loose at one end and tight at the other" {
   ])
 }
 
+test "sizes that are split evenly between tight and loose have both complaints" {
+  expect judge(sizes("TTLL TTLL TTLL")) == :flawed([
+    Finding { complaint: :tight, spread: :every_size },
+    Finding { complaint: :loose, spread: :every_size },
+  ])
+}
+
+test "equal shares neither rise nor fall, however many wearers each size has" {
+  expect tight("Trr TTrrrr TTT") == :one_size
+  expect tight("rrr TTT TTr TTTTrr") == :large_end
+  expect tight("TTTTrr TTr TTT rrr") == :small_end
+}
+
 type Few = Int where 0 <= it <= 4
 
 test "reversing the range swaps the ends, and loose is judged as tight is" (

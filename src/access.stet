@@ -68,13 +68,34 @@ pub fn own_fitting(db: State, user: User, revision_id: Str) -> Fitting? {
 
 // All of a revision's fittings, each with its wearer's id.
 pub fn fittings_of(db: State, cutter: Staff, revision_id: Str) -> List<(Text, Fitting)> {
-  rows = db.fittings.all().under(revision_id).values()
-  rows.filter_map(row => read_fitting(User.of_staff(cutter), row).map(it => (Text(row.owner), it)))
+  claim every (wearer_id, fitting) in result { db.fitting(revision_id, wearer_id) == fitting }
+  claim result.all_distinct(((wearer_id, _)) => wearer_id)
+  claim every wearer_id: Text {
+    if db.fittings.has((revision_id, wearer_id)) { result.any(((id, _)) => id == wearer_id) }
+  }
+
+  rows = db.fittings.all().under(revision_id).to_list()
+  prove every (key, _) in rows { key.0 == revision_id }
+  prove rows.map(row => row.0).all_distinct(key => key)
+  prove every i in 0..rows.size {
+    every j in 0..i { rows[i].0 != rows[j].0 }
+  }
+
+  prove every wearer_id: Text {
+    if db.fittings.has((revision_id, wearer_id)) {
+      rows.map(row => row.0).has((Text(revision_id), wearer_id))
+    }
+  }
+
+  rows.map(((key, row)) => {
+    (key.1, read_fitting(User.of_staff(cutter), row) else panic("a cutter can read any fitting"))
+  })
 }
 
 // This is the only way that a query or a mutation can look inside a saved fitting.
 pub fn read_fitting(user: User, stored: Private<Fitting>) -> Fitting? {
   claim (result is not none) == (stored.owner == user.id or user.role >= Role.cutter.rank())
+  claim if result is not none { result == state.inside(stored) }
 
   stored.read(private_rows.read_as(if is_cutter(user) { stored.owner } else { user.id }))
 }

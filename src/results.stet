@@ -1,11 +1,12 @@
 // What a revision's fittings add up to. Only cutters see this.
 import server/backend { Staff, User }
-import ../share/jacket { Area }
+import ../share/fit { Report }
+import ../share/jacket { Area, Sheet }
 import ../share/tally { Tally }
 import ../share/verdict { Verdict }
 import ./access
 import ./revisions { ShownRevision }
-import ./state { State }
+import ./state { Fitting, State }
 
 // `tallies` has one for each of the revision's sizes, in their order.
 pub data AreaResult { area: Area, tallies: List<Tally>, verdict: Verdict }
@@ -20,15 +21,48 @@ pub data Results {
   areas: List<AreaResult>,
 }
 
+// The fittings that a revision's results rest on, each with its wearer's id.
+fn counted_fittings(cutter: Staff, db: State, id: Str) -> List<(Text, Fitting)> {
+  // They're this revision's, and none has been set aside.
+  claim every (wearer_id, fitting) in result {
+    db.fitting(id, wearer_id) == fitting and not db.set_aside.has((id, wearer_id))
+  }
+
+  // No wearer is there twice, and no other is left out.
+  claim result.all_distinct(((wearer_id, _)) => wearer_id)
+  claim every wearer_id: Text {
+    if db.fittings.has((id, wearer_id)) and not db.set_aside.has((id, wearer_id)) {
+      result.any(((listed_id, _)) => listed_id == wearer_id)
+    }
+  }
+
+  access.fittings_of(db, cutter, id)
+    .filter(((wearer_id, _)) => not db.set_aside.has((id, wearer_id)))
+}
+
+fn counted_reports(cutter: Staff, db: State, id: Str) -> List<Report> {
+  claim result == counted_fittings(cutter, db, id).map(((_, fitting)) => fitting.report)
+
+  counted_fittings(cutter, db, id).map(((_, fitting)) => fitting.report)
+}
+
 export query of_revision(cutter: Staff, db: State, id: Text) -> Results {
+  claim succeeds == (db.revisions.row(id) is some(saved) and db.trials.has(saved.trial_id))
+  claim if succeeds {
+    db.revisions.row(id) is some(saved)
+      and result.revision.id == id
+      and adds_up(result, saved.sheet, counted_reports(cutter, db, id))
+  }
+
   revision = access.revision(db, cutter, id)
   sheet = revision.sheet
-  reports = access.fittings_of(db, cutter, id)
-    .filter(((wearer_id, _)) => not db.set_aside.has((id, wearer_id)))
-    .map(((_, fitting)) => fitting.report)
+  reports = counted_reports(cutter, db, id)
 
   var areas = List<AreaResult>()
   for position, area in sheet.areas {
+    invariant areas.size == position
+    invariant every i, done in areas { is_result_of(done, sheet, i, reports) }
+
     tallies = sheet.sizes.map(size => tally.of_size(reports, size, position))
     areas.push(AreaResult { area, verdict: verdict.judge(tallies), tallies })
   }
@@ -43,6 +77,25 @@ export query of_revision(cutter: Staff, db: State, id: Text) -> Results {
     }),
     areas,
   }
+}
+
+// The results list the sheet's sizes and areas in its order, each with the right counts.
+spec fn adds_up(shown: Results, sheet: Sheet, reports: [Report]) -> Bool {
+  shown.sizes.size == sheet.sizes.size
+    and shown.areas.size == sheet.areas.size
+    and (every i, size in shown.sizes {
+      size.name == sheet.sizes[i] and size.wearers == reports.count(it => it.size == size.name)
+    })
+    and every i, area in shown.areas { is_result_of(area, sheet, i, reports) }
+}
+
+spec fn is_result_of(shown: AreaResult, sheet: Sheet, position: Int, reports: [Report]) -> Bool {
+  sheet.areas.get(position) == shown.area
+    and shown.verdict == verdict.judge(shown.tallies)
+    and shown.tallies.size == sheet.sizes.size
+    and every i, counted in shown.tallies {
+      tally.is_tally_of(counted, reports, sheet.sizes[i], position)
+    }
 }
 
 // The results of each of a trial's revisions, oldest first.

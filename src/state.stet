@@ -38,6 +38,11 @@ pub WearerIndexes is store.Indexes<(Text, Text), Moment> {
 
 pub data Fitting { report: Report, saved_at: Moment }
 
+// What's in a saved fitting. Only claims can call this.
+pub spec fn inside(stored: Private<Fitting>) -> Fitting? {
+  stored.read(private_rows.read_as(stored.owner))
+}
+
 pub type State {
   // By user id. Show these to others, and not email addresses.
   pub names: store.Table<Text, UserName> = store.Table(),
@@ -57,6 +62,10 @@ pub type State {
 pub State is store.Tables
 
 pub fn State.fitting_count(self, revision_id: Str) -> Int { @fittings.count_under(revision_id) }
+
+pub spec fn State.fitting(self, revision_id: Str, wearer_id: Str) -> Fitting? {
+  inside(try @fittings.row((revision_id, wearer_id)))
+}
 
 pub const database = saved_state.Database<State>.new()
 

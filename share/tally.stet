@@ -1,5 +1,5 @@
 // Counting wearers, for one area in one size.
-import ./fit { Fit, Rating, Report }
+import ./fit { Fit, Movement, Rating, Report }
 
 // A size with fewer wearers supports no verdict.
 pub const min_wearers = 3
@@ -47,6 +47,37 @@ spec fn binds(rating: Rating?) -> Bool {
 
 spec fn is_easy(rating: Rating?) -> Bool {
   rating is some(it) and it.standing == :right and it.reaching == :right and it.crawling == :right
+}
+
+// Like `of_size`, but each wearer counts as what they said of one movement.
+pub fn during(movement: Movement, reports: [Report], size: Str, area: Size) -> Tally {
+  require reports.all(report => area < report.ratings.size)
+
+  claim is_tally_during(result, movement, reports, size, area)
+
+  worn = reports.filter(report => report.size == size)
+  Tally(worn.map(report => report.ratings[area].during(movement)))
+}
+
+pub spec fn is_tally_during(
+  counted: Tally,
+  movement: Movement,
+  reports: [Report],
+  size: Str,
+  area: Int,
+) -> Bool {
+  counted.tight == reports.count(it => it.size == size and said(it, area, movement) == :tight)
+    and counted.right == reports.count(it => it.size == size and said(it, area, movement) == :right)
+    and counted.loose == reports.count(it => it.size == size and said(it, area, movement) == :loose)
+}
+
+spec fn said(report: Report, area: Int, movement: Movement) -> Fit? {
+  rating = try report.ratings.get(area)
+  match movement {
+    :standing => rating.standing
+    :reaching => rating.reaching
+    :crawling => rating.crawling
+  }
 }
 
 pub fn Tally.wearers(self) -> Int {

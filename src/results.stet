@@ -1,10 +1,11 @@
 // What a revision's fittings add up to. Only cutters see this.
 import server/backend { Staff, User }
-import ../share/fit { Report }
+import ../share/fit { Movement, Rating, Report }
 import ../share/jacket { Area, Sheet }
 import ../share/tally { Tally }
 import ../share/verdict { Verdict }
 import ./access
+import ./account
 import ./revisions { ShownRevision }
 import ./state { Fitting, State }
 
@@ -95,6 +96,56 @@ spec fn is_result_of(shown: AreaResult, sheet: Sheet, position: Int, reports: [R
     and shown.tallies.size == sheet.sizes.size
     and every i, counted in shown.tallies {
       tally.is_tally_of(counted, reports, sheet.sizes[i], position)
+    }
+}
+
+pub data MovementResult { key movement: Movement, tallies: List<Tally> }
+
+pub data NotedRating { key wearer_id: Text, wearer: Text, size: Text, rating: Rating }
+
+// `whole` comes in the same reply so that all of a screen's charts are of the same fittings.
+pub data AreaDetail { whole: Results, movements: List<MovementResult>, notes: List<NotedRating> }
+
+// Breaks down the area at this position on the sheet. The lists are empty if there's no such area.
+export query of_area(cutter: Staff, db: State, id: Text, position: Int) -> AreaDetail {
+  claim succeeds == (db.revisions.row(id) is some(saved) and db.trials.has(saved.trial_id))
+  claim if succeeds and db.revisions.row(id) is some(saved) {
+    reports = counted_reports(cutter, db, id)
+    adds_up(result.whole, saved.sheet, reports)
+      and if 0 <= position < saved.sheet.areas.size {
+        splits_up(result.movements, saved.sheet, position, reports)
+      }
+  }
+
+  whole = of_revision(cutter, db, id)
+  sheet = access.revision(db, cutter, id).sheet
+  if not (0 <= position < sheet.areas.size) {
+    return AreaDetail { whole, movements: [], notes: [] }
+  }
+
+  counted = counted_fittings(cutter, db, id)
+  reports = counted.map(((_, fitting)) => fitting.report)
+  movements = Movement.all.map(movement => MovementResult {
+    movement,
+    tallies: sheet.sizes.map(size => tally.during(movement, reports, size, position)),
+  })
+
+  ratings = counted.map(((wearer_id, fitting)) => NotedRating {
+    wearer_id,
+    wearer: account.name_of(db, wearer_id),
+    size: fitting.report.size,
+    rating: fitting.report.ratings[position],
+  })
+
+  AreaDetail { whole, movements, notes: ratings.filter(it => not it.rating.note.is_blank()) }
+}
+
+spec fn splits_up(shown: [MovementResult], sheet: Sheet, position: Int, reports: [Report]) -> Bool {
+  shown.map(it => it.movement) == [Movement.standing, :reaching, :crawling]
+    and every chart in shown {
+      chart.tallies.size == sheet.sizes.size and every i, counted in chart.tallies {
+        tally.is_tally_during(counted, chart.movement, reports, sheet.sizes[i], position)
+      }
     }
 }
 

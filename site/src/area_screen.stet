@@ -1,38 +1,19 @@
 // One area in detail: which movements bring on a complaint, and what the wearers wrote.
-import ../../share/fit { Movement, Rating }
-import ../../share/tally { Tally }
-import ../../src/results { SizeCount }
-import ../../src/review { ListedFitting }
+import ../../src/results { NotedRating }
 import ./chart { Chart, ChartLegend }
 import ./diagram { FitSwatch, Swatch }
 import ./layout { BackLink, Shell }
 import ./results_screen { ThinSizes }
 import ./wording
 
-data Answer { key wearer_id: Text, wearer: Text, size: Text, rating: Rating }
-
-fn counted_answers(fittings: [ListedFitting], area: Str) -> List<Answer> {
-  fittings.filter(it => it.set_aside is none).filter_map(it => {
-    rating = try it.report.rating_of(area)
-    some(Answer { wearer_id: it.wearer_id, wearer: it.wearer, size: it.report.size, rating })
-  })
-}
-
-fn tallies_during(movement: Movement, answers: [Answer], sizes: [SizeCount]) -> List<Tally> {
-  sizes.map(
-    size => Tally(answers.filter(it => it.size == size.name).map(it => it.rating.during(movement)))
-  )
-}
-
 view AreaScreen(id: Text, position: Int) at "/revisions/{id}/areas/{position}" in Shell {
-  live shown = await Server.results.of_revision(id)
-  live listed = await Server.review.list(id)
+  live detail = await Server.results.of_area(id, position)
+  live shown = @detail.whole
 
   <BackLink href="/revisions/{id}">
     "{@shown.trial_name}, revision {@shown.revision.number}"
   </BackLink>
   if @shown.areas.get(position) is some(result) {
-    answers = counted_answers(@listed, result.area.name)
     (tone, words) = wording.summary(result, @shown.sizes)
 
     <title>{result.area.name}</title>
@@ -45,25 +26,21 @@ view AreaScreen(id: Text, position: Int) at "/revisions/{id}/areas/{position}" i
         <h2>"Counted as"</h2>
         <Chart label="All movements" sizes={@shown.sizes} tallies={result.tallies}/>
       </article>
-      for movement in Movement.all {
+      for split in @detail.movements {
         <article class="card stack">
-          <h2>{movement.label}</h2>
-          <Chart
-            label={movement.label}
-            sizes={@shown.sizes}
-            tallies={tallies_during(movement, answers, @shown.sizes)}
-          />
+          <h2>{split.movement.label}</h2>
+          <Chart label={split.movement.label} sizes={@shown.sizes} tallies={split.tallies}/>
         </article>
       }
     </div>
     <ChartLegend/>
-    <Notes revision_id={id} answers={answers.filter(it => not it.rating.note.is_blank())}/>
+    <Notes revision_id={id} answers={@detail.notes}/>
   } else {
     <h1>"This revision has no such area."</h1>
   }
 }
 
-view Notes(revision_id: Str, answers: List<Answer>) {
+view Notes(revision_id: Str, answers: List<NotedRating>) {
   <section>
     <h2>"In their words"</h2>
     if answers.is_empty() {

@@ -114,6 +114,25 @@ test "an area's screen splits it by movement, and leaves out what's set aside" {
   })
 }
 
+test "an area's screen has only that area's answers, and there's none past the ends of the sheet" {
+  play(() => {
+    cutter = signed_in("admin")
+    id = worn_trial(cutter).revision_id
+    tab = cutter.open_tab("/revisions/{id}/areas/1")
+    expect tab.texts(css("h1")) == ["Cuffs"] and tab.count(css("q")) == 0
+    expect [2, 3, 4].map(chart => bars(tab, chart)[1]) == [
+      "M: 0 tight, 1 right, 3 loose",
+      "M: 0 tight, 2 right, 2 loose",
+      "M: 1 tight, 3 right, 0 loose",
+    ]
+
+    for position in [-1, 3] {
+      tab.visit("/revisions/{id}/areas/{position}")
+      expect tab.is_visible("This revision has no such area.")
+    }
+  })
+}
+
 test "an area that's loose at one end and tight at the other gets both findings" {
   play(() => {
     cutter = signed_in("admin")

@@ -23,8 +23,8 @@ pub fn trials_joined_by(db: State, user: User) -> List<(Text, Trial)> {
 }
 
 // Returns the id of the trial that has this code.
-pub fn trial_to_join(db: State, user: User, typed_code: Str) -> Text {
-  if is_cutter(user) {
+pub fn trial_to_join(db: State, role: Int, typed_code: Str) -> Text {
+  if role >= Role.cutter.rank() {
     fail calls.forbidden("You're signed in as a pattern cutter, and only firefighters join trials.")
   }
 

@@ -105,12 +105,35 @@ pub State is saved_state.Stored {
       tx.keeps_rule("only a cutter says which fittings count", is_cutter or same_set_aside)
     proved require kept_set_aside
 
+    // So a withdrawal can't take a mark with it, even if the wearer has since become a cutter.
+    outlasts_fitting = set_aside.all_changes(before.set_aside, (key, _, _) => {
+      fittings.has(key) and fittings.get(key) == before.fittings.get(key)
+    })
+
+    kept_mark =
+      tx.keeps_rule("a mark only changes on a fitting that stays as it is", outlasts_fitting)
+    proved require kept_mark
+
     only_oneself = wearers.all_changes(before.wearers, (key, _, joined_at) => {
       key.1 == tx.user_id or (is_cutter and joined_at is none)
     })
 
     kept_wearers = tx.keeps_rule("nobody is put on a trial by someone else", only_oneself)
     proved require kept_wearers
+
+    only_firefighters = wearers.all_changes(before.wearers, (_, _, joined_at) => {
+      joined_at is none or not is_cutter
+    })
+
+    kept_firefighters = tx.keeps_rule("a cutter doesn't join a trial", only_firefighters)
+    proved require kept_firefighters
+
+    stays_on = wearers.all_changes(before.wearers, (key, _, joined_at) => {
+      joined_at is not none or not trials.has(key.0)
+    })
+
+    kept_on = tx.keeps_rule("a wearer stays on a trial for as long as it exists", stays_on)
+    proved require kept_on
 
     only_own = fittings.all_changes(before.fittings, (key, _, row) => {
       key.1 == tx.user_id and (row is none or row?.owner == tx.user_id)

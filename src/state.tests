@@ -1,6 +1,10 @@
 // These tests break each rule in `State.rules` on purpose. The mutations never do, so nothing else
-// would notice if a rule were weakened or removed.
+// would notice if a rule were weakened or removed. Each names the rule that has to refuse the edit,
+// so that another can't stand in for it.
 import ./helpers { report, small_sheet }
+
+const cutter = Role.cutter.rank()
+const admin = Role.admin.rank()
 
 fn revision(number: Int, status: Status) -> Revision {
   Revision { trial_id: "trial", number, sheet: small_sheet(), status }
@@ -10,102 +14,128 @@ fn fitting(owner: Str, size: Str = "M") -> Private<Fitting> {
   Private(owner, Fitting { report: report(size), saved_at: Moment.epoch() })
 }
 
-// Returns whether the rules let `user_id` make this edit. Ann and Bo are on a trial with two open
-// revisions and a closed one, and Ann has worn the first and the closed one.
-fn is_allowed(user_id: Str, role: Int = 0, make_edit: fn(edit State)) -> Bool {
-  var before = State {}
-  before.trials.insert("trial", Trial { details: TrialDetails { name: "Turnout coat" }, code: "1" })
-  before.revisions.insert("first", revision(1, :open))
-  before.revisions.insert("second", revision(2, :open))
-  before.revisions.insert("closed", revision(3, :closed))
-  for name in ["ann", "bo"] { before.wearers.insert(("trial", name), Moment.epoch()) }
-  for id in ["first", "closed"] { before.fittings.insert((id, "ann"), fitting("ann")) }
+// Ann and Bo are on a trial with two open revisions and a closed one. Ann has worn the first and
+// the closed one, and her fitting of the first has been set aside.
+fn usual_state() -> State {
+  var db = State {}
+  db.trials.insert("trial", Trial { details: TrialDetails { name: "Turnout coat" }, code: "1" })
+  db.revisions.insert("first", revision(1, :open))
+  db.revisions.insert("second", revision(2, :open))
+  db.revisions.insert("closed", revision(3, :closed))
+  for name in ["ann", "bo"] { db.wearers.insert(("trial", name), Moment.epoch()) }
+  for id in ["first", "closed"] { db.fittings.insert((id, "ann"), fitting("ann")) }
+  db.set_aside.insert(("first", "ann"), "No liner")
+  db
+}
+
+// Returns the first rule that stops `user_id` from making this edit, or none if it's allowed.
+fn refusal(user_id: Str, role: Int = 0, make_edit: fn(edit State)) -> Text? {
+  before = usual_state()
   var after = copy before, tx = saved_state.fake_tx(user_id, Moment.epoch(), role)
   make_edit(edit after)
   saved_state.run_rules(before, after, edit tx)
-  tx.broken_rule is none  // It's an Error, whose text() is the rule's message, or else its name.
+  tx.broken_rule.map(rule => Text(rule.text()))
 }
 
 test "only a cutter can set someone else's name" {
-  expect is_allowed("ann", current => current.names.put("ann", "Ann"))
-  expect not is_allowed("bo", current => current.names.put("ann", "Ann"))
-  expect is_allowed("bo", Role.cutter.rank(), current => current.names.put("ann", "Ann"))
+  expect refusal("ann", db => db.names.put("ann", "Ann")) is none
+  expect refusal("bo", cutter, db => db.names.put("ann", "Ann")) is none
+  expect refusal("bo", db => db.names.put("ann", "Ann"))
+    == "only a cutter can set someone else's name"
 }
 
 test "only a cutter changes a trial" {
+  rule = "only a cutter changes a trial or a revision"
   other = Trial { details: TrialDetails { name: "Wildland shell" }, code: "2" }
   id = each("trial", "another")
-  expect is_allowed("cat", Role.cutter.rank(), current => current.trials.put(id, other))
-  expect not is_allowed("ann", current => current.trials.put(id, other))
-  expect not is_allowed("ann", current => current.trials.remove("trial"))
+  expect refusal("cat", cutter, db => db.trials.put(id, other)) is none
+  expect refusal("ann", db => db.trials.put(id, other)) == rule
+  expect refusal("ann", db => db.trials.remove("trial")) == rule
 }
 
 test "only a cutter changes a revision" {
   closed = revision(1, :closed)
-  expect is_allowed("cat", Role.cutter.rank(), current => current.revisions.put("first", closed))
-  expect not is_allowed("ann", current => current.revisions.put("first", closed))
+  expect refusal("cat", cutter, db => db.revisions.put("first", closed)) is none
+  expect refusal("ann", db => db.revisions.put("first", closed))
+    == "only a cutter changes a trial or a revision"
 }
 
-test "nobody is put on a trial by someone else" {
-  expect is_allowed("di", current => current.wearers.put(("trial", "di"), Moment.epoch()))
-  expect not is_allowed(
-    "cat",
-    Role.admin.rank(),
-    current => current.wearers.put(("trial", "di"), Moment.epoch()),
-  )
+test "nobody is put on a trial by someone else, and a cutter doesn't join one" {
+  di = (Text("trial"), Text("di"))
+  now = Moment.epoch()
+  expect refusal("di", db => db.wearers.put(di, now)) is none
+  expect refusal("cat", each(0, admin), db => db.wearers.put(di, now))
+    == "nobody is put on a trial by someone else"
+  expect refusal("di", each(cutter, admin), db => db.wearers.put(di, now))
+    == "a cutter doesn't join a trial"
+}
+
+test "a wearer stays on a trial for as long as it exists" {
+  expect refusal(each("bo", "cat"), cutter, db => db.wearers.remove(("trial", "bo")))
+    == "a wearer stays on a trial for as long as it exists"
 }
 
 test "only its wearer saves or withdraws a fitting, even among admins" {
-  expect is_allowed("ann", current => current.fittings.put(("first", "ann"), fitting("ann", "L")))
-  expect is_allowed("ann", current => current.fittings.remove(("first", "ann")))
-  expect not is_allowed(
-    "bo",
-    Role.admin.rank(),
-    current => current.fittings.remove(("first", "ann")),
-  )
-  expect not is_allowed("ann", current => current.fittings.put(("first", "bo"), fitting("bo")))
-  expect not is_allowed("ann", current => current.fittings.put(("first", "ann"), fitting("bo")))
+  rule = "only its wearer saves or withdraws a fitting"
+  expect refusal("ann", db => db.fittings.put(("first", "ann"), fitting("ann", "L"))) is none
+  expect refusal("ann", db => db.fittings.remove(("first", "ann"))) is none
+  expect refusal("bo", admin, db => db.fittings.remove(("first", "ann"))) == rule
+  expect refusal("ann", db => db.fittings.put(("first", "bo"), fitting("bo"))) == rule
+  expect refusal("ann", db => db.fittings.put(("first", "ann"), fitting("bo"))) == rule
 }
 
 test "a fitting only changes on an open revision of its wearer's trial" {
-  expect not is_allowed("bo", current => current.fittings.put(("closed", "bo"), fitting("bo")))
-  expect not is_allowed("ann", current => current.fittings.remove(("closed", "ann")))
-  expect not is_allowed("di", current => current.fittings.put(("first", "di"), fitting("di")))
+  rule = "a fitting only changes on an open revision of its wearer's trial"
+  expect refusal("bo", db => db.fittings.put(("closed", "bo"), fitting("bo"))) == rule
+  expect refusal("ann", db => db.fittings.remove(("closed", "ann"))) == rule
+  expect refusal("di", db => db.fittings.put(("first", "di"), fitting("di"))) == rule
 }
 
 test "a fitting has its revision's size" {
-  expect not is_allowed(
-    "bo",
-    current => current.fittings.put(("first", "bo"), fitting("bo", "9XL")),
-  )
+  expect refusal("bo", db => db.fittings.put(("first", "bo"), fitting("bo", "9XL")))
+    == "a fitting has its revision's size and areas"
 }
 
 test "a fitting isn't moved to another revision" {
-  expect is_allowed("ann", current => current.fittings.put(("second", "ann"), fitting("ann")))
-  expect not is_allowed("ann", current => {
-    current.fittings.remove(("first", "ann"))
-    current.fittings.put(("second", "ann"), fitting("ann"))
+  expect refusal("ann", db => db.fittings.put(("second", "ann"), fitting("ann"))) is none
+  moving = refusal("ann", db => {
+    db.fittings.remove(("first", "ann"))
+    db.fittings.put(("second", "ann"), fitting("ann"))
   })
+
+  expect moving == "a fitting isn't moved to another revision"
 }
 
 test "a revision that has a fitting stays as it was worn" {
-  (cutter, worn) = (Role.cutter.rank(), revision(1, :open))
+  (rule, worn) = ("a revision that has a fitting stays as it was worn", revision(1, :open))
   changed = each(
     Revision { ..worn, number: 7 },
     Revision { ..worn, trial_id: "another" },
     Revision { ..worn, sheet: Sheet { ..worn.sheet, sizes: ["S", "M"] } },
     Revision { ..worn, sheet: Sheet { ..worn.sheet, areas: [worn.sheet.areas[0]] } },
   )
-  expect is_allowed("cat", cutter, current => current.revisions.put("second", changed))
-  expect not is_allowed("cat", cutter, current => current.revisions.put("first", changed))
-  expect not is_allowed("cat", cutter, current => current.revisions.remove("first"))
+  expect refusal("cat", cutter, db => db.revisions.put("second", changed)) is none
+  expect refusal("cat", cutter, db => db.revisions.put("first", changed)) == rule
+  expect refusal("cat", cutter, db => db.revisions.remove("first")) == rule
 }
 
 test "only a cutter says which fittings count" {
-  expect is_allowed(
-    "cat",
-    Role.cutter.rank(),
-    current => current.set_aside.put(("first", "ann"), "No liner"),
-  )
-  expect not is_allowed("bo", current => current.set_aside.put(("first", "ann"), "No liner"))
+  rule = "only a cutter says which fittings count"
+  expect refusal("cat", cutter, db => db.set_aside.put(("closed", "ann"), "No liner")) is none
+  expect refusal("cat", cutter, db => db.set_aside.remove(("first", "ann"))) is none
+  expect refusal("bo", db => db.set_aside.put(("closed", "ann"), "No liner")) == rule
+  expect refusal("ann", db => db.set_aside.remove(("first", "ann"))) == rule
+}
+
+test "a mark outlasts a withdrawal or a correction, even by a wearer who has become a cutter" {
+  rule = "a mark only changes on a fitting that stays as it is"
+  key = (Text("first"), Text("ann"))
+  is_withdrawn = each(true, false)
+  lifting = refusal("ann", cutter, db => {
+    if is_withdrawn { db.fittings.remove(key) } else { db.fittings.put(key, fitting("ann", "L")) }
+    db.set_aside.remove(key)
+  })
+
+  expect lifting == rule
+  expect refusal("cat", cutter, db => db.set_aside.put(("first", "bo"), "No liner")) == rule
 }

@@ -72,6 +72,6 @@ export mutation delete(cutter: Staff, edit db: State, seen: Seen<ShownTrial>) {
 
   seen.check_unchanged(trial)
   for revision in trial.revisions { revisions.remove_draft(edit db, revision.id) }
-  for key in db.wearers.all().under(trial.id).keys() { db.wearers.remove(key) }
+  _ = db.wearers.remove_range(:under(trial.id))
   db.trials.remove(trial.id)
 }

@@ -49,7 +49,7 @@ export query my_jacket(user: User, db: State, revision_id: Text) -> MyJacket {
 }
 
 // Joining a second time changes nothing.
-export mutation join(user: User, edit db: State, edit tx: Tx, code: Text) {
-  key = (access.trial_to_join(db, user, code), Text(tx.user_id))
+export mutation join(_: User, edit db: State, edit tx: Tx, code: Text) {
+  key = (access.trial_to_join(db, tx.role, code), Text(tx.user_id))
   if not db.wearers.has(key) { db.wearers.insert(key, tx.now) }
 }

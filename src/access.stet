@@ -46,8 +46,7 @@ pub fn revision(db: State, _cutter: Staff, id: Str) -> Revision {
 
 // A trial's revisions and their ids, oldest first. Only a cutter gets the drafts.
 pub fn revisions_of(db: State, user: User, trial_id: Str) -> List<(Text, Revision)> {
-  all = db.revisions.all_with_key(it => it.trial, trial_id).to_list()
-  all.filter(((_, saved)) => is_cutter(user) or saved.status != :draft)
+  db.revisions_in(trial_id).filter(((_, saved)) => is_cutter(user) or saved.status != :draft)
 }
 
 // To someone who isn't on its trial, a revision doesn't seem to exist. Nor does a draft.

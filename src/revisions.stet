@@ -25,13 +25,16 @@ export query one(cutter: Staff, db: State, id: Text) -> ShownRevision {
 export mutation add(cutter: Staff, edit db: State, edit tx: Tx, trial_id: Text) -> Text {
   earlier = access.revisions_of(db, User.of_staff(cutter), trial_id)
   (_, latest) = earlier.last() else fail calls.not_found("That trial has been deleted.")
-  if latest.status == :draft {
-    fail calls.invalid("Revision {latest.number} is still a draft. Open or delete that first.")
+  add_draft(edit db, edit tx, trial_id, latest.number + 1, Sheet { ..latest.sheet, changes: "" })
+}
+
+pub fn add_draft(edit db: State, edit tx: Tx, trial_id: Str, number: Int, sheet: Sheet) -> Text {
+  if db.revisions_in(trial_id).first_where(((_, it)) => it.status == :draft) is some((_, draft)) {
+    fail calls.invalid("Revision {draft.number} is still a draft. Open or delete that first.")
   }
 
   id = tx.new_id()
-  sheet = Sheet { ..latest.sheet, changes: "" }
-  db.revisions.insert(id, Revision { trial_id, number: latest.number + 1, sheet })
+  db.revisions.insert(id, Revision { trial_id, number, sheet })
   id
 }
 

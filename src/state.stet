@@ -63,6 +63,17 @@ pub State is store.Tables
 
 pub fn State.fitting_count(self, revision_id: Str) -> Int { @fittings.count_under(revision_id) }
 
+// A trial's revisions and their ids, oldest first.
+pub fn State.revisions_in(self, trial_id: Str) -> List<(Text, Revision)> {
+  // The rules and the code both call this, so only these claims would notice a mistake in it.
+  claim every (id, saved) in result { @revisions.row(id) == saved and saved.trial_id == trial_id }
+  claim every id: Text {
+    if @revisions.row(id) is some(saved) and saved.trial_id == trial_id { result.has((id, saved)) }
+  }
+
+  @revisions.all_with_key(it => it.trial, trial_id).to_list()
+}
+
 pub spec fn State.fitting(self, revision_id: Str, wearer_id: Str) -> Fitting? {
   inside(try @fittings.row((revision_id, wearer_id)))
 }
@@ -176,6 +187,50 @@ pub State is saved_state.Stored {
     kept_as_worn =
       tx.keeps_rule("a revision that has a fitting stays as it was worn", stays_as_worn)
     proved require kept_as_worn
+
+    stays_in_place = revisions.all_changes(before.revisions, (_, old_row, new_row) => {
+      (some(was), some(now)) = (old_row, new_row) else return true
+      was.trial_id == now.trial_id and was.number == now.number
+    })
+
+    kept_in_place = tx.keeps_rule("a revision keeps its trial and its number", stays_in_place)
+    proved require kept_in_place
+
+    draft_comes_first = revisions.all_changes(before.revisions, (_, old_row, new_row) => {
+      now = new_row else return true
+      if old_row is some(was) {
+        was.status == :draft or now.status != :draft
+      } else {
+        now.status == :draft
+      }
+    })
+
+    kept_draft_first =
+      tx.keeps_rule("a revision starts as a draft, and never becomes one again", draft_comes_first)
+    proved require kept_draft_first
+
+    has_one_draft = revisions.all_changes(before.revisions, (id, old_row, new_row) => {
+      (none, some(added)) = (old_row, new_row) else return true
+      after.revisions_in(added.trial_id).all(((key, other)) => key == id or other.status != :draft)
+    })
+
+    kept_one_draft = tx.keeps_rule("a trial has one draft at a time", has_one_draft)
+    proved require kept_one_draft
+
+    only_drafts_go = revisions.all_changes(before.revisions, (_, old_row, new_row) => {
+      new_row is not none or old_row?.status == :draft
+    })
+
+    kept_opened = tx.keeps_rule("only a draft is deleted", only_drafts_go)
+    proved require kept_opened
+
+    only_unopened_go = trials.all_changes(before.trials, (id, _, new_row) => {
+      new_row is not none or before.revisions_in(id).all(((_, saved)) => saved.status == :draft)
+    })
+
+    kept_opened_trial =
+      tx.keeps_rule("a trial is only deleted if it has nothing but a draft", only_unopened_go)
+    proved require kept_opened_trial
   }
 }
 

@@ -15,7 +15,7 @@ fn fitting(owner: Str, size: Str = "M") -> Private<Fitting> {
 }
 
 // Ann and Bo are on a trial with two open revisions and a closed one. Ann has worn the first and
-// the closed one, and her fitting of the first has been set aside.
+// the closed one, and her fitting of the first has been set aside. Another trial has only a draft.
 fn usual_state() -> State {
   var db = State {}
   db.trials.insert("trial", Trial { details: TrialDetails { name: "Turnout coat" }, code: "1" })
@@ -25,6 +25,8 @@ fn usual_state() -> State {
   for name in ["ann", "bo"] { db.wearers.insert(("trial", name), Moment.epoch()) }
   for id in ["first", "closed"] { db.fittings.insert((id, "ann"), fitting("ann")) }
   db.set_aside.insert(("first", "ann"), "No liner")
+  db.trials.insert("new", Trial { details: TrialDetails { name: "Rescue jacket" }, code: "3" })
+  db.revisions.insert("draft", Revision { ..revision(1, :draft), trial_id: "new" })
   db
 }
 
@@ -108,15 +110,58 @@ test "a fitting isn't moved to another revision" {
 
 test "a revision that has a fitting stays as it was worn" {
   (rule, worn) = ("a revision that has a fitting stays as it was worn", revision(1, :open))
-  changed = each(
-    Revision { ..worn, number: 7 },
-    Revision { ..worn, trial_id: "another" },
-    Revision { ..worn, sheet: Sheet { ..worn.sheet, sizes: ["S", "M"] } },
-    Revision { ..worn, sheet: Sheet { ..worn.sheet, areas: [worn.sheet.areas[0]] } },
+  sheet = each(
+    Sheet { ..worn.sheet, sizes: ["S", "M"] },
+    Sheet { ..worn.sheet, areas: [worn.sheet.areas[0]] },
   )
-  expect refusal("cat", cutter, db => db.revisions.put("second", changed)) is none
+  unworn = Revision { ..revision(2, :open), sheet }
+  expect refusal("cat", cutter, db => db.revisions.put("second", unworn)) is none
+
+  changed = each(
+    Revision { ..worn, sheet },
+    Revision { ..worn, number: 7 },
+    Revision { ..worn, trial_id: "new" },
+  )
   expect refusal("cat", cutter, db => db.revisions.put("first", changed)) == rule
   expect refusal("cat", cutter, db => db.revisions.remove("first")) == rule
+}
+
+test "even a revision that nobody has worn keeps its trial and its number" {
+  moved = each(revision(7, :open), Revision { ..revision(2, :open), trial_id: "new" })
+  expect refusal("cat", cutter, db => db.revisions.put("second", moved))
+    == "a revision keeps its trial and its number"
+}
+
+test "a revision starts as a draft, and never becomes one again" {
+  rule = "a revision starts as a draft, and never becomes one again"
+  opened = revision(4, each(:open, :closed))
+  expect refusal("cat", cutter, db => db.revisions.put("next", revision(4, :draft))) is none
+  expect refusal("cat", cutter, db => db.revisions.put("next", opened)) == rule
+  expect refusal("cat", cutter, db => db.revisions.put("second", revision(2, :draft))) == rule
+  expect refusal("cat", cutter, db => db.revisions.put("closed", revision(3, :draft))) == rule
+}
+
+test "a trial has one draft at a time" {
+  rule = "a trial has one draft at a time"
+  another = Revision { ..revision(2, :draft), trial_id: "new" }
+  expect refusal("cat", cutter, db => db.revisions.put("next", another)) == rule
+  adding_two = refusal("cat", cutter, db => {
+    for number in [4, 5] { db.revisions.put("{number}", revision(number, :draft)) }
+  })
+
+  expect adding_two == rule
+}
+
+test "only a draft is deleted, or a trial that has nothing but a draft" {
+  expect refusal("cat", cutter, db => db.revisions.remove("second")) == "only a draft is deleted"
+  deleting_new = refusal("cat", cutter, db => {
+    db.revisions.remove("draft")
+    db.trials.remove("new")
+  })
+
+  expect deleting_new is none
+  expect refusal("cat", cutter, db => db.trials.remove("trial"))
+    == "a trial is only deleted if it has nothing but a draft"
 }
 
 test "only a cutter says which fittings count" {

@@ -6,7 +6,7 @@ import ../share/jacket { TrialDetails }
 import ./access
 import ./account
 import ./revisions { ShownRevision }
-import ./state { Revision, State, Trial }
+import ./state { State, Trial }
 
 pub data ShownTrial {
   key id: Text,
@@ -38,12 +38,7 @@ export query one(cutter: Staff, db: State, id: Text) -> ShownTrial {
 export mutation create(_: Staff, edit db: State, edit tx: Tx, details: TrialDetails) -> Text {
   id = tx.new_id()
   db.trials.insert(id, Trial { details, code: codes.from_id(tx.new_id()) })
-  db.revisions.insert(tx.new_id(), Revision {
-    trial_id: id,
-    number: 1,
-    sheet: jacket.usual_sheet(),
-  })
-
+  _ = revisions.add_draft(edit db, edit tx, id, 1, jacket.usual_sheet())
   id
 }
 

@@ -17,8 +17,8 @@ import ./people
 import ./routes
 import ./state { database }
 
-// Only these can look inside a saved fitting, and the rules can't show anyone what they find.
-claim never uses private_rows.read_as except [access.read_fitting, state.State.rules]
+// Only these can look inside a saved fitting, and the invariants can't show anyone what they find.
+claim never uses private_rows.read_as except [access.read_fitting, state.State.invariants]
 
 fn main() {
   system.private_file_modes()  // so that this machine's other users can't read what it saves

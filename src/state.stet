@@ -61,7 +61,14 @@ pub type State {
 
 pub State is store.Tables
 
-pub fn State.fitting_count(self, revision_id: Str) -> Int { @fittings.count_under(revision_id) }
+pub fn State.fitting_count(self, revision_id: Str) -> Int {
+  // The rules and the code both call this, so only this claim would notice a mistake in it.
+  claim result >= 0
+  claim (result == 0)
+    == every key: (Text, Text) { key.0 != revision_id or @fittings.row(key) is none }
+
+  @fittings.count_under(revision_id)
+}
 
 // A trial's revisions and their ids, oldest first.
 pub fn State.revisions_in(self, trial_id: Str) -> List<(Text, Revision)> {
@@ -163,30 +170,11 @@ pub State is saved_state.Stored {
       tx.keeps_rule("a fitting only changes on an open revision of its wearer's trial", while_open)
     proved require kept_open
 
-    is_complete = fittings.all_changes(before.fittings, (key, _, row) => {
-      stored = row else return true
-      stored.read(private_rows.read_as(stored.owner)) is some(fitting)
-        and revisions.get(key.0) is some(worn)
-        and fitting.report.follows(worn.sheet)
-    })
-
-    kept_complete = tx.keeps_rule("a fitting has its revision's size and areas", is_complete)
-    proved require kept_complete
-
     // To move a fitting, a change would have to remove one row and add another.
     is_unmoved = fittings.all_changes(before.fittings, (_, old_row, _) => old_row is not none)
       or fittings.all_changes(before.fittings, (_, _, new_row) => new_row is not none)
     kept_unmoved = tx.keeps_rule("a fitting isn't moved to another revision", is_unmoved)
     proved require kept_unmoved
-
-    stays_as_worn = revisions.all_changes(before.revisions, (id, old_row, new_row) => {
-      worn = old_row else return true
-      after.fitting_count(id) == 0 or (new_row is some(now) and is_same_jacket(worn, now))
-    })
-
-    kept_as_worn =
-      tx.keeps_rule("a revision that has a fitting stays as it was worn", stays_as_worn)
-    proved require kept_as_worn
 
     stays_in_place = revisions.all_changes(before.revisions, (_, old_row, new_row) => {
       (some(was), some(now)) = (old_row, new_row) else return true
@@ -232,7 +220,49 @@ pub State is saved_state.Stored {
       tx.keeps_rule("a trial is only deleted if it has nothing but a draft", only_unopened_go)
     proved require kept_opened_trial
   }
+
+  // This runs after every change too, and on all the rows when a new release starts. The results
+  // find an area by its position, so a fitting that didn't follow its sheet would be miscounted.
+  fn invariants(before: State, after: State, edit checks: saved_state.Checks) {
+    State { fittings, revisions, .. } = after
+
+    is_complete = fittings.all_changes(before.fittings, (key, _, row) => {
+      stored = row else return true
+      stored.owner == key.1
+        and stored.read(private_rows.read_as(stored.owner)) is some(fitting)
+        and revisions.get(key.0) is some(worn)
+        and fitting.report.follows(worn.sheet)
+    })
+
+    kept_complete = checks.keeps_rule("a fitting has its revision's size and areas", is_complete)
+    proved require kept_complete
+
+    stays_as_worn = revisions.all_changes(before.revisions, (id, old_row, new_row) => {
+      worn = old_row else return true
+      after.fitting_count(id) == 0 or (new_row is some(now) and is_same_jacket(worn, now))
+    })
+
+    kept_as_worn =
+      checks.keeps_rule("a revision that has a fitting stays as it was worn", stays_as_worn)
+    proved require kept_as_worn
+
+    proved require if before.is_valid() and checks.have_passed() { after.is_valid() }
+  }
 }
+
+// Every saved fitting is under its own wearer's id, and follows its revision's sheet.
+spec fn State.is_valid(self) -> Bool {
+  every key: (Text, Text) {
+    if @fittings.row(key) is some(stored) {
+      stored.owner == key.1
+        and inside(stored) is some(fitting)
+        and @revisions.row(key.0) is some(worn)
+        and fitting.report.follows(worn.sheet)
+    }
+  }
+}
+
+pub proof fn new_state_is_valid() { claim State {}.is_valid() }
 
 fn is_same_jacket(a: Revision, b: Revision) -> Bool {
   a.trial_id == b.trial_id

@@ -1,4 +1,4 @@
-// These tests break each rule in `State.rules` on purpose. The mutations never do, so nothing else
+// These tests break each rule in state.stet on purpose. The mutations never do, so nothing else
 // would notice if a rule were weakened or removed. Each names the rule that has to refuse the edit,
 // so that another can't stand in for it.
 import ./helpers { report, small_sheet }
@@ -93,8 +93,15 @@ test "a fitting only changes on an open revision of its wearer's trial" {
   expect refusal("di", db => db.fittings.put(("first", "di"), fitting("di"))) == rule
 }
 
-test "a fitting has its revision's size" {
-  expect refusal("bo", db => db.fittings.put(("first", "bo"), fitting("bo", "9XL")))
+test "a fitting has its revision's size, and its areas in their order" {
+  ratings = report("M").ratings
+  wrong = each(
+    report("9XL"),
+    Report { size: "M", ratings: ratings.reversed() },
+    Report { size: "M", ratings: [ratings[0], ratings[1]] },
+  )
+  stored = Private("bo", Fitting { report: wrong, saved_at: Moment.epoch() })
+  expect refusal("bo", db => db.fittings.put(("first", "bo"), stored))
     == "a fitting has its revision's size and areas"
 }
 
@@ -116,19 +123,14 @@ test "a revision that has a fitting stays as it was worn" {
   )
   unworn = Revision { ..revision(2, :open), sheet }
   expect refusal("cat", cutter, db => db.revisions.put("second", unworn)) is none
-
-  changed = each(
-    Revision { ..worn, sheet },
-    Revision { ..worn, number: 7 },
-    Revision { ..worn, trial_id: "new" },
-  )
-  expect refusal("cat", cutter, db => db.revisions.put("first", changed)) == rule
-  expect refusal("cat", cutter, db => db.revisions.remove("first")) == rule
+  expect refusal("cat", cutter, db => db.revisions.put("first", Revision { ..worn, sheet })) == rule
+  expect refusal("cat", cutter, db => db.revisions.remove("first")) == "only a draft is deleted"
 }
 
-test "even a revision that nobody has worn keeps its trial and its number" {
-  moved = each(revision(7, :open), Revision { ..revision(2, :open), trial_id: "new" })
-  expect refusal("cat", cutter, db => db.revisions.put("second", moved))
+test "a revision keeps its trial and its number, whether it's been worn or not" {
+  (id, number) = each(("first", 1), ("second", 2))
+  moved = each(revision(7, :open), Revision { ..revision(number, :open), trial_id: "new" })
+  expect refusal("cat", cutter, db => db.revisions.put(id, moved))
     == "a revision keeps its trial and its number"
 }
 

@@ -12,18 +12,25 @@ fn is_cutter(user: User) -> Bool { user.role >= Role.cutter.rank() }
 // The trials that this user runs, newest first. That's all of them for a cutter, and otherwise
 // none.
 pub fn trials_run_by(db: State, user: User) -> List<(Text, Trial)> {
+  claim user.role >= Role.cutter.rank() or result.is_empty()
+
   if not is_cutter(user) { return [] }
   db.trials.all().reversed().to_list()
 }
 
 // The trials that this user has joined, newest first.
 pub fn trials_joined_by(db: State, user: User) -> List<(Text, Trial)> {
+  claim every (id, saved) in result { db.wearers.has((id, user.id)) and db.trials.row(id) == saved }
+
   keys = db.wearers.all_with_key(it => it.wearer, user.id).reversed().keys()
+  prove every key in keys { key.1 == user.id and db.wearers.has(key) }  // This shortens the proof.
   keys.filter_map(((id, _)) => db.trials.get(id).map(saved => (Text(id), saved)))
 }
 
 // Returns the id of the trial that has this code.
 pub fn trial_to_join(db: State, role: Int, typed_code: Str) -> Text {
+  claim if succeeds { db.trials.row(result)?.code == codes.from_typed(typed_code) }
+
   if role >= Role.cutter.rank() {
     fail calls.forbidden("You're signed in as a pattern cutter, and only firefighters join trials.")
   }
@@ -46,11 +53,23 @@ pub fn revision(db: State, _cutter: Staff, id: Str) -> Revision {
 
 // A trial's revisions and their ids, oldest first. Only a cutter gets the drafts.
 pub fn revisions_of(db: State, user: User, trial_id: Str) -> List<(Text, Revision)> {
+  claim every (id, saved) in result {
+    db.revisions.row(id) == saved
+      and saved.trial_id == trial_id
+      and (saved.status != :draft or user.role >= Role.cutter.rank())
+  }
+
   db.revisions_in(trial_id).filter(((_, saved)) => is_cutter(user) or saved.status != :draft)
 }
 
 // To someone who isn't on its trial, a revision doesn't seem to exist. Nor does a draft.
 pub fn revision_to_wear(db: State, wearer_id: Str, id: Str) -> Revision {
+  claim succeeds
+    == (db.revisions.row(id) is some(saved)
+      and saved.status != :draft
+      and db.wearers.has((saved.trial_id, wearer_id)))
+  claim if succeeds { db.revisions.row(id) == result }
+
   if db.revisions.get(id) is some(saved)
       and saved.status != :draft
       and db.wearers.has((saved.trial_id, wearer_id)) {

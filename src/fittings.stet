@@ -14,6 +14,21 @@ export mutation save(
   revision_id: Text,
   change: Edit<Report?>,
 ) -> Report? {
+  // A complete report on an open revision of the wearer's trial is accepted, and saved as sent.
+  claim if (old db).revisions.row(revision_id) is some(worn)
+      and worn.status == :open
+      and (old db).wearers.has((worn.trial_id, tx.user_id))
+      and change.over(access.own_fitting(old db, user, revision_id)?.report) returns some(sent)
+      and sent.follows(worn.sheet) {
+    succeeds and result == sent
+  }
+
+  claim if succeeds {
+    result is some(sent) and db.fitting(revision_id, tx.user_id)?.report == sent
+  }
+
+  claim db.fittings.differs_only_at((old db).fittings, (revision_id, tx.user_id))
+
   revision = access.revision_to_wear(db, tx.user_id, revision_id)
   check_open(revision)
   report = change.over(access.own_fitting(db, user, revision_id)?.report)
@@ -35,6 +50,9 @@ export mutation withdraw(
   revision_id: Text,
   seen: Seen<Report>,
 ) {
+  claim if succeeds and user.id == tx.user_id { access.own_fitting(db, user, revision_id) is none }
+  claim db.fittings.differs_only_at((old db).fittings, (revision_id, tx.user_id))
+
   check_open(access.revision_to_wear(db, tx.user_id, revision_id))
   saved = access.own_fitting(db, user, revision_id) else return
   seen.check_unchanged(saved.report)

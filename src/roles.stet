@@ -11,6 +11,9 @@ pub table Role.rank(self) -> Int {
   :admin       => 5
 }
 
+// A new account has rank 0. The rules share these ranks with the code, so they'd miss a slip here.
+claim 0 == Role.firefighter.rank() < Role.cutter.rank() < Role.admin.rank()
+
 pub fn with_rank(rank: Int) -> Role {
   Role.all.filter(role => role.rank() <= rank).max_by(role => role.rank()) else :firefighter
 }

@@ -1,12 +1,16 @@
 import calls { Edit, Seen }
 import server/access_test { Customer }
-import server/scenarios { anonymous }
+import server/scenarios { TestClient, anonymous }
 import server/two_worlds
+import ../share/jacket { Area, Sheet, Zone }
 import ./account { joined, signed_in }
 import ./fittings
-import ./helpers { first_save, open_trial, report, wearer_on }
+import ./helpers { TestTrial, first_save, open_trial, report, small_sheet, wearer_on }
 import ./main { play }
 import ./people { invited }
+import ./reset
+import ./review
+import ./revisions
 import ./wearing
 
 // This fails if a user can see or change what's another's, or use what's only for staff. It finds
@@ -26,19 +30,23 @@ test "only a cutter can tell what someone's email address is" with scenarios {
   set_time_limit(5m)
   two_worlds.run(play, worlds => {
     (admin, (bo, _)) = (signed_in("admin"), invited("bo"))
+    trial = open_trial(admin)
     _ = worlds.secretly_either(
       owner: admin,
-      outsiders: [bo, anonymous()],
+      outsiders: [copy bo, anonymous()],
       () => admin.post_call(Server.people.invite("Ann", "ann@example.com", :firefighter)),
       () => admin.post_call(Server.people.invite("Ann", "amy@example.com", :firefighter)),
     )
+
+    try_hard_writes(admin, bo, trial)
   })
 }
 
 test "nothing tells a wearer that someone else on their trial has sent a fitting" with scenarios {
   set_time_limit(5m)
   two_worlds.run(play, worlds => {
-    trial = open_trial(signed_in("admin"))
+    admin = signed_in("admin")
+    trial = open_trial(admin)
     (ann, bo, id) = (wearer_on(trial, "ann"), wearer_on(trial, "bo"), trial.revision_id)
     _ = worlds.secretly(
       owner: ann,
@@ -46,9 +54,74 @@ test "nothing tells a wearer that someone else on their trial has sent a fitting
       () => ann.post_call(first_save(id, report("XL", waist: "TTT"))),
     )
 
-    _ = bo.send(first_save(id, report("XL")))
-    bo.send(Server.fittings.withdraw(id, Seen.of(report("XL"))))
+    try_hard_writes(admin, bo, trial)
   })
+}
+
+test "nothing tells a wearer that someone else's fitting has been set aside" with scenarios {
+  set_time_limit(5m)
+  two_worlds.run(play, worlds => {
+    admin = signed_in("admin")
+    trial = open_trial(admin)
+    (ann, bo, id) = (wearer_on(trial, "ann"), wearer_on(trial, "bo"), trial.revision_id)
+    _ = ann.send(first_save(id, report("XL")))
+    seen = Seen.of(admin.send(Server.review.list(id))[0])
+    _ = worlds.secretly(
+      owner: admin,
+      outsiders: [copy bo, anonymous()],
+      () => admin.post_call(Server.review.set_aside(id, seen, "No liner")),
+    )
+
+    expect bo.send(Server.review.count_again(id, seen)) fails e and e.kind is :forbidden
+    try_hard_writes(admin, bo, trial)
+  })
+}
+
+test "nothing tells a wearer who else has joined their trial" with scenarios {
+  set_time_limit(5m)
+  two_worlds.run(play, worlds => {
+    admin = signed_in("admin")
+    trial = open_trial(admin)
+    (ann, bo) = (joined("ann"), wearer_on(trial, "bo"))
+    _ = worlds.secretly(
+      owner: ann,
+      outsiders: [copy bo, anonymous()],
+      () => ann.post_call(Server.wearing.join(trial.code)),
+    )
+
+    try_hard_writes(admin, bo, trial)
+  })
+}
+
+test "nothing tells a wearer of a draft, or of what the cutter changed" with scenarios {
+  set_time_limit(5m)
+  is_draft = each(true, false)
+  two_worlds.run(play, worlds => {
+    admin = signed_in("admin")
+    trial = open_trial(admin)
+    bo = wearer_on(trial, "bo")
+    noting = Edit.of(small_sheet(), Sheet { ..small_sheet(), changes: "Wider cuffs" })
+    _ = worlds.secretly(owner: admin, outsiders: [copy bo, anonymous()], () => if is_draft {
+      admin.post_call(Server.revisions.add(trial.id))
+    } else {
+      admin.post_call(Server.revisions.update(trial.revision_id, noting))
+    })
+
+    try_hard_writes(admin, bo, trial)
+  })
+}
+
+// Has an outsider send the writes that two_worlds can't make up by itself.
+fn try_hard_writes(admin: TestClient, outsider: TestClient, trial: TestTrial) {
+  id = trial.revision_id
+  outsider.send(Server.wearing.join(trial.code))
+  _ = outsider.send(first_save(id, report("XL")))
+  outsider.send(Server.fittings.withdraw(id, Seen.of(report("XL"))))
+
+  seen = Seen.of(admin.send(Server.revisions.one(id)))
+  expect outsider.send(Server.revisions.add(trial.id)) fails e and e.kind is :forbidden
+  expect outsider.send(Server.revisions.delete(seen)) fails e and e.kind is :forbidden
+  _ = invited("cy")  // A visitor then sets a password, with a code that works.
 }
 
 // List what a lower role may use after `except`, so that a route that's added later is refused too.
@@ -66,6 +139,11 @@ fn set_up_users(name: Str) -> Customer {
     (invited("clerk-{name}", :cutter), invited("left-{name}", :cutter))
 
   trial = open_trial(admin, "Coat for {name}")
+  every_zone = Zone.all.map(zone => Area { name: zone.label, zone })
+  for sheet in [Sheet { ..small_sheet(), areas: every_zone }, small_sheet()] {
+    helpers.set_sheet(admin, trial.revision_id, sheet)
+  }
+
   for is_open in [false, true] { helpers.set_open(admin, trial.revision_id, is_open) }
   user.send(Server.wearing.join(trial.code))
   var answers = report("M")

@@ -1,9 +1,13 @@
+import calls { Edit, Seen }
 import tasks
-import server/scenarios
+import server/scenarios { TestClient, kill, start }
 import ../share/verdict { Finding }
 import ./account { signed_in }
+import ./fittings
 import ./helpers { first_save, open_trial, report, wearer_on, worn_trial }
 import ./main { play }
+import ./review
+import ./wearing
 
 with scenarios
 
@@ -36,5 +40,101 @@ test "wearers who report at once all count, and only for the revision that they 
     expect cutter.send(Server.results.of_revision(second)).sizes.all(it => it.wearers == 0)
     expect crew[0].send(Server.results.of_revision(trial.revision_id)) fails e
       and e.kind is :forbidden
+  })
+}
+
+// ## The server against a plain model
+
+type Index = Int where 0 <= it <= 1
+
+table Shoulders | letters: Str | counts_as: Str {
+  binding       | "LTR"        | "tight"
+  easy          | "RRR"        | "right"
+  hanging       | "RRL"        | "loose"
+}
+
+type Action =
+  | save(size: Index, Shoulders)
+  | withdraw
+  | set_aside
+  | count_again
+  | close_or_open
+  | crash
+
+data Step { revision: Index, wearer: Index, action: Action }
+type Steps = List<Step> where it.size <= 16
+
+// What the model knows of one wearer on one revision.
+data Slot { answer: (Index, Shoulders)? = none, is_set_aside: Bool = false }
+
+const size_names: List<Text> = ["S", "M"]
+
+fn Slot.report(self) -> Report? {
+  @answer.map(((size, shoulders)) => report(size_names[size], shoulders.letters))
+}
+
+fn expect_counts(cutter: TestClient, id: Str, slots: [Slot]) {
+  counted = slots.filter(slot => not slot.is_set_aside).filter_map(slot => slot.answer)
+  shown = cutter.send(Server.results.of_revision(id))
+  for size in 0..2 {
+    fits = counted.filter(it => it.0 == size).map(it => Text(it.1.counts_as))
+    found = shown.areas[0].tallies[size]
+    expect shown.sizes[size].wearers == fits.size
+    expect [found.tight, found.right, found.loose]
+      == ["tight", "right", "loose"].map(word => fits.count(fit => fit == word))
+  }
+}
+
+test "the results and each wearer's own view agree with a plain model" (steps: Steps) {
+  set_time_limit(3m)
+  play(() => {
+    cutter = signed_in("admin")
+    trial = open_trial(cutter)
+    ids = [copy trial.revision_id, helpers.open_next_revision(cutter, trial)]
+    names = ["ann", "bo"]
+    crew = names.map(name => wearer_on(trial, name))
+    var model = [[Slot {}, Slot {}], [Slot {}, Slot {}]], is_open = [true, true]
+    for Step { revision, wearer, action } in steps {
+      (id, client, was) = (ids[revision], crew[wearer], model[revision][wearer].report())
+      edit slot = model[revision][wearer]
+      listed = cutter.send(Server.review.list(id)).first_where(it => it.wearer == names[wearer])
+      expect listed?.report == was
+      match action {
+        :save(size, shoulders) => {
+          sent = report(size_names[size], shoulders.letters)
+          reply = client.post_call(Server.fittings.save(id, Edit.of(was, some(sent))))
+          expect (reply.status() == 200) == is_open[revision]
+          if is_open[revision] { slot.answer = (size, shoulders) }
+        }
+        :withdraw => if was is some(seen) {
+          reply = client.post_call(Server.fittings.withdraw(id, Seen.of(seen)))
+          expect (reply.status() == 200) == is_open[revision]
+          if is_open[revision] { slot.answer = none }
+        }
+        :set_aside => if listed is some(seen) {
+          cutter.send(Server.review.set_aside(id, Seen.of(seen), "No liner"))
+          slot.is_set_aside = true
+        }
+        :count_again => if listed is some(seen) {
+          cutter.send(Server.review.count_again(id, Seen.of(seen)))
+          slot.is_set_aside = false
+        }
+        :close_or_open => {
+          is_open[revision] = not is_open[revision]
+          helpers.set_open(cutter, id, is_open[revision])
+        }
+        :crash => {
+          kill()
+          start([])
+        }
+      }
+
+      for i, slots in model {
+        expect_counts(cutter, ids[i], slots)
+        own = client.send(Server.wearing.my_jacket(ids[i])).revision
+        expect own.report == slots[wearer].report()
+        expect (own.set_aside is not none) == slots[wearer].is_set_aside
+      }
+    }
   })
 }

@@ -8,7 +8,6 @@ import ./fittings
 import ./helpers { TestTrial, first_save, open_trial, report, small_sheet, wearer_on }
 import ./main { play }
 import ./people { invited }
-import ./reset
 import ./review
 import ./revisions
 import ./wearing

@@ -175,3 +175,24 @@ test "once every size has three wearers, the verdicts speak for the whole range"
       == ["Add ease to the basic pattern, and grade it again."]
   })
 }
+
+test "a flaw in the basic pattern is listed first, wherever its area is on the sheet" {
+  play(() => {
+    cutter = signed_in("admin")
+    trial = open_trial(cutter)
+    for (size, shoulders) in [("S", "RRR"), ("M", "TRR"), ("L", "RRR")] {
+      for i in 0..3 {
+        answers = report(size, shoulders, waist: "RRL")
+        _ = wearer_on(trial, "{size}{i}").send(first_save(trial.revision_id, answers))
+      }
+    }
+
+    tab = cutter.open_tab("/revisions/{trial.revision_id}")
+    expect tab.texts(css(".findings .swatch")) == [
+      "Waist: Loose across every size judged",
+      "Shoulders: Tight in M only",
+      "Cuffs: No flaw found",
+    ]
+    expect tones(tab) == ["partly_tight", "right", "loose"]
+  })
+}

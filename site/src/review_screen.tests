@@ -37,6 +37,10 @@ test "setting a fitting aside changes the verdicts, and tells its wearer why" {
 
     tab.click("All fittings")
     expect tab.texts(css("tbody .badge")) == ["Set aside"]
+    tab.click("Download CSV")
+    marked =
+      tab.downloads()[0].text().replace(`"`, "").lines().count(it => it.ends_with("No liner"))
+    expect marked == 3  // one row for each of Bo's areas
     tab.click("Verdicts")
     expect tab.texts(css(".findings .swatch"))[0] == "Shoulders: Tight in M and L so far"
     for target in ["Fittings", "bo", "Count it again", "All fittings"] { tab.click(target) }

@@ -51,14 +51,18 @@ pub fn headline(finding: Finding, tallies: [Tally], sizes: [SizeCount]) -> Text 
   }
 }
 
-pub fn summary(result: AreaResult, sizes: [SizeCount]) -> (Tone, Text) {
-  match result.verdict {
+pub fn summary(area: AreaResult, sizes: [SizeCount]) -> (Tone, Text) {
+  // The jacket never shows an area as fitting, or as having no verdict, unless that's its verdict.
+  claim (result.0 == :right) == (area.verdict is :fits)
+  claim (result.0 == :unknown) == (area.verdict is :too_few_wearers)
+
+  match area.verdict {
     :too_few_wearers => (:unknown, "No verdict yet")
-    :fits if result.tallies.all(size => size.has_enough()) => (:right, "Fits in every size")
+    :fits if area.tallies.all(size => size.has_enough()) => (:right, "Fits in every size")
     :fits => (:right, "Fits in the sizes judged")
     :flawed(findings) => (
       if findings is [only] { finding_tone(only.spread, only.complaint) } else { :mixed },
-      findings.map(finding => headline(finding, result.tallies, sizes)).join(". "),
+      findings.map(finding => headline(finding, area.tallies, sizes)).join(". "),
     )
   }
 }
@@ -71,10 +75,18 @@ pub fn marks_for_range(shown: Results) -> List<Mark> {
 }
 
 pub fn marks_for_size(shown: Results, position: Int) -> List<Mark> {
-  shown.areas.map(result => {
-    counted = result.tallies[position]
+  claim result.size == shown.areas.size and every i, mark in result {
+    shown.areas[i].tallies.get(position) is some(counted)
+      and mark.zone == shown.areas[i].area.zone
+      and (mark.tone == :unknown) == (counted.wearers() < 3)
+      and (mark.tone is :tight | :mixed) == counted.has(:tight)
+      and (mark.tone is :loose | :mixed) == counted.has(:loose)
+  }
+
+  shown.areas.map(it => {
+    counted = it.tallies[position]
     tone = size_tone(counted.has_enough(), counted.has(:tight), counted.has(:loose))
-    Mark { zone: result.area.zone, tone, label: "{result.area.name}: {counts(counted)}" }
+    Mark { zone: it.area.zone, tone, label: "{it.area.name}: {counts(counted)}" }
   })
 }
 

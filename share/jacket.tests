@@ -11,3 +11,10 @@ test "areas share neither a name nor a part of the diagram" {
   expect Areas.of([cuffs, Area { name: "cuffs", zone: :hem }]) is none
   expect Areas.of([]) is none
 }
+
+test "a revision lists up to 24 sizes and 24 areas" {
+  count = each(24, 25)
+  areas = List.filled_by(count, i => Area { name: "Pocket {i}", zone: :undrawn })
+  expect (Sizes.of(List.filled_by(count, i => "{i}")) is not none) == (count == 24)
+  expect (Areas.of(areas) is not none) == (count == 24)
+}

@@ -6,6 +6,7 @@ import ./account { signed_in }
 import ./fittings
 import ./helpers { first_save, open_trial, report, wearer_on, worn_trial }
 import ./main { play }
+import ./people { invited }
 import ./review
 import ./wearing
 
@@ -40,6 +41,29 @@ test "wearers who report at once all count, and only for the revision that they 
     expect cutter.send(Server.results.of_revision(second)).sizes.all(it => it.wearers == 0)
     expect crew[0].send(Server.results.of_revision(trial.revision_id)) fails e
       and e.kind is :forbidden
+  })
+}
+
+test "the fittings of someone who is disabled or made a cutter still count" {
+  play(() => {
+    admin = signed_in("admin")
+    trial = open_trial(admin)
+    id = trial.revision_id
+    (ann, ann_id) = invited("ann")
+    (bo, bo_id) = invited("bo")
+    for wearer in [ann, bo] {
+      wearer.send(Server.wearing.join(trial.code))
+      _ = wearer.send(first_save(id, report("M")))
+    }
+
+    admin.send(Server.people.set_disabled(ann_id, true))
+    admin.send(Server.people.set_role(bo_id, :cutter))
+    expect admin.send(Server.results.of_revision(id)).sizes.map(it => it.wearers) == [0, 2, 0, 0]
+
+    // Bo is still on the trial.
+    correcting = Server.fittings.save(id, Edit.of(some(report("M")), some(report("L"))))
+    _ = signed_in("bo").send(correcting)
+    expect admin.send(Server.results.of_revision(id)).sizes.map(it => it.wearers) == [0, 1, 1, 0]
   })
 }
 

@@ -20,6 +20,17 @@ test "the next revision is a draft with the same sizes and areas" {
   })
 }
 
+test "a third revision follows the second, and not the first" {
+  play(() => {
+    cutter = signed_in("admin")
+    trial = open_trial(cutter)
+    regraded = Sheet { ..small_sheet(), sizes: ["38", "40"] }
+    helpers.set_sheet(cutter, helpers.open_next_revision(cutter, trial), regraded)
+    third = cutter.send(Server.revisions.one(cutter.send(Server.revisions.add(trial.id))))
+    expect third.number == 3 and third.sheet == regraded
+  })
+}
+
 test "two cutters who draft the next revision at once make only one" {
   play(() => {
     cutters = [signed_in("admin"), invited("cat", :cutter).0]

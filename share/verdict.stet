@@ -70,6 +70,10 @@ fn spread_of(tallies: [Tally], complaint: Complaint) -> Spread? {
 
   judged = with_enough(tallies)
   complaining = judged.count(size => size.has(complaint))
+
+  // These two steps match the code's terms to those of the rules.
+  prove identical(judged, tallies.filter(size => size.wearers() >= 3))
+  prove judged.all(size => size.has(complaint)) == (complaining == judged.size)
   if complaining == 0 { return none }
 
   if judged.size < min(sizes_to_compare, tallies.size) { return :undecided }
@@ -77,7 +81,9 @@ fn spread_of(tallies: [Tally], complaint: Complaint) -> Spread? {
     return if covers_both_halves(tallies) { :every_size } else { :undecided }
   }
 
+  proof trends_are_confined(tallies, complaint)
   proof ends_mirror_each_other(judged, complaint)
+  prove grows_toward_last(judged.reversed(), complaint) == is_small_end_trend(judged, complaint)
   if grows_toward_last(judged, complaint) { return :large_end }
   if grows_toward_last(judged.reversed(), complaint) { return :small_end }
   if complaining == 1 { :one_size } else { :scattered }
@@ -87,6 +93,7 @@ fn spread_of(tallies: [Tally], complaint: Complaint) -> Spread? {
 // middle size of an odd number is in neither half.
 fn covers_both_halves(tallies: [Tally]) -> Bool {
   claim result == is_judged_on_both_sides(tallies)
+  claim if tallies.size >= 2 and tallies.all(size => size.wearers() >= 3) { result }
 
   half = tallies.size / 2
   tallies[..half].any(size => size.has_enough())
@@ -185,6 +192,8 @@ spec fn is_worse(this: Tally, that: Tally, complaint: Complaint) -> Bool {
 
 // Some size is free of the complaint, and each one that is is smaller than all those that have it.
 spec fn is_confined_to_large_end(tallies: [Tally], complaint: Complaint) -> Bool {
+  opaque
+
   (any size in tallies { is_free_of(size, complaint) }) and every i, free in tallies {
     every j, flawed in tallies {
       if is_free_of(free, complaint) and flawed.has(complaint) { i < j }
@@ -193,6 +202,8 @@ spec fn is_confined_to_large_end(tallies: [Tally], complaint: Complaint) -> Bool
 }
 
 spec fn is_confined_to_small_end(tallies: [Tally], complaint: Complaint) -> Bool {
+  opaque
+
   (any size in tallies { is_free_of(size, complaint) }) and every i, free in tallies {
     every j, flawed in tallies {
       if is_free_of(free, complaint) and flawed.has(complaint) { i > j }
@@ -217,9 +228,16 @@ pub proof fn provisional_basic_pattern(tallies: [Tally], complaint: Complaint) {
   claim (spread_of(tallies, complaint) == :every_size) == is_widespread
 }
 
+proof fn trends_are_confined(tallies: [Tally], complaint: Complaint) {
+  spec judged = tallies.filter(size => size.wearers() >= 3)
+  claim if is_large_end_trend(judged, complaint) { is_confined_to_large_end(tallies, complaint) }
+  claim if is_small_end_trend(judged, complaint) { is_confined_to_small_end(tallies, complaint) }
+}
+
 proof fn ends_mirror_each_other(judged: [Tally], complaint: Complaint) {
   claim is_large_end_trend(judged.reversed(), complaint) == is_small_end_trend(judged, complaint)
 
+  // A complaint that begins at a size in one order ends at that size in the other.
   (n, mirrored) = (judged.size, judged.reversed())
   prove every i in 0..n { judged[i] == mirrored[n - 1 - i] }
   prove every first in 1..n {

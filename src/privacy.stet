@@ -45,6 +45,8 @@ pub fn my_trials_are_the_same(user: User, here: State, there: State) -> ProofOnl
 
   first = outcome(() => wearing.my_trials(user, here))
   second = outcome(() => wearing.my_trials(user, there))
+
+  // Each read that the query makes finds the same rows.
   prove identical(access.trials_joined_by(here, user), access.trials_joined_by(there, user))
   prove every id: Text { identical(here.revisions_in(id), there.revisions_in(id)) }
   prove every id: Text {

@@ -8,6 +8,7 @@ The brief leaves these open. Each has the answer that the app gives today.
 - **May a firefighter try two sizes of one revision?** No, since they'd then count twice for each area. They have one fitting of each revision, and can correct its size.
 - **Can a complaint run "through all the sizes" while some sizes have too few wearers?** Yes, if at least three sizes have enough, and they lie on both sides of the middle of the range. The verdict is then marked as provisional.
 - **When does a complaint "grow toward one end"?** When it begins at some size and holds in each judged size from there to that end, unless its share falls steadily over the last three. If only the end size has it, the share has to rise steadily over those three, or else it belongs to that single size. Any other set of sizes is reported as having no trend.
+- **Where is "the end" while the sizes there have too few wearers?** At the last size that has enough. So if S fits, M and L are tight and nobody has worn XL or 2XL, the complaint grows toward the large end, and the verdict is marked as provisional.
 - **What if a complaint is in every size, and is also worse at one end?** It's put down to the basic pattern, which has to be mended first. The chart still shows the slope.
 
 ## Rules that always hold
@@ -35,12 +36,12 @@ Verdicts:
 ## Other rules
 - Anyone can create an account, and starts as a firefighter.
 - A revision lists 2 to 24 sizes and 1 to 24 areas. Names that differ only in case are the same, and two areas can't share a part of the diagram.
-- A revision starts as a draft, copied from the one before, and a trial has one draft at a time. Several revisions may be open at once, and a closed one can be opened again.
-- Only a draft can be deleted, or a trial that has nothing but a draft.
-- A cutter or an admin can't join a trial as a wearer.
+- A revision starts as a draft, copied from the one before, and a trial has one draft at a time. Several revisions may be open at once, and a closed one can be opened again, but none goes back to being a draft.
+- Only a draft can be deleted, or a trial that has nothing but a draft. A first revision only goes with its trial.
+- A cutter or an admin can't join a trial as a wearer. Nobody leaves a trial, or is taken off it, unless it's deleted.
 - Replacing a trial's code stops the old one working. Those who have joined stay on.
 - Wearers aren't told what changed in a revision, since that could sway their ratings.
 - A cutter can set a fitting aside, even after its revision closes, with a reason that its wearer sees. It stays out of the results, however its wearer changes or resends it, until a cutter counts it again.
 - The fittings of someone who is disabled, or is made a cutter, still count. A new cutter stays on the trials that they had joined.
-- Until three sizes have enough wearers, or both sizes of a range of two, a complaint is reported as too early to place.
+- Until three sizes have enough wearers, or both sizes of a range of two, a complaint is reported as too early to place. So is one in every judged size, until those lie on both sides of the middle.
 - An area is followed from one revision to the next by its name.

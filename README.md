@@ -16,31 +16,46 @@ NOTES.md has the rules, and the questions that the brief left open.
 The server starts with no settings, but those two add the first admin, who is a cutter too and can appoint others on the People screen. Admins can demote or disable each other. `stet run` prints the mail that it would send, such as the code to sign up. It needs Node 22.15 or later, and some tests need Chromium.
 
 ## What's proved
-For every change to the saved data (src/state.stet):
-- Only a cutter changes a trial or a revision, or sets a fitting aside.
-- Nobody is put on a trial by someone else.
+For every change to the saved data, whichever route makes it (src/state.stet):
+- Only a cutter changes a trial or a revision, sets a fitting aside or counts it again.
+- A set-aside mark outlasts any correction or withdrawal of its fitting.
+- Nobody is put on a trial by someone else, a cutter doesn't join one, and a wearer stays on until it's deleted.
 - Only its wearer saves or withdraws a fitting, and only on an open revision of a trial that they've joined.
 - No change removes one fitting and adds another, as moving it to another revision would.
-- A revision that has a fitting keeps its trial, number, sizes and areas, and isn't deleted.
-- No fitting is saved without passing the check against its revision's sizes and areas. That check itself is only tested.
+- A revision starts as a draft, never becomes one again, and keeps its trial and number. A trial never gets a second draft while it has one.
+- Only a draft is deleted, or a trial that has nothing but a draft.
+- A revision that has a fitting keeps its sizes and areas.
+- Every saved fitting names one of its revision's sizes, and rates each of its areas once, in their order. A new release also checks this of the rows that it starts with.
 
-For the functions that count and judge (share/fit.stet, tally.stet and verdict.stet):
-- Each fitting counts once per area, in its own size, and as tight exactly when some movement was.
+A complete fitting from a wearer on an open revision is accepted and saved as sent, unless their earlier one has changed meanwhile (src/fittings.stet). That other valid requests are accepted is only tested.
+
+For the results that the server sends (src/results.stet, and share/fit.stet, tally.stet and verdict.stet):
+- They count every fitting of that revision once, in its own size, apart from those that are set aside. So do the charts by movement.
+- A wearer counts as tight if any movement was, as right if all three were, and otherwise as loose.
 - Nothing that's said in a size with fewer than three wearers changes a verdict.
-- An area is flawed exactly when, in some size with three wearers or more, at least half count as tight or at least half as loose.
-- A complaint that all the sizes have is put down to the basic pattern, and one that a size with enough wearers is free of never is.
-- A single size is blamed only when no other size with enough wearers has that complaint.
+- A complaint gets exactly one finding if, in some size with three wearers or more, at least half make it. That holds for both complaints of an area that's tight and loose. An area with neither is never called flawed.
+- Each finding is the basic pattern, the large end, the small end, a single size, no trend or too early to place just as NOTES.md says. `spread_by_the_rules` is that wording as a formula, so it's worth reading beside it.
+- Whatever that formula says, the basic pattern is never blamed while a judged size is free of the complaint, nor a single size while another has it, nor an end while a judged size nearer that end is free of it.
 
-For privacy (src/access.stet and main.stet): queries and mutations can look inside a saved fitting only through one function, which shows it just to its wearer and to cutters.
+These stop at the server's reply. Of the page, it's only proved that an area's summary has the color for "fits" or "no verdict" just when that's its verdict, and that the marks for one size have the colors that its counts call for (site/src/wording.stet).
 
-The proofs take Stet's store on trust.
+For privacy (src/privacy.stet, access.stet and main.stet):
+- Whatever other people's fittings are, and whichever are set aside, a firefighter gets the same reply or refusal when they read their name, their trials or a jacket, join a trial, or save or withdraw a fitting. That covers the exports that privacy.stet lists, so add any new one there. It says nothing of how long a reply takes.
+- Queries and mutations can look inside a saved fitting only through one function, which shows it just to its wearer and to cutters.
+- The functions that find a firefighter's trials and revisions give only trials that they've joined, and no drafts.
+
+The proofs take on trust Stet's store, and that its sign-in tells each export who is calling and keeps firefighters out of those that take `Staff`.
+
+## What's checked as it runs
+- Only a cutter sets someone else's name.
+- The limits on names, sizes and areas, and that no two trials share a code.
 
 ## What's only tested
-- Telling a trend toward one end from a single size, from no trend, and from too little to go on.
-- Gathering a revision's fittings to be counted, without those that are set aside, and splitting those that aren't tight into right and loose.
-- That a wearer can't learn of another's fitting from a count or a refusal, and that drafts, results and other trials are hidden from them.
+- That a wearer's replies don't depend on who else has joined, on a draft, on what the cutter changed or on anyone's email address, and that only cutters reach the results. These tests find new routes by themselves. They note that `trials/list` shows a firefighter nothing, which is as it should be.
+- That a new revision copies the latest, the order of revisions, and that setting aside, counting again and replacing a code do what was asked.
+- The list of fittings, an area's notes, the comparison of revisions and the CSV.
 - Screens that are out of date, people acting at once, lost replies and crashes.
-- Accounts, and all of the page: its diagram, charts, wording, tables and forms.
+- Accounts, and the rest of the page: its diagram, charts, wording, tables and forms.
 
 Nothing stops one person who has a trial's code from joining under two email addresses. A cutter sees who has joined, and can set a fitting aside.
 

@@ -40,6 +40,11 @@ test "too few sizes, or only half of the range, can't place a complaint" {
     == :undecided
 }
 
+test "an end isn't blamed until a size on its side of the middle has three wearers" {
+  expect tight(each("rrr TTT TTT . . . .", "rrr Trr TTr TT TT", ". . TTT TTT rrr")) == :undecided
+  expect tight("rrr . TTT TTT .") == :large_end and tight(". TTT TTT rrr") == :small_end
+}
+
 test "sizes with fewer than three wearers neither make a complaint nor clear one" {
   expect judge(sizes(each("", ". .", "TT TT TT", "rr rr rr"))) == :too_few_wearers
   expect judge(sizes("rrr TTrrr TT")) == :fits

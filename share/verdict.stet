@@ -62,6 +62,15 @@ fn spread_of(tallies: [Tally], complaint: Complaint) -> Spread? {
   claim if result == :large_end { is_confined_to_large_end(tallies, complaint) }
   claim if result == :small_end { is_confined_to_small_end(tallies, complaint) }
 
+  // Nor to regrade an end of the range unless a size on that side of the middle has the complaint.
+  claim if result == :large_end {
+    any i, size in tallies { 2 * i > tallies.size - 1 and size.has(complaint) }
+  }
+
+  claim if result == :small_end {
+    any i, size in tallies { 2 * i < tallies.size - 1 and size.has(complaint) }
+  }
+
   // A complaint that all the sizes have is always put down to the basic pattern.
   claim if tallies.size >= 2 and tallies.all(size => size.has(complaint)) { result == :every_size }
 

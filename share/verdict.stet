@@ -86,27 +86,39 @@ fn spread_of(tallies: [Tally], complaint: Complaint) -> Spread? {
   if complaining == 0 { return none }
 
   if judged.size < min(sizes_to_compare, tallies.size) { return :undecided }
+
+  // With only the large sizes worn, a flaw in all sizes looks just like one in the large ones, and
+  // nothing is known of the small end.
+  (knows_small, knows_large) = judged_halves(tallies)
   if judged.all(size => size.has(complaint)) {
-    return if covers_both_halves(tallies) { :every_size } else { :undecided }
+    return if knows_small and knows_large { :every_size } else { :undecided }
   }
 
   proof trends_are_confined(tallies, complaint)
   proof ends_mirror_each_other(judged, complaint)
   prove grows_toward_last(judged.reversed(), complaint) == is_small_end_trend(judged, complaint)
-  if grows_toward_last(judged, complaint) { return :large_end }
-  if grows_toward_last(judged.reversed(), complaint) { return :small_end }
+  if grows_toward_last(judged, complaint) {
+    return if knows_large { :large_end } else { :undecided }
+  }
+
+  if grows_toward_last(judged.reversed(), complaint) {
+    return if knows_small { :small_end } else { :undecided }
+  }
+
   if complaining == 1 { :one_size } else { :scattered }
 }
 
-// With only the large sizes worn, a flaw in all sizes looks just like one in the large ones. The
-// middle size of an odd number is in neither half.
-fn covers_both_halves(tallies: [Tally]) -> Bool {
-  claim result == is_judged_on_both_sides(tallies)
-  claim if tallies.size >= 2 and tallies.all(size => size.wearers() >= 3) { result }
+// Whether the small half of the range has a size with enough wearers, and whether the large half
+// has. The middle size of an odd number is in neither half.
+fn judged_halves(tallies: [Tally]) -> (Bool, Bool) {
+  claim result == (is_judged_below_middle(tallies), is_judged_above_middle(tallies))
+  claim if tallies.size >= 2 and tallies.all(size => size.wearers() >= 3) { result == (true, true) }
 
   half = tallies.size / 2
-  tallies[..half].any(size => size.has_enough())
-    and tallies[tallies.size - half..].any(size => size.has_enough())
+  (
+    tallies[..half].any(size => size.has_enough()),
+    tallies[tallies.size - half..].any(size => size.has_enough()),
+  )
 }
 
 // Whether the complaint begins at some size and holds from there to the last. One wearer moves a
@@ -145,17 +157,32 @@ spec fn spread_by_the_rules(tallies: [Tally], complaint: Complaint) -> Spread? {
     return if is_judged_on_both_sides(tallies) { :every_size } else { :undecided }
   }
 
-  if is_large_end_trend(judged, complaint) { return :large_end }
-  if is_small_end_trend(judged, complaint) { return :small_end }
+  if is_large_end_trend(judged, complaint) {
+    return if is_judged_above_middle(tallies) { :large_end } else { :undecided }
+  }
+
+  if is_small_end_trend(judged, complaint) {
+    return if is_judged_below_middle(tallies) { :small_end } else { :undecided }
+  }
+
   if complaining == 1 { :one_size } else { :scattered }
 }
 
-// The middle of the range is at position `(size - 1) / 2`, which may lie between two sizes.
 spec fn is_judged_on_both_sides(tallies: [Tally]) -> Bool {
+  is_judged_below_middle(tallies) and is_judged_above_middle(tallies)
+}
+
+// The middle of the range is at position `(size - 1) / 2`, which may lie between two sizes.
+spec fn is_judged_below_middle(tallies: [Tally]) -> Bool {
   opaque
 
-  (any i, size in tallies { 2 * i < tallies.size - 1 and size.wearers() >= 3 })
-    and (any i, size in tallies { 2 * i > tallies.size - 1 and size.wearers() >= 3 })
+  any i, size in tallies { 2 * i < tallies.size - 1 and size.wearers() >= 3 }
+}
+
+spec fn is_judged_above_middle(tallies: [Tally]) -> Bool {
+  opaque
+
+  any i, size in tallies { 2 * i > tallies.size - 1 and size.wearers() >= 3 }
 }
 
 spec fn is_large_end_trend(judged: [Tally], complaint: Complaint) -> Bool {
@@ -270,7 +297,7 @@ pub proof fn thin_sizes_change_nothing(these: [Tally], those: [Tally]) {
   claim judge(these) == judge(those)
 
   same_sizes_are_judged(these, those)
-  prove covers_both_halves(these) == covers_both_halves(those)
+  prove judged_halves(these) == judged_halves(those)
   prove spread_of(these, :tight) == spread_of(those, :tight)
   prove spread_of(these, :loose) == spread_of(those, :loose)
 }

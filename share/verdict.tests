@@ -35,6 +35,12 @@ test "a complaint that skips sizes, or fades toward the end, follows no trend" {
     == :scattered
 }
 
+test "a complaint that fades and then levels off doesn't grow toward that end" {
+  expect tight(each("rrr TTT TTTr TTrr TTrr", "rrr TTT TTTr TTTr TTrr", "TTrr TTrr TTTr TTT rrr"))
+    == :scattered
+  expect tight("rrr TTT TTr TTT TTr") == :large_end
+}
+
 test "too few sizes, or only half of the range, can't place a complaint" {
   expect tight(each("rr TTT rr", "TTT . TTT", "rrr TTT .", ". rr TTT TTT TTT", "TTT TTT TTT . ."))
     == :undecided

@@ -71,6 +71,17 @@ fn spread_of(tallies: [Tally], complaint: Complaint) -> Spread? {
     any i, size in tallies { 2 * i < tallies.size - 1 and size.has(complaint) }
   }
 
+  // Nor told that it grows toward an end if, among the sizes that have it, its share drops more
+  // than once on the way there and never climbs.
+  spec flawed = tallies.filter(size => size.has(complaint))
+  claim if result == :large_end {
+    drops(flawed, complaint) <= 1 or climbs(flawed, complaint) > 0
+  }
+
+  claim if result == :small_end {
+    climbs(flawed, complaint) <= 1 or drops(flawed, complaint) > 0
+  }
+
   // A complaint that all the sizes have is always put down to the basic pattern.
   claim if tallies.size >= 2 and tallies.all(size => size.has(complaint)) { result == :every_size }
 
@@ -224,6 +235,15 @@ spec fn ends_as_a_trend(inner: Tally, middle: Tally, end: Tally, complaint: Comp
 // Whether a greater share of this size's wearers make the complaint than of that one's.
 spec fn is_worse(this: Tally, that: Tally, complaint: Complaint) -> Bool {
   this.count(complaint) * that.wearers() > that.count(complaint) * this.wearers()
+}
+
+// How many steps up in size raise the complaint's share, and how many lower it.
+spec fn climbs(sizes: [Tally], complaint: Complaint) -> Int {
+  range_list(1, sizes.size).count(i => is_worse(sizes[i], sizes[i - 1], complaint))
+}
+
+spec fn drops(sizes: [Tally], complaint: Complaint) -> Int {
+  range_list(1, sizes.size).count(i => is_worse(sizes[i - 1], sizes[i], complaint))
 }
 
 // Some size is free of the complaint, and each one that is is smaller than all those that have it.

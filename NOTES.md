@@ -7,7 +7,7 @@ The brief leaves these open. Each has the answer that the app gives today.
 - **What if a wearer says loose in one movement, and right in the others?** They count as loose. Tight in any movement still wins over loose.
 - **May a firefighter try two sizes of one revision?** No, since they'd then count twice for each area. They have one fitting of each revision, and can correct its size.
 - **Can a complaint run "through all the sizes" while some sizes have too few wearers?** Yes, if at least three sizes have enough, and they lie on both sides of the middle of the range. The verdict is then marked as provisional.
-- **When does a complaint "grow toward one end"?** When it begins at some size and holds in each judged size from there to that end, unless its share falls steadily over the last three. If only the end size has it, the share has to rise steadily over those three, or else it belongs to that single size. Any other set of sizes is reported as having no trend.
+- **When does a complaint "grow toward one end"?** When it begins at some size and holds in each judged size from there to that end, unless it fades: its share falls steadily over the last three, or falls more than once among the sizes that have it and never rises. So a share needn't rise at all: 0%, 100%, 100%, 50% counts as growing. If only the end size has it, the share has to rise steadily over those three, or else it belongs to that single size. Any other set of sizes is reported as having no trend.
 - **Where is "the end" while the sizes there have too few wearers?** At the last size that has enough, if that lies on the end's side of the middle, and the verdict is then marked as provisional. So if S fits, M and L are tight and nobody has worn XL or 2XL, the complaint is too early to place. Once XL is tight too, it grows toward the large end.
 - **What if a complaint is in every size, and is also worse at one end?** It's put down to the basic pattern, which has to be mended first. The chart still shows the slope.
 

@@ -108,11 +108,14 @@ fn spread_of(tallies: [Tally], complaint: Complaint) -> Spread? {
   proof trends_are_confined(tallies, complaint)
   proof ends_mirror_each_other(judged, complaint)
   prove grows_toward_last(judged.reversed(), complaint) == is_small_end_trend(judged, complaint)
-  if grows_toward_last(judged, complaint) {
+
+  // A share that falls more than once on the way to an end, and never rises, is fading there.
+  (ups, downs) = count_steps(tallies.filter(size => size.has(complaint)), complaint)
+  if grows_toward_last(judged, complaint) and (downs <= 1 or ups > 0) {
     return if knows_large { :large_end } else { :undecided }
   }
 
-  if grows_toward_last(judged.reversed(), complaint) {
+  if grows_toward_last(judged.reversed(), complaint) and (ups <= 1 or downs > 0) {
     return if knows_small { :small_end } else { :undecided }
   }
 
@@ -148,6 +151,22 @@ fn grows_toward_last(judged: [Tally], complaint: Complaint) -> Bool {
   if first == last { rises(a, b, c, complaint) } else { not rises(c, b, a, complaint) }
 }
 
+// How often the share goes up from one size to the next, and how often down.
+fn count_steps(sizes: [Tally], complaint: Complaint) -> (Int, Int) {
+  claim result == (climbs(sizes, complaint), drops(sizes, complaint))
+
+  var ups = 0, downs = 0
+  for i in 1..sizes.size {
+    invariant ups == range_list(1, i).count(j => is_worse(sizes[j], sizes[j - 1], complaint))
+    invariant downs == range_list(1, i).count(j => is_worse(sizes[j - 1], sizes[j], complaint))
+
+    if has_smaller_share(sizes[i - 1], sizes[i], complaint) { ups += 1 }
+    if has_smaller_share(sizes[i], sizes[i - 1], complaint) { downs += 1 }
+  }
+
+  (ups, downs)
+}
+
 fn rises(a: Tally, b: Tally, c: Tally, complaint: Complaint) -> Bool {
   has_smaller_share(a, b, complaint) and has_smaller_share(b, c, complaint)
 }
@@ -168,11 +187,14 @@ spec fn spread_by_the_rules(tallies: [Tally], complaint: Complaint) -> Spread? {
     return if is_judged_on_both_sides(tallies) { :every_size } else { :undecided }
   }
 
-  if is_large_end_trend(judged, complaint) {
+  flawed = tallies.filter(size => size.has(complaint))
+  fades_upward = drops(flawed, complaint) >= 2 and climbs(flawed, complaint) == 0
+  fades_downward = climbs(flawed, complaint) >= 2 and drops(flawed, complaint) == 0
+  if is_large_end_trend(judged, complaint) and not fades_upward {
     return if is_judged_above_middle(tallies) { :large_end } else { :undecided }
   }
 
-  if is_small_end_trend(judged, complaint) {
+  if is_small_end_trend(judged, complaint) and not fades_downward {
     return if is_judged_below_middle(tallies) { :small_end } else { :undecided }
   }
 
@@ -325,6 +347,8 @@ pub proof fn thin_sizes_change_nothing(these: [Tally], those: [Tally]) {
 proof fn same_sizes_are_judged(these: [Tally], those: [Tally]) {
   require differ_only_in_thin_sizes(these, those)
   claim identical(with_enough(these), with_enough(those))
+  claim identical(these.filter(size => size.has(:tight)), those.filter(size => size.has(:tight)))
+  claim identical(these.filter(size => size.has(:loose)), those.filter(size => size.has(:loose)))
 
   if these.size > 0 {
     same_sizes_are_judged(these[..these.size - 1], those[..those.size - 1])

@@ -41,6 +41,21 @@ test "revisions are compared by their areas' names, wherever those are listed" {
   })
 }
 
+test "the comparison marks a verdict as provisional until every size has three wearers" {
+  play(() => {
+    cutter = signed_in("admin")
+    trial = worn_trial(cutter)
+    _ = helpers.open_next_revision(cutter, trial)
+    tab = cutter.open_tab("/trials/{trial.id}")
+    expect tab.texts(css("tbody .swatch"))[4..]
+      == ["Tight in M only (provisional)", "No verdict yet"]
+
+    _ = wearer_on(trial, "max").send(first_save(trial.revision_id, report("XL")))
+    tab.reload()
+    expect tab.texts(css("tbody .swatch"))[4] == "Tight in M and XL, with no trend"
+  })
+}
+
 test "a fitting that arrives while the sizes are being edited fixes them" {
   play(() => {
     cutter = signed_in("admin")

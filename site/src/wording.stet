@@ -56,6 +56,11 @@ pub fn summary(area: AreaResult, sizes: [SizeCount]) -> (Tone, Text) {
   claim (result.0 == :right) == (area.verdict is :fits)
   claim (result.0 == :unknown) == (area.verdict is :too_few_wearers)
 
+  // Wherever these words are shown, a verdict that some size has had no say in says so.
+  claim if area.verdict is not :too_few_wearers and area.tallies.any(size => size.wearers() < 3) {
+    result.1.ends_with(" (provisional)")
+  }
+
   match area.verdict {
     :too_few_wearers => (:unknown, "No verdict yet")
     :fits if area.tallies.all(size => size.has_enough()) => (:right, "Fits in every size")

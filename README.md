@@ -37,7 +37,7 @@ For the results that the server sends (src/results.stet, and share/fit.stet, tal
 - Each finding is the basic pattern, the large end, the small end, a single size, no trend or too early to place just as NOTES.md says. `spread_by_the_rules` is that wording as a formula, so it's worth reading beside it.
 - Whatever that formula says, the basic pattern is never blamed while a judged size is free of the complaint, nor a single size while another has it, nor an end while a judged size nearer that end is free of it, or while no size on its side of the middle has it, or when its share among the sizes that have it falls more than once on the way there and never rises.
 
-These stop at the server's reply. Of the page, it's only proved that an area's summary has the color for "fits" or "no verdict" just when that's its verdict, and that the marks for one size have the colors that its counts call for (site/src/wording.stet).
+These stop at the server's reply. Of the page, it's only proved that an area's summary has the color for "fits" or "no verdict" just when that's its verdict, that a verdict's summary says "provisional" while any size has too few wearers, and that the marks for one size have the colors that its counts call for (site/src/wording.stet).
 
 For privacy (src/privacy.stet, access.stet and main.stet):
 - Whatever other people's fittings are, and whichever are set aside, a firefighter gets the same reply or refusal when they read their name, their trials or a jacket, join a trial, or save or withdraw a fitting. That covers the exports that privacy.stet lists, so add any new one there. It says nothing of how long a reply takes.

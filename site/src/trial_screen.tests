@@ -33,9 +33,9 @@ test "revisions are compared by their areas' names, wherever those are listed" {
     expect tab.count(css("article:last-child .zone-waist.tone-partly_tight")) == 1
     expect tab.texts(css("tbody b")) == ["waist", "Shoulders", "Cuffs"]
     expect tab.texts(css("tbody .swatch, tbody .muted"))[..4] == [
-      "Tight in M only",
-      "Fits in the sizes judged",
-      "Tight across every size judged",
+      "Tight in M only (provisional)",
+      "Fits in the sizes judged (provisional)",
+      "Tight across every size judged (provisional)",
       "Not listed",
     ]
   })

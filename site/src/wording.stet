@@ -61,15 +61,18 @@ pub fn summary(area: AreaResult, sizes: [SizeCount]) -> (Tone, Text) {
     result.1.ends_with(" (provisional)")
   }
 
-  match area.verdict {
-    :too_few_wearers => (:unknown, "No verdict yet")
-    :fits if area.tallies.all(size => size.has_enough()) => (:right, "Fits in every size")
+  is_settled = area.tallies.all(size => size.has_enough())
+  (tone, words): (Tone, Text) = match area.verdict {
+    :too_few_wearers => return (:unknown, "No verdict yet")
+    :fits if is_settled => (:right, "Fits in every size")
     :fits => (:right, "Fits in the sizes judged")
     :flawed(findings) => (
       if findings is [only] { finding_tone(only.spread, only.complaint) } else { :mixed },
       findings.map(finding => headline(finding, area.tallies, sizes)).join(". "),
     )
   }
+
+  (tone, if is_settled { words } else { "{words} (provisional)" })
 }
 
 pub fn marks_for_range(shown: Results) -> List<Mark> {

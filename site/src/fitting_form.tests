@@ -107,6 +107,26 @@ test "the form starts over if the cutter changes the areas" {
   })
 }
 
+test "answers that are brought back after the cutter reorders the areas can still be sent" {
+  play(() => {
+    cutter = signed_in("admin")
+    trial = open_trial(cutter)
+    ann = wearer_on(trial, "ann")
+    tab = ann.open_tab("/fittings/{trial.revision_id}/edit")
+    fill_in(tab)
+    reordered = Sheet { ..small_sheet(), areas: small_sheet().areas.reversed() }
+    helpers.set_sheet(cutter, trial.revision_id, reordered)
+    wait(20s)
+    click_all(tab, ["Continue here", "Send"])
+    expect tab.name_of(css(".diagram svg"))
+      == "Front of the jacket. Waist: Loose. Cuffs: Loose. Shoulders: Tight"
+
+    tab.click("Send my fitting")
+    expect saved_report(ann, trial.revision_id)?.ratings
+      == report("L", "LTR", cuffs: "LRR", waist: "RRL").ratings.reversed()
+  })
+}
+
 test "a wearer reads their fitting back, corrects it and withdraws it" {
   play(() => {
     trial = open_trial(signed_in("admin"))

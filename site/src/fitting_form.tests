@@ -1,6 +1,6 @@
 import test_tabs { BrowserTab, css }
 import server/scenarios { wait }
-import /share/jacket { Sheet }
+import /share/jacket { Area, Sheet }
 import /src/account { signed_in }
 import /src/helpers { open_trial, report, saved_report, small_sheet, wearer_on }
 import /src/main { play }
@@ -124,6 +124,49 @@ test "answers that are brought back after the cutter reorders the areas can stil
     tab.click("Send my fitting")
     expect saved_report(ann, trial.revision_id)?.ratings
       == report("L", "LTR", cuffs: "LRR", waist: "RRL").ratings.reversed()
+  })
+}
+
+// What `fill_in` says of each area. It's never asked about the hem.
+table Asked | area: Area                                   | letters: Str {
+  shoulders | Area { name: "Shoulders", zone: :shoulders } | "LTR"
+  cuffs     | Area { name: "Cuffs", zone: :cuffs }         | "LRR"
+  waist     | Area { name: "Waist", zone: :waist }         | "RRL"
+  hem       | Area { name: "Hem", zone: :hem }             | "RRR"
+}
+
+test "however the areas change, a resumed fitting keeps each answer under its own area" (
+  first: Asked,
+  others: List<Asked>,
+  is_reloaded: Bool,
+) {
+  set_time_limit(3m)
+  var listed: List<Asked> = [first]
+  for other in others {
+    if not listed.has(other) { listed.push(other) }
+  }
+
+  play(() => {
+    cutter = signed_in("admin")
+    trial = open_trial(cutter)
+    ann = wearer_on(trial, "ann")
+    tab = ann.open_tab("/fittings/{trial.revision_id}/edit")
+    fill_in(tab)
+    sheet = Sheet { ..small_sheet(), areas: listed.map(it => it.area) }
+    helpers.set_sheet(cutter, trial.revision_id, sheet)
+    wait(20s)
+    if sheet != small_sheet() { tab.click("Continue here") }
+    if is_reloaded {
+      wait(2s)
+      tab.reload()
+    }
+
+    tab.click("Send")
+    expect tab.is_visible("Still to rate: Hem.") == listed.has(:hem)
+    click_all(tab, ["Stand", the_rest, "Next", the_rest, "Next", the_rest, "Next"])
+    tab.click("Send my fitting")
+    expect saved_report(ann, trial.revision_id)
+      == Report { size: "L", ratings: listed.map(it => helpers.rating(it.area.name, it.letters)) }
   })
 }
 

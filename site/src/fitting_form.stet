@@ -29,7 +29,8 @@ view FittingFormScreen(id: Text) at "/fittings/{id}/edit" in Shell {
     <p class="alert warning">"The cutter has closed this revision, so answers can't be saved."</p>
   }
 
-  // Until the first fitting, the cutter may change the areas. The form then starts over.
+  // Until the first fitting, the cutter may change the areas. The form then starts over, and
+  // offers to bring back the answers so far.
   <FittingForm
     key={@jacket.revision.areas.map(area => area.name).join("\n")}
     revision={@jacket.revision}
@@ -44,6 +45,24 @@ view FittingForm(revision: MyRevision, instructions: Str) {
 
   var step = Step.size
   var is_held_back = false
+  live listed = revision.areas.map(area => Text(area.name))
+  live drafted = @draft.ratings.map(rating => Text(rating.area.text()))
+
+  // Answers that are brought back may be for an earlier list of areas.
+  task follow_areas {
+    restart on @drafted
+
+    if @drafted == @listed { return }
+    (wanted, present) = (copy @listed, copy @drafted)
+    for name in wanted {
+      if not present.has(name) { @draft.ratings.add().area.set(name) }
+    }
+
+    @draft.ratings.retain(rating => wanted.has(rating.area.text()))
+    @draft.ratings.sort_by(
+      rating => wanted.find(rating.area.text()) else panic("unlisted areas have been removed")
+    )
+  }
 
   // Says what's still needed to finish a step, if anything is.
   fn lack(checked: Step) -> Text? {

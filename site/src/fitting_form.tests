@@ -159,6 +159,9 @@ test "however the areas change, a resumed fitting keeps each answer under its ow
     if is_reloaded {
       wait(2s)
       tab.reload()
+
+      // Autosave asks again if the areas were only added to, and otherwise goes straight on.
+      if tab.is_visible("Continue here") { tab.click("Continue here") }
     }
 
     tab.click("Send")

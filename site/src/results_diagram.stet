@@ -50,7 +50,9 @@ pub view ResultsDiagram(shown: Results) {
         <li>
           "A complaint in every size judged, on both sides of the middle, is in the basic pattern."
         </li>
-        <li>"One that begins at some size and holds to the last size judged, past the middle, is in the grading, unless it fades on the way."</li>
+        <li>
+          "One that begins at some size and holds to the last size judged, past the middle, is in the grading, unless it fades on the way."
+        </li>
         <li>"One in a single size belongs to that size, unless it's the end of a steady rise."</li>
       </ol>
     </details>

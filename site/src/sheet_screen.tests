@@ -1,4 +1,4 @@
-import test_tabs { css }
+import test_tabs { BrowserTab, css }
 import server/scenarios
 import /src/account { signed_in }
 import /src/helpers { draft_trial }
@@ -6,15 +6,44 @@ import /src/main { play }
 
 with scenarios, test_tabs
 
+fn open_sheet() -> BrowserTab {
+  cutter = signed_in("admin")
+  cutter.open_tab("/revisions/{draft_trial(cutter).revision_id}/sheet")
+}
+
 test "Save waits for sizes that have been typed and not added" {
   play(() => {
-    cutter = signed_in("admin")
-    tab = cutter.open_tab("/revisions/{draft_trial(cutter).revision_id}/sheet")
+    tab = open_sheet()
     tab.type("Sizes to add", "2XL, 3XL")
     tab.click("Save")
     expect tab.has_text(css("form"), "Press Add sizes first, or clear this.")
     tab.click("Add sizes")
     tab.click("Save")
     expect tab.is_visible("S, M, L, XL, 2XL, 3XL")
+  })
+}
+
+// Each field of the form, what to enter in it, and the button that adds that to its list.
+table Entry | field: Str                      | text: Str      | adder: Text? {
+  size      | "Sizes to add"                  | "3XL"          | some("Add sizes")
+  area      | "Name of the area"              | "Radio pocket" | some("Add area")
+  part      | "Part of the diagram"           | "Lower back"   | some("Add area")
+  changes   | "What changed in this revision" | "Wider yoke"   | none
+}
+
+test "whatever is entered in any field, the sheet isn't saved without it" {
+  entry = each(Entry.size, :area, :part, :changes)
+  play(() => {
+    tab = open_sheet()
+    expect tab.count(css("form input, form select, form textarea")) == Entry.all.size
+    tab.type(entry.field, entry.text)
+    tab.click("Save")
+    if entry.adder is some(button) {
+      expect tab.address().ends_with("/sheet")
+      tab.click(button)
+      tab.click("Save")
+    }
+
+    expect tab.has_text(css("article"), entry.text)
   })
 }

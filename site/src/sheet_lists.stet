@@ -1,11 +1,11 @@
-// The two lists on a revision's sheet. Each sends the whole list when it changes.
+// The two lists on a revision's sheet. Each sends the whole list when it changes. The screen holds
+// what's entered and not yet added, so that it doesn't save without that.
 import icons { Icon }
 import unicode
 import extra/sortable { Sortable }
 import ../../share/jacket { Area, AreaName, SizeName, Zone }
 
-pub view SizeList(sizes: List<SizeName>, on.change: List<SizeName>) {
-  var typed = ""
+pub view SizeList(sizes: List<SizeName>, edit typed: Text, on.change: List<SizeName>) {
   var problem = ""
 
   fn add_typed() {
@@ -60,7 +60,7 @@ pub view SizeList(sizes: List<SizeName>, on.change: List<SizeName>) {
   </div>
 }
 
-pub view AreaList(areas: List<Area>, on.change: List<Area>) {
+pub view AreaList(areas: List<Area>, edit zone: Zone, edit typed: Text, on.change: List<Area>) {
   <div class="card stack">
     <hgroup><h2>"Areas"</h2><p>"Wearers rate them in this order."</p></hgroup>
     <Sortable
@@ -81,13 +81,11 @@ pub view AreaList(areas: List<Area>, on.change: List<Area>) {
         <RemoveButton name={area.name} on.click={on.change(areas.filter(other => other != area))}/>
       }
     </Sortable>
-    <AreaAdder areas={areas} on.add={on.change(areas + [value])}/>
+    <AreaAdder areas={areas} zone={edit @zone} typed={edit @typed} on.add={on.change(areas + [value])}/>
   </div>
 }
 
-view AreaAdder(areas: List<Area>, on.add: Area) {
-  var zone = Zone.undrawn
-  var typed = ""
+view AreaAdder(areas: List<Area>, edit zone: Zone, edit typed: Text, on.add: Area) {
   var problem = ""
   live usual_name = if @zone == :undrawn { "" } else { @zone.label }
 

@@ -1,6 +1,8 @@
 // Where a cutter lists a revision's sizes and areas.
+import calls
 import editing { Draft }
 import router
+import ../../share/jacket { Zone }
 import ../../src/results
 import ../../src/revisions
 import ./diagram { Diagram, Mark }
@@ -13,6 +15,19 @@ view SheetScreen(id: Text) at "/revisions/{id}/sheet" in Shell {
   var draft = Draft.of(@revision.sheet)
   live sizes = @draft.sizes.filter_map(size => size.value())
   live areas = @draft.areas.filter_map(area => area.value())
+  var typed_sizes = ""
+  var typed_area = ""
+  var chosen_zone = Zone.undrawn
+
+  fn check_all_added() {
+    if not @typed_sizes.is_blank() {
+      fail calls.invalid("Press Add sizes first, or clear the sizes that you've typed.")
+    }
+
+    if not @typed_area.is_blank() or @chosen_zone != :undrawn {
+      fail calls.invalid("Press Add area first, or clear the area that you've begun.")
+    }
+  }
 
   // The first fitting may arrive while the cutter is editing.
   task undo_late_edits {
@@ -31,6 +46,7 @@ view SheetScreen(id: Text) at "/revisions/{id}/sheet" in Shell {
     edits={edit @draft}
     key={id}
     on.submit={
+      if not @shown.is_worn { check_all_added() }
       await Server.revisions.update(id, form)
       router.push("/trials/{@revision.trial_id}")
     }
@@ -44,6 +60,7 @@ view SheetScreen(id: Text) at "/revisions/{id}/sheet" in Shell {
         } else {
           <SizeList
             sizes={@sizes}
+            typed={edit @typed_sizes}
             on.change={
               @draft.sizes.clear()
               for size in value { @draft.sizes.add().set(size) }
@@ -51,6 +68,8 @@ view SheetScreen(id: Text) at "/revisions/{id}/sheet" in Shell {
           />
           <AreaList
             areas={@areas}
+            zone={edit @chosen_zone}
+            typed={edit @typed_area}
             on.change={
               @draft.areas.clear()
               for area in value { @draft.areas.add().set(area) }

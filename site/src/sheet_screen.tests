@@ -16,7 +16,7 @@ test "Save waits for sizes that have been typed and not added" {
     tab = open_sheet()
     tab.type("Sizes to add", "2XL, 3XL")
     tab.click("Save")
-    expect tab.has_text(css("form"), "Press Add sizes first, or clear this.")
+    expect tab.has_text(css("form"), "Press Add sizes first")
     tab.click("Add sizes")
     tab.click("Save")
     expect tab.is_visible("S, M, L, XL, 2XL, 3XL")

@@ -1,5 +1,5 @@
 import test_tabs { BrowserTab, css }
-import server/scenarios
+import server/scenarios { wait }
 import /src/account { signed_in }
 import /src/helpers { draft_trial }
 import /src/main { play }
@@ -45,5 +45,18 @@ test "whatever is entered in any field, the sheet isn't saved without it" {
     }
 
     expect tab.has_text(css("article"), entry.text)
+  })
+}
+
+test "sizes and areas that aren't saved yet last through a reload" {
+  play(() => {
+    tab = open_sheet()
+    tab.type("Sizes to add", "2XL, 3XL")
+    tab.click("Add sizes")
+    tab.click("Remove Cuffs")
+    wait(2s)
+    tab.reload()
+    tab.click("Save")
+    expect tab.texts(css("dd")) == ["S, M, L, XL, 2XL, 3XL", "Shoulders, Waist"]
   })
 }

@@ -60,3 +60,35 @@ test "sizes and areas that aren't saved yet last through a reload" {
     expect tab.texts(css("dd")) == ["S, M, L, XL, 2XL, 3XL", "Shoulders, Waist"]
   })
 }
+
+type Detour = reload | another_screen | closed_tab
+
+test "each kind of change to a sheet is still there after each way of leaving it" {
+  set_time_limit(3m)
+  entry = each(Entry.size, :area, :part, :changes)
+  detour = each(Detour.reload, :another_screen, :closed_tab)
+  play(() => {
+    var tab = open_sheet()
+    address = tab.address()
+    tab.type(entry.field, entry.text)
+    if entry.adder is some(button) { tab.click(button) }
+    for name in ["M", "Cuffs"] { tab.click("Remove {name}") }
+    wait(2s)
+    match detour {
+      :reload => tab.reload()
+      :another_screen => {
+        tab.click("Account")
+        tab.back()
+      }
+      :closed_tab => {
+        tab.close()
+        tab = signed_in("admin").open_tab(address)
+      }
+    }
+
+    tab.click("Save")
+    for kept in [entry.text, "S, L, XL", "Shoulders, Waist"] {
+      expect tab.has_text(css("article"), kept)
+    }
+  })
+}

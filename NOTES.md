@@ -38,6 +38,7 @@ Verdicts:
 - Anyone can create an account, and starts as a firefighter.
 - A revision lists 2 to 24 sizes and 1 to 24 areas. Names that differ only in case are the same, and two areas can't share a part of the diagram.
 - A revision starts as a draft, copied from the one before, and a trial has one draft at a time. Several revisions may be open at once, and a closed one can be opened again, but none goes back to being a draft.
+- A cutter's unsaved changes to a revision's sizes and areas stay on their device until they save or cancel. Save waits while a size or an area is entered and not yet added.
 - Only a draft can be deleted, or a trial that has nothing but a draft. A first revision only goes with its trial.
 - A cutter or an admin can't join a trial as a wearer. Nobody leaves a trial, or is taken off it, unless it's deleted.
 - Replacing a trial's code stops the old one working. Those who have joined stay on.

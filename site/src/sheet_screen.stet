@@ -1,5 +1,6 @@
 // Where a cutter lists a revision's sizes and areas.
 import calls
+import drafts
 import editing { Draft }
 import router
 import ../../share/jacket { Zone }
@@ -29,9 +30,9 @@ view SheetScreen(id: Text) at "/revisions/{id}/sheet" in Shell {
     }
   }
 
-  // The first fitting may arrive while the cutter is editing.
+  // The first fitting may arrive while the cutter is editing, or before unsaved edits come back.
   task undo_late_edits {
-    restart on @shown.is_worn
+    restart on (@shown.is_worn, @sizes, @areas)
 
     if @shown.is_worn {
       @draft.sizes.set(@revision.sheet.sizes)
@@ -51,6 +52,7 @@ view SheetScreen(id: Text) at "/revisions/{id}/sheet" in Shell {
       router.push("/trials/{@revision.trial_id}")
     }
   >
+    <drafts.Autosave name="sheet"/>
     <div class="halves">
       <div class="stack">
         if @shown.is_worn {
@@ -92,7 +94,15 @@ view SheetScreen(id: Text) at "/revisions/{id}/sheet" in Shell {
       </div>
     </div>
     <footer>
-      <button type="button" on.click={router.push("/trials/{@revision.trial_id}")}>"Cancel"</button>
+      <button
+        type="button"
+        on.click={
+          form.reset()
+          router.push("/trials/{@revision.trial_id}")
+        }
+      >
+        "Cancel"
+      </button>
       <button class="primary">"Save"</button>
     </footer>
   </form>

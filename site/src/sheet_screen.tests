@@ -1,7 +1,7 @@
 import test_tabs { BrowserTab, css }
 import server/scenarios { wait }
 import /src/account { signed_in }
-import /src/helpers { draft_trial }
+import /src/helpers { draft_trial, first_save, open_trial, report, wearer_on }
 import /src/main { play }
 
 with scenarios, test_tabs
@@ -90,5 +90,31 @@ test "each kind of change to a sheet is still there after each way of leaving it
     for kept in [entry.text, "S, L, XL", "Shoulders, Waist"] {
       expect tab.has_text(css("article"), kept)
     }
+  })
+}
+
+test "Cancel discards what hasn't been saved" {
+  play(() => {
+    tab = open_sheet()
+    tab.click("Remove S")
+    wait(2s)
+    for target in ["Cancel", "Edit sizes and areas", "Save"] { tab.click(target) }
+    expect tab.texts(css("dd"))[0] == "S, M, L, XL"
+  })
+}
+
+test "unsaved sizes don't come back to a revision that has been worn meanwhile" {
+  play(() => {
+    cutter = signed_in("admin")
+    trial = open_trial(cutter)
+    tab = cutter.open_tab("/revisions/{trial.revision_id}/sheet")
+    tab.click("Remove S")
+    tab.type("What changed in this revision", "First cut")
+    wait(2s)
+    tab.click("Account")
+    _ = wearer_on(trial, "ann").send(first_save(trial.revision_id, report("S")))
+    tab.visit("/revisions/{trial.revision_id}/sheet")
+    tab.click("Save")
+    expect tab.is_visible("S, M, L, XL") and tab.is_visible("First cut")
   })
 }

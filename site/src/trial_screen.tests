@@ -5,6 +5,7 @@ import /share/jacket { Area, Sheet }
 import /src/account { signed_in }
 import /src/helpers { first_save, open_trial, rating, report, wearer_on, worn_trial }
 import /src/main { play }
+import /src/people { invited }
 
 with scenarios, test_tabs
 
@@ -53,6 +54,20 @@ test "the comparison marks a verdict as provisional until every size has three w
     _ = wearer_on(trial, "max").send(first_save(trial.revision_id, report("XL")))
     tab.reload()
     expect tab.texts(css("tbody .swatch"))[4] == "Tight in M and XL, with no trend"
+  })
+}
+
+test "a cutter doesn't replace a code that another has just replaced" {
+  play(() => {
+    trial = open_trial(signed_in("admin"))
+    tabs =
+      [signed_in("admin"), invited("cat", :cutter).0].map(it => it.open_tab("/trials/{trial.id}"))
+    for tab in tabs { tab.click("Replace code") }
+    tabs[0].click("Replace")
+    printed = tabs[0].texts(css(".code"))
+    tabs[1].click("Replace")
+    tabs[0].reload()
+    expect tabs[0].texts(css(".code")) == printed and printed != [trial.code]
   })
 }
 

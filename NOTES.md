@@ -41,7 +41,7 @@ Verdicts:
 - A cutter's unsaved changes to a revision's sizes and areas stay on their device until they save or cancel. Save waits while a size or an area is entered and not yet added.
 - Only a draft can be deleted, or a trial that has nothing but a draft. A first revision only goes with its trial.
 - A cutter or an admin can't join a trial as a wearer. Nobody leaves a trial, or is taken off it, unless it's deleted.
-- Replacing a trial's code stops the old one working. Those who have joined stay on.
+- Replacing a trial's code stops the old one working. Those who have joined stay on. A cutter is stopped once if someone else has replaced it since they were asked.
 - If the cutter changes the areas before the first fitting, a wearer's unsent form starts over, and offers to bring back their answers. Those go by each area's name, and any new area is still to be rated.
 - Wearers aren't told what changed in a revision, since that could sway their ratings.
 - A cutter can set a fitting aside, even after its revision closes, with a reason that its wearer sees. It stays out of the results, however its wearer changes or resends it, until a cutter counts it again.

@@ -7,6 +7,7 @@ import ./account { signed_in }
 import ./fittings
 import ./helpers { draft_trial, first_save, open_trial, report, small_sheet, wearer_on }
 import ./main { play }
+import ./people { invited }
 import ./revisions
 
 with scenarios, test_tabs
@@ -40,7 +41,7 @@ test "agreeing to a question saves nothing if what it was about has changed sinc
     match question {
       :trial | :draft => helpers.set_sheet(cutter, id, Sheet { ..small_sheet(), changes: "Wider" })
       :code => {
-        other = signed_in("admin").open_tab("/trials/{trial.id}")
+        other = invited("cat", :cutter).0.open_tab("/trials/{trial.id}")
         for target in [question.asks, question.accepts] { other.click(target) }
       }
       :fitting =>

@@ -54,9 +54,14 @@ export mutation update(
   trial.details
 }
 
-// For when a code has reached the wrong people.
-export mutation replace_code(cutter: Staff, edit db: State, edit tx: Tx, id: Text) {
-  db.trials.put(id, Trial { ..access.trial(db, cutter, id), code: codes.from_id(tx.new_id()) })
+pub data ShownCode { key id: Text, code: Text }
+
+// For when a code has reached the wrong people. One that has just replaced it may be on new tags.
+export mutation replace_code(cutter: Staff, edit db: State, edit tx: Tx, seen: Seen<ShownCode>) {
+  id = seen.value.id
+  trial = access.trial(db, cutter, id)
+  seen.check_unchanged(ShownCode { id, code: codes.with_hyphens(trial.code) })
+  db.trials.put(id, Trial { ..trial, code: codes.from_id(tx.new_id()) })
 }
 
 export mutation delete(cutter: Staff, edit db: State, seen: Seen<ShownTrial>) {

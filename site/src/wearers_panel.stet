@@ -1,11 +1,14 @@
 // A trial's code, and the firefighters who have used it.
 import browser
+import calls
 import icons { Icon }
 import widgets/dialog
 import widgets/toasts
-import ../../src/trials { ShownTrial }
+import ../../src/trials { ShownCode, ShownTrial }
 
 pub view WearersPanel(trial: ShownTrial) {
+  live decision = calls.deciding_on(ShownCode { id: trial.id, code: trial.code })
+
   action copy_link() {
     skip if running
 
@@ -22,7 +25,7 @@ pub view WearersPanel(trial: ShownTrial) {
 
     detail = "The old code and its hang tags stop working. Those who have joined stay on the trial."
     if await dialog.confirm("Replace the code?", detail, accept: "Replace") {
-      await Server.trials.replace_code(trial.id)
+      await Server.trials.replace_code(@decision.seen)
     }
   }
 

@@ -1,7 +1,8 @@
 import test_tabs { css }
 import server/scenarios
+import /share/jacket { Sheet }
 import /src/account { signed_in }
-import /src/helpers { worn_trial }
+import /src/helpers { first_save, open_trial, report, small_sheet, wearer_on, worn_trial }
 import /src/main { play }
 
 with scenarios, test_tabs
@@ -19,6 +20,31 @@ test "the table and the spreadsheet have every fitting" {
     expect text.lines().size == 1 + 12 * 3
     expect text.lines().has("ann,S,Shoulders,right,tight,right,tight,Pulls at the seam,")
     expect text.lines().has("cy,S,Cuffs,right,right,loose,loose,,")
+  })
+}
+
+test "a spreadsheet can't take a size or a note for a date or a number" {
+  play(() => {
+    cutter = signed_in("admin")
+    trial = open_trial(cutter)
+    sheet = Sheet { ..small_sheet(), sizes: ["10-12", "1/2", "08", "38", "2XL"] }
+    helpers.set_sheet(cutter, trial.revision_id, sheet)
+    for i, size in sheet.sizes {
+      var answers = report(size)
+      answers.ratings[0].note = "3/4"
+      _ = wearer_on(trial, "w{i}").send(first_save(trial.revision_id, answers))
+    }
+
+    tab = cutter.open_tab("/revisions/{trial.revision_id}/fittings")
+    tab.click("Download CSV")
+    lines = tab.downloads()[0].text().replace(`"`, "").lines().map(line => Text(line))
+    expect lines.filter(line => line.contains("Shoulders")) == [
+      "w0,'10-12,Shoulders,right,right,right,right,'3/4,",
+      "w1,'1/2,Shoulders,right,right,right,right,'3/4,",
+      "w2,'08,Shoulders,right,right,right,right,'3/4,",
+      "w3,38,Shoulders,right,right,right,right,'3/4,",
+      "w4,2XL,Shoulders,right,right,right,right,'3/4,",
+    ]
   })
 }
 

@@ -48,3 +48,4 @@ Verdicts:
 - The fittings of someone who is disabled, or is made a cutter, still count. A new cutter stays on the trials that they had joined.
 - Until three sizes have enough wearers, or both sizes of a range of two, a complaint is reported as too early to place. So is one in every judged size, until those lie on both sides of the middle.
 - An area is followed from one revision to the next by its name.
+- In the CSV, a cell that a spreadsheet would run or change, such as the size 10-12, starts with an apostrophe.

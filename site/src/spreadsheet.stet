@@ -5,11 +5,14 @@ import ../../src/review { ListedFitting }
 // Excel needs this to read the file as UTF-8.
 const byte_order_mark = "\u{feff}"
 
+const headings: List<Text> = [
+  "Wearer", "Size", "Area", "Standing", "Reaching", "Crawling", "Counts as", "Note", "Set aside",
+]
+
 pub fn of(fittings: [ListedFitting]) -> Text {
-  var sheet = csv.Writer.for_people(',')
-  sheet.write_row([
-    "Wearer", "Size", "Area", "Standing", "Reaching", "Crawling", "Counts as", "Note", "Set aside",
-  ])
+  // Each column is marked as words, or a spreadsheet would take a size such as 10-12 for a date.
+  var sheet = csv.Writer.for_people(',', List.filled(headings.size, csv.ColumnFormat.words))
+  sheet.write_row(headings)
   for fitting in fittings {
     for rating in fitting.report.ratings {
       sheet.write_row([

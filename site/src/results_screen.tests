@@ -1,5 +1,5 @@
-import test_tabs { BrowserTab, css }
-import server/scenarios { becomes_true }
+import test_tabs { BrowserTab, css, role }
+import server/scenarios { becomes_true, wait }
 import /src/account { signed_in }
 import /src/helpers { first_save, open_trial, report, wearer_on, worn_trial }
 import /src/main { play }
@@ -130,6 +130,17 @@ test "an area's screen has only that area's answers, and there's none past the e
       tab.visit("/revisions/{id}/areas/{position}")
       expect tab.is_visible("This revision has no such area.")
     }
+  })
+}
+
+test "a bar's counts can be read with the keyboard, since a thin segment hides its number" {
+  play(() => {
+    cutter = signed_in("admin")
+    tab = cutter.open_tab("/revisions/{worn_trial(cutter).revision_id}/areas/1")
+    tab.focus(css(".back-link"))
+    for _ in 0..2 { tab.press("tab") }
+    wait(1s)
+    expect tab.texts(role(:tooltip)) == ["M: 1 tight, 1 right, 2 loose"]
   })
 }
 

@@ -144,6 +144,23 @@ test "a bar's counts can be read with the keyboard, since a thin segment hides i
   })
 }
 
+test "Tab brings up every tooltip on an area's screen" {
+  position = each(0..3)
+  play(() => {
+    cutter = signed_in("admin")
+    tab = cutter.open_tab("/revisions/{worn_trial(cutter).revision_id}/areas/{position}")
+    tab.focus(css(".back-link"))
+    var shown = List<Text>()
+    for _ in 0..tab.count(css("main [data-tip]")) {
+      tab.press("tab")
+      wait(1s)
+      shown += tab.texts(role(:tooltip))
+    }
+
+    expect shown == [1, 2, 3, 4].flat_map(chart => bars(tab, chart))
+  })
+}
+
 test "an area that's loose at one end and tight at the other gets both findings" {
   play(() => {
     cutter = signed_in("admin")

@@ -12,3 +12,4 @@
 
 .thin .segment.segment { color: var(--foreground); background: repeating-linear-gradient(135deg, color-mix(in srgb, var(--tone) 40%, var(--card)) 0 4px, var(--muted) 4px 8px) }
 .thin b { color: var(--muted-foreground); font-weight: 400 }
+.column:focus-visible { outline: 2px solid var(--ring); outline-offset: -2px; border-radius: 4px }

@@ -5,13 +5,14 @@ import ../../src/results { SizeCount }
 import ./diagram { Swatch, Tone }
 import ./wording
 
-pub view Chart(label: Str, sizes: List<SizeCount>, tallies: List<Tally>) {
+// Tab stops at each bar to show its counts, unless the chart is in a link that leads to those.
+pub view Chart(label: Str, sizes: List<SizeCount>, tallies: List<Tally>, is_in_link: Bool = false) {
   <div class="chart" role="group" aria-label={label}>
-    for i, size in sizes { <Column size={size.name} counted={tallies[i]}/> }
+    for i, size in sizes { <Column size={size.name} counted={tallies[i]} is_in_link={is_in_link}/> }
   </div>
 }
 
-view Column(size: Str, counted: Tally) {
+view Column(size: Str, counted: Tally, is_in_link: Bool) {
   live caveat = if counted.has_enough() { "" } else { ", too few to count" }
   live description = "{size}: {wording.counts(counted)}{@caveat}"
 
@@ -19,6 +20,7 @@ view Column(size: Str, counted: Tally) {
     class="column"
     class.thin={not counted.has_enough()}
     role="img"
+    tabindex={if not is_in_link { "0" }}
     aria-label={@description}
     data-tip={@description}
   >

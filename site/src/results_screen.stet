@@ -36,7 +36,12 @@ view AreaCard(position: Int, result: AreaResult, shown: Results) {
 
   <a class="card stack tile" href="/revisions/{shown.revision.id}/areas/{position}">
     <h3 class="row">{result.area.name}<Icon name={icons.chevron_right} class="end muted"/></h3>
-    <Chart label="{result.area.name} by size" sizes={shown.sizes} tallies={result.tallies}/>
+    <Chart
+      label="{result.area.name} by size"
+      sizes={shown.sizes}
+      tallies={result.tallies}
+      is_in_link={true}
+    />
     <Swatch tone={@summary.0}>{@summary.1}</Swatch>
   </a>
 }

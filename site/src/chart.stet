@@ -8,7 +8,9 @@ import ./wording
 // Tab stops at each bar to show its counts, unless the chart is in a link that leads to those.
 pub view Chart(label: Str, sizes: List<SizeCount>, tallies: List<Tally>, is_in_link: Bool = false) {
   <div class="chart" role="group" aria-label={label}>
-    for i, size in sizes { <Column size={size.name} counted={tallies[i]} is_in_link={is_in_link}/> }
+    for i, size in sizes {
+      <Column size={size.name} counted={tallies[i]} is_in_link={is_in_link}/>
+    }
   </div>
 }
 

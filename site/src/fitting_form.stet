@@ -53,10 +53,8 @@ view FittingForm(revision: MyRevision, instructions: Str) {
     restart on @drafted
 
     if @drafted == @listed { return }
-    (wanted, present) = (copy @listed, copy @drafted)
-    for name in wanted {
-      if not present.has(name) { @draft.ratings.add().area.set(name) }
-    }
+    wanted = @listed
+    for name in wanted.filter(it => not @drafted.has(it)) { @draft.ratings.add().area.set(name) }
 
     @draft.ratings.retain(rating => wanted.has(rating.area.text()))
     @draft.ratings.sort_by(

@@ -81,7 +81,12 @@ pub view AreaList(areas: List<Area>, edit zone: Zone, edit typed: Text, on.chang
         <RemoveButton name={area.name} on.click={on.change(areas.filter(other => other != area))}/>
       }
     </Sortable>
-    <AreaAdder areas={areas} zone={edit @zone} typed={edit @typed} on.add={on.change(areas + [value])}/>
+    <AreaAdder
+      areas={areas}
+      zone={edit @zone}
+      typed={edit @typed}
+      on.add={on.change(areas + [value])}
+    />
   </div>
 }
 

@@ -10,6 +10,9 @@ The brief leaves these open. Each has the answer that the app gives today.
 - **When does a complaint "grow toward one end"?** When it begins at some size and holds in each judged size from there to that end, unless it fades: its share falls steadily over the last three, or falls more than once among the sizes that have it and never rises. So a share needn't rise at all: 0%, 100%, 100%, 50% counts as growing. If only the end size has it, the share has to rise steadily over those three, or else it belongs to that single size. Any other set of sizes is reported as having no trend.
 - **Where is "the end" while the sizes there have too few wearers?** At the last size that has enough, if that lies on the end's side of the middle, and the verdict is then marked as provisional. So if S fits, M and L are tight and nobody has worn XL or 2XL, the complaint is too early to place. Once XL is tight too, it grows toward the large end.
 - **What if a complaint is in every size, and is also worse at one end?** It's put down to the basic pattern, which has to be mended first. The chart still shows the slope.
+- **Does a size fit if most of its wearers complain, but they disagree?** Yes, while neither tight nor loose reaches half. With one tight, one loose and one right in each size, the area is green and "fits in every size". The alternative is a finding of its own when fewer than half say right.
+- **Who counts as one wearer?** An account. Someone with the code can sign up as ann@, ann+1@ and ann+2@, and make a size's verdict alone. A trial shows the cutter only the names that people chose, with their addresses on the People screen, and the cutter can set fittings aside. The alternative is to have a cutter admit each wearer, or to let only invited people in (share/joining.stet).
+- **May a wearer who is made a cutter go on reporting?** Yes, on the trials that they had joined, though they now see the results and what changed, and can count their own set-aside fitting again. The alternative is to freeze their fittings.
 
 ## Rules that always hold
 Who may see and do what:

@@ -35,7 +35,8 @@ For the results that the server sends (src/results.stet, and share/fit.stet, tal
 - Nothing that's said in a size with fewer than three wearers changes a verdict.
 - A complaint gets exactly one finding if, in some size with three wearers or more, at least half make it. That holds for both complaints of an area that's tight and loose. An area with neither is never called flawed.
 - Each finding is the basic pattern, the large end, the small end, a single size, no trend or too early to place just as NOTES.md says. `spread_by_the_rules` is that wording as a formula, so it's worth reading beside it.
-- Whatever that formula says, the basic pattern is never blamed while a judged size is free of the complaint, nor a single size while another has it, nor an end while a judged size nearer that end is free of it, or while no size on its side of the middle has it, or when its share among the sizes that have it falls more than once on the way there and never rises.
+- Whatever that formula says, the basic pattern is never blamed while a judged size is free of the complaint, nor a single size while another has it.
+- Nor is an end blamed while a judged size nearer that end is free of the complaint, or while no size on its side of the middle has it. Nor is it if, among the sizes that have the complaint, its share falls more than once toward that end and never rises.
 
 These stop at the server's reply. Of the page, it's only proved that an area's summary has the color for "fits" or "no verdict" just when that's its verdict, that a verdict's summary says "provisional" while any size has too few wearers, and that the marks for one size have the colors that its counts call for (site/src/wording.stet).
 
@@ -54,10 +55,11 @@ The proofs take on trust Stet's store, and that its sign-in tells each export wh
 - That a wearer's replies don't depend on who else has joined, on a draft, on what the cutter changed or on anyone's email address, and that only cutters reach the results. These tests find new routes by themselves. They note that `trials/list` shows a firefighter nothing, which is as it should be.
 - That a new revision copies the latest, the order of revisions, and that setting aside, counting again and replacing a code do what was asked.
 - The list of fittings, an area's notes, the comparison of revisions and the CSV.
+- That a wearer's unsent answers and a cutter's unsaved sizes and areas come back, and that agreeing to delete, withdraw or replace something does nothing if it has changed meanwhile.
 - Screens that are out of date, people acting at once, lost replies and crashes.
 - Accounts, and the rest of the page: its diagram, charts, wording, tables and forms.
 
-Nothing stops one person who has a trial's code from joining under two email addresses. A cutter sees who has joined, and can set a fitting aside.
+"Each wearer" in all of this means each account. Nothing stops one person who has a trial's code from joining under several email addresses, and NOTES.md puts that to the owner.
 
 ## The code
 src/ is the server, site/ is the page, and share/ has what both use. Start at share/verdict.stet and src/state.stet.

@@ -6,7 +6,7 @@ Firefighters report where a trial jacket binds or hangs loose, and the app tells
 2. A firefighter joins with the code on the tag, and rates each area while standing, reaching and crawling.
 3. The cutter gets a colored jacket, a verdict and a chart for each area, and can compare revisions to see whether an alteration worked.
 
-NOTES.md has the rules, and the questions that the brief left open.
+NOTES.md has the rules.
 
 ## Running it
     ADMIN_EMAIL=you@example.com ADMIN_PASSWORD=… stet run --watch    # serves it at http://127.0.0.1:8081
@@ -59,7 +59,7 @@ The proofs take on trust Stet's store, and that its sign-in tells each export wh
 - Screens that are out of date, people acting at once, lost replies and crashes.
 - Accounts, and the rest of the page: its diagram, charts, wording, tables and forms.
 
-"Each wearer" in all of this means each account. Nothing stops one person who has a trial's code from joining under several email addresses, and NOTES.md puts that to the owner.
+"Each wearer" in all of this means each account. Nothing stops one person who has a trial's code from joining under several email addresses, and making a size's verdict alone.
 
 ## The code
 src/ is the server, site/ is the page, and share/ has what both use. Start at share/verdict.stet and src/state.stet.

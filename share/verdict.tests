@@ -1,5 +1,5 @@
 // Each word is a size, with a letter for each wearer. A dot is a size that nobody has worn.
-fn sizes(text: Str) -> List<Tally> {
+pub fn sizes(text: Str) -> List<Tally> {
   text.words().list().map(word => Tally {
     tight: word.bytes.count(it => it == 'T'),
     right: word.bytes.count(it => it == 'r'),
@@ -28,6 +28,15 @@ test "an end size is only part of a trend if the share rises steadily toward it"
 
 test "a complaint in one size belongs to that size" {
   expect tight(each("rrr TTr Trr rrr", "rrr TTT TT rrr")) == :one_size
+}
+
+test "one size isn't blamed until each side of it has a size with three wearers" {
+  expect tight(each("rrr rrr TTT . . . .", "rrr rrr TTT TT TT . .", "rrr rrr rrr TTT rr"))
+    == :undecided
+  expect tight(each(". . . . TTT rrr rrr", "rr TTT rrr rrr rrr")) == :undecided
+
+  // That needn't be the next size, and the range's end has only one side.
+  expect tight(each("rrr . TTT . rrr", "TTT rrr rrr . .", ". . rrr rrr TTT")) == :one_size
 }
 
 test "a complaint that skips sizes, or fades toward the end, follows no trend" {

@@ -1,5 +1,6 @@
 // The cutter alters the pattern by these words, so each finding's are written out in full.
 import messages
+import /share/jacket { Area }
 
 with Intl = messages.English {}
 
@@ -36,4 +37,29 @@ test "no other flaw sends the cutter to the basic pattern or the grading" {
     == "Tight in M and L, with no trend. Several sizes: Measure those samples before you change the pattern. (partly_tight)"
   expect said_of(:undecided, :loose)
     == "Loose in M and L so far. Too early to place: Find wearers for more of the range before you change anything. (partly_loose)"
+}
+
+// The words under an area's chart, for as many of the sizes S to 2XL as there are tallies.
+fn words_for(tallies: [Tally]) -> Text {
+  names = ["S", "M", "L", "XL", "2XL"]
+  sizes =
+    List.filled_by(tallies.size, i => SizeCount { name: names[i], wearers: tallies[i].wearers() })
+  area = Area { name: "Waist", zone: :waist }
+  summary(AreaResult { area, tallies, verdict: verdict.judge(tallies) }, sizes).1
+}
+
+fn words_on(wearers: Str) -> Text { words_for(verdict.sizes(wearers)) }
+
+test "a complaint is too early to place while it may go on into sizes that aren't judged" {
+  expect words_on("rrr rrr TTT TT TT") == "Tight in L so far (provisional)"
+  expect words_on("rrr rrr TTT TTT TT")
+    == "Grows tight toward the large end, in L and XL (provisional)"
+  expect words_on(". LLL rrr rrr") == "Loose in M so far (provisional)"
+  expect words_on("rrr LLL rrr rrr") == "Loose in M only"
+}
+
+test "unworn sizes don't hold back a single size that's hemmed in, or a steady rise" {
+  expect words_on("rrr . TTT . rrr") == "Tight in L only (provisional)"
+  expect words_on("TTT rrr rrr . .") == "Tight in S only (provisional)"
+  expect words_on("rrr rrT TTT .") == "Grows tight toward the large end, in L (provisional)"
 }

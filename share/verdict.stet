@@ -58,6 +58,13 @@ fn spread_of(tallies: [Tally], complaint: Complaint) -> Spread? {
   // Nor to alter one size when another has the same complaint.
   claim if result == :one_size { tallies.count(size => size.has(complaint)) == 1 }
 
+  // Nor when the complaint may run on into the sizes on one side of it, none of which is judged.
+  claim if result == :one_size {
+    every i, size in tallies {
+      if size.has(complaint) { is_seen_to_stop(tallies, complaint, i) }
+    }
+  }
+
   // Nor to alter the grading at one end when a size nearer that end is free of the complaint.
   claim if result == :large_end { is_confined_to_large_end(tallies, complaint) }
   claim if result == :small_end { is_confined_to_small_end(tallies, complaint) }
@@ -287,6 +294,13 @@ spec fn is_confined_to_small_end(tallies: [Tally], complaint: Complaint) -> Bool
       if is_free_of(free, complaint) and flawed.has(complaint) { i > j }
     }
   }
+}
+
+// On each side of this position, the range ends or has a size that's free of the complaint.
+spec fn is_seen_to_stop(tallies: [Tally], complaint: Complaint, position: Int) -> Bool {
+  (position == 0 or any i, size in tallies { i < position and is_free_of(size, complaint) })
+    and (position == tallies.size - 1
+      or any i, size in tallies { i > position and is_free_of(size, complaint) })
 }
 
 spec fn is_free_of(size: Tally, complaint: Complaint) -> Bool {

@@ -21,6 +21,7 @@ Verdicts:
 - A size with fewer than three wearers supports no verdict, for or against. Nothing that's said in it changes one.
 - The basic pattern is never blamed while a size with enough wearers is free of the complaint.
 - An end of the range is never blamed unless a size on its side of the middle has the complaint.
+- One size is never blamed while there are sizes on one side of it and none of them has three wearers.
 - An area is never said to fit while a size with enough wearers has a complaint there, or while fewer than half count as right in such a size.
 
 ## Other rules
@@ -49,7 +50,7 @@ Placing a complaint:
 - A complaint in every judged size is put down to the basic pattern, even if it's worse at one end. It's too early to place until those sizes lie on both sides of the middle of the range.
 - A complaint grows toward an end when it begins at some size and holds in each judged size from there to that end, unless it fades: its share falls steadily over the last three, or falls more than once among the sizes that have it and never rises. So a share needn't rise at all: 0%, 100%, 100%, 50% counts as growing. If only the end size has it, the share has to rise steadily over those three.
 - While the sizes at an end have too few wearers, the end is the last judged size, if that lies on the end's side of the middle. So if S fits, M and L are tight and nobody has worn XL or 2XL, the complaint is too early to place. Once XL is tight too, it grows toward the large end.
-- Any other complaint in just one size belongs to that single size.
+- Any other complaint in just one size belongs to that single size if, on each side of it where the range goes on, some size is judged. That needn't be the next size. Otherwise it's too early to place.
 - Any other complaint in several sizes has no trend.
 
 When wearers disagree:

@@ -35,7 +35,7 @@ For the results that the server sends (src/results.stet, and share/fit.stet, tal
 - Nothing that's said in a size with fewer than three wearers changes a verdict.
 - A complaint gets exactly one finding if, in some size with three wearers or more, at least half make it. That holds for both complaints of an area that's tight and loose. An area with neither is never called flawed.
 - Each finding is the basic pattern, the large end, the small end, a single size, no trend or too early to place just as NOTES.md says. `spread_by_the_rules` is that wording as a formula, so it's worth reading beside it.
-- Whatever that formula says, the basic pattern is never blamed while a judged size is free of the complaint, nor a single size while another has it.
+- Whatever that formula says, the basic pattern is never blamed while a judged size is free of the complaint, nor a single size while another has it, or while there are sizes on one side of it and none of them has three wearers.
 - Nor is an end blamed while a judged size nearer that end is free of the complaint, or while no size on its side of the middle has it. Nor is it if, among the sizes that have the complaint, its share falls more than once toward that end and never rises.
 
 These stop at the server's reply. Of the page, it's only proved that an area's summary has the color for "fits" or "no verdict" just when that's its verdict, that a verdict's summary says "provisional" while any size has too few wearers, and that the marks for one size have the colors that its counts call for (site/src/wording.stet).

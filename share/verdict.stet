@@ -126,7 +126,21 @@ fn spread_of(tallies: [Tally], complaint: Complaint) -> Spread? {
     return if knows_small { :small_end } else { :undecided }
   }
 
-  if complaining == 1 { :one_size } else { :scattered }
+  if complaining > 1 { return :scattered }
+  if is_judged_around(tallies, complaint) { :one_size } else { :undecided }
+}
+
+// Whether the first size with the complaint has a size with enough wearers on each side of it where
+// the range goes on. If it hasn't, the complaint may only begin there.
+fn is_judged_around(tallies: [Tally], complaint: Complaint) -> Bool {
+  claim if tallies.count(size => size.has(complaint)) == 1 {
+    result == not has_unjudged_side(tallies, complaint)
+  }
+
+  at = tallies.find_where(size => size.has(complaint)) else return false
+  (smaller, larger) = (tallies[..at], tallies[at + 1..])
+  (smaller.is_empty() or smaller.any(size => size.has_enough()))
+    and (larger.is_empty() or larger.any(size => size.has_enough()))
 }
 
 // Whether the small half of the range has a size with enough wearers, and whether the large half
@@ -205,7 +219,19 @@ spec fn spread_by_the_rules(tallies: [Tally], complaint: Complaint) -> Spread? {
     return if is_judged_below_middle(tallies) { :small_end } else { :undecided }
   }
 
-  if complaining == 1 { :one_size } else { :scattered }
+  if complaining > 1 { return :scattered }
+  if has_unjudged_side(tallies, complaint) { :undecided } else { :one_size }
+}
+
+// There are sizes on one side of a size that has the complaint, and none of them has three wearers.
+spec fn has_unjudged_side(tallies: [Tally], complaint: Complaint) -> Bool {
+  opaque
+
+  any i, flawed in tallies {
+    flawed.has(complaint)
+      and ((i > 0 and every j in 0..i { tallies[j].wearers() < 3 })
+        or (i < tallies.size - 1 and every j in i + 1..tallies.size { tallies[j].wearers() < 3 }))
+  }
 }
 
 spec fn is_judged_on_both_sides(tallies: [Tally]) -> Bool {
@@ -354,6 +380,8 @@ pub proof fn thin_sizes_change_nothing(these: [Tally], those: [Tally]) {
 
   same_sizes_are_judged(these, those)
   prove judged_halves(these) == judged_halves(those)
+  prove has_unjudged_side(these, :tight) == has_unjudged_side(those, :tight)
+  prove has_unjudged_side(these, :loose) == has_unjudged_side(those, :loose)
   prove spread_of(these, :tight) == spread_of(those, :tight)
   prove spread_of(these, :loose) == spread_of(those, :loose)
 }

@@ -53,7 +53,7 @@ pub view ResultsDiagram(shown: Results) {
         <li>
           "One that begins at some size and holds to the last size judged, past the middle, is in the grading, unless it fades on the way."
         </li>
-        <li>"One in a single size belongs to that size, unless it's the end of a steady rise."</li>
+        <li>"One in a single size belongs to that size, unless it's the end of a steady rise. It's too early to place until a size has been judged on each side where the range goes on."</li>
       </ol>
     </details>
   </div>

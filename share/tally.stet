@@ -113,3 +113,14 @@ pub fn Tally.has(self, complaint: Complaint) -> Bool {
 
   @has_enough() and 2 * Int(@count(complaint)) >= @wearers()
 }
+
+// A size is split if fewer than half of its wearers count as right, and yet it has no complaint.
+pub fn Tally.is_split(self) -> Bool {
+  claim result
+    == (@tight + @right + @loose >= 3
+      and @tight < @right + @loose
+      and @loose < @right + @tight
+      and @right < @tight + @loose)
+
+  @has_enough() and not @has(:tight) and not @has(:loose) and 2 * Int(@right) < @wearers()
+}

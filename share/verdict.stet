@@ -11,13 +11,21 @@ pub type Spread = every_size | large_end | small_end | one_size | scattered | un
 pub data Finding { complaint: Complaint, spread: Spread }
 
 // An area can have two findings, as when it's loose in the small sizes and tight in the large ones.
-pub type Verdict = too_few_wearers | fits | flawed(List<Finding>)
+// It's `split` if it has none, but some size is split. A flawed area may have split sizes too.
+pub type Verdict = too_few_wearers | fits | split | flawed(List<Finding>)
 
 pub fn judge(tallies: [Tally]) -> Verdict {
   claim (result is :too_few_wearers) == every size in tallies { size.wearers() < 3 }
 
   // A jacket that binds or hangs loose in some size is never passed as fitting.
   claim (result is :flawed(_)) == any size in tallies { size.has(:tight) or size.has(:loose) }
+
+  // Nor is one that most of a judged size's wearers found wrong, whichever way.
+  claim if result is :fits {
+    every size in tallies { size.wearers() < 3 or size.right >= size.tight + size.loose }
+  }
+
+  claim (result is :split) == (result is not :flawed(_) and any size in tallies { size.is_split() })
 
   // This makes what's claimed of `spread_of` true of each finding.
   claim if result is :flawed(found) {
@@ -41,7 +49,8 @@ pub fn judge(tallies: [Tally]) -> Verdict {
     findings.push(Finding { complaint: :loose, spread })
   }
 
-  if findings.is_empty() { :fits } else { :flawed(findings) }
+  if not findings.is_empty() { return :flawed(findings) }
+  if tallies.any(size => size.is_split()) { :split } else { :fits }
 }
 
 fn with_enough(tallies: [Tally]) -> List<Tally> { tallies.filter(size => size.has_enough()) }
@@ -373,10 +382,15 @@ spec fn differ_only_in_thin_sizes(these: [Tally], those: [Tally]) -> Bool {
   }
 }
 
-// Whatever is said in the sizes that have fewer than three wearers, the verdict is the same.
+// Whatever is said in the sizes that have fewer than three wearers, the verdict is the same, and
+// so are the sizes that it names.
 pub proof fn thin_sizes_change_nothing(these: [Tally], those: [Tally]) {
   require differ_only_in_thin_sizes(these, those)
   claim judge(these) == judge(those)
+  claim every i, size in these {
+    size.is_split() == those[i].is_split()
+      and every complaint: Complaint { size.has(complaint) == those[i].has(complaint) }
+  }
 
   same_sizes_are_judged(these, those)
   prove judged_halves(these) == judged_halves(those)

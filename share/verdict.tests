@@ -72,11 +72,21 @@ test "an area can be loose at one end and tight at the other" {
   ])
 }
 
-test "sizes that are split evenly between tight and loose have both complaints" {
+test "sizes that are half tight and half loose have both complaints" {
   expect judge(sizes("TTLL TTLL TTLL")) == :flawed([
     Finding { complaint: :tight, spread: :every_size },
     Finding { complaint: :loose, spread: :every_size },
   ])
+}
+
+test "an area doesn't fit if fewer than half of a judged size count as right" {
+  expect judge(sizes(each("TrL TrL TrL", "rrr TTrLL rrr", ". TTrrrLL"))) == :split
+  expect judge(sizes(each("rrr TrrL rrr", "rrr TL rrr", "TTrrrL ."))) == :fits
+}
+
+test "a split size is free of each complaint" {
+  expect tight(each("TrL TTT TTT", "TTrLL TTT TTT TTT")) == :large_end
+  expect tight("TrL TTT TrL") == :one_size
 }
 
 test "equal shares neither rise nor fall, however many wearers each size has" {

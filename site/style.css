@@ -21,6 +21,7 @@
 .tone-partly_tight { --tone: light-dark(#f6b3a3, #8f4a3f) }
 .tone-partly_loose { --tone: light-dark(#a9c9f3, #3b5d8c) }
 .tone-mixed { --tone: light-dark(#9560c4, #b088dc) }
+.tone-split { --tone: light-dark(#f2c230, #d9a81e) }
 
 .shell > header { border-block-end: 6px solid transparent; background: linear-gradient(var(--card), var(--card)) padding-box, var(--trim) bottom / 100% 6px no-repeat border-box }
 .wide-form, .alert, .legend { max-width: none }

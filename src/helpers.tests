@@ -115,3 +115,15 @@ pub fn worn_trial(cutter: TestClient) -> TestTrial {
 
   trial
 }
+
+// Each word is a size of the small sheet, with a letter for what each of its wearers says of the
+// shoulders. They all say the same of the other areas.
+pub fn wear_shoulders(trial: TestTrial, shoulders: Str, waist: Str = "RRR") {
+  for position, letters in shoulders.words().list() {
+    size = small_sheet().sizes[position]
+    for i, letter in letters.bytes {
+      answers = report(size, "RR{Char(letter)}", waist: waist)
+      _ = wearer_on(trial, "{size}{i}").send(first_save(trial.revision_id, answers))
+    }
+  }
+}

@@ -12,6 +12,7 @@ pub table Tone | letter: Str {
   loose        | "L"
   partly_loose | "L"
   mixed        | "TL"
+  split        | "≠"
 }
 
 // `label` is the part's tooltip, such as "Cuffs: Loose".

@@ -1,7 +1,7 @@
 // The jacket, colored by the verdicts on the whole range or by the wearers of one size.
 import widgets/tabs
 import ../../src/results { Results }
-import ./diagram { Diagram, Swatch }
+import ./diagram { Diagram, Swatch, Tone }
 import ./wording
 
 pub view ResultsDiagram(shown: Results) {
@@ -35,6 +35,7 @@ pub view ResultsDiagram(shown: Results) {
         <Swatch tone={:loose}>"Loose"</Swatch>
       }
       <Swatch tone={:mixed}>"Both"</Swatch>
+      <Swatch tone={:split}>"Wearers disagree ({Tone.split.letter})"</Swatch>
       <Swatch tone={:right}>"Fits"</Swatch>
       <Swatch tone={:unknown}>"No verdict"</Swatch>
     </p>
@@ -53,7 +54,12 @@ pub view ResultsDiagram(shown: Results) {
         <li>
           "One that begins at some size and holds to the last size judged, past the middle, is in the grading, unless it fades on the way."
         </li>
-        <li>"One in a single size belongs to that size, unless it's the end of a steady rise. It's too early to place until a size has been judged on each side where the range goes on."</li>
+        <li>
+          "One in a single size belongs to that size, unless it's the end of a steady rise. It's too early to place until a size has been judged on each side where the range goes on."
+        </li>
+        <li>
+          "Wearers disagree in a judged size if it has neither complaint, but fewer than half of them count as right. The area then isn't said to fit."
+        </li>
       </ol>
     </details>
   </div>

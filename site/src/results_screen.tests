@@ -1,5 +1,6 @@
 import test_tabs { BrowserTab, css, role }
 import server/scenarios { becomes_true, wait }
+import /share/jacket { Sheet }
 import /src/account { signed_in }
 import /src/helpers { first_save, open_trial, report, wearer_on, worn_trial }
 import /src/main { play }
@@ -222,5 +223,36 @@ test "a flaw in the basic pattern is listed first, wherever its area is on the s
       "Cuffs: No flaw found",
     ]
     expect tones(tab) == ["partly_tight", "right", "loose"]
+  })
+}
+
+test "an area whose wearers disagree isn't passed on any screen" {
+  play(() => {
+    cutter = signed_in("admin")
+    trial = open_trial(cutter)
+    helpers.set_sheet(cutter, trial.revision_id, Sheet {
+      ..helpers.small_sheet(),
+      sizes: ["S", "M", "L"],
+    })
+
+    helpers.wear_shoulders(trial, "TRL TRL TRL")
+    words = "Wearers disagree in S, M, and L"
+    tab = cutter.open_tab("/")
+    expect tones(tab) == ["split", "right", "right"]
+
+    tab.visit("/revisions/{trial.revision_id}")
+    expect tones(tab) == ["split", "right", "right"]
+    expect tab.texts(css(".zone-shoulders text")) == ["≠"]
+    expect tab.attribute(css(".zone-shoulders"), "data-tip") == "Shoulders: {words}"
+    expect tab.texts(css(".legend .tone-split")) == ["Wearers disagree (≠)"]
+    expect tab.texts(css(".charts .swatch.tone-split")) == [words]
+    expect tab.texts(css(".findings .tone-right")) == ["Cuffs and Waist: No flaw found"]
+
+    tab.click(css(".charts > :first-child"))
+    expect tab.texts(css("hgroup .tone-split")) == [words]
+
+    _ = helpers.open_next_revision(cutter, trial)
+    tab.visit("/trials/{trial.id}")
+    expect tab.texts(css("tbody .tone-split")) == [words]
   })
 }

@@ -33,12 +33,17 @@ pub table finding_tone(spread: Spread, complaint: Complaint) -> Tone {
   _           | :loose => :partly_loose
 }
 
-pub fn headline(finding: Finding, tallies: [Tally], sizes: [SizeCount]) -> Text {
+fn size_names(tallies: [Tally], sizes: [SizeCount], is_named: fn(Tally) -> Bool) -> List<Text> {
   var names = List<Text>()
   for i, size in sizes {
-    if tallies[i].has(finding.complaint) { names.push(size.name) }
+    if is_named(tallies[i]) { names.push(size.name) }
   }
 
+  names
+}
+
+pub fn headline(finding: Finding, tallies: [Tally], sizes: [SizeCount]) -> Text {
+  names = size_names(tallies, sizes, size => size.has(finding.complaint))
   (complaint, named) = (finding.complaint, locale.list(names))
   match finding.spread {
     :every_size if names.size == sizes.size => "{complaint.label} across every size"
@@ -51,9 +56,14 @@ pub fn headline(finding: Finding, tallies: [Tally], sizes: [SizeCount]) -> Text 
   }
 }
 
+pub fn disagreement(tallies: [Tally], sizes: [SizeCount]) -> Text {
+  "Wearers disagree in {locale.list(size_names(tallies, sizes, size => size.is_split()))}"
+}
+
 pub fn summary(area: AreaResult, sizes: [SizeCount]) -> (Tone, Text) {
-  // The jacket never shows an area as fitting, or as having no verdict, unless that's its verdict.
+  // The jacket shows an area as fitting, split or without a verdict just when that's its verdict.
   claim (result.0 == :right) == (area.verdict is :fits)
+  claim (result.0 == :split) == (area.verdict is :split)
   claim (result.0 == :unknown) == (area.verdict is :too_few_wearers)
 
   // Wherever these words are shown, a verdict that some size has had no say in says so.
@@ -66,10 +76,15 @@ pub fn summary(area: AreaResult, sizes: [SizeCount]) -> (Tone, Text) {
     :too_few_wearers => return (:unknown, "No verdict yet")
     :fits if is_settled => (:right, "Fits in every size")
     :fits => (:right, "Fits in the sizes judged")
-    :flawed(findings) => (
-      if findings is [only] { finding_tone(only.spread, only.complaint) } else { :mixed },
-      findings.map(finding => headline(finding, area.tallies, sizes)).join(". "),
-    )
+    :split => (:split, disagreement(area.tallies, sizes))
+    :flawed(findings) => {
+      var parts = findings.map(finding => headline(finding, area.tallies, sizes))
+      if area.tallies.any(size => size.is_split()) { parts.push(disagreement(area.tallies, sizes)) }
+      (
+        if findings is [only] { finding_tone(only.spread, only.complaint) } else { :mixed },
+        parts.join(". "),
+      )
+    }
   }
 
   (tone, if is_settled { words } else { "{words} (provisional)" })

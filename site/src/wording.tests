@@ -39,16 +39,18 @@ test "no other flaw sends the cutter to the basic pattern or the grading" {
     == "Loose in M and L so far. Too early to place: Find wearers for more of the range before you change anything. (partly_loose)"
 }
 
-// The words under an area's chart, for as many of the sizes S to 2XL as there are tallies.
-fn words_for(tallies: [Tally]) -> Text {
+// The color and words under an area's chart, for as many of the sizes S to 2XL as there are
+// tallies.
+fn summary_of(tallies: [Tally]) -> (Tone, Text) {
   names = ["S", "M", "L", "XL", "2XL"]
   sizes =
     List.filled_by(tallies.size, i => SizeCount { name: names[i], wearers: tallies[i].wearers() })
   area = Area { name: "Waist", zone: :waist }
-  summary(AreaResult { area, tallies, verdict: verdict.judge(tallies) }, sizes).1
+  summary(AreaResult { area, tallies, verdict: verdict.judge(tallies) }, sizes)
 }
 
-fn words_on(wearers: Str) -> Text { words_for(verdict.sizes(wearers)) }
+fn words_on(wearers: Str) -> Text { summary_of(verdict.sizes(wearers)).1 }
+fn tone_on(wearers: Str) -> Tone { summary_of(verdict.sizes(wearers)).0 }
 
 test "a complaint is too early to place while it may go on into sizes that aren't judged" {
   expect words_on("rrr rrr TTT TT TT") == "Tight in L so far (provisional)"
@@ -62,4 +64,37 @@ test "unworn sizes don't hold back a single size that's hemmed in, or a steady r
   expect words_on("rrr . TTT . rrr") == "Tight in L only (provisional)"
   expect words_on("TTT rrr rrr . .") == "Tight in S only (provisional)"
   expect words_on("rrr rrT TTT .") == "Grows tight toward the large end, in L (provisional)"
+}
+
+test "an area with no finding names each size where the wearers disagree" {
+  expect words_on("TrL TrL TrL") == "Wearers disagree in S, M, and L"
+  expect words_on("rrr TTrLL TL") == "Wearers disagree in M (provisional)"
+  expect tone_on(each("TrL TrL TrL", "rrr TTrLL TL")) == :split
+}
+
+test "wearers don't disagree in a size where half of them say the same" {
+  expect words_on("rrr TrrL rrr") == "Fits in every size"
+  expect words_on("rrr TTLL rrr") == "Tight in M only. Loose in M only"
+}
+
+test "an area with findings keeps their color, and its split sizes follow them" {
+  expect words_on("TrL rrr TTT TTT")
+    == "Grows tight toward the large end, in L and XL. Wearers disagree in S"
+  expect tone_on("TrL rrr TTT TTT") == :partly_tight
+  expect words_on("TrL TTLL TrL .")
+    == "Tight in M only. Loose in M only. Wearers disagree in S and L (provisional)"
+  expect tone_on("TrL TTLL TrL .") == :mixed
+}
+
+type Few = Int where 0 <= it <= 3
+type Counts = List<(Few, Few, Few)> where it.size <= 5
+
+test "a summary tells of any split size, and is the same without the thin sizes' wearers" (
+  counts: Counts,
+) {
+  tallies = counts.map(it => Tally { tight: it.0, right: it.1, loose: it.2 })
+  said = summary_of(tallies)
+  lacks_half = counts.any(((t, r, l)) => t + r + l >= 3 and 2 * max(t, max(r, l)) < t + r + l)
+  expect said.1.contains("Wearers disagree in") == lacks_half
+  expect said == summary_of(tallies.map(it => if it.wearers() < 3 { Tally {} } else { it }))
 }

@@ -95,6 +95,21 @@ view Findings(shown: Results) {
           </span>
         </li>
       }
+      for result in shown.areas
+          if result.tallies.any(size => size.is_split())
+          key result.area.name {
+        <li>
+          <div>
+            <Swatch tone={:split}>
+              <span>
+                <b>"{result.area.name}: "</b>
+                {wording.disagreement(result.tallies, shown.sizes)}
+              </span>
+            </Swatch>
+            <small>"Check that they wore the right size before you change the pattern."</small>
+          </div>
+        </li>
+      }
       if not @fitting.is_empty() {
         <li>
           <Swatch tone={:right}>

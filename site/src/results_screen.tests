@@ -246,7 +246,8 @@ test "an area whose wearers disagree isn't passed on any screen" {
     expect tab.attribute(css(".zone-shoulders"), "data-tip") == "Shoulders: {words}"
     expect tab.texts(css(".legend .tone-split")) == ["Wearers disagree (≠)"]
     expect tab.texts(css(".charts .swatch.tone-split")) == [words]
-    expect tab.texts(css(".findings .tone-right")) == ["Cuffs and Waist: No flaw found"]
+    expect tab.texts(css(".findings .swatch"))
+      == ["Shoulders: {words}", "Cuffs and Waist: No flaw found"]
 
     tab.click(css(".charts > :first-child"))
     expect tab.texts(css("hgroup .tone-split")) == [words]
@@ -254,5 +255,25 @@ test "an area whose wearers disagree isn't passed on any screen" {
     _ = helpers.open_next_revision(cutter, trial)
     tab.visit("/trials/{trial.id}")
     expect tab.texts(css("tbody .tone-split")) == [words]
+  })
+}
+
+test "split sizes are listed after every area's findings, with advice of their own" {
+  play(() => {
+    cutter = signed_in("admin")
+    trial = open_trial(cutter)
+    helpers.wear_shoulders(trial, "TRL RRR TTT TTT", waist: "LLL")
+    tab = cutter.open_tab("/revisions/{trial.revision_id}")
+    expect tab.texts(css(".findings .swatch")) == [
+      "Waist: Loose across every size",
+      "Shoulders: Grows tight toward the large end, in L and XL",
+      "Shoulders: Wearers disagree in S",
+      "Cuffs: No flaw found",
+    ]
+    expect tab.texts(css(".findings .tone-split + small"))
+      == ["Check that they wore the right size before you change the pattern."]
+    expect tab.texts(css(".charts .swatch"))[0]
+      == "Grows tight toward the large end, in L and XL. Wearers disagree in S"
+    expect tones(tab) == ["partly_tight", "right", "loose"]
   })
 }

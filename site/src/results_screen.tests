@@ -277,3 +277,18 @@ test "split sizes are listed after every area's findings, with advice of their o
     expect tones(tab) == ["partly_tight", "right", "loose"]
   })
 }
+
+test "the jacket for one size marks an area that's split in that size" {
+  play(() => {
+    cutter = signed_in("admin")
+    trial = open_trial(cutter)
+    helpers.wear_shoulders(trial, "RRR TTRLL TL")
+    tab = cutter.open_tab("/revisions/{trial.revision_id}")
+    expect tab.texts(css(".charts .swatch"))[0] == "Wearers disagree in M (provisional)"
+    for (size, tone, mark) in [("S", "right", "✓"), ("M", "split", "≠"), ("L", "unknown", "?")] {
+      tab.click(size)
+      expect tones(tab)[0] == tone and tab.texts(css(".zone-shoulders text")) == [mark]
+      expect tab.texts(css(".legend .tone-split")) == ["Wearers disagree (≠)"]
+    }
+  })
+}

@@ -104,21 +104,30 @@ pub fn marks_for_size(shown: Results, position: Int) -> List<Mark> {
       and (mark.tone == :unknown) == (counted.wearers() < 3)
       and (mark.tone is :tight | :mixed) == counted.has(:tight)
       and (mark.tone is :loose | :mixed) == counted.has(:loose)
+      and (mark.tone == :split) == counted.is_split()
+  }
+
+  // An area is never green in a size where most wearers found it wrong.
+  claim every i, mark in result {
+    if mark.tone == :right and shown.areas[i].tallies.get(position) is some(counted) {
+      counted.right >= counted.tight + counted.loose
+    }
   }
 
   shown.areas.map(it => {
     counted = it.tallies[position]
-    tone = size_tone(counted.has_enough(), counted.has(:tight), counted.has(:loose))
+    tone = size_tone(counted.has_enough(), counted.has(:tight), counted.has(:loose), counted.is_split())
     Mark { zone: it.area.zone, tone, label: "{it.area.name}: {counts(counted)}" }
   })
 }
 
-table size_tone(has_enough: Bool, is_tight: Bool, is_loose: Bool) -> Tone {
-  false | _     | _     => :unknown
-  true  | true  | true  => :mixed
-  true  | true  | false => :tight
-  true  | false | true  => :loose
-  true  | false | false => :right
+table size_tone(has_enough: Bool, is_tight: Bool, is_loose: Bool, is_split: Bool) -> Tone {
+  false | _     | _     | _ => :unknown
+  true  | true  | true  | _ => :mixed
+  true  | true  | false | _ => :tight
+  true  | false | true  | _ => :loose
+  true  | false | false | true => :split
+  true  | false | false | false => :right
 }
 
 pub fn counts(counted: Tally) -> Text {

@@ -32,13 +32,14 @@ A complete fitting from a wearer on an open revision is accepted and saved as se
 For the results that the server sends (src/results.stet, and share/fit.stet, tally.stet and verdict.stet):
 - They count every fitting of that revision once, in its own size, apart from those that are set aside. So do the charts by movement.
 - A wearer counts as tight if any movement was, as right if all three were, and otherwise as loose.
-- Nothing that's said in a size with fewer than three wearers changes a verdict.
+- Nothing that's said in a size with fewer than three wearers changes a verdict, or which sizes are split or have a complaint.
 - A complaint gets exactly one finding if, in some size with three wearers or more, at least half make it. That holds for both complaints of an area that's tight and loose. An area with neither is never called flawed.
+- An area with no finding has the verdict that wearers disagree just when some size is split, as NOTES.md defines that. No area is said to fit while fewer than half count as right in a size with three wearers or more.
 - Each finding is the basic pattern, the large end, the small end, a single size, no trend or too early to place just as NOTES.md says. `spread_by_the_rules` is that wording as a formula, so it's worth reading beside it.
 - Whatever that formula says, the basic pattern is never blamed while a judged size is free of the complaint, nor a single size while another has it, or while there are sizes on one side of it and none of them has three wearers.
 - Nor is an end blamed while a judged size nearer that end is free of the complaint, or while no size on its side of the middle has it. Nor is it if, among the sizes that have the complaint, its share falls more than once toward that end and never rises.
 
-These stop at the server's reply. Of the page, it's only proved that an area's summary has the color for "fits" or "no verdict" just when that's its verdict, that a verdict's summary says "provisional" while any size has too few wearers, and that the marks for one size have the colors that its counts call for (site/src/wording.stet).
+These stop at the server's reply. Of the page, it's only proved that an area's summary has the color for "fits", "wearers disagree" or "no verdict" just when that's its verdict, that a verdict's summary says "provisional" while any size has too few wearers, and that the marks for one size have the colors that its counts call for, and are never green where fewer than half count as right (site/src/wording.stet). Naming the split sizes, alone or after an area's findings, and what's listed under "No flaw found" are only tested.
 
 For privacy (src/privacy.stet, access.stet and main.stet):
 - Whatever other people's fittings are, and whichever are set aside, a firefighter gets the same reply or refusal when they read their name, their trials or a jacket, join a trial, or save or withdraw a fitting. That covers the exports that privacy.stet lists, so add any new one there. It says nothing of how long a reply takes.

@@ -116,17 +116,18 @@ pub fn marks_for_size(shown: Results, position: Int) -> List<Mark> {
 
   shown.areas.map(it => {
     counted = it.tallies[position]
-    tone = size_tone(counted.has_enough(), counted.has(:tight), counted.has(:loose), counted.is_split())
+    tone =
+      size_tone(counted.has_enough(), counted.has(:tight), counted.has(:loose), counted.is_split())
     Mark { zone: it.area.zone, tone, label: "{it.area.name}: {counts(counted)}" }
   })
 }
 
 table size_tone(has_enough: Bool, is_tight: Bool, is_loose: Bool, is_split: Bool) -> Tone {
-  false | _     | _     | _ => :unknown
-  true  | true  | true  | _ => :mixed
-  true  | true  | false | _ => :tight
-  true  | false | true  | _ => :loose
-  true  | false | false | true => :split
+  false | _     | _     | _     => :unknown
+  true  | true  | true  | _     => :mixed
+  true  | true  | false | _     => :tight
+  true  | false | true  | _     => :loose
+  true  | false | false | true  => :split
   true  | false | false | false => :right
 }
 

@@ -5,18 +5,21 @@ Who may see and do what:
 - A visitor sees nothing but the forms for signing in.
 - A firefighter sees the trials whose code they've entered, without their drafts.
 - A firefighter sees only their own fittings. They see no results, counts or names of other wearers.
+- A firefighter learns nothing of anyone else's measurements, and isn't shown whether a cutter chose to count their own fitting anyway.
 - Only a pattern cutter changes a trial or a revision, or sees the results. Every cutter sees every trial, and each fitting with its wearer's name. An admin is a cutter who also gives out roles.
 - Nobody is put on a trial by someone else.
 - Nobody writes, changes or withdraws someone else's fitting, not even an admin.
 
 Fittings:
 - A fitting stays attached to the revision that was worn.
-- Once a revision has a fitting, its sizes and areas can't change, and it can't be deleted.
+- Once a revision has a fitting, its sizes and areas can't change, its size chart can't be added, changed or removed, and it can't be deleted.
 - A fitting is only saved, changed or withdrawn while its revision is open, by someone on that trial.
 - A fitting names one of its revision's sizes, and rates each of its areas once for standing, reaching and crawling.
+- A fitting has each measurement on its revision's chart, in the chart's unit, and no others.
 
 Verdicts:
 - Each wearer counts once per area.
+- Nothing said by a wearer whose size doesn't suit them changes a verdict, unless a cutter chose to count them in that size with those measurements.
 - Any tight movement makes the area tight for that wearer.
 - A size with fewer than three wearers supports no verdict, for or against. Nothing that's said in it changes one.
 - The basic pattern is never blamed while a size with enough wearers is free of the complaint.
@@ -31,16 +34,34 @@ Trials and fittings:
 - A firefighter has one fitting of each revision, and can correct its size. They can't try a second size, since they'd then count twice for each area.
 - A revision lists 2 to 24 sizes and 1 to 24 areas. Names that differ only in case are the same, and two areas can't share a part of the diagram.
 - A revision starts as a draft, copied from the one before, and a trial has one draft at a time. Several revisions may be open at once, and a closed one can be opened again, but none goes back to being a draft.
-- A cutter's unsaved changes to a revision's sizes and areas stay on their device until they save or cancel. Save waits while a size or an area is entered and not yet added.
+- A cutter's unsaved changes to a revision's sizes, areas and chart stay on their device until they save or cancel. Save waits while a size, an area or a measurement is entered and not yet added.
 - Only a draft can be deleted, or a trial that has nothing but a draft. A first revision only goes with its trial.
 - A cutter or an admin can't join a trial as a wearer. Nobody leaves a trial, or is taken off it, unless it's deleted.
 - Replacing a trial's code stops the old one working. Those who have joined stay on. A cutter is stopped once if someone else has replaced it since they were asked.
 - If the cutter changes the areas before the first fitting, a wearer's unsent form starts over, and offers to bring back their answers. Those go by each area's name, and any new area is still to be rated.
 - Wearers aren't told what changed in a revision, since that could sway their ratings.
 - A cutter can set a fitting aside, even after its revision closes, with a reason that its wearer sees. It stays out of the results, however its wearer changes or resends it, until a cutter counts it again.
-- The fittings of someone who is disabled, or is made a cutter, still count. A new cutter stays on the trials that they had joined and may go on reporting there, though they now see the results and what changed, and can count their own set-aside fitting again.
+- The fittings of someone who is disabled, or is made a cutter, still count. A new cutter stays on the trials that they had joined and may go on reporting there, though they now see the results and what changed, and decide whether their own fitting counts.
 - An area is followed from one revision to the next by its name.
 - In the CSV, a cell that a spreadsheet would run or change, such as the size 10-12, starts with an apostrophe.
+
+The size chart:
+- A revision may have a chart, which a new revision copies. It has one unit, centimeters or inches, and 1 to 4 measurements, whose names follow the rules for areas' names. Changing the unit doesn't convert the numbers.
+- Every size has a range for every measurement, with both ends included and the lower first. Ranges may overlap or leave gaps, and move with their size. A hang tag gives its size's ranges.
+- Each number, on a chart or from a wearer, is above 0 and at most 300, with two decimals at most. A third decimal is refused, and not rounded.
+- A size suits a wearer if all their measurements lie in its ranges.
+- The form requires every measurement before it asks for the size. It names the sizes that suit the wearer, or says that none does. It warns if their choice doesn't suit them, but lets them send it.
+- Measurements are part of one fitting, and are kept unsent, corrected and withdrawn with it. They aren't carried over to another revision.
+- If the chart's unit or its list of measurements changes before a wearer sends, they're asked for all their measurements again, and keep their size and ratings. If only its ranges change, they keep their measurements too.
+
+Who is counted:
+- A fitting is off the chart if the size worn doesn't suit its wearer. It's left out of the results as a set-aside one is, notes included. Wherever these rules speak of a size's wearers, they mean those who are counted.
+- A cutter can choose "Count anyway" for a fitting that's off the chart, and take that back, even after the revision closes.
+- That choice ends for good when the wearer changes their size or a measurement, or withdraws. Changing ratings or notes doesn't end it, and nor does setting the fitting aside.
+- A set-aside fitting stays out, whatever the chart or that choice says.
+- Beside the number counted, the results say how many are left out for wearing the wrong size, when another suits them, and how many because no size suits them. Neither includes fittings that are set aside or counted anyway, and a zero isn't shown.
+- With a chart, the list of fittings and the CSV give each wearer's measurements, and whether the fitting is counted, or why not. The CSV's new columns come last. A fitting's screen also tells the cutter which measurements are above or below the range, and which sizes suit.
+- For each measurement, an area's screen plots the wearers along it, in a row for the size that they wore, with its range drawn. Each is marked tight, right or loose by a letter as well as a color, and marks that would touch are stacked. Those left out by the chart are hollow, those counted anyway look like the rest, and those set aside aren't drawn.
 
 Placing a complaint:
 - A wearer who says loose in one movement, and tight in none, counts as loose.
@@ -57,5 +78,5 @@ When wearers disagree:
 - A size is split when it has three wearers or more, neither complaint reaches half, and fewer than half count as right.
 - An area with a split size is never shown green or listed under "No flaw found". With no finding, its verdict is "Wearers disagree in M", naming each split size, smallest first. That has a color and a mark of its own, on the jacket and in the legend.
 - A split size is free of each complaint, so an area that has findings keeps them and their color. The same words follow theirs, wherever its verdict is shown.
-- The list of what the fittings say gives those words after all the findings, with the advice "Check that they wore the right size before you change the pattern."
+- The list of what the fittings say gives those words after all the findings, with the advice "Check that they wore the right size before you change the pattern." With a chart, the advice is "See whether that size's range is too wide before you change the pattern."
 - On the jacket for one size, an area that's split in that size has that color and mark.

@@ -1,5 +1,6 @@
 // What a pattern cutter says about a trial jacket. A form shows the message after each `where`.
 import unicode
+import ./size_chart { SizeChart }
 
 pub type TrialName = Text
   where not it.is_blank() and it.char_count() <= 80, "Enter a name of up to 80 characters."
@@ -46,8 +47,9 @@ pub type Areas = List<Area>
   where 1 <= it.size <= max_areas and are_apart(it),
     "List from 1 to 24 areas, each with its own name and its own part of the diagram."
 
-// One revision's sizes and areas. `changes` says how it differs from the revision before.
-pub data Sheet { sizes: Sizes, areas: Areas, changes: Note = "" }
+// One revision's sizes, areas and size chart. `changes` says how it differs from the revision before.
+pub data Sheet { sizes: Sizes, areas: Areas, changes: Note = "", chart: SizeChart? = none }
+  where chart?.covers(sizes) != false, "Give every size a range for each measurement."
 
 pub fn is_same_name(a: Str, b: Str) -> Bool { unicode.name_key(a) == unicode.name_key(b) }
 

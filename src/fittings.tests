@@ -45,6 +45,17 @@ test "sizes and areas are fixed by the first fitting" {
   })
 }
 
+test "a chart can't be added after the first fitting" {
+  play(() => {
+    cutter = signed_in("admin")
+    trial = open_trial(cutter)
+    _ = wearer_on(trial, "ann").send(first_save(trial.revision_id, report("M")))
+    charted = Sheet { ..small_sheet(), chart: helpers.even_chart(small_sheet().sizes) }
+    expect helpers.set_sheet(cutter, trial.revision_id, charted) fails e
+      and e.message.contains("a size chart can't be added")
+  })
+}
+
 test "a fitting needs one of the sizes, and each area exactly once" {
   play(() => {
     trial = open_trial(signed_in("admin"))

@@ -1,8 +1,9 @@
 // Shortcuts that scenes use to set up a trial.
 import calls { Edit, ExportCall, Seen }
-import server/scenarios { TestClient }
+import server/scenarios { Call, Reply, TestClient }
 import ../share/fit { Fit, Rating, Report }
-import ../share/jacket { Area, Sheet, TrialDetails }
+import ../share/jacket { Area, Sheet, SizeName, TrialDetails }
+import ../share/size_chart { Measurement, SizeChart, SizeRange, usual_chart }
 import ./account { joined }
 import ./fittings
 import ./revisions
@@ -22,6 +23,11 @@ pub fn small_sheet() -> Sheet {
   }
 }
 
+// The sizes are S, M and L, and the one area is Shoulders.
+pub fn charted_sheet(chart: SizeChart? = some(usual_chart())) -> Sheet {
+  Sheet { sizes: ["S", "M", "L"], areas: [Area { name: "Shoulders", zone: :shoulders }], chart }
+}
+
 // Starts a trial whose draft has the small sheet.
 pub fn draft_trial(cutter: TestClient, name: Str = "Turnout coat") -> TestTrial {
   id = cutter.send(Server.trials.create(TrialDetails { name }))
@@ -33,6 +39,12 @@ pub fn draft_trial(cutter: TestClient, name: Str = "Turnout coat") -> TestTrial 
 pub fn open_trial(cutter: TestClient, name: Str = "Turnout coat") -> TestTrial {
   trial = draft_trial(cutter, name)
   set_open(cutter, trial.revision_id, true)
+  trial
+}
+
+pub fn charted_trial(cutter: TestClient, sheet: Sheet = charted_sheet()) -> TestTrial {
+  trial = open_trial(cutter)
+  set_sheet(cutter, trial.revision_id, sheet)
   trial
 }
 
@@ -126,4 +138,16 @@ pub fn wear_shoulders(trial: TestTrial, shoulders: Str, waist: Str = "RRR") {
       _ = wearer_on(trial, "{size}{i}").send(first_save(trial.revision_id, answers))
     }
   }
+}
+
+// Every size has the range 90–100 for each of these measurements.
+pub fn even_chart(sizes: [SizeName], names: [Str] = ["Chest", "Waist"]) -> SizeChart {
+  ranges = sizes.map(size => SizeRange { size, low: 90, high: 100 })
+  SizeChart { unit: :centimeters, measurements: names.map(name => Measurement { name, ranges }) }
+}
+
+// Sends what the types rule out, by changing the text of a valid call.
+pub fn send_altered(call: Call, valid: Str, altered: Str) -> Reply {
+  expect call.body.contains(valid)
+  Call { ..call, body: call.body.replace(valid, altered) }.send()
 }

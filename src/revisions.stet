@@ -21,7 +21,8 @@ export query one(cutter: Staff, db: State, id: Text) -> ShownRevision {
   ShownRevision(id, access.revision(db, cutter, id))
 }
 
-// Drafts the trial's next revision, with the sizes and areas of its latest, and returns its id.
+// Drafts the trial's next revision, with the sizes, areas and chart of its latest, and returns its
+// id.
 export mutation add(cutter: Staff, edit db: State, edit tx: Tx, trial_id: Text) -> Text {
   earlier = access.revisions_of(db, User.of_staff(cutter), trial_id)
   (_, latest) = earlier.last() else fail calls.not_found("That trial has been deleted.")
@@ -45,6 +46,12 @@ export mutation update(cutter: Staff, edit db: State, id: Text, change: Edit<She
       and (sheet.sizes != saved.sheet.sizes or sheet.areas != saved.sheet.areas) {
     fail calls.invalid(
       "This revision has been worn, so its sizes and areas are fixed. Start a new revision to change them."
+    )
+  }
+
+  if db.fitting_count(id) > 0 and sheet.chart != saved.sheet.chart {
+    fail calls.invalid(
+      "This revision has been worn, so a size chart can't be added, changed or removed. Start a new revision for that."
     )
   }
 

@@ -2,7 +2,7 @@ import tasks
 import test_tabs { css }
 import server/scenarios
 import ./account { signed_in }
-import ./helpers { draft_trial, open_trial, small_sheet }
+import ./helpers { charted_sheet, charted_trial, draft_trial, open_trial, small_sheet }
 import ./main { play }
 import ./people { invited }
 import ./trials
@@ -28,6 +28,37 @@ test "a third revision follows the second, and not the first" {
     helpers.set_sheet(cutter, helpers.open_next_revision(cutter, trial), regraded)
     third = cutter.send(Server.revisions.one(cutter.send(Server.revisions.add(trial.id))))
     expect third.number == 3 and third.sheet == regraded
+  })
+}
+
+test "the next revision has a copy of the chart" {
+  play(() => {
+    cutter = signed_in("admin")
+    id = cutter.send(Server.revisions.add(charted_trial(cutter).id))
+    expect cutter.send(Server.revisions.one(id)).sheet == charted_sheet()
+  })
+}
+
+test "a chart is refused if a range is backward or missing, or its measurements break the rules" {
+  play(() => {
+    cutter = signed_in("admin")
+    id = open_trial(cutter).revision_id
+    four = helpers.even_chart(["S", "M", "L"], ["Chest", "Waist", "Neck", "Arm"])
+    sheet = charted_sheet(four)
+    call = cutter.new_call(Server.revisions.update(id, Edit.of(small_sheet(), sheet)))
+    (medium, large) = (`"M","low":90.00,"high":100.00`, `,{"size":"L","low":90.00,"high":100.00}`)
+    for (valid, wrong, message) in [
+      (medium, `"M","low":104,"high":96`, "lower end of a range first"),
+      (large, "", "Give every size a range"),
+      (`{"name":"Arm"`, `{"name":"Hip","ranges":[]},{"name":"Arm"`, "from 1 to 4 measurements"),
+      (`"Waist","ranges"`, `"chest","ranges"`, "each with its own name"),
+    ] {
+      reply = helpers.send_altered(call, valid, wrong)
+      expect reply.status() == 400 and reply.contains(message)
+    }
+
+    expect cutter.send(Server.revisions.one(id)).sheet == small_sheet()
+    expect helpers.send_altered(call, medium, `"M","low":96,"high":96`).status() == 200
   })
 }
 

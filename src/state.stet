@@ -269,4 +269,5 @@ fn is_same_jacket(a: Revision, b: Revision) -> Bool {
     and a.number == b.number
     and a.sheet.sizes == b.sheet.sizes
     and a.sheet.areas == b.sheet.areas
+    and a.sheet.chart == b.sheet.chart
 }

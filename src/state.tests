@@ -120,6 +120,7 @@ test "a revision that has a fitting stays as it was worn" {
   sheet = each(
     Sheet { ..worn.sheet, sizes: ["S", "M"] },
     Sheet { ..worn.sheet, areas: [worn.sheet.areas[0]] },
+    Sheet { ..worn.sheet, chart: helpers.even_chart(worn.sheet.sizes) },
   )
   unworn = Revision { ..revision(2, :open), sheet }
   expect refusal("cat", cutter, db => db.revisions.put("second", unworn)) is none

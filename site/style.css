@@ -60,6 +60,9 @@ main { overflow-wrap: anywhere }
 .facts dt { color: var(--muted-foreground) }
 .facts dd { margin: 0 }
 
+.adder { display: flex; flex-wrap: wrap; gap: 0.5rem }
+.adder > :not(button) { flex: 1 1 9rem; width: auto; min-width: 0 }
+
 .code { padding: 0.6rem; border-radius: var(--radius); background: var(--muted); font: 600 1.35rem ui-monospace, monospace; letter-spacing: 0.05em; text-align: center }
 .wearers { columns: 2; margin: 0; padding: 0; list-style: none; line-height: 1.8 }
 

@@ -48,6 +48,10 @@ pub fn charted_trial(cutter: TestClient, sheet: Sheet = charted_sheet()) -> Test
   trial
 }
 
+pub fn saved_sheet(cutter: TestClient, revision_id: Str) -> Sheet {
+  cutter.send(Server.revisions.one(revision_id)).sheet
+}
+
 pub fn set_sheet(cutter: TestClient, revision_id: Str, sheet: Sheet) {
   seen = cutter.send(Server.revisions.one(revision_id))
   _ = cutter.send(Server.revisions.update(revision_id, Edit.of(seen.sheet, sheet)))

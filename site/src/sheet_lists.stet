@@ -137,7 +137,7 @@ view AreaAdder(areas: List<Area>, edit zone: Zone, edit typed: Text, on.add: Are
   if @problem != "" { <small class="field-error" role="alert">{@problem}</small> }
 }
 
-view RemoveButton(name: Str, on.click) {
+pub view RemoveButton(name: Str, on.click) {
   <button
     type="button"
     class="ghost icon small remove"

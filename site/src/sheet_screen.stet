@@ -1,4 +1,4 @@
-// Where a cutter lists a revision's sizes and areas.
+// Where a cutter lists a revision's sizes and areas, and gives it a size chart.
 import calls
 import drafts
 import editing { Draft }
@@ -9,6 +9,7 @@ import ../../src/revisions
 import ./diagram { Diagram, Mark }
 import ./layout { Shell }
 import ./sheet_lists { AreaList, SizeList }
+import ./size_chart_editor { SizeChartEditor }
 
 view SheetScreen(id: Text) at "/revisions/{id}/sheet" in Shell {
   live shown = await Server.results.of_revision(id)
@@ -18,6 +19,7 @@ view SheetScreen(id: Text) at "/revisions/{id}/sheet" in Shell {
   live areas = @draft.areas.filter_map(area => area.value())
   var typed_sizes = ""
   var typed_area = ""
+  var typed_measurement = ""
   var chosen_zone = Zone.undrawn
 
   fn check_all_added() {
@@ -28,15 +30,20 @@ view SheetScreen(id: Text) at "/revisions/{id}/sheet" in Shell {
     if not @typed_area.is_blank() or @chosen_zone != :undrawn {
       fail calls.invalid("Press Add area first, or clear the area that you've begun.")
     }
+
+    if @draft.chart.is_on() and not @typed_measurement.is_blank() {
+      fail calls.invalid("Press Add measurement first, or clear the name that you've typed.")
+    }
   }
 
   // The first fitting may arrive while the cutter is editing, or before unsaved edits come back.
   task undo_late_edits {
-    restart on (@shown.is_worn, @sizes, @areas)
+    restart on (@shown.is_worn, @sizes, @areas, @draft.chart)
 
     if @shown.is_worn {
       @draft.sizes.set(@revision.sheet.sizes)
       @draft.areas.set(@revision.sheet.areas)
+      @draft.chart.set(@revision.sheet.chart)
     }
   }
 
@@ -57,7 +64,7 @@ view SheetScreen(id: Text) at "/revisions/{id}/sheet" in Shell {
       <div class="stack">
         if @shown.is_worn {
           <p class="alert">
-            "This revision has been worn, so its sizes and areas are fixed. Start a new revision to change them."
+            "This revision has been worn, so its sizes and areas are fixed, and a size chart can't be added, changed or removed. Start a new revision to change them."
           </p>
         } else {
           <SizeList
@@ -93,6 +100,9 @@ view SheetScreen(id: Text) at "/revisions/{id}/sheet" in Shell {
         <small class="muted">"Wearers aren't shown this, so it can't sway their ratings."</small>
       </div>
     </div>
+    if not @shown.is_worn {
+      <SizeChartEditor sizes={@sizes} chart={edit @draft.chart} typed={edit @typed_measurement}/>
+    }
     <footer>
       <button
         type="button"

@@ -22,6 +22,10 @@ pub view RevisionCard(shown: Results) {
         <dl class="facts">
           <dt>"Sizes"</dt><dd>{@sheet.sizes.join(", ")}</dd>
           <dt>"Areas"</dt><dd>{@sheet.areas.map(area => area.name).join(", ")}</dd>
+          if @sheet.chart is some(chart) {
+            names = chart.measurements.map(it => it.name).join(", ")
+            <dt>"Size chart"</dt><dd>"{names} ({chart.unit.symbol})"</dd>
+          }
           if @revision.status != :draft {
             <dt>"Wearers"</dt><dd><WearerCounts sizes={shown.sizes}/></dd>
           }

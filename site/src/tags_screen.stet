@@ -1,9 +1,11 @@
 // Tags to print and tie to a revision's jackets, so that wearers know just what they have on.
 import browser
 import icons { Icon }
+import ../../share/size_chart { SizeChart }
 import ../../src/revisions
 import ../../src/trials
 import ./layout { BackLink, Shell }
+import ./size_wording
 
 view TagsScreen(trial_id: Text, number: Int) at "/trials/{trial_id}/tags/{number}" in Shell {
   live trial = await Server.trials.one(trial_id)
@@ -31,10 +33,20 @@ view TagsScreen(trial_id: Text, number: Int) at "/trials/{trial_id}/tags/{number
           <hgroup><h2>{@trial.details.name}</h2><p>"Revision {number}"</p></hgroup>
           <b class="size end">{size}</b>
         </div>
+        if revision.sheet.chart is some(chart) { <Ranges chart={chart} size={size}/> }
         <p>"Stand, reach and crawl in it. Then tell us where it binds or hangs loose."</p>
         <p class="code">{@trial.code}</p>
         <small>"{@origin}/join/{@trial.code}"</small>
       </div>
     }
   </div>
+}
+
+view Ranges(chart: SizeChart, size: Str) {
+  <dl class="facts">
+    for measurement in chart.measurements {
+      range = measurement.range_of(size) else panic("a chart covers its revision's sizes")
+      <dt>{measurement.name}</dt><dd>{size_wording.range(range, chart.unit)}</dd>
+    }
+  </dl>
 }

@@ -84,3 +84,17 @@ test "a fitting that arrives while the sizes are being edited fixes them" {
     expect tab.is_visible("S, M, L, XL") and tab.is_visible("First cut")
   })
 }
+
+test "a revision's card names its chart's measurements, and each hang tag gives its size's ranges" {
+  play(() => {
+    cutter = signed_in("admin")
+    tab = cutter.open_tab("/trials/{helpers.charted_trial(cutter).id}")
+    expect tab.is_visible("Chest, Waist (cm)")
+    tab.click("Hang tags")
+    expect tab.texts(css(".tag .size, .tag dt, .tag dd")).chunks(5).map(tag => tag.join(" ")) == [
+      "S Chest 88–96 cm Waist 72–84 cm",
+      "M Chest 96–104 cm Waist 80–92 cm",
+      "L Chest 104–112 cm Waist 88–100 cm",
+    ]
+  })
+}

@@ -1,5 +1,6 @@
 // What a wearer reports, and how their three movements come down to one answer for an area.
 import ./jacket { AreaName, Note, Sheet, SizeName }
+import ./size_chart { Body, SizeChart }
 
 pub table Fit | label: Str {
   tight       | "Tight"
@@ -15,7 +16,8 @@ pub table Movement | label: Str {
 
 pub data Rating { key area: AreaName, standing: Fit, reaching: Fit, crawling: Fit, note: Note = "" }
 
-pub data Report { size: SizeName, ratings: List<Rating> }
+// `body` is none on a revision that has no size chart.
+pub data Report { size: SizeName, ratings: List<Rating>, body: Body? = none }
 
 // Why a cutter has left a fitting out of the results.
 pub type Reason = Text
@@ -42,15 +44,31 @@ pub fn Report.rating_of(self, area: Str) -> Rating? {
   @ratings.first_where(rating => rating.area == area)
 }
 
-// Whether this names one of the sheet's sizes, and rates just its areas, in their order.
+// Whether this has just the chart's measurements, in its order and its unit, or none without a chart.
+pub fn Report.is_measured_for(self, chart: SizeChart?) -> Bool {
+  claim result == if (@body, chart) is (some(body), some(asked)) {
+    body.unit == asked.unit
+      and body.measured.size == asked.measurements.size
+      and every i, taken in body.measured { taken.name == asked.measurements[i].name }
+  } else {
+    @body is none and chart is none
+  }
+
+  asked = chart else return @body is none
+  @body is some(body) and asked.asks_for(body.unit, body.measured.map(it => Text(it.name)))
+}
+
+// Whether this names one of the sheet's sizes, rates just its areas, in their order, and has the
+// measurements that it asks for.
 pub fn Report.follows(self, sheet: Sheet) -> Bool {
   spec has_listed_size = any size in sheet.sizes { size == @size }
   spec has_listed_areas = @ratings.size == sheet.areas.size
     and every i, rating in @ratings { rating.area == sheet.areas[i].name }
-  claim result == (has_listed_size and has_listed_areas)
+  claim result == (has_listed_size and has_listed_areas and @is_measured_for(sheet.chart))
 
   sheet.sizes.has(@size)
     and @ratings.map(rating => rating.area) == sheet.areas.map(area => area.name)
+    and @is_measured_for(sheet.chart)
 }
 
 // ## Proofs

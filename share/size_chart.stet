@@ -41,6 +41,10 @@ pub fn SizeChart.covers(self, sizes: [SizeName]) -> Bool {
   @measurements.all(measurement => measurement.ranges.map(range => range.size) == sizes)
 }
 
+pub fn SizeChart.asks_for(self, unit: Unit, names: [Text]) -> Bool {
+  @unit == unit and @measurements.map(it => Text(it.name)) == names
+}
+
 pub fn Measurement.range_of(self, size: Str) -> SizeRange? {
   @ranges.first_where(range => range.size == size)
 }

@@ -5,7 +5,9 @@ import server/two_worlds
 import ../share/jacket { Area, Sheet, Zone }
 import ./account { joined, signed_in }
 import ./fittings
-import ./helpers { TestTrial, first_save, open_trial, report, small_sheet, wearer_on }
+import ./helpers {
+  TestTrial, first_save, measured_report, open_trial, report, small_sheet, wearer_on,
+}
 import ./main { play }
 import ./people { invited }
 import ./review
@@ -53,6 +55,24 @@ test "nothing tells a wearer that someone else on their trial has sent a fitting
       () => ann.post_call(first_save(id, report("XL", waist: "TTT"))),
     )
 
+    try_hard_writes(admin, bo, trial)
+  })
+}
+
+test "nothing tells a wearer anyone else's measurements" with scenarios {
+  set_time_limit(5m)
+  two_worlds.run(play, worlds => {
+    admin = signed_in("admin")
+    (trial, charted) = (open_trial(admin), helpers.charted_trial(admin))
+    (ann, bo, id) = (wearer_on(charted, "ann"), wearer_on(charted, "bo"), charted.revision_id)
+    _ = worlds.secretly_either(
+      owner: ann,
+      outsiders: [copy bo, anonymous()],
+      () => ann.post_call(first_save(id, measured_report("M", 100, 86))),
+      () => ann.post_call(first_save(id, measured_report("M", 108, 90))),
+    )
+
+    _ = bo.send(first_save(id, measured_report("M", 100, 86)))
     try_hard_writes(admin, bo, trial)
   })
 }
@@ -148,6 +168,10 @@ fn set_up_users(name: Str) -> Customer {
   var answers = report("M")
   answers.ratings[0].note = "A note by {name}"
   _ = user.send(first_save(trial.revision_id, answers))
+
+  charted = helpers.charted_trial(admin, Sheet { ..helpers.charted_sheet(), changes: "For {name}" })
+  user.send(Server.wearing.join(charted.code))
+  _ = user.send(first_save(charted.revision_id, measured_report("M", 108, 90)))
 
   Customer {
     people: [user],

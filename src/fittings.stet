@@ -34,6 +34,12 @@ export mutation save(
   report = change.over(access.own_fitting(db, user, revision_id)?.report)
     else fail calls.invalid("Choose a size and rate each area.")
 
+  if not report.is_measured_for(revision.sheet.chart) {
+    fail calls.invalid(
+      "The cutter has changed this revision's size chart. Check your measurements."
+    )
+  }
+
   if not report.follows(revision.sheet) {
     fail calls.invalid("The cutter has changed this revision's sizes or areas. Check your answers.")
   }

@@ -1,8 +1,12 @@
 import tasks
 import server/scenarios { anonymous, kill, start }
 import ../share/jacket { Sheet }
+import ../share/size_chart { Body, SizeChart, body, usual_chart }
 import ./account { joined, signed_in }
-import ./helpers { first_save, open_trial, report, saved_report, small_sheet, wearer_on }
+import ./helpers {
+  charted_sheet, charted_trial, first_save, measured_report, open_trial, report, saved_report,
+  small_sheet, wearer_on,
+}
 import ./main { play }
 import ./revisions
 
@@ -53,6 +57,71 @@ test "a chart can't be added after the first fitting" {
     charted = Sheet { ..small_sheet(), chart: helpers.even_chart(small_sheet().sizes) }
     expect helpers.set_sheet(cutter, trial.revision_id, charted) fails e
       and e.message.contains("a size chart can't be added")
+  })
+}
+
+test "a chart can't be changed or removed after the first fitting" {
+  play(() => {
+    cutter = signed_in("admin")
+    trial = charted_trial(cutter)
+    id = trial.revision_id
+    _ = wearer_on(trial, "ann").send(first_save(id, measured_report("M", 100, 86)))
+    var wider = usual_chart()
+    wider.measurements[0].ranges[1].high = 108
+    for chart in [none, some(wider), some(SizeChart { ..usual_chart(), unit: :inches })] {
+      expect helpers.set_sheet(cutter, id, charted_sheet(chart)) fails e
+        and e.message.contains("can't be added, changed or removed")
+    }
+
+    helpers.set_sheet(cutter, id, Sheet { ..charted_sheet(), changes: "First cut" })
+  })
+}
+
+test "a fitting needs just the chart's measurements, in its unit and within the limits" {
+  play(() => {
+    cutter = signed_in("admin")
+    trial = charted_trial(cutter)
+    (ann, id, valid) = (wearer_on(trial, "ann"), trial.revision_id, measured_report("M", 100, 86))
+    measured = body(100, 86).measured
+    for wrong in [
+      none,
+      some(body(40, 34, :inches)),
+      some(Body { unit: :centimeters, measured: [measured[0]] }),
+      some(Body { unit: :centimeters, measured: [measured[0], measured[0]] }),
+      some(Body { unit: :centimeters, measured: measured + measured }),
+    ] {
+      expect ann.send(first_save(id, Report { ..valid, body: wrong })) fails e
+        and e.message.contains("Check your measurements")
+    }
+
+    call = ann.new_call(first_save(id, valid))
+    for chest in ["0", "-100", "300.01", "96.125"] {
+      expect helpers.send_altered(call, `"length":100.00`, "\"length\":{chest}").status() == 400
+    }
+
+    expect saved_report(ann, id) is none
+    helpers.set_sheet(cutter, id, charted_sheet(none))
+    expect ann.send(first_save(id, valid)) fails e and e.kind is :invalid
+    helpers.set_sheet(cutter, id, charted_sheet())
+    expect helpers.send_altered(call, `"length":100.00`, `"length":300`).status() == 200
+    expect saved_report(ann, id) == measured_report("M", 300, 86)
+  })
+}
+
+test "a chart that changes as the first fitting arrives never ends up with one in another unit" {
+  play(() => {
+    cutter = signed_in("admin")
+    trial = charted_trial(cutter)
+    (ann, id) = (wearer_on(trial, "ann"), trial.revision_id)
+    in_inches = charted_sheet(SizeChart { ..usual_chart(), unit: :inches })
+    both = [
+      ann.new_call(first_save(id, measured_report("M", 100, 86))),
+      cutter.new_call(Server.revisions.update(id, Edit.of(charted_sheet(), in_inches))),
+    ]
+    first = each(0, 1)
+    expect tasks.map_index(2, i => both[(first + i) % 2].send()).count(it => it.status() == 200)
+      == 1
+    expect (saved_report(ann, id) is none) == (helpers.saved_sheet(cutter, id) == in_inches)
   })
 }
 

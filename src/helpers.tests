@@ -3,7 +3,7 @@ import calls { Edit, ExportCall, Seen }
 import server/scenarios { Call, Reply, TestClient }
 import ../share/fit { Fit, Rating, Report }
 import ../share/jacket { Area, Sheet, SizeName, TrialDetails }
-import ../share/size_chart { Measurement, SizeChart, SizeRange, usual_chart }
+import ../share/size_chart { Length, Measurement, SizeChart, SizeRange, body, usual_chart }
 import ./account { joined }
 import ./fittings
 import ./revisions
@@ -75,6 +75,11 @@ pub fn report(size: Str, shoulders: Str = "RRR", cuffs: Str = "RRR", waist: Str 
     size,
     ratings: [rating("Shoulders", shoulders), rating("Cuffs", cuffs), rating("Waist", waist)],
   }
+}
+
+// A report on the charted sheet, with one letter for how the shoulders count.
+pub fn measured_report(size: Str, chest: Length, waist: Length, shoulders: Str = "R") -> Report {
+  Report { size, ratings: [rating("Shoulders", "RR{shoulders}")], body: body(chest, waist) }
 }
 
 pub fn rating(area: Str, letters: Str) -> Rating {

@@ -1,6 +1,7 @@
 // These tests break each rule in state.stet on purpose. The mutations never do, so nothing else
 // would notice if a rule were weakened or removed. Each names the rule that has to refuse the edit,
 // so that another can't stand in for it.
+import ../share/size_chart { body }
 import ./helpers { report, small_sheet }
 
 const cutter = Role.cutter.rank()
@@ -93,12 +94,13 @@ test "a fitting only changes on an open revision of its wearer's trial" {
   expect refusal("di", db => db.fittings.put(("first", "di"), fitting("di"))) == rule
 }
 
-test "a fitting has its revision's size, and its areas in their order" {
+test "a fitting has its revision's size, its areas in their order, and no stray measurements" {
   ratings = report("M").ratings
   wrong = each(
     report("9XL"),
     Report { size: "M", ratings: ratings.reversed() },
     Report { size: "M", ratings: [ratings[0], ratings[1]] },
+    Report { size: "M", ratings, body: body(100, 86) },
   )
   stored = Private("bo", Fitting { report: wrong, saved_at: Moment.epoch() })
   expect refusal("bo", db => db.fittings.put(("first", "bo"), stored))

@@ -3,6 +3,7 @@ import calls
 import server/backend { Tx, User }
 import ../share/fit { Reason, Report }
 import ../share/jacket { Area, SizeName, TrialDetails }
+import ../share/size_chart { SizeChart }
 import ./access
 import ./state { Revision, State }
 
@@ -12,6 +13,7 @@ pub data MyRevision {
   number: Int,
   sizes: List<SizeName>,
   areas: List<Area>,
+  chart: SizeChart?,
   is_open: Bool,
   report: Report?,
   set_aside: Reason?,
@@ -27,6 +29,7 @@ fn shown(db: State, user: User, id: Str, revision: Revision) -> MyRevision {
     number: revision.number,
     sizes: revision.sheet.sizes,
     areas: revision.sheet.areas,
+    chart: revision.sheet.chart,
     is_open: revision.status == :open,
     report: access.own_fitting(db, user, id)?.report,
     set_aside: db.set_aside.get((id, user.id)),

@@ -1,6 +1,6 @@
 // What a wearer reports, and how their three movements come down to one answer for an area.
 import ./jacket { AreaName, Note, Sheet, SizeName }
-import ./size_chart { Body, SizeChart }
+import ./size_chart { Measured, SizeChart }
 
 pub table Fit | label: Str {
   tight       | "Tight"
@@ -16,8 +16,8 @@ pub table Movement | label: Str {
 
 pub data Rating { key area: AreaName, standing: Fit, reaching: Fit, crawling: Fit, note: Note = "" }
 
-// `body` is none on a revision that has no size chart.
-pub data Report { size: SizeName, ratings: List<Rating>, body: Body? = none }
+// `measurements` is empty on a revision that has no size chart.
+pub data Report { size: SizeName, ratings: List<Rating>, measurements: List<Measured> = [] }
 
 // Why a cutter has left a fitting out of the results.
 pub type Reason = Text
@@ -46,16 +46,15 @@ pub fn Report.rating_of(self, area: Str) -> Rating? {
 
 // Whether this has just the chart's measurements, in its order and its unit, or none without a chart.
 pub fn Report.is_measured_for(self, chart: SizeChart?) -> Bool {
-  claim result == if (@body, chart) is (some(body), some(asked)) {
-    body.unit == asked.unit
-      and body.measured.size == asked.measurements.size
-      and every i, taken in body.measured { taken.name == asked.measurements[i].name }
+  claim result == if chart is some(asked) {
+    @measurements.size == asked.measurements.size and every i, taken in @measurements {
+      taken.name == asked.measurements[i].name and taken.unit == asked.unit
+    }
   } else {
-    @body is none and chart is none
+    @measurements.is_empty()
   }
 
-  asked = chart else return @body is none
-  @body is some(body) and asked.asks_for(body.unit, body.measured.map(it => Text(it.name)))
+  chart?.asks_for(@measurements.map(it => (Text(it.name), it.unit))) else @measurements.is_empty()
 }
 
 // Whether this names one of the sheet's sizes, rates just its areas, in their order, and has the

@@ -30,27 +30,22 @@ fn are_named_apart(listed: [Measurement]) -> Bool {
 
 pub data SizeChart { unit: Unit, measurements: Measurements }
 
-pub data Measured { key name: AreaName, length: Length }
-
-// One wearer's measurements. They carry their names and their unit, so that they can't be taken for
-// the answers to a chart that has changed since.
-pub data Body { unit: Unit, measured: List<Measured> }
+// One of a wearer's measurements. It carries its name and its unit, so that it can't be taken for
+// an answer to a chart that has changed since, even when a form merges two devices' edits.
+pub data Measured { name: AreaName, length: Length, unit: Unit }
 
 // Whether each measurement has a range for just these sizes, in their order.
 pub fn SizeChart.covers(self, sizes: [SizeName]) -> Bool {
   @measurements.all(measurement => measurement.ranges.map(range => range.size) == sizes)
 }
 
-pub fn SizeChart.asks_for(self, unit: Unit, names: [Text]) -> Bool {
-  @unit == unit and @measurements.map(it => Text(it.name)) == names
+// Whether these are the names of just its measurements, in their order and each with its unit.
+pub fn SizeChart.asks_for(self, given: [(Text, Unit)]) -> Bool {
+  @measurements.map(it => (Text(it.name), @unit)) == given
 }
 
 pub fn Measurement.range_of(self, size: Str) -> SizeRange? {
   @ranges.first_where(range => range.size == size)
-}
-
-pub fn Body.length_of(self, name: Str) -> Length? {
-  @measured.first_where(it => it.name == name)?.length
 }
 
 pub table Side | label: Str {
@@ -66,27 +61,28 @@ pub fn SizeRange.side_of(self, length: Length) -> Side {
   if length < @low { :below } else if length > @high { :above } else { :within }
 }
 
-pub fn SizeChart.suits(self, size: Str, body: Body) -> Bool {
+pub fn SizeChart.suits(self, size: Str, body: [Measured]) -> Bool {
   claim result == lies_in_ranges(self, size, body)
 
-  body.unit == @unit and @measurements.all(measurement => {
+  @measurements.all(measurement => {
     range = measurement.range_of(size) else return false
-    length = body.length_of(measurement.name) else return false
-    range.side_of(length) == :within
+    taken = body.first_where(it => it.name == measurement.name) else return false
+    taken.unit == @unit and range.side_of(taken.length) == :within
   })
 }
 
-pub fn SizeChart.sizes_suiting(self, sizes: [SizeName], body: Body) -> List<SizeName> {
+pub fn SizeChart.sizes_suiting(self, sizes: [SizeName], body: [Measured]) -> List<SizeName> {
   claim result == sizes.filter(size => lies_in_ranges(self, size, body))
 
   sizes.filter(size => @suits(size, body))
 }
 
 // This uses none of the code above, so that a slip there can't change it.
-pub spec fn lies_in_ranges(chart: SizeChart, size: Str, body: Body) -> Bool {
-  body.unit == chart.unit and every measurement in chart.measurements {
+pub spec fn lies_in_ranges(chart: SizeChart, size: Str, body: [Measured]) -> Bool {
+  every measurement in chart.measurements {
     measurement.ranges.first_where(it => it.size == size) is some(range)
-      and body.measured.first_where(it => it.name == measurement.name) is some(taken)
+      and body.first_where(it => it.name == measurement.name) is some(taken)
+      and taken.unit == chart.unit
       and range.low <= taken.length <= range.high
   }
 }

@@ -19,17 +19,11 @@ pub fn measurement(name: Str, ends: [(Length, Length)]) -> Measurement {
   Measurement { name, ranges }
 }
 
-pub fn body(chest: Length, waist: Length, unit: Unit = :centimeters) -> Body {
-  Body {
-    unit,
-    measured: [
-      Measured { name: "Chest", length: chest },
-      Measured { name: "Waist", length: waist },
-    ],
-  }
+pub fn body(chest: Length, waist: Length, unit: Unit = :centimeters) -> List<Measured> {
+  [Measured { name: "Chest", length: chest, unit }, Measured { name: "Waist", length: waist, unit }]
 }
 
-fn suiting(wearer: Body) -> Text { usual_chart().sizes_suiting(sizes, wearer).join(" ") }
+fn suiting(wearer: [Measured]) -> Text { usual_chart().sizes_suiting(sizes, wearer).join(" ") }
 
 test "a size suits a wearer if all their measurements lie in its ranges, ends included" {
   expect suiting(body(96, 82)) == "S M"
@@ -41,7 +35,7 @@ test "a size suits a wearer if all their measurements lie in its ranges, ends in
 
 test "no size suits measurements that are in another unit, or incomplete" {
   expect suiting(body(96, 82, :inches)) == ""
-  expect suiting(Body { unit: :centimeters, measured: [body(96, 82).measured[0]] }) == ""
+  expect suiting(body(96, 82)[..1]) == ""
 }
 
 test "a number is above 0 and at most 300, with two decimals at most" {

@@ -1,7 +1,7 @@
 import tasks
 import server/scenarios { anonymous, kill, start }
 import ../share/jacket { Sheet }
-import ../share/size_chart { Body, SizeChart, body, usual_chart }
+import ../share/size_chart { Measured, SizeChart, body, usual_chart }
 import ./account { joined, signed_in }
 import ./helpers {
   charted_sheet, charted_trial, first_save, measured_report, open_trial, report, saved_report,
@@ -82,21 +82,22 @@ test "a fitting needs just the chart's measurements, in its unit and within the 
     cutter = signed_in("admin")
     trial = charted_trial(cutter)
     (ann, id, valid) = (wearer_on(trial, "ann"), trial.revision_id, measured_report("M", 100, 86))
-    measured = body(100, 86).measured
-    for wrong in [
-      none,
-      some(body(40, 34, :inches)),
-      some(Body { unit: :centimeters, measured: [measured[0]] }),
-      some(Body { unit: :centimeters, measured: [measured[0], measured[0]] }),
-      some(Body { unit: :centimeters, measured: measured + measured }),
-    ] {
-      expect ann.send(first_save(id, Report { ..valid, body: wrong })) fails e
+    (chest, waist) = (valid.measurements[0], valid.measurements[1])
+    wrong_lists: List<List<Measured>> = [
+      [],
+      [chest],
+      [chest, chest],
+      [chest, waist, waist],
+      body(40, 34, :inches),
+    ]
+    for wrong in wrong_lists {
+      expect ann.send(first_save(id, Report { ..valid, measurements: wrong })) fails e
         and e.message.contains("Check your measurements")
     }
 
     call = ann.new_call(first_save(id, valid))
-    for chest in ["0", "-100", "300.01", "96.125"] {
-      expect helpers.send_altered(call, `"length":100.00`, "\"length\":{chest}").status() == 400
+    for length in ["0", "-100", "300.01", "96.125"] {
+      expect helpers.send_altered(call, `"length":100.00`, "\"length\":{length}").status() == 400
     }
 
     expect saved_report(ann, id) is none

@@ -79,7 +79,7 @@ pub fn report(size: Str, shoulders: Str = "RRR", cuffs: Str = "RRR", waist: Str 
 
 // A report on the charted sheet, with one letter for how the shoulders count.
 pub fn measured_report(size: Str, chest: Length, waist: Length, shoulders: Str = "R") -> Report {
-  Report { size, ratings: [rating("Shoulders", "RR{shoulders}")], body: body(chest, waist) }
+  Report { size, ratings: [rating("Shoulders", "RR{shoulders}")], measurements: body(chest, waist) }
 }
 
 pub fn rating(area: Str, letters: Str) -> Rating {
@@ -103,6 +103,11 @@ pub fn first_save(revision_id: Str, first: Report) -> ExportCall<Report?> {
 
 pub fn saved_report(wearer: TestClient, revision_id: Str) -> Report? {
   wearer.send(Server.wearing.my_jacket(revision_id)).revision.report
+}
+
+pub fn withdraw(wearer: TestClient, revision_id: Str) {
+  seen = saved_report(wearer, revision_id) else panic("they have a fitting")
+  wearer.send(Server.fittings.withdraw(revision_id, Seen.of(seen)))
 }
 
 pub fn open_next_revision(cutter: TestClient, trial: TestTrial) -> Text {

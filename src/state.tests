@@ -100,7 +100,7 @@ test "a fitting has its revision's size, its areas in their order, and no stray 
     report("9XL"),
     Report { size: "M", ratings: ratings.reversed() },
     Report { size: "M", ratings: [ratings[0], ratings[1]] },
-    Report { size: "M", ratings, body: body(100, 86) },
+    Report { size: "M", ratings, measurements: body(100, 86) },
   )
   stored = Private("bo", Fitting { report: wrong, saved_at: Moment.epoch() })
   expect refusal("bo", db => db.fittings.put(("first", "bo"), stored))

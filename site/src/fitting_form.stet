@@ -10,8 +10,10 @@ import ../../src/fittings
 import ../../src/wearing { MyRevision }
 import ./fitting_steps { MovementStep, NotesStep, SizeStep }
 import ./layout { BackLink, Shell }
+import ./measure_step { MeasureStep }
 
 table Step | label: Str | movement: Movement? {
+  measure  | "Measure"  | none
   size     | "Size"     | none
   stand    | "Stand"    | some(:standing)
   reach    | "Reach"    | some(:reaching)
@@ -43,8 +45,13 @@ view FittingForm(revision: MyRevision, instructions: Str) {
     for area in revision.areas { new.ratings.add().area.set(area.name) }
   })
 
-  var step = Step.size
+  live steps = Step.all.filter(it => it != :measure or revision.chart is not none)
+  var step = @steps[0]
   var is_held_back = false
+  var is_asked_again = false
+  live is_outdated = not @draft.measurements.is_empty()
+    and not measure_step.is_for(@draft.measurements, revision.chart)
+  live suiting = revision.chart?.sizes_suiting(revision.sizes, @draft.measurements.value() else [])
   live listed = revision.areas.map(area => Text(area.name))
   live drafted = @draft.ratings.map(rating => Text(rating.area.text()))
 
@@ -62,8 +69,24 @@ view FittingForm(revision: MyRevision, instructions: Str) {
     )
   }
 
+  // Until the first fitting, the cutter may change the chart too, or remove it.
+  task follow_chart {
+    restart on (@is_outdated, @steps)
+
+    if not @steps.has(@step) { @step = @steps[0] }
+    if not @is_outdated { return }
+    measure_step.start_over(edit @draft.measurements, revision.chart)
+    if revision.chart is not none {
+      (@step, @is_asked_again, @is_held_back) = (:measure, true, false)
+    }
+  }
+
   // Says what's still needed to finish a step, if anything is.
   fn lack(checked: Step) -> Text? {
+    if checked == :measure {
+      return measure_step.lack(@draft.measurements, try revision.chart)
+    }
+
     if checked == :size and not revision.sizes.any(size => size == @draft.size.text()) {
       return "Choose the size on the jacket's tag."
     }
@@ -76,7 +99,8 @@ view FittingForm(revision: MyRevision, instructions: Str) {
 
   // Stops early at any step that's unfinished.
   fn go_to(wanted: Step) {
-    @step = Step.all.first_where(it => it == wanted or lack(it) is not none) else wanted
+    @step = @steps.first_where(it => it == wanted or lack(it) is not none) else wanted
+    if @step != :measure { @is_asked_again = false }
     @is_held_back = @step != wanted
   }
 
@@ -101,7 +125,7 @@ view FittingForm(revision: MyRevision, instructions: Str) {
     <tabs.Tabs
       id="steps"
       aria-label="Steps"
-      items={Step.all}
+      items={@steps}
       selected={@step}
       on.select={go_to(value)}
     >
@@ -115,12 +139,33 @@ view FittingForm(revision: MyRevision, instructions: Str) {
           areas={revision.areas}
           ratings={edit @draft.ratings}
         />
+      } else if @step == :measure {
+        if revision.chart is some(chart) {
+          <MeasureStep
+            chart={chart}
+            is_asked_again={@is_asked_again}
+            body={edit @draft.measurements}
+          />
+        }
       } else if @step == :size {
-        <SizeStep revision={revision} instructions={instructions} size={edit @draft.size}/>
+        <SizeStep
+          revision={revision}
+          instructions={instructions}
+          suiting={@suiting}
+          size={edit @draft.size}
+        />
       } else {
         <NotesStep areas={revision.areas} ratings={edit @draft.ratings}/>
       }
     </tabs.Panel>
+    if @step is :size | :send
+        and @suiting is some(suited)
+        and revision.sizes.first_where(it => it == @draft.size.text()) is some(worn)
+        and not suited.has(worn) {
+      <p class="alert warning" role="alert">
+        "Size {worn} doesn't suit your measurements. If it's the one that you're wearing, you can still send your fitting."
+      </p>
+    }
     if @is_held_back and lack(@step) is some(needed) {
       <p class="alert warning" role="alert">{needed}</p>
     }

@@ -5,6 +5,7 @@ import ../../share/fit { Fit, Movement, Rating }
 import ../../share/jacket { Area, SizeName }
 import ../../src/wearing { MyRevision }
 import ./diagram { Diagram, FitSwatch, Mark }
+import ./size_wording
 
 table prompt(movement: Movement) -> Str {
   :standing => "Fasten the jacket, and stand with your arms at your sides."
@@ -24,12 +25,14 @@ fn marks(areas: [Area], fits: [Fit?]) -> List<Mark> {
   List.filled_by(min(areas.size, fits.size), i => diagram.fit_mark(areas[i], fits[i]))
 }
 
-pub view SizeStep(revision: MyRevision, instructions: Str, edit size: Draft<SizeName>) {
+// `suiting` has the sizes that suit the wearer, or is none if there's no chart.
+pub view SizeStep(revision: MyRevision, instructions: Str, suiting: List<SizeName>?, edit size: Draft<SizeName>) {
   <div class="stack">
     <hgroup>
       <h2 id="step-title" tabindex="-1">"Which size are you wearing?"</h2>
       <p>"Check that the jacket's tag says " <b>"Revision {revision.number}"</b> "."</p>
     </hgroup>
+    if suiting is some(sizes) { <p class="suiting">{size_wording.suiting(sizes, "you")}</p> }
     <div class="sizes" role="radiogroup" aria-label="Size worn">
       for choice in revision.sizes {
         <label class="choice tone-listed">

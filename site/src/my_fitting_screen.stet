@@ -7,6 +7,7 @@ import ../../src/fittings
 import ../../src/wearing
 import ./layout { BackLink, Shell }
 import ./report_view { ReportView }
+import ./size_wording
 
 view MyFittingScreen(id: Text) at "/fittings/{id}" in Shell {
   live jacket = await Server.wearing.my_jacket(id)
@@ -20,6 +21,7 @@ view MyFittingScreen(id: Text) at "/fittings/{id}" in Shell {
       <p>
         if @revision.report is some(report) {
           "You wore size {report.size}."
+          if not report.measurements.is_empty() { " You measured {size_wording.body(report.measurements)}." }
         } else {
           "You haven't reported on this one."
         }

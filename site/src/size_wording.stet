@@ -1,9 +1,23 @@
 // How measurements and the size chart are put into words.
 import locale
-import ../../share/size_chart { Length, SizeRange, Unit }
+import ../../share/jacket { SizeName }
+import ../../share/size_chart { Length, Measured, SizeRange, Unit }
 
 pub fn length(measured: Length, unit: Unit) -> Text { "{locale.number(measured)} {unit.symbol}" }
 
 pub fn range(ends: SizeRange, unit: Unit) -> Text {
   "{locale.number(ends.low)}–{length(ends.high, unit)}"
+}
+
+pub fn suiting(sizes: [SizeName], wearer: Str) -> Text {
+  match sizes {
+    [] => "By the size chart, no size suits {wearer}."
+    [only] => "By the size chart, {only} suits {wearer}."
+    else => "By the size chart, {locale.list(sizes.map(size => Text(size)))} suit {wearer}."
+  }
+}
+
+// As in "Chest 96 cm and Waist 82 cm".
+pub fn body(measurements: [Measured]) -> Text {
+  locale.list(measurements.map(it => "{it.name} {length(it.length, it.unit)}"))
 }

@@ -105,6 +105,11 @@ pub fn saved_report(wearer: TestClient, revision_id: Str) -> Report? {
   wearer.send(Server.wearing.my_jacket(revision_id)).revision.report
 }
 
+pub fn correct(wearer: TestClient, revision_id: Str, corrected: Report) {
+  change = Edit.of(saved_report(wearer, revision_id), some(corrected))
+  _ = wearer.send(Server.fittings.save(revision_id, change))
+}
+
 pub fn withdraw(wearer: TestClient, revision_id: Str) {
   seen = saved_report(wearer, revision_id) else panic("they have a fitting")
   wearer.send(Server.fittings.withdraw(revision_id, Seen.of(seen)))
@@ -164,4 +169,23 @@ pub fn even_chart(sizes: [SizeName], names: [Str] = ["Chest", "Waist"]) -> SizeC
 pub fn send_altered(call: Call, valid: Str, altered: Str) -> Reply {
   expect call.body.contains(valid)
   Call { ..call, body: call.body.replace(valid, altered) }.send()
+}
+
+// Wearers whose sizes suit them give RRR in S, RRT in M and RRR in L, and are named as in "M2". Ben
+// and Bob, whom only L suits, wear M and say tight. Nobody is measured if there's no chart.
+pub fn trial_with_two_in_the_wrong_size(cutter: TestClient, has_chart: Bool = true) -> TestTrial {
+  trial = charted_trial(cutter, if has_chart { charted_sheet() } else { charted_sheet(none) })
+  var crew = ["ben", "bob"].map(name => (Text(name), measured_report("M", 108, 90, "T")))
+  for i in 0..3 {
+    crew.push(("S{i}", measured_report("S", 92, 78)))
+    crew.push(("M{i}", measured_report("M", 100, 86, if i == 2 { "T" } else { "R" })))
+    crew.push(("L{i}", measured_report("L", 108, 94)))
+  }
+
+  for (name, answers) in crew {
+    sent = if has_chart { answers } else { Report { ..answers, measurements: [] } }
+    _ = wearer_on(trial, name).send(first_save(trial.revision_id, sent))
+  }
+
+  trial
 }

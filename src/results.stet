@@ -1,6 +1,7 @@
 // What a revision's fittings add up to. Only cutters see this.
 import server/backend { Staff, User }
 import ../share/fit { Movement, Rating, Report }
+import ../share/inclusion
 import ../share/jacket { Area, Sheet }
 import ../share/tally { Tally }
 import ../share/verdict { Verdict }
@@ -17,34 +18,42 @@ pub data SizeCount { key name: Text, wearers: Int }
 pub data Results {
   trial_name: Text,
   revision: ShownRevision,
-  is_worn: Bool,  // This counts fittings that are set aside too.
+  is_worn: Bool,       // This counts fittings that are left out too.
+  in_wrong_size: Int,  // How many are left out for their size, when another suits them.
+  with_no_size: Int,   // How many are left out because no size suits them.
   sizes: List<SizeCount>,
   areas: List<AreaResult>,
 }
 
 // The fittings that a revision's results rest on, each with its wearer's id.
-fn counted_fittings(cutter: Staff, db: State, id: Str) -> List<(Text, Fitting)> {
-  // They're this revision's, and none has been set aside.
+fn counted_fittings(cutter: Staff, db: State, id: Str, sheet: Sheet) -> List<(Text, Fitting)> {
+  // They're this revision's, none has been set aside, and each wearer's size suits them.
   claim every (wearer_id, fitting) in result {
-    db.fitting(id, wearer_id) == fitting and not db.set_aside.has((id, wearer_id))
+    db.fitting(id, wearer_id) == fitting and is_to_count(db, (id, wearer_id), fitting.report, sheet)
   }
 
   // No wearer is there twice, and no other is left out.
   claim result.all_distinct(((wearer_id, _)) => wearer_id)
   claim every wearer_id: Text {
-    if db.fittings.has((id, wearer_id)) and not db.set_aside.has((id, wearer_id)) {
+    if db.fitting(id, wearer_id) is some(fitting)
+        and is_to_count(db, (id, wearer_id), fitting.report, sheet) {
       result.any(((listed_id, _)) => listed_id == wearer_id)
     }
   }
 
-  access.fittings_of(db, cutter, id)
-    .filter(((wearer_id, _)) => not db.set_aside.has((id, wearer_id)))
+  access.fittings_of(db, cutter, id).filter(((wearer_id, fitting)) => {
+    db.inclusion((id, wearer_id), fitting.report, sheet).is_counted
+  })
 }
 
-fn counted_reports(cutter: Staff, db: State, id: Str) -> List<Report> {
-  claim result == counted_fittings(cutter, db, id).map(((_, fitting)) => fitting.report)
+spec fn is_to_count(db: State, key: (Text, Text), report: Report, sheet: Sheet) -> Bool {
+  not db.set_aside.has(key) and inclusion.is_suited(report, sheet, report.size)
+}
 
-  counted_fittings(cutter, db, id).map(((_, fitting)) => fitting.report)
+fn counted_reports(cutter: Staff, db: State, id: Str, sheet: Sheet) -> List<Report> {
+  claim result == counted_fittings(cutter, db, id, sheet).map(((_, fitting)) => fitting.report)
+
+  counted_fittings(cutter, db, id, sheet).map(((_, fitting)) => fitting.report)
 }
 
 export query of_revision(cutter: Staff, db: State, id: Text) -> Results {
@@ -52,12 +61,14 @@ export query of_revision(cutter: Staff, db: State, id: Text) -> Results {
   claim if succeeds {
     db.revisions.row(id) is some(saved)
       and result.revision.id == id
-      and adds_up(result, saved.sheet, counted_reports(cutter, db, id))
+      and adds_up(result, saved.sheet, counted_reports(cutter, db, id, saved.sheet))
   }
 
   revision = access.revision(db, cutter, id)
   sheet = revision.sheet
-  reports = counted_reports(cutter, db, id)
+  reports = counted_reports(cutter, db, id, sheet)
+  inclusions = access.fittings_of(db, cutter, id)
+    .map(((wearer_id, fitting)) => db.inclusion((id, wearer_id), fitting.report, sheet))
 
   var areas = List<AreaResult>()
   for position, area in sheet.areas {
@@ -72,6 +83,8 @@ export query of_revision(cutter: Staff, db: State, id: Text) -> Results {
     trial_name: access.trial(db, cutter, revision.trial_id).details.name,
     revision: ShownRevision(id, revision),
     is_worn: db.fitting_count(id) > 0,
+    in_wrong_size: inclusions.count(it => it == :wrong_size),
+    with_no_size: inclusions.count(it => it == :no_size),
     sizes: sheet.sizes.map(name => SizeCount {
       name,
       wearers: reports.count(it => it.size == name),
@@ -110,7 +123,7 @@ pub data AreaDetail { whole: Results, movements: List<MovementResult>, notes: Li
 export query of_area(cutter: Staff, db: State, id: Text, position: Int) -> AreaDetail {
   claim succeeds == (db.revisions.row(id) is some(saved) and db.trials.has(saved.trial_id))
   claim if succeeds and db.revisions.row(id) is some(saved) {
-    reports = counted_reports(cutter, db, id)
+    reports = counted_reports(cutter, db, id, saved.sheet)
     adds_up(result.whole, saved.sheet, reports)
       and if 0 <= position < saved.sheet.areas.size {
         splits_up(result.movements, saved.sheet, position, reports)
@@ -123,7 +136,7 @@ export query of_area(cutter: Staff, db: State, id: Text, position: Int) -> AreaD
     return AreaDetail { whole, movements: [], notes: [] }
   }
 
-  counted = counted_fittings(cutter, db, id)
+  counted = counted_fittings(cutter, db, id, sheet)
   reports = counted.map(((_, fitting)) => fitting.report)
   movements = Movement.all.map(movement => MovementResult {
     movement,

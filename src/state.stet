@@ -5,6 +5,7 @@ import server/private_rows { Private }
 import server/saved_state
 import server/store
 import ../share/fit { Reason, Report }
+import ../share/inclusion { Inclusion }
 import ../share/jacket { Sheet, Status, TrialDetails }
 import ./roles { Role }
 
@@ -83,6 +84,10 @@ pub fn State.revisions_in(self, trial_id: Str) -> List<(Text, Revision)> {
 
 pub spec fn State.fitting(self, revision_id: Str, wearer_id: Str) -> Fitting? {
   inside(try @fittings.row((revision_id, wearer_id)))
+}
+
+pub fn State.inclusion(self, key: (Text, Text), report: Report, sheet: Sheet) -> Inclusion {
+  inclusion.of(report, sheet, is_set_aside: @set_aside.has(key))
 }
 
 pub const database = saved_state.Database<State>.new()

@@ -1,13 +1,13 @@
 import test_tabs { BrowserTab, css }
 import server/scenarios { stored_rows, wait }
 import /share/fit { Report }
+import /share/jacket { Sheet }
 import /share/size_chart { body, usual_chart }
 import /src/account { signed_in }
 import /src/helpers {
   charted_sheet, charted_trial, first_save, measured_report, saved_report, wearer_on,
 }
 import /src/main { play }
-import /share/jacket { Sheet }
 
 with scenarios, test_tabs
 

@@ -12,7 +12,14 @@ pub view ResultsHeader(shown: Results, is_on_fittings: Bool = false) {
   <header>
     <hgroup>
       <h1>"{shown.trial_name}, revision {@revision.number}"</h1>
-      <p>"{@wearers.with_noun("wearer", "wearers")} counted. {@revision.sheet.changes}"</p>
+      <p>
+        "{@wearers.with_noun("wearer", "wearers")} counted. "
+        if shown.in_wrong_size > 0 {
+          "{shown.in_wrong_size} left out for wearing the wrong size. "
+        }
+        if shown.with_no_size > 0 { "{shown.with_no_size} left out because no size suits them. " }
+        {@revision.sheet.changes}
+      </p>
     </hgroup>
     <StatusBadge status={@revision.status}/>
     <nav class="segmented" aria-label="Results">

@@ -1,0 +1,28 @@
+// Whether a fitting is counted in the results, and if not, why.
+import ./fit { Report }
+import ./jacket { Sheet }
+import ./size_chart
+
+pub table Inclusion | label: Str | is_counted: Bool {
+  counted           | "Counted"        | true
+  wrong_size        | "Wrong size"     | false
+  no_size           | "No size suits"  | false
+  set_aside         | "Set aside"      | false
+}
+
+pub fn of(report: Report, sheet: Sheet, is_set_aside: Bool) -> Inclusion {
+  claim (result == :set_aside) == is_set_aside
+  claim (result == :counted) == (not is_set_aside and is_suited(report, sheet, report.size))
+  claim if result == :wrong_size { any size in sheet.sizes { is_suited(report, sheet, size) } }
+  claim if result == :no_size { every size in sheet.sizes { not is_suited(report, sheet, size) } }
+
+  if is_set_aside { return :set_aside }
+  chart = sheet.chart else return :counted
+  if chart.suits(report.size, report.measurements) { return :counted }
+  if chart.sizes_suiting(sheet.sizes, report.measurements).is_empty() { :no_size } else { :wrong_size }
+}
+
+// Without a chart, any size suits anyone.
+pub spec fn is_suited(report: Report, sheet: Sheet, size: Str) -> Bool {
+  if sheet.chart is some(chart) { size_chart.lies_in_ranges(chart, size, report.measurements) } else { true }
+}

@@ -1,0 +1,101 @@
+// Who is counted on a revision that has a size chart, as the cutter's results show it.
+import test_tabs { css }
+import server/scenarios { TestClient }
+import /share/size_chart { usual_chart }
+import /src/account { signed_in }
+import /src/helpers {
+  charted_sheet, correct, first_save, measured_report, trial_with_two_in_the_wrong_size,
+}
+import /src/main { play }
+
+with scenarios, test_tabs
+
+// The verdict on the shoulders, and then who is counted.
+fn results(cutter: TestClient, id: Str) -> List<Text> {
+  tab = cutter.open_tab("/revisions/{id}")
+  shown = tab.texts(css(".charts .swatch")) + tab.texts(css("main header p"))
+  tab.close()
+  shown
+}
+
+const two_in_the_wrong_size = "9 wearers counted. 2 left out for wearing the wrong size."
+
+test "the results tell a wearer in the wrong size from one whom no size suits" {
+  play(() => {
+    cutter = signed_in("admin")
+    trial = helpers.charted_trial(cutter)
+    for (name, answers) in [
+      ("ann", measured_report("M", 96, 82)),
+      ("bo", measured_report("M", 104.01, 90)),
+      ("cy", measured_report("M", 90, 95)),
+    ] {
+      _ = helpers.wearer_on(trial, name).send(first_save(trial.revision_id, answers))
+    }
+
+    expect results(cutter, trial.revision_id) == [
+      "No verdict yet",
+      "1 wearer counted. 1 left out for wearing the wrong size. 1 left out because no size suits them.",
+    ]
+  })
+}
+
+test "two large wearers in M only make it tight if there's no chart" {
+  has_chart = each(true, false)
+  play(() => {
+    cutter = signed_in("admin")
+    trial = trial_with_two_in_the_wrong_size(cutter, has_chart)
+    (shown, counts) = (
+      results(cutter, trial.revision_id),
+      cutter.open_tab("/trials/{trial.id}").texts(css(".counts .badge")),
+    )
+    if has_chart {
+      expect shown == ["Fits in every size", two_in_the_wrong_size]
+      expect counts == ["3 in S", "3 in M", "3 in L"]
+    } else {
+      expect shown == ["Tight in M only", "11 wearers counted."]
+      expect counts == ["3 in S", "5 in M", "3 in L"]
+    }
+  })
+}
+
+test "a wearer who corrects their measurements off the chart is no longer one of a size's three" {
+  play(() => {
+    cutter = signed_in("admin")
+    id = trial_with_two_in_the_wrong_size(cutter).revision_id
+    correct(signed_in("M2"), id, measured_report("M", 90, 95, "T"))
+    expect results(cutter, id) == [
+      "Fits in the sizes judged (provisional)",
+      "8 wearers counted. 2 left out for wearing the wrong size. 1 left out because no size suits them.",
+    ]
+  })
+}
+
+test "an area's notes and its charts by movement leave out a wearer in the wrong size" {
+  play(() => {
+    cutter = signed_in("admin")
+    id = trial_with_two_in_the_wrong_size(cutter).revision_id
+    var noted = measured_report("M", 108, 90, "T")
+    noted.ratings[0].note = "Can't lift my arms"
+    correct(signed_in("ben"), id, noted)
+    tab = cutter.open_tab("/revisions/{id}/areas/0")
+    expect tab.is_visible("Nobody has left a note about this area.")
+    expect tab.name_of(css(".charts > :last-child .column:nth-child(2)"))
+      == "M: 1 tight, 2 right, 0 loose"
+  })
+}
+
+test "each revision goes by its own chart, and by the measurements that were sent for it" {
+  play(() => {
+    cutter = signed_in("admin")
+    trial = trial_with_two_in_the_wrong_size(cutter)
+    (ben, second) = (signed_in("ben"), helpers.open_next_revision(cutter, trial))
+    expect helpers.saved_sheet(cutter, second).chart == usual_chart()
+    var wider = usual_chart()
+    wider.measurements[0].ranges[1].high = 108
+    helpers.set_sheet(cutter, second, charted_sheet(wider))
+    _ = ben.send(first_save(second, measured_report("M", 107, 90)))
+    expect results(cutter, second) == ["No verdict yet", "1 wearer counted."]
+    expect results(cutter, trial.revision_id) == ["Fits in every size", two_in_the_wrong_size]
+    expect helpers.saved_report(ben, trial.revision_id) == measured_report("M", 108, 90, "T")
+  })
+}

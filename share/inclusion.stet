@@ -5,20 +5,25 @@ import ./size_chart
 
 pub table Inclusion | label: Str | is_counted: Bool {
   counted           | "Counted"        | true
+  counted_anyway    | "Counted anyway" | true
   wrong_size        | "Wrong size"     | false
   no_size           | "No size suits"  | false
   set_aside         | "Set aside"      | false
 }
 
-pub fn of(report: Report, sheet: Sheet, is_set_aside: Bool) -> Inclusion {
+// `is_chosen` says that a cutter has chosen to count it anyway.
+pub fn of(report: Report, sheet: Sheet, is_set_aside: Bool, is_chosen: Bool) -> Inclusion {
   claim (result == :set_aside) == is_set_aside
   claim (result == :counted) == (not is_set_aside and is_suited(report, sheet, report.size))
+  claim (result == :counted_anyway)
+    == (not is_set_aside and is_chosen and not is_suited(report, sheet, report.size))
   claim if result == :wrong_size { any size in sheet.sizes { is_suited(report, sheet, size) } }
   claim if result == :no_size { every size in sheet.sizes { not is_suited(report, sheet, size) } }
 
   if is_set_aside { return :set_aside }
   chart = sheet.chart else return :counted
   if chart.suits(report.size, report.measurements) { return :counted }
+  if is_chosen { return :counted_anyway }
   if chart.sizes_suiting(sheet.sizes, report.measurements).is_empty() { :no_size } else { :wrong_size }
 }
 

@@ -96,6 +96,25 @@ test "nothing tells a wearer that someone else's fitting has been set aside" wit
   })
 }
 
+test "nothing tells a wearer that their own fitting is counted anyway" with scenarios {
+  set_time_limit(5m)
+  two_worlds.run(play, worlds => {
+    admin = signed_in("admin")
+    (trial, charted) = (open_trial(admin), helpers.charted_trial(admin))
+    (bo, id) = (wearer_on(charted, "bo"), charted.revision_id)
+    _ = bo.send(first_save(id, measured_report("M", 108, 90)))
+    seen = helpers.seen_fitting(admin, id, "bo")
+    _ = worlds.secretly(
+      owner: admin,
+      outsiders: [copy bo, anonymous()],
+      () => admin.post_call(Server.review.count_anyway(id, seen)),
+    )
+
+    _ = helpers.saved_report(bo, id)
+    try_hard_writes(admin, bo, trial)
+  })
+}
+
 test "nothing tells a wearer who else has joined their trial" with scenarios {
   set_time_limit(5m)
   two_worlds.run(play, worlds => {
@@ -135,6 +154,16 @@ fn try_hard_writes(admin: TestClient, outsider: TestClient, trial: TestTrial) {
   id = trial.revision_id
   outsider.send(Server.wearing.join(trial.code))
   _ = outsider.send(first_save(id, report("XL")))
+  own = helpers.seen_fitting(admin, id, "bo")
+  for deciding in [
+    Server.review.set_aside(id, own, "No liner"),
+    Server.review.count_again(id, own),
+    Server.review.count_anyway(id, own),
+    Server.review.go_by_chart(id, own),
+  ] {
+    expect outsider.send(deciding) fails e and e.kind is :forbidden
+  }
+
   outsider.send(Server.fittings.withdraw(id, Seen.of(report("XL"))))
 
   seen = Seen.of(admin.send(Server.revisions.one(id)))
@@ -157,6 +186,10 @@ fn set_up_users(name: Str) -> Customer {
   ((clerk, _), (leaver, leaver_id)) =
     (invited("clerk-{name}", :cutter), invited("left-{name}", :cutter))
 
+  charted = helpers.charted_trial(admin, Sheet { ..helpers.charted_sheet(), changes: "For {name}" })
+  user.send(Server.wearing.join(charted.code))
+  _ = user.send(first_save(charted.revision_id, measured_report("M", 108, 90)))
+
   trial = open_trial(admin, "Coat for {name}")
   every_zone = Zone.all.map(zone => Area { name: zone.label, zone })
   for sheet in [Sheet { ..small_sheet(), areas: every_zone }, small_sheet()] {
@@ -168,10 +201,6 @@ fn set_up_users(name: Str) -> Customer {
   var answers = report("M")
   answers.ratings[0].note = "A note by {name}"
   _ = user.send(first_save(trial.revision_id, answers))
-
-  charted = helpers.charted_trial(admin, Sheet { ..helpers.charted_sheet(), changes: "For {name}" })
-  user.send(Server.wearing.join(charted.code))
-  _ = user.send(first_save(charted.revision_id, measured_report("M", 108, 90)))
 
   Customer {
     people: [user],

@@ -31,8 +31,8 @@ export mutation save(
 
   revision = access.revision_to_wear(db, tx.user_id, revision_id)
   check_open(revision)
-  report = change.over(access.own_fitting(db, user, revision_id)?.report)
-    else fail calls.invalid("Choose a size and rate each area.")
+  earlier = access.own_fitting(db, user, revision_id)?.report
+  report = change.over(earlier) else fail calls.invalid("Choose a size and rate each area.")
 
   if not report.is_measured_for(revision.sheet.chart) {
     fail calls.invalid(
@@ -42,6 +42,11 @@ export mutation save(
 
   if not report.follows(revision.sheet) {
     fail calls.invalid("The cutter has changed this revision's sizes or areas. Check your answers.")
+  }
+
+  // A cutter's choice to count it anyway was about that size and those measurements.
+  if earlier is some(was) and (was.size != report.size or was.measurements != report.measurements) {
+    db.counted_anyway.remove((revision_id, tx.user_id))
   }
 
   fitting = Fitting { report, saved_at: tx.now }
@@ -63,6 +68,7 @@ export mutation withdraw(
   saved = access.own_fitting(db, user, revision_id) else return
   seen.check_unchanged(saved.report)
   db.fittings.remove((revision_id, tx.user_id))
+  db.counted_anyway.remove((revision_id, tx.user_id))
 }
 
 fn check_open(revision: Revision) {

@@ -6,6 +6,7 @@ import ../share/jacket { Area, Sheet, SizeName, TrialDetails }
 import ../share/size_chart { Length, Measurement, SizeChart, SizeRange, body, usual_chart }
 import ./account { joined }
 import ./fittings
+import ./review { ListedFitting }
 import ./revisions
 import ./trials
 import ./wearing
@@ -113,6 +114,12 @@ pub fn correct(wearer: TestClient, revision_id: Str, corrected: Report) {
 pub fn withdraw(wearer: TestClient, revision_id: Str) {
   seen = saved_report(wearer, revision_id) else panic("they have a fitting")
   wearer.send(Server.fittings.withdraw(revision_id, Seen.of(seen)))
+}
+
+// A wearer's fitting, as a cutter sees it when they decide whether it counts.
+pub fn seen_fitting(cutter: TestClient, revision_id: Str, wearer: Str) -> Seen<ListedFitting> {
+  listed = cutter.send(Server.review.list(revision_id))
+  Seen.of(listed.first_where(it => it.wearer == wearer) else panic("they have a fitting"))
 }
 
 pub fn open_next_revision(cutter: TestClient, trial: TestTrial) -> Text {

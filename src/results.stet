@@ -27,7 +27,8 @@ pub data Results {
 
 // The fittings that a revision's results rest on, each with its wearer's id.
 fn counted_fittings(cutter: Staff, db: State, id: Str, sheet: Sheet) -> List<(Text, Fitting)> {
-  // They're this revision's, none has been set aside, and each wearer's size suits them.
+  // They're this revision's, none has been set aside, and each wearer's size suits them unless a
+  // cutter has chosen to count them anyway.
   claim every (wearer_id, fitting) in result {
     db.fitting(id, wearer_id) == fitting and is_to_count(db, (id, wearer_id), fitting.report, sheet)
   }
@@ -47,7 +48,8 @@ fn counted_fittings(cutter: Staff, db: State, id: Str, sheet: Sheet) -> List<(Te
 }
 
 spec fn is_to_count(db: State, key: (Text, Text), report: Report, sheet: Sheet) -> Bool {
-  not db.set_aside.has(key) and inclusion.is_suited(report, sheet, report.size)
+  not db.set_aside.has(key)
+    and (inclusion.is_suited(report, sheet, report.size) or db.counted_anyway.has(key))
 }
 
 fn counted_reports(cutter: Staff, db: State, id: Str, sheet: Sheet) -> List<Report> {

@@ -1,6 +1,7 @@
 import calls { Edit, Seen }
 import tasks
 import server/scenarios { TestClient, kill, start }
+import ../share/size_chart { Length, body }
 import ../share/verdict { Finding }
 import ./account { signed_in }
 import ./fittings
@@ -159,6 +160,101 @@ test "the results and each wearer's own view agree with a plain model" (steps: S
         expect own.report == slots[wearer].report()
         expect (own.set_aside is not none) == slots[wearer].is_set_aside
       }
+    }
+  })
+}
+
+// ## Who is counted, against a plain model
+
+table Build | chest: Length | waist: Length | suited_by: List<Text> {
+  slight    | 92            | 78            | ["S"]
+  between   | 96            | 82            | ["S", "M"]
+  large     | 108           | 90            | ["L"]
+  stout     | 108           | 101           | []
+}
+
+data Answer { size: Index, build: Build, shoulders: Shoulders }
+
+type ChartAction =
+  | save(Answer)
+  | rate_again(Shoulders)
+  | withdraw
+  | set_aside(Bool)
+  | count_anyway(Bool)
+
+type ChartActions = List<ChartAction> where it.size <= 16
+
+fn Answer.report(self) -> Report {
+  Report {
+    size: size_names[@size],
+    ratings: [helpers.rating("Shoulders", @shoulders.letters)],
+    measurements: body(@build.chest, @build.waist),
+  }
+}
+
+fn Answer.is_suited(self) -> Bool { @build.suited_by.has(size_names[@size]) }
+
+test "who is counted on a revision with a chart agrees with a plain model" (actions: ChartActions) {
+  set_time_limit(3m)
+  play(() => {
+    cutter = signed_in("admin")
+    trial = helpers.charted_trial(cutter)
+    (ann, id) = (wearer_on(trial, "ann"), trial.revision_id)
+    var answer: Answer? = none, is_set_aside = false, is_chosen = false
+
+    // Each run begins with a choice, since few would come to one by chance.
+    opening: List<ChartAction> = [
+      :save(Answer { size: 1, build: :large, shoulders: :binding }),
+      :count_anyway(true),
+    ]
+    for action in opening + actions {
+      match (action, copy answer) {
+        (:save(sent), was) => {
+          helpers.correct(ann, id, sent.report())
+          if was?.size != sent.size or was?.build != sent.build { is_chosen = false }
+          answer = sent
+        }
+        (_, none) => continue
+        (:rate_again(shoulders), some(was)) => {
+          helpers.correct(ann, id, Answer { ..was, shoulders }.report())
+          answer = Answer { ..was, shoulders }
+        }
+        (:withdraw, _) => {
+          helpers.withdraw(ann, id)
+          (answer, is_chosen) = (none, false)
+        }
+        (:set_aside(is_wanted), _) => {
+          seen = helpers.seen_fitting(cutter, id, "ann")
+          cutter.send(
+            if is_wanted {
+              Server.review.set_aside(id, seen, "No liner")
+            } else {
+              Server.review.count_again(id, seen)
+            }
+          )
+          is_set_aside = is_wanted
+        }
+        (:count_anyway(is_wanted), some(was)) => {
+          seen = helpers.seen_fitting(cutter, id, "ann")
+          reply = cutter.post_call(
+            if is_wanted {
+              Server.review.count_anyway(id, seen)
+            } else {
+              Server.review.go_by_chart(id, seen)
+            }
+          )
+          expect (reply.status() == 200) == not (is_wanted and was.is_suited())
+          is_chosen = is_wanted and not was.is_suited()
+        }
+      }
+
+      present = [answer].filter_map(it => it).filter(_ => not is_set_aside)
+      counted = present.filter(it => it.is_suited() or is_chosen)
+      left_out = present.filter(it => not counted.has(it))
+      shown = cutter.send(Server.results.of_revision(id))
+      expect shown.in_wrong_size == left_out.count(it => not it.build.suited_by.is_empty())
+      expect shown.with_no_size == left_out.count(it => it.build.suited_by.is_empty())
+      expect_counts(cutter, id, counted.map(it => Slot { answer: (it.size, it.shoulders) }))
     }
   })
 }

@@ -1,7 +1,8 @@
-// The fittings behind a revision's results, which a cutter reads and may set aside.
+// The fittings behind a revision's results, which a cutter reads and may set aside or count anyway.
 import calls { Seen }
-import server/backend { Staff }
+import server/backend { Staff, Tx }
 import ../share/fit { Reason, Report }
+import ../share/inclusion { Inclusion }
 import ./access
 import ./account
 import ./state { State }
@@ -12,15 +13,20 @@ pub data ListedFitting {
   report: Report,
   saved_at: Moment,
   set_aside: Reason?,
+  is_counted_anyway: Bool,  // This can be true of one that's set aside, which still stays out.
+  inclusion: Inclusion,
 }
 
 export query list(cutter: Staff, db: State, revision_id: Text) -> List<ListedFitting> {
+  revision = db.revisions.get(revision_id) else return []
   access.fittings_of(db, cutter, revision_id).map(((wearer_id, fitting)) => ListedFitting {
     wearer_id,
     wearer: account.name_of(db, wearer_id),
     report: fitting.report,
     saved_at: fitting.saved_at,
     set_aside: db.set_aside.get((revision_id, wearer_id)),
+    is_counted_anyway: db.counted_anyway.has((revision_id, wearer_id)),
+    inclusion: db.inclusion((revision_id, wearer_id), fitting.report, revision.sheet),
   })
 }
 
@@ -44,6 +50,34 @@ export mutation count_again(
 ) {
   check_seen(cutter, db, revision_id, seen)
   db.set_aside.remove((revision_id, seen.value.wearer_id))
+}
+
+// Counts a fitting whose size doesn't suit its wearer.
+export mutation count_anyway(
+  cutter: Staff,
+  edit db: State,
+  edit tx: Tx,
+  revision_id: Text,
+  seen: Seen<ListedFitting>,
+) {
+  check_seen(cutter, db, revision_id, seen)
+  (chart, report) = (access.revision(db, cutter, revision_id).sheet.chart, seen.value.report)
+  if chart?.suits(report.size, report.measurements) != false {
+    fail calls.invalid("That fitting isn't off the chart.")
+  }
+
+  db.counted_anyway.put((revision_id, seen.value.wearer_id), tx.now)
+}
+
+// Takes back `count_anyway`.
+export mutation go_by_chart(
+  cutter: Staff,
+  edit db: State,
+  revision_id: Text,
+  seen: Seen<ListedFitting>,
+) {
+  check_seen(cutter, db, revision_id, seen)
+  db.counted_anyway.remove((revision_id, seen.value.wearer_id))
 }
 
 fn check_seen(cutter: Staff, db: State, revision_id: Str, seen: Seen<ListedFitting>) {

@@ -58,6 +58,10 @@ pub type State {
 
   // By the same key. A row outlasts a withdrawal, so that sending a fitting afresh can't undo it.
   pub set_aside: store.Table<(Text, Text), Reason> = store.Table(),
+
+  // When a cutter chose to count a fitting that's off the chart, by the same key. A row goes when
+  // its wearer changes their size or a measurement, or withdraws.
+  pub counted_anyway: store.Table<(Text, Text), Moment> = store.Table(),
 }
 
 pub State is store.Tables
@@ -87,7 +91,12 @@ pub spec fn State.fitting(self, revision_id: Str, wearer_id: Str) -> Fitting? {
 }
 
 pub fn State.inclusion(self, key: (Text, Text), report: Report, sheet: Sheet) -> Inclusion {
-  inclusion.of(report, sheet, is_set_aside: @set_aside.has(key))
+  inclusion.of(
+    report,
+    sheet,
+    is_set_aside: @set_aside.has(key),
+    is_chosen: @counted_anyway.has(key),
+  )
 }
 
 pub const database = saved_state.Database<State>.new()
@@ -111,7 +120,7 @@ pub State is saved_state.Stored {
   // nothing is saved.
   fn rules(before: State, after: State, edit tx: saved_state.Tx) {
     // A new table won't compile until it's listed here. Give it a rule, or write `name: _`.
-    State { names, trials, revisions, wearers, fittings, set_aside } = after
+    State { names, trials, revisions, wearers, fittings, set_aside, counted_anyway } = after
     is_cutter = tx.role >= Role.cutter.rank()
 
     only_own_name = names.all_changes(before.names, (member_id, _, _) => member_id == tx.user_id)
@@ -136,6 +145,19 @@ pub State is saved_state.Stored {
     kept_mark =
       tx.keeps_rule("a mark only changes on a fitting that stays as it is", outlasts_fitting)
     proved require kept_mark
+
+    // `invariants` says what becomes of the choice when its fitting changes.
+    is_cutters_choice = counted_anyway.all_changes(before.counted_anyway, (key, _, chosen_at) => {
+      if fittings.get(key) == before.fittings.get(key) {
+        is_cutter and fittings.has(key)
+      } else {
+        chosen_at is none
+      }
+    })
+
+    kept_choice =
+      tx.keeps_rule("only a cutter counts a fitting anyway, or takes that back", is_cutters_choice)
+    proved require kept_choice
 
     only_oneself = wearers.all_changes(before.wearers, (key, _, joined_at) => {
       key.1 == tx.user_id or (is_cutter and joined_at is none)
@@ -229,7 +251,7 @@ pub State is saved_state.Stored {
   // This runs after every change too, and on all the rows when a new release starts. The results
   // find an area by its position, so a fitting that didn't follow its sheet would be miscounted.
   fn invariants(before: State, after: State, edit checks: saved_state.Checks) {
-    State { fittings, revisions, .. } = after
+    State { fittings, revisions, counted_anyway, .. } = after
 
     is_complete = fittings.all_changes(before.fittings, (key, _, row) => {
       stored = row else return true
@@ -250,6 +272,23 @@ pub State is saved_state.Stored {
     kept_as_worn =
       checks.keeps_rule("a revision that has a fitting stays as it was worn", stays_as_worn)
     proved require kept_as_worn
+
+    // This is here because `rules` can't look inside a fitting.
+    ends_with_change = fittings.all_changes(before.fittings, (key, old_row, new_row) => {
+      earlier = old_row else return true
+      is_as_chosen = new_row is some(later)
+        and earlier.read(private_rows.read_as(earlier.owner)) is some(was)
+        and later.read(private_rows.read_as(later.owner)) is some(now)
+        and was.report.size == now.report.size
+        and was.report.measurements == now.report.measurements
+      counted_anyway.has(key) == (before.counted_anyway.has(key) and is_as_chosen)
+    })
+
+    kept_ending = checks.keeps_rule(
+      "a fitting is counted anyway just until its size or measurements change",
+      ends_with_change,
+    )
+    proved require kept_ending
 
     proved require if before.is_valid() and checks.have_passed() { after.is_valid() }
   }

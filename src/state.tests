@@ -2,7 +2,7 @@
 // would notice if a rule were weakened or removed. Each names the rule that has to refuse the edit,
 // so that another can't stand in for it.
 import ../share/size_chart { body }
-import ./helpers { report, small_sheet }
+import ./helpers { measured_report, report, small_sheet }
 
 const cutter = Role.cutter.rank()
 const admin = Role.admin.rank()
@@ -32,8 +32,12 @@ fn usual_state() -> State {
 }
 
 // Returns the first rule that stops `user_id` from making this edit, or none if it's allowed.
-fn refusal(user_id: Str, role: Int = 0, make_edit: fn(edit State)) -> Text? {
-  before = usual_state()
+fn refusal(
+  user_id: Str,
+  role: Int = 0,
+  before: State = usual_state(),
+  make_edit: fn(edit State),
+) -> Text? {
   var after = copy before, tx = saved_state.fake_tx(user_id, Moment.epoch(), role)
   make_edit(edit after)
   saved_state.run_rules(before, after, edit tx)
@@ -188,4 +192,56 @@ test "a mark outlasts a withdrawal or a correction, even by a wearer who has bec
 
   expect lifting == rule
   expect refusal("cat", cutter, db => db.set_aside.put(("first", "bo"), "No liner")) == rule
+}
+
+fn measured_fitting(report: Report) -> Private<Fitting> {
+  Private("ann", Fitting { report, saved_at: Moment.epoch() })
+}
+
+// Here the second revision has a chart, and Ann's fitting of it is off the chart and counted
+// anyway.
+fn state_with_choice() -> State {
+  var db = usual_state()
+  db.revisions.put("second", Revision { ..revision(2, :open), sheet: helpers.charted_sheet() })
+  db.fittings.insert(("second", "ann"), measured_fitting(measured_report("M", 108, 90)))
+  db.counted_anyway.insert(("second", "ann"), Moment.epoch())
+  db
+}
+
+test "only a cutter counts a fitting anyway or takes that back, and only on one that's there" {
+  rule = "only a cutter counts a fitting anyway, or takes that back"
+  (before, now) = (state_with_choice(), Moment.epoch())
+  expect refusal("cat", cutter, db => db.counted_anyway.put(("closed", "ann"), now)) is none
+  expect refusal("ann", db => db.counted_anyway.put(("first", "ann"), now)) == rule
+  expect refusal("cat", cutter, db => db.counted_anyway.put(("first", "bo"), now)) == rule
+  expect refusal("cat", cutter, before, db => db.counted_anyway.remove(("second", "ann"))) is none
+  expect refusal(each("ann", "bo"), 0, before, db => db.counted_anyway.remove(("second", "ann")))
+    == rule
+}
+
+test "a fitting is counted anyway just until its size or measurements change" {
+  key = (Text("second"), Text("ann"))
+  (corrected, is_to_end) = each<(Report?, Bool)>(
+    (some(measured_report("M", 108, 90, "T")), false),
+    (some(measured_report("S", 108, 90)), true),
+    (some(measured_report("M", 108, 90.01)), true),
+    (none, true),
+  )
+  for is_ended in [true, false] {
+    refused = refusal("ann", 0, state_with_choice(), db => {
+      match corrected {
+        some(report) => db.fittings.put(key, measured_fitting(report))
+        none => db.fittings.remove(key)
+      }
+
+      if is_ended { db.counted_anyway.remove(key) }
+    })
+
+    expect refused
+      == if is_ended != is_to_end {
+        some("a fitting is counted anyway just until its size or measurements change")
+      } else {
+        none
+      }
+  }
 }

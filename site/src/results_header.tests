@@ -1,7 +1,7 @@
 // Who is counted on a revision that has a size chart, as the cutter's results show it.
-import test_tabs { css }
+import test_tabs { BrowserTab, css }
 import server/scenarios { TestClient }
-import /share/size_chart { usual_chart }
+import /share/size_chart { Hundredths, usual_chart }
 import /src/account { signed_in }
 import /src/helpers {
   charted_sheet, correct, first_save, measured_report, trial_with_two_in_the_wrong_size,
@@ -67,6 +67,56 @@ test "a wearer who corrects their measurements off the chart is no longer one of
       "Fits in the sizes judged (provisional)",
       "8 wearers counted. 2 left out for wearing the wrong size. 1 left out because no size suits them.",
     ]
+  })
+}
+
+// Opens a wearer's fitting, as the cutter does.
+fn open_fitting(cutter: TestClient, id: Str, wearer: Str) -> BrowserTab {
+  tab = cutter.open_tab("/revisions/{id}/fittings")
+  tab.click(wearer)
+  tab
+}
+
+test "a wearer who is counted anyway stays so until they change a measurement, and no longer" {
+  play(() => {
+    cutter = signed_in("admin")
+    (id, ben) = (trial_with_two_in_the_wrong_size(cutter).revision_id, signed_in("ben"))
+    open_fitting(cutter, id, "ben").click("Count anyway")
+    with_ben: List<Text> = [
+      "Tight in M only",
+      "10 wearers counted. 1 left out for wearing the wrong size.",
+    ]
+    expect results(cutter, id) == with_ben
+
+    var noted = measured_report("M", 108, 90, "T")
+    noted.ratings[0].note = "Can't lift my arms"
+    correct(ben, id, noted)
+    expect results(cutter, id) == with_ben
+    for chest in [Hundredths(109), 108] {
+      noted.measurements[0].length = chest
+      correct(ben, id, noted)
+      expect results(cutter, id) == ["Fits in every size", two_in_the_wrong_size]
+    }
+  })
+}
+
+test "a corrected size counts by itself, and setting aside outranks counting anyway" {
+  play(() => {
+    cutter = signed_in("admin")
+    id = trial_with_two_in_the_wrong_size(cutter).revision_id
+    correct(signed_in("ben"), id, measured_report("L", 108, 90, "T"))
+    tab = open_fitting(cutter, id, "bob")
+    tab.click("Count anyway")
+    tab.type("Reason", "No liner")
+    tab.click("Set it aside")
+    expect tab.has_text(css("main"), "but it stays out while it's set aside.")
+    expect results(cutter, id) == ["Fits in every size", "10 wearers counted."]
+
+    tab.click("Count it again")
+    expect results(cutter, id) == ["Tight in M only", "11 wearers counted."]
+    tab.click("Don't count anyway")
+    expect results(cutter, id)
+      == ["Fits in every size", "10 wearers counted. 1 left out for wearing the wrong size."]
   })
 }
 

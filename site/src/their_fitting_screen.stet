@@ -1,10 +1,14 @@
 // One wearer's fitting, as a cutter sees it.
 import calls
 import locale
+import ../../share/inclusion { Inclusion }
+import ../../share/jacket { Sheet }
 import ../../src/review { ListedFitting }
 import ../../src/revisions
 import ./layout { BackLink, Field, Shell }
+import ./measurements_table { MeasurementsTable }
 import ./report_view { ReportView }
+import ./size_wording
 
 view TheirFittingScreen(
   id: Text,
@@ -23,15 +27,49 @@ view TheirFittingScreen(
       </hgroup>
     </header>
     <ReportView report={fitting.report} areas={@revision.sheet.areas}/>
-    <Counting revision_id={id} fitting={fitting}/>
+    <Counting revision_id={id} sheet={@revision.sheet} fitting={fitting}/>
   } else {
     <h1>"This fitting has been withdrawn."</h1>
   }
 }
 
-view Counting(revision_id: Str, fitting: ListedFitting) {
+table explanation(inclusion: Inclusion, is_counted_anyway: Bool) -> Str {
+  :counted        | _     => "This fitting is counted."
+  :counted_anyway | _     => "This fitting is counted anyway, until its wearer changes their size or a measurement."
+  :wrong_size     | _     => "This fitting is left out, since its wearer wore the wrong size."
+  :no_size        | _     => "This fitting is left out, since no size suits its wearer."
+  :set_aside      | true  => "A cutter chose to count this fitting anyway, but it stays out while it's set aside."
+  :set_aside      | false => "This fitting stays out while it's set aside, whatever the chart says."
+}
+
+view Counting(revision_id: Str, sheet: Sheet, fitting: ListedFitting) {
   live decision = calls.deciding_on(fitting)
 
+  if sheet.chart is some(chart) {
+    suiting = chart.sizes_suiting(sheet.sizes, fitting.report.measurements)
+
+    <section class="against-chart">
+      <h2>"Against the size chart"</h2>
+      <MeasurementsTable report={fitting.report} chart={chart}/>
+      <p>
+        "{size_wording.suiting(suiting, "this wearer")} "
+        {explanation(fitting.inclusion, fitting.is_counted_anyway)}
+      </p>
+      if fitting.is_counted_anyway {
+        <div>
+          <button on.click={await Server.review.go_by_chart(revision_id, @decision.seen)}>
+            "Don't count anyway"
+          </button>
+        </div>
+      } else if not suiting.has(fitting.report.size) {
+        <div>
+          <button on.click={await Server.review.count_anyway(revision_id, @decision.seen)}>
+            "Count anyway"
+          </button>
+        </div>
+      }
+    </section>
+  }
   <section>
     if fitting.set_aside is some(reason) {
       <h2>"This fitting is set aside"</h2>

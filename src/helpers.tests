@@ -122,6 +122,14 @@ pub fn seen_fitting(cutter: TestClient, revision_id: Str, wearer: Str) -> Seen<L
   Seen.of(listed.first_where(it => it.wearer == wearer) else panic("they have a fitting"))
 }
 
+pub fn count_anyway(cutter: TestClient, id: Str, wearer: Str) {
+  cutter.send(Server.review.count_anyway(id, seen_fitting(cutter, id, wearer)))
+}
+
+pub fn set_aside(cutter: TestClient, id: Str, wearer: Str) {
+  cutter.send(Server.review.set_aside(id, seen_fitting(cutter, id, wearer), "No liner"))
+}
+
 pub fn open_next_revision(cutter: TestClient, trial: TestTrial) -> Text {
   id = cutter.send(Server.revisions.add(trial.id))
   set_open(cutter, id, true)

@@ -2,6 +2,7 @@
 import editing { Draft }
 import locale
 import ../../share/size_chart { Measured, SizeChart }
+import ./size_wording
 
 // The draft only takes the chart's unit and names when the first number is typed. If the form began
 // with them, a change to the chart would keep an unsent fitting from coming back by itself.
@@ -25,7 +26,7 @@ pub view MeasureStep(chart: SizeChart, is_asked_again: Bool, edit body: Draft<Li
     <div class="lengths">
       for i, measurement in chart.measurements {
         <label>
-          "{measurement.name} ({chart.unit.symbol})"
+          {size_wording.heading(measurement, chart.unit)}
 
           // On a shared device, the browser mustn't suggest the last wearer's numbers.
           <input

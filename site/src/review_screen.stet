@@ -5,16 +5,18 @@ import icons { Icon }
 import locale
 import extra/data_table { Column, DataTable, FilterOption }
 import ../../share/fit { Report }
+import ../../share/inclusion { Inclusion }
 import ../../share/jacket { Sheet }
 import ../../src/results
 import ../../src/review { ListedFitting }
 import ./diagram { FitSwatch }
 import ./layout { Shell }
 import ./results_header { ResultsHeader }
+import ./size_wording
 import ./spreadsheet
 
 // `size` is the size's position, as in "03", so that the column sorts from small to large.
-data Row { id: Text, wearer: Text, size: Text, sent: Moment, is_counted: Bool, report: Report }
+data Row { id: Text, wearer: Text, size: Text, sent: Moment, inclusion: Inclusion, report: Report }
 
 Row is fields.Fields
 
@@ -25,7 +27,7 @@ fn Row.new(fitting: ListedFitting, sheet: Sheet) -> Row {
     wearer: fitting.wearer,
     size: position.zero_pad(2),
     sent: fitting.saved_at,
-    is_counted: fitting.set_aside is none,
+    inclusion: fitting.inclusion,
     report: fitting.report,
   }
 }
@@ -40,6 +42,18 @@ fn columns_for(sheet: Sheet) -> List<Column> {
     data_table.column("wearer", "Wearer"),
     data_table.column("size", "Size", options: sizes),
   ]
+  if sheet.chart is some(chart) {
+    for measurement in chart.measurements {
+      heading = size_wording.heading(measurement, chart.unit)
+      columns.push(
+        data_table.column("measured:{measurement.name}", heading, numeric: true, has_data: false)
+      )
+    }
+
+    choices = Inclusion.all.map(it => FilterOption { value: it.name, label: it.label })
+    columns.push(data_table.column("inclusion", "In the results", options: choices))
+  }
+
   for area in sheet.areas {
     columns.push(data_table.column("area:{area.name}", area.name, has_data: false))
   }
@@ -64,7 +78,11 @@ view ReviewScreen(id: Text) at "/revisions/{id}/fittings" in Shell {
     class="pin-first"
   >
     view buttons() {
-      <button on.click={Files.download(File([spreadsheet.of(@listed)], @file_name))}>
+      <button
+        on.click={Files.download(
+          File([spreadsheet.of(@listed, @shown.revision.sheet.chart)], @file_name)
+        )}
+      >
         <Icon name={icons.download}/>"Download CSV"
       </button>
     }
@@ -76,11 +94,21 @@ view Cell(revision_id: Str, row: Row, field: Str) {
   match field {
     "wearer" => {
       <a class="row-link" href="/revisions/{revision_id}/fittings/{row.id}">{row.wearer}</a>
-      if not row.is_counted { " " <span class="badge warning">"Set aside"</span> }
+
+      // With a chart, a column says this.
+      if row.inclusion == :set_aside and row.report.measurements.is_empty() {
+        " " <span class="badge warning">"Set aside"</span>
+      }
     }
+    "inclusion" => <span class="badge" class.warning={not row.inclusion.is_counted}>
+      {row.inclusion.label}
+    </span>
     "size" => "{row.report.size}"
     "sent" => "{locale.moment_date(row.sent)}"
-    else => {
+    else => if field.strip_prefix("measured:") is some(name) {
+      taken = row.report.measurements.first_where(it => it.name == name) else return
+      "{locale.number(taken.length)}"
+    } else {
       area = field.strip_prefix("area:") else return
       if row.report.rating_of(area) is some(rating) { <FitSwatch fit={rating.overall()}/> }
     }

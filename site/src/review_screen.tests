@@ -1,5 +1,5 @@
 import test_tabs { css }
-import server/scenarios
+import server/scenarios { wait }
 import /share/jacket { Sheet }
 import /src/account { signed_in }
 import /src/helpers {
@@ -107,5 +107,49 @@ test "a fitting's screen says which measurements are out of range, and which siz
       expect tab.texts(css(".against-chart > p")) == [words]
       expect tab.is_visible("Count anyway") == (name != "ann")
     }
+  })
+}
+
+test "with a chart, the table and the spreadsheet give the measurements, and who is counted" {
+  play(() => {
+    cutter = signed_in("admin")
+    trial = helpers.charted_trial(cutter)
+    id = trial.revision_id
+    for (name, answers) in [
+      ("ann", measured_report("M", 100, 82.5)),
+      ("bo", measured_report("M", 104.01, 90, "T")),
+      ("cy", measured_report("M", 90, 95)),
+      ("di", measured_report("M", 108, 90)),
+      ("ed", measured_report("M", 110, 90)),
+    ] {
+      _ = wearer_on(trial, name).send(first_save(id, answers))
+    }
+
+    for name in ["di", "ed"] { helpers.count_anyway(cutter, id, name) }
+    helpers.set_aside(cutter, id, "ed")
+    tab = cutter.open_tab("/revisions/{id}/fittings")
+    expect tab.texts(css("thead th"))[2..5] == ["Chest (cm)", "Waist (cm)", "In the results"]
+    expect tab.texts(css("tbody :is(th, td)")).chunks(7).map(row => row[..6].join(" ")) == [
+      "ann M 100 82.5 Counted Right",
+      "bo M 104.01 90 Wrong size Tight",
+      "cy M 90 95 No size suits Right",
+      "di M 108 90 Counted anyway Right",
+      "ed M 110 90 Set aside Right",
+    ]
+
+    tab.click("Download CSV")
+    lines = tab.downloads()[0].text().replace(`"`, "").lines().map(line => Text(line))
+    expect lines[0].ends_with(",Note,Set aside,Chest (cm),Waist (cm),In the results")
+    expect lines[1..].sorted() == [
+      "ann,M,Shoulders,right,right,right,right,,,100,82.5,Counted",
+      "bo,M,Shoulders,right,right,tight,tight,,,104.01,90,Wrong size",
+      "cy,M,Shoulders,right,right,right,right,,,90,95,No size suits",
+      "di,M,Shoulders,right,right,right,right,,,108,90,Counted anyway",
+      "ed,M,Shoulders,right,right,right,right,,No liner,110,90,Set aside",
+    ]
+
+    tab.type(css("input[type=search]"), "wrong size")
+    wait(1s)
+    expect tab.texts(css(".row-link")) == ["bo"]
   })
 }

@@ -1,13 +1,15 @@
 // How measurements and the size chart are put into words.
 import locale
 import ../../share/jacket { SizeName }
-import ../../share/size_chart { Length, Measured, SizeRange, Unit }
+import ../../share/size_chart { Length, Measured, Measurement, SizeRange, Unit }
 
 pub fn length(measured: Length, unit: Unit) -> Text { "{locale.number(measured)} {unit.symbol}" }
 
 pub fn range(ends: SizeRange, unit: Unit) -> Text {
   "{locale.number(ends.low)}–{length(ends.high, unit)}"
 }
+
+pub fn heading(measurement: Measurement, unit: Unit) -> Text { "{measurement.name} ({unit.symbol})" }
 
 pub fn suiting(sizes: [SizeName], wearer: Str) -> Text {
   match sizes {

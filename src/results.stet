@@ -1,8 +1,9 @@
 // What a revision's fittings add up to. Only cutters see this.
 import server/backend { Staff, User }
-import ../share/fit { Movement, Rating, Report }
+import ../share/fit { Fit, Movement, Rating, Report }
 import ../share/inclusion
 import ../share/jacket { Area, Sheet }
+import ../share/size_chart { Measured }
 import ../share/tally { Tally }
 import ../share/verdict { Verdict }
 import ./access
@@ -118,8 +119,18 @@ pub data MovementResult { key movement: Movement, tallies: List<Tally> }
 
 pub data NotedRating { key wearer_id: Text, wearer: Text, size: Text, rating: Rating }
 
+// `is_counted` is false for a wearer who is left out by the chart.
+pub data PlottedWearer {
+  key wearer_id: Text,
+  wearer: Text,
+  size: Text,
+  measurements: List<Measured>,
+  fit: Fit,
+  is_counted: Bool,
+}
+
 // `whole` comes in the same reply so that all of a screen's charts are of the same fittings.
-pub data AreaDetail { whole: Results, movements: List<MovementResult>, notes: List<NotedRating> }
+pub data AreaDetail { whole: Results, movements: List<MovementResult>, notes: List<NotedRating>, plotted: List<PlottedWearer> }
 
 // Breaks down the area at this position on the sheet. The lists are empty if there's no such area.
 export query of_area(cutter: Staff, db: State, id: Text, position: Int) -> AreaDetail {
@@ -135,7 +146,7 @@ export query of_area(cutter: Staff, db: State, id: Text, position: Int) -> AreaD
   whole = of_revision(cutter, db, id)
   sheet = access.revision(db, cutter, id).sheet
   if not (0 <= position < sheet.areas.size) {
-    return AreaDetail { whole, movements: [], notes: [] }
+    return AreaDetail { whole, movements: [], notes: [], plotted: [] }
   }
 
   counted = counted_fittings(cutter, db, id, sheet)
@@ -152,7 +163,23 @@ export query of_area(cutter: Staff, db: State, id: Text, position: Int) -> AreaD
     rating: fitting.report.ratings[position],
   })
 
-  AreaDetail { whole, movements, notes: ratings.filter(it => not it.rating.note.is_blank()) }
+  notes = ratings.filter(it => not it.rating.note.is_blank())
+  AreaDetail { whole, movements, notes, plotted: plotted_wearers(cutter, db, id, sheet, position) }
+}
+
+// Everyone who isn't set aside, or nobody if there's no chart.
+fn plotted_wearers(cutter: Staff, db: State, id: Str, sheet: Sheet, position: Size) -> List<PlottedWearer> {
+  if sheet.chart is none { return [] }
+  access.fittings_of(db, cutter, id)
+    .filter(((wearer_id, _)) => not db.set_aside.has((id, wearer_id)))
+    .map(((wearer_id, fitting)) => PlottedWearer {
+      wearer_id,
+      wearer: account.name_of(db, wearer_id),
+      size: fitting.report.size,
+      measurements: fitting.report.measurements,
+      fit: fitting.report.ratings[position].overall(),
+      is_counted: db.inclusion((id, wearer_id), fitting.report, sheet).is_counted,
+    })
 }
 
 spec fn splits_up(shown: [MovementResult], sheet: Sheet, position: Int, reports: [Report]) -> Bool {

@@ -1,5 +1,6 @@
-// One area in detail: which movements bring on a complaint, and what the wearers wrote.
+// One area in detail: which movements bring on a complaint, whom it comes from, and what the wearers wrote.
 import ../../src/results { NotedRating }
+import ./body_plot { BodyPlots }
 import ./chart { Chart, ChartLegend }
 import ./diagram { FitSwatch, Swatch }
 import ./layout { BackLink, Shell }
@@ -34,6 +35,9 @@ view AreaScreen(id: Text, position: Int) at "/revisions/{id}/areas/{position}" i
       }
     </div>
     <ChartLegend/>
+    if @shown.revision.sheet.chart is some(chart) {
+      <BodyPlots revision_id={id} chart={chart} wearers={@detail.plotted}/>
+    }
     <Notes revision_id={id} answers={@detail.notes}/>
   } else {
     <h1>"This revision has no such area."</h1>

@@ -5,9 +5,9 @@ import ../../share/size_chart { Length, Measured, Measurement, SizeRange, Unit }
 
 pub fn length(measured: Length, unit: Unit) -> Text { "{locale.number(measured)} {unit.symbol}" }
 
-pub fn range(ends: SizeRange, unit: Unit) -> Text {
-  "{locale.number(ends.low)}–{length(ends.high, unit)}"
-}
+pub fn ends(of: SizeRange) -> Text { "{locale.number(of.low)}–{locale.number(of.high)}" }
+
+pub fn range(of: SizeRange, unit: Unit) -> Text { "{ends(of)} {unit.symbol}" }
 
 pub fn heading(measurement: Measurement, unit: Unit) -> Text { "{measurement.name} ({unit.symbol})" }
 

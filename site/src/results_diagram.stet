@@ -43,10 +43,13 @@ pub view ResultsDiagram(shown: Results) {
       <summary>"How a verdict is reached"</summary>
       <ol>
         <li>
+          "Where there's a size chart, a size suits a wearer if all their measurements lie in its ranges. A fitting in a size that doesn't suit its wearer is left out, unless a cutter counts it anyway. One that's set aside is always left out."
+        </li>
+        <li>
           "Each wearer counts once per area: as tight if any movement was, and otherwise as loose if any was."
         </li>
         <li>
-          "A size is judged once it has three wearers. It has a complaint if at least half of them make it."
+          "A size is judged once it has three wearers who are counted. It has a complaint if at least half of them make it."
         </li>
         <li>
           "A complaint in every size judged, on both sides of the middle, is in the basic pattern."

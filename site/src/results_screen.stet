@@ -106,7 +106,7 @@ view Findings(shown: Results) {
                 {wording.disagreement(result.tallies, shown.sizes)}
               </span>
             </Swatch>
-            <small>"Check that they wore the right size before you change the pattern."</small>
+            <small>{wording.split_advice(shown.revision.sheet.chart is not none)}</small>
           </div>
         </li>
       }

@@ -292,3 +292,20 @@ test "the jacket for one size marks an area that's split in that size" {
     }
   })
 }
+
+test "with a chart, the advice where wearers disagree is about the size's range" {
+  play(() => {
+    cutter = signed_in("admin")
+    trial = helpers.charted_trial(cutter)
+    for letter in ["T", "R", "L"] {
+      answers = helpers.measured_report("M", 100, 86, letter)
+      _ = wearer_on(trial, letter).send(first_save(trial.revision_id, answers))
+    }
+
+    tab = cutter.open_tab("/revisions/{trial.revision_id}")
+    expect tab.texts(css(".findings .tone-split + small"))
+      == ["See whether that size's range is too wide before you change the pattern."]
+    tab.click("How a verdict is reached")
+    expect tab.has_text(css("details"), "is left out, unless a cutter counts it anyway")
+  })
+}

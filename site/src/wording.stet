@@ -25,6 +25,12 @@ pub table advice(spread: Spread, complaint: Complaint) -> Str {
   :undecided  | _      => "Find wearers for more of the range before you change anything."
 }
 
+// A chart has already left out those who wore the wrong size.
+pub table split_advice(has_chart: Bool) -> Str {
+  false => "Check that they wore the right size before you change the pattern."
+  true  => "See whether that size's range is too wide before you change the pattern."
+}
+
 // Only a flaw in the basic pattern gets the full color.
 pub table finding_tone(spread: Spread, complaint: Complaint) -> Tone {
   :every_size | :tight => :tight

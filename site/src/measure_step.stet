@@ -1,6 +1,5 @@
 // The fitting form's first step on a revision that has a size chart.
 import editing { Draft }
-import locale
 import ../../share/size_chart { Measured, SizeChart }
 import ./size_wording
 
@@ -9,7 +8,9 @@ import ./size_wording
 pub view MeasureStep(chart: SizeChart, is_asked_again: Bool, edit body: Draft<List<Measured>>) {
   fn enter(position: Int, typed: Str) {
     if not is_for(@body, chart) { start_over(edit @body, chart) }
-    plain = typed.trim().replace(locale.decimal_mark(), ".")
+
+    // Some phones' number pads have a comma and no point, and no length has thousands.
+    plain = typed.trim().replace(",", ".")
     editing.enter(edit @body[position].length, plain, shown: typed)
   }
 

@@ -64,7 +64,7 @@ test "every measurement is needed before the size, and has to be within the limi
     }
 
     expect not tab.is_visible("Which size are you wearing?")
-    measure(tab, " 300 ", "0.01")
+    measure(tab, " 300 ", "0,01")
     expect tab.is_visible("Which size are you wearing?")
   })
 }

@@ -28,7 +28,7 @@ pub view MeasurementsTable(report: Report, chart: SizeChart) {
     data_table.column("name", "Measurement", sortable: false),
     data_table.column("length", "Wearer", sortable: false),
     data_table.column("range", "Size {report.size}", sortable: false),
-    data_table.column("side", "Lies", sortable: false),
+    data_table.column("side", "Comparison", sortable: false),
   ]
   live table = data_table.table(@rows, row => row.name, @columns)
 

@@ -44,17 +44,21 @@ pub fn Report.rating_of(self, area: Str) -> Rating? {
   @ratings.first_where(rating => rating.area == area)
 }
 
-// Whether this has just the chart's measurements, in its order and its unit, or none without a chart.
+// Whether this has just the chart's measurements, in its order and its unit, or none without a
+// chart.
 pub fn Report.is_measured_for(self, chart: SizeChart?) -> Bool {
-  claim result == if chart is some(asked) {
-    @measurements.size == asked.measurements.size and every i, taken in @measurements {
-      taken.name == asked.measurements[i].name and taken.unit == asked.unit
-    }
-  } else {
-    @measurements.is_empty()
-  }
+  claim result == has_measurements_for(self, chart)
 
   chart?.asks_for(@measurements.map(it => (Text(it.name), it.unit))) else @measurements.is_empty()
+}
+
+spec fn has_measurements_for(report: Report, chart: SizeChart?) -> Bool {
+  opaque
+
+  asked = chart else return report.measurements.is_empty()
+  report.measurements.size == asked.measurements.size and every i, taken in report.measurements {
+    taken.name == asked.measurements[i].name and taken.unit == asked.unit
+  }
 }
 
 // Whether this names one of the sheet's sizes, rates just its areas, in their order, and has the
@@ -63,7 +67,7 @@ pub fn Report.follows(self, sheet: Sheet) -> Bool {
   spec has_listed_size = any size in sheet.sizes { size == @size }
   spec has_listed_areas = @ratings.size == sheet.areas.size
     and every i, rating in @ratings { rating.area == sheet.areas[i].name }
-  claim result == (has_listed_size and has_listed_areas and @is_measured_for(sheet.chart))
+  claim result == (has_listed_size and has_listed_areas and has_measurements_for(self, sheet.chart))
 
   sheet.sizes.has(@size)
     and @ratings.map(rating => rating.area) == sheet.areas.map(area => area.name)

@@ -3,7 +3,7 @@ import ./fit { Report }
 import ./jacket { Sheet }
 import ./size_chart
 
-pub table Inclusion | label: Str | is_counted: Bool {
+pub table Inclusion | label: Str       | is_counted: Bool {
   counted           | "Counted"        | true
   counted_anyway    | "Counted anyway" | true
   wrong_size        | "Wrong size"     | false
@@ -17,17 +17,30 @@ pub fn of(report: Report, sheet: Sheet, is_set_aside: Bool, is_chosen: Bool) -> 
   claim (result == :counted) == (not is_set_aside and is_suited(report, sheet, report.size))
   claim (result == :counted_anyway)
     == (not is_set_aside and is_chosen and not is_suited(report, sheet, report.size))
-  claim if result == :wrong_size { any size in sheet.sizes { is_suited(report, sheet, size) } }
-  claim if result == :no_size { every size in sheet.sizes { not is_suited(report, sheet, size) } }
+  claim if result == :wrong_size {
+    any size in sheet.sizes { is_suited(report, sheet, size) }
+  }
+
+  claim if result == :no_size {
+    every size in sheet.sizes { not is_suited(report, sheet, size) }
+  }
 
   if is_set_aside { return :set_aside }
   chart = sheet.chart else return :counted
   if chart.suits(report.size, report.measurements) { return :counted }
   if is_chosen { return :counted_anyway }
-  if chart.sizes_suiting(sheet.sizes, report.measurements).is_empty() { :no_size } else { :wrong_size }
+  if chart.sizes_suiting(sheet.sizes, report.measurements).is_empty() {
+    :no_size
+  } else {
+    :wrong_size
+  }
 }
 
 // Without a chart, any size suits anyone.
 pub spec fn is_suited(report: Report, sheet: Sheet, size: Str) -> Bool {
-  if sheet.chart is some(chart) { size_chart.lies_in_ranges(chart, size, report.measurements) } else { true }
+  if sheet.chart is some(chart) {
+    size_chart.lies_in_ranges(chart, size, report.measurements)
+  } else {
+    true
+  }
 }

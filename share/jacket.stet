@@ -47,7 +47,8 @@ pub type Areas = List<Area>
   where 1 <= it.size <= max_areas and are_apart(it),
     "List from 1 to 24 areas, each with its own name and its own part of the diagram."
 
-// One revision's sizes, areas and size chart. `changes` says how it differs from the revision before.
+// One revision's sizes, areas and size chart. `changes` says how it differs from the revision
+// before.
 pub data Sheet { sizes: Sizes, areas: Areas, changes: Note = "", chart: SizeChart? = none }
   where chart?.covers(sizes) != false, "Give every size a range for each measurement."
 

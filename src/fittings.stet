@@ -45,7 +45,7 @@ export mutation save(
   }
 
   // A cutter's choice to count it anyway was about that size and those measurements.
-  if earlier is some(was) and (was.size != report.size or was.measurements != report.measurements) {
+  if earlier?.size != report.size or earlier?.measurements != report.measurements {
     db.counted_anyway.remove((revision_id, tx.user_id))
   }
 

@@ -15,7 +15,12 @@ import ./wearing
 // Other wearers may have any fittings or none in each, and any of those may be set aside. Any
 // fitting may be counted anyway, even the user's own, since they aren't shown that choice.
 spec fn differ_only_in_others_fittings(here: State, there: State, user: User) -> Bool {
-  identical(there, State { ..here, fittings: there.fittings, set_aside: there.set_aside, counted_anyway: there.counted_anyway })
+  identical(there, State {
+    ..here,
+    fittings: there.fittings,
+    set_aside: there.set_aside,
+    counted_anyway: there.counted_anyway,
+  })
     and every revision_id: Text {
       key = (revision_id, user.id)
       identical(here.fittings.row(key), there.fittings.row(key))

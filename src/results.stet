@@ -3,7 +3,7 @@ import server/backend { Staff, User }
 import ../share/fit { Fit, Movement, Rating, Report }
 import ../share/inclusion
 import ../share/jacket { Area, Sheet }
-import ../share/size_chart { Measured }
+import ../share/size_chart { Measured, SizeChart }
 import ../share/tally { Tally }
 import ../share/verdict { Verdict }
 import ./access
@@ -34,6 +34,14 @@ fn counted_fittings(cutter: Staff, db: State, id: Str, sheet: Sheet) -> List<(Te
     db.fitting(id, wearer_id) == fitting and is_to_count(db, (id, wearer_id), fitting.report, sheet)
   }
 
+  // The cutter is never sent to recut a size by someone who is too large or too small for it,
+  // unless a cutter asked to hear them.
+  claim every (wearer_id, fitting) in result {
+    if sheet.chart is some(chart) and is_beyond_a_range(fitting.report, chart) {
+      db.counted_anyway.has((id, wearer_id))
+    }
+  }
+
   // No wearer is there twice, and no other is left out.
   claim result.all_distinct(((wearer_id, _)) => wearer_id)
   claim every wearer_id: Text {
@@ -53,6 +61,19 @@ spec fn is_to_count(db: State, key: (Text, Text), report: Report, sheet: Sheet) 
     and (inclusion.is_suited(report, sheet, report.size) or db.counted_anyway.has(key))
 }
 
+// For some measurement, nothing that the wearer gave lies in a range of the size that they wore.
+spec fn is_beyond_a_range(report: Report, chart: SizeChart) -> Bool {
+  any asked in chart.measurements {
+    every range in asked.ranges {
+      every taken in report.measurements {
+        if range.size == report.size and taken.name == asked.name {
+          taken.length < range.low or taken.length > range.high
+        }
+      }
+    }
+  }
+}
+
 fn counted_reports(cutter: Staff, db: State, id: Str, sheet: Sheet) -> List<Report> {
   claim result == counted_fittings(cutter, db, id, sheet).map(((_, fitting)) => fitting.report)
 
@@ -65,6 +86,19 @@ export query of_revision(cutter: Staff, db: State, id: Text) -> Results {
     db.revisions.row(id) is some(saved)
       and result.revision.id == id
       and adds_up(result, saved.sheet, counted_reports(cutter, db, id, saved.sheet))
+  }
+
+  // Each fitting that the chart alone leaves out is in one of the two numbers, and no other is.
+  claim if succeeds and db.revisions.row(id) is some(saved) {
+    all = access.fittings_of(db, cutter, id)
+    result.in_wrong_size == all.count(((wearer_id, it)) => {
+      is_left_out_by_chart(db, (id, wearer_id), it.report, saved.sheet)
+        and has_a_size(it.report, saved.sheet)
+    })
+      and result.with_no_size == all.count(((wearer_id, it)) => {
+        is_left_out_by_chart(db, (id, wearer_id), it.report, saved.sheet)
+          and not has_a_size(it.report, saved.sheet)
+      })
   }
 
   revision = access.revision(db, cutter, id)
@@ -94,6 +128,14 @@ export query of_revision(cutter: Staff, db: State, id: Text) -> Results {
     }),
     areas,
   }
+}
+
+spec fn is_left_out_by_chart(db: State, key: (Text, Text), report: Report, sheet: Sheet) -> Bool {
+  not db.set_aside.has(key) and not is_to_count(db, key, report, sheet)
+}
+
+spec fn has_a_size(report: Report, sheet: Sheet) -> Bool {
+  any size in sheet.sizes { inclusion.is_suited(report, sheet, size) }
 }
 
 // The results list the sheet's sizes and areas in its order, each with the right counts.
@@ -130,7 +172,12 @@ pub data PlottedWearer {
 }
 
 // `whole` comes in the same reply so that all of a screen's charts are of the same fittings.
-pub data AreaDetail { whole: Results, movements: List<MovementResult>, notes: List<NotedRating>, plotted: List<PlottedWearer> }
+pub data AreaDetail {
+  whole: Results,
+  movements: List<MovementResult>,
+  notes: List<NotedRating>,
+  plotted: List<PlottedWearer>,
+}
 
 // Breaks down the area at this position on the sheet. The lists are empty if there's no such area.
 export query of_area(cutter: Staff, db: State, id: Text, position: Int) -> AreaDetail {
@@ -168,7 +215,13 @@ export query of_area(cutter: Staff, db: State, id: Text, position: Int) -> AreaD
 }
 
 // Everyone who isn't set aside, or nobody if there's no chart.
-fn plotted_wearers(cutter: Staff, db: State, id: Str, sheet: Sheet, position: Size) -> List<PlottedWearer> {
+fn plotted_wearers(
+  cutter: Staff,
+  db: State,
+  id: Str,
+  sheet: Sheet,
+  position: Size,
+) -> List<PlottedWearer> {
   if sheet.chart is none { return [] }
   access.fittings_of(db, cutter, id)
     .filter(((wearer_id, _)) => not db.set_aside.has((id, wearer_id)))

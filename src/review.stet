@@ -60,6 +60,17 @@ export mutation count_anyway(
   revision_id: Text,
   seen: Seen<ListedFitting>,
 ) {
+  // The choice is only made for the size and the measurements that the cutter was shown.
+  claim if succeeds {
+    db.counted_anyway.has((revision_id, seen.value.wearer_id))
+      and db.fitting(revision_id, seen.value.wearer_id)?.report == seen.value.report
+  }
+
+  claim db.counted_anyway.differs_only_at(
+    (old db).counted_anyway,
+    (revision_id, seen.value.wearer_id),
+  )
+
   check_seen(cutter, db, revision_id, seen)
   (chart, report) = (access.revision(db, cutter, revision_id).sheet.chart, seen.value.report)
   if chart?.suits(report.size, report.measurements) != false {

@@ -263,6 +263,7 @@ pub State is saved_state.Stored {
 
     kept_complete = checks.keeps_rule("a fitting has its revision's size and areas", is_complete)
     proved require kept_complete
+    prove if checks.have_passed() { is_complete }
 
     stays_as_worn = revisions.all_changes(before.revisions, (id, old_row, new_row) => {
       worn = old_row else return true
@@ -276,6 +277,9 @@ pub State is saved_state.Stored {
     // This is here because `rules` can't look inside a fitting.
     ends_with_change = fittings.all_changes(before.fittings, (key, old_row, new_row) => {
       earlier = old_row else return true
+
+      // The first of these rules never lets one be saved.
+      if earlier.owner != key.1 { return true }
       is_as_chosen = new_row is some(later)
         and earlier.read(private_rows.read_as(earlier.owner)) is some(was)
         and later.read(private_rows.read_as(later.owner)) is some(now)
@@ -290,6 +294,8 @@ pub State is saved_state.Stored {
     )
     proved require kept_ending
 
+    // The proof about a start loses track of this without a reminder.
+    prove if checks.have_passed() { is_complete }
     proved require if before.is_valid() and checks.have_passed() { after.is_valid() }
   }
 }

@@ -1,4 +1,5 @@
-// One area in detail: which movements bring on a complaint, whom it comes from, and what the wearers wrote.
+// One area in detail: which movements bring on a complaint, whom it comes from, and what the
+// wearers wrote.
 import ../../src/results { NotedRating }
 import ./body_plot { BodyPlots }
 import ./chart { Chart, ChartLegend }

@@ -132,7 +132,10 @@ fn stack(places: [Int], width: Int) -> List<Size> {
   claim result.size == places.size and are_clear(places, result, width)
 
   var lanes = List<Size>(), last_places = List<Int>()
-  for place in places {
+  for done, place in places {
+    invariant lanes.size == done and are_clear(places, lanes, width)
+    invariant every i, lane in lanes { lane < last_places.size and places[i] <= last_places[lane] }
+
     if last_places.find_where(last => place - last >= width) is some(lane) {
       lanes.push(lane)
       last_places[lane] = place

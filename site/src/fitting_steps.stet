@@ -26,13 +26,20 @@ fn marks(areas: [Area], fits: [Fit?]) -> List<Mark> {
 }
 
 // `suiting` has the sizes that suit the wearer, or is none if there's no chart.
-pub view SizeStep(revision: MyRevision, instructions: Str, suiting: List<SizeName>?, edit size: Draft<SizeName>) {
+pub view SizeStep(
+  revision: MyRevision,
+  instructions: Str,
+  suiting: List<SizeName>?,
+  edit size: Draft<SizeName>,
+) {
   <div class="stack">
     <hgroup>
       <h2 id="step-title" tabindex="-1">"Which size are you wearing?"</h2>
       <p>"Check that the jacket's tag says " <b>"Revision {revision.number}"</b> "."</p>
     </hgroup>
-    if suiting is some(sizes) { <p class="suiting">{size_wording.suiting(sizes, "you")}</p> }
+    if suiting is some(sizes) {
+      <p class="suiting">{size_wording.suiting(sizes, "you")}</p>
+    }
     <div class="sizes" role="radiogroup" aria-label="Size worn">
       for choice in revision.sizes {
         <label class="choice tone-listed">

@@ -21,7 +21,9 @@ view MyFittingScreen(id: Text) at "/fittings/{id}" in Shell {
       <p>
         if @revision.report is some(report) {
           "You wore size {report.size}."
-          if not report.measurements.is_empty() { " You measured {size_wording.body(report.measurements)}." }
+          if not report.measurements.is_empty() {
+            " You measured {size_wording.body(report.measurements)}."
+          }
         } else {
           "You haven't reported on this one."
         }

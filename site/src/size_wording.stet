@@ -9,7 +9,9 @@ pub fn ends(of: SizeRange) -> Text { "{locale.number(of.low)}–{locale.number(o
 
 pub fn range(of: SizeRange, unit: Unit) -> Text { "{ends(of)} {unit.symbol}" }
 
-pub fn heading(measurement: Measurement, unit: Unit) -> Text { "{measurement.name} ({unit.symbol})" }
+pub fn heading(measurement: Measurement, unit: Unit) -> Text {
+  "{measurement.name} ({unit.symbol})"
+}
 
 pub fn suiting(sizes: [SizeName], wearer: Str) -> Text {
   match sizes {

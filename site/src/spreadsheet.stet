@@ -17,10 +17,11 @@ pub fn of(fittings: [ListedFitting], chart: SizeChart?) -> Text {
   var sheet = csv.Writer.for_people(',', List.filled(headings.size, csv.ColumnFormat.words))
   sheet.write_row(headings + chart_headings(chart))
   for fitting in fittings {
-    var charted = fitting.report.measurements.map(it => Text(it.length.text().without_trailing_zeros()))
+    var charted =
+      fitting.report.measurements.map(it => Text(it.length.text().without_trailing_zeros()))
     if chart is not none { charted.push(fitting.inclusion.label) }
     for rating in fitting.report.ratings {
-      cells: List<Text> = [
+      var cells: List<Text> = [
         fitting.wearer,
         fitting.report.size,
         rating.area,
@@ -31,7 +32,8 @@ pub fn of(fittings: [ListedFitting], chart: SizeChart?) -> Text {
         rating.note,
         if fitting.set_aside is some(reason) { Text(reason) } else { "" },
       ]
-      sheet.write_row(cells + charted)
+      cells.extend(charted)
+      sheet.write_row(cells)
     }
   }
 

@@ -278,7 +278,7 @@ pub State is saved_state.Stored {
     ends_with_change = fittings.all_changes(before.fittings, (key, old_row, new_row) => {
       earlier = old_row else return true
 
-      // The first of these rules never lets one be saved.
+      // No row is under another wearer's id, but this rule's proof has to allow for one.
       if earlier.owner != key.1 { return true }
       is_as_chosen = new_row is some(later)
         and earlier.read(private_rows.read_as(earlier.owner)) is some(was)

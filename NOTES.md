@@ -1,5 +1,8 @@
 # Notes
 
+## Open question
+- Should a size with fewer than three wearers have a say in which movement is named? The ticket says to look "across the range" or "to that end", but the movement is part of the verdict, and such a size never changes one. So it has no say.
+
 ## Rules that always hold
 Who may see and do what:
 - A visitor sees nothing but the forms for signing in.
@@ -26,6 +29,8 @@ Verdicts:
 - An end of the range is never blamed unless a size on its side of the middle has the complaint.
 - One size is never blamed while there are sizes on one side of it and none of them has three wearers.
 - An area is never said to fit while a size with enough wearers has a complaint there, or while fewer than half count as right in such a size.
+- A movement is only named if some wearer made that complaint in it.
+- Naming a movement never changes which findings an area has, or where they place the flaw.
 
 ## Other rules
 Trials and fittings:
@@ -48,7 +53,7 @@ Trials and fittings:
 The size chart:
 - A revision may have a chart, which a new revision copies. It has one unit, centimeters or inches, and 1 to 4 measurements, whose names follow the rules for areas' names. Changing the unit doesn't convert the numbers.
 - Every size has a range for every measurement, with both ends included and the lower first. Ranges may overlap or leave gaps, and move with their size. A hang tag gives its size's ranges.
-- Each number, on a chart or from a wearer, is above 0 and at most 300, with two decimals at most. A third decimal is refused, and not rounded.
+- Each number, on a chart or from a wearer, is above 0 and at most 300, with two decimals at most. A third decimal is refused, and not rounded. A saved number is shown with no trailing zeros, as 88 or 86.5, in the chart's editor and the wearer's form too.
 - A size suits a wearer if all their measurements lie in its ranges.
 - The form requires every measurement before it asks for the size. It names the sizes that suit the wearer, or says that none does. It warns if their choice doesn't suit them, but lets them send it.
 - Measurements are part of one fitting, and are kept unsent, corrected and withdrawn with it. They aren't carried over to another revision.
@@ -73,6 +78,12 @@ Placing a complaint:
 - While the sizes at an end have too few wearers, the end is the last judged size, if that lies on the end's side of the middle. So if S fits, M and L are tight and nobody has worn XL or 2XL, the complaint is too early to place. Once XL is tight too, it grows toward the large end.
 - Any other complaint in just one size belongs to that single size if, on each side of it where the range goes on, some size is judged. That needn't be the next size. Otherwise it's too early to place.
 - Any other complaint in several sizes has no trend.
+
+Naming the movement:
+- Each finding ends with the movement in which its complaint is made most, as in "Tight in M only, most often when reaching". That's part of the verdict wherever it's shown, and comes before "Wearers disagree in M" and "(provisional)". An area with two findings has a movement for each.
+- For a single size, it's looked for in that size. For an end of the range, it's looked for from the first size that has the complaint to that end. For any other finding, it's looked for across the range. Only judged sizes are looked in.
+- Each wearer there who counts as making the complaint adds one to every movement in which they made it. So the loose answers of a wearer who counts as tight play no part.
+- Two movements that tie for most are both named, in the order standing, reaching, crawling. If all three tie, the words are "in all three movements alike".
 
 When wearers disagree:
 - A size is split when it has three wearers or more, neither complaint reaches half, and fewer than half count as right.

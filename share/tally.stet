@@ -4,9 +4,9 @@ import ./fit { Fit, Movement, Rating, Report }
 // A size with fewer wearers supports no verdict.
 pub const min_wearers = 3
 
-pub table Complaint | label: Str {
-  tight             | "Tight"
-  loose             | "Loose"
+pub table Complaint | label: Str | fit: Fit {
+  tight             | "Tight"    | :tight
+  loose             | "Loose"    | :loose
 }
 
 pub data Tally { tight: Size = 0, right: Size = 0, loose: Size = 0 }
@@ -24,13 +24,21 @@ pub fn Tally.new(fits: [Fit]) -> Tally {
   }
 }
 
-// Counts the area at this position on the sheet, among the wearers of one size.
-pub fn of_size(reports: [Report], size: Str, area: Size) -> Tally {
+// What each wearer of one size said of the area at this position on the sheet.
+pub fn ratings_in(reports: [Report], size: Str, area: Size) -> List<Rating> {
   require reports.all(report => area < report.ratings.size)
 
-  claim is_tally_of(result, reports, size, area)
+  claim is_tally_of(overall(result), reports, size, area)
 
-  Tally(reports.filter(report => report.size == size).map(report => report.ratings[area].overall()))
+  reports.filter(report => report.size == size).map(report => report.ratings[area])
+}
+
+pub fn overall(ratings: [Rating]) -> Tally {
+  Tally {
+    tight: ratings.count(it => it.overall() == :tight),
+    right: ratings.count(it => it.overall() == :right),
+    loose: ratings.count(it => it.overall() == :loose),
+  }
 }
 
 // Each wearer of the size counts once: as tight if any movement was, as right if all three were,
@@ -49,7 +57,7 @@ spec fn is_easy(rating: Rating?) -> Bool {
   rating is some(it) and it.standing == :right and it.reaching == :right and it.crawling == :right
 }
 
-// Like `of_size`, but each wearer counts as what they said of one movement.
+// Counts an area among the wearers of one size, each as what they said of one movement.
 pub fn during(movement: Movement, reports: [Report], size: Str, area: Size) -> Tally {
   require reports.all(report => area < report.ratings.size)
 

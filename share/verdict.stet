@@ -1,5 +1,6 @@
-// Telling a flaw in the basic pattern from a flaw in certain sizes. Each list of tallies is for one
-// area, and runs from the smallest size to the largest.
+// Telling a flaw in the basic pattern from a flaw in certain sizes. Each list of sizes or tallies
+// is for one area, and runs from the smallest size to the largest.
+import ./fit { Movement, Rating }
 import ./tally { Complaint, Tally }
 
 // It takes this many sizes to tell a trend from a single size, unless the range has fewer.
@@ -8,13 +9,16 @@ const sizes_to_compare = 3
 // How a complaint lies across the sizes. It's `undecided` if too few sizes have enough wearers.
 pub type Spread = every_size | large_end | small_end | one_size | scattered | undecided
 
-pub data Finding { complaint: Complaint, spread: Spread }
+// `movements` are those in which the complaint is made most, so there are several if they tie.
+pub data Finding { complaint: Complaint, spread: Spread, movements: List<Movement> }
 
 // An area can have two findings, as when it's loose in the small sizes and tight in the large ones.
 // It's `split` if it has none, but some size is split. A flawed area may have split sizes too.
 pub type Verdict = too_few_wearers | fits | split | flawed(List<Finding>)
 
-pub fn judge(tallies: [Tally]) -> Verdict {
+// Each size has a rating from each of its wearers.
+pub fn judge(sizes: [List<Rating>]) -> Verdict {
+  spec tallies = tallies_of(sizes)
   claim (result is :too_few_wearers) == every size in tallies { size.wearers() < 3 }
 
   // A jacket that binds or hangs loose in some size is never passed as fitting.
@@ -39,18 +43,53 @@ pub fn judge(tallies: [Tally]) -> Verdict {
     }
   }
 
-  if with_enough(tallies).is_empty() { return :too_few_wearers }
+  counted = tallies_of(sizes)
+  if with_enough(counted).is_empty() { return :too_few_wearers }
   var findings = List<Finding>()
-  if spread_of(tallies, :tight) is some(spread) {
-    findings.push(Finding { complaint: :tight, spread })
+  if spread_of(counted, :tight) is some(spread) {
+    movements = most_often(sizes, :tight, spread)
+    findings.push(Finding { complaint: :tight, spread, movements })
   }
 
-  if spread_of(tallies, :loose) is some(spread) {
-    findings.push(Finding { complaint: :loose, spread })
+  if spread_of(counted, :loose) is some(spread) {
+    movements = most_often(sizes, :loose, spread)
+    findings.push(Finding { complaint: :loose, spread, movements })
   }
 
   if not findings.is_empty() { return :flawed(findings) }
-  if tallies.any(size => size.is_split()) { :split } else { :fits }
+  if counted.any(size => size.is_split()) { :split } else { :fits }
+}
+
+pub fn tallies_of(sizes: [List<Rating>]) -> List<Tally> { sizes.map(size => tally.overall(size)) }
+
+// The movements in which a finding's complaint is made most, in the order that they're tried.
+fn most_often(sizes: [List<Rating>], complaint: Complaint, spread: Spread) -> List<Movement> {
+  times = Movement.all.map(movement => times_made(sizes, complaint, spread, movement))
+  Movement.all.filter(movement => times.all(other => times[Int(movement)] >= other))
+}
+
+// How many of the wearers who count as making a finding's complaint made it in this movement.
+fn times_made(
+  sizes: [List<Rating>],
+  complaint: Complaint,
+  spread: Spread,
+  movement: Movement,
+) -> Int {
+  sizes
+    .filter(size => is_looked_in(tally.overall(size), complaint, spread))
+    .sum(
+      size => size.count(
+        it => it.overall() == complaint.fit and it.during(movement) == complaint.fit
+      )
+    )
+}
+
+// A complaint that grows toward an end is in each judged size from where it begins, and no other.
+fn is_looked_in(size: Tally, complaint: Complaint, spread: Spread) -> Bool {
+  match spread {
+    :one_size | :large_end | :small_end => size.has(complaint)
+    :every_size | :scattered | :undecided => size.has_enough()
+  }
 }
 
 fn with_enough(tallies: [Tally]) -> List<Tally> { tallies.filter(size => size.has_enough()) }
@@ -382,11 +421,20 @@ spec fn differ_only_in_thin_sizes(these: [Tally], those: [Tally]) -> Bool {
   }
 }
 
-// Whatever is said in the sizes that have fewer than three wearers, the verdict is the same, and
-// so are the sizes that it names.
+// Whatever is said in the sizes that have fewer than three wearers, the verdict is the same, with
+// the movements that it names.
+pub proof fn thin_sizes_change_no_verdict(these: [List<Rating>], those: [List<Rating>]) {
+  require these.size == those.size
+  require every i, size in these { size == those[i] or (size.size < 3 and those[i].size < 3) }
+  claim judge(these) == judge(those)
+
+  thin_sizes_change_nothing(tallies_of(these), tallies_of(those))
+}
+
+// Nor do they change where a complaint is placed, or the sizes that a verdict names.
 pub proof fn thin_sizes_change_nothing(these: [Tally], those: [Tally]) {
   require differ_only_in_thin_sizes(these, those)
-  claim judge(these) == judge(those)
+  claim every complaint: Complaint { spread_of(these, complaint) == spread_of(those, complaint) }
   claim every i, size in these {
     size.is_split() == those[i].is_split()
       and every complaint: Complaint { size.has(complaint) == those[i].has(complaint) }

@@ -1,13 +1,17 @@
-// Each word is a size, with a letter for each wearer. A dot is a size that nobody has worn.
-pub fn sizes(text: Str) -> List<Tally> {
-  text.words().list().map(word => Tally {
-    tight: word.bytes.count(it => it == 'T'),
-    right: word.bytes.count(it => it == 'r'),
-    loose: word.bytes.count(it => it == 'L'),
+// Each word is a size, with a letter for what each wearer says of crawling. A dot is a size that
+// nobody has worn.
+pub fn sizes(text: Str) -> List<List<Rating>> {
+  text.words().list().map(word => {
+    word.bytes.filter(it => it != '.').map(letter => fit.rating("Waist", "RR{Char(letter)}"))
   })
 }
 
-fn tight(text: Str) -> Spread? { spread_of(sizes(text), :tight) }
+// Bars divide the sizes, and each word is one wearer's answers for the three movements.
+pub fn answers(text: Str) -> List<List<Rating>> {
+  text.split('|').list().map(size => size.words().list().map(it => fit.rating("Waist", it)))
+}
+
+fn tight(text: Str) -> Spread? { spread_of(tallies_of(sizes(text)), :tight) }
 
 test "a complaint in every size is the basic pattern's, even with a slope or a gap" {
   expect tight(each("TTT TTr TTrr", "TTrr TTr TTT", "TTT rr TTT . TTT", "TTT TTT")) == :every_size
@@ -67,15 +71,15 @@ test "sizes with fewer than three wearers neither make a complaint nor clear one
 
 test "an area can be loose at one end and tight at the other" {
   expect judge(sizes("LLL LLr rrr TTr TTT")) == :flawed([
-    Finding { complaint: :tight, spread: :large_end },
-    Finding { complaint: :loose, spread: :small_end },
+    Finding { complaint: :tight, spread: :large_end, movements: [:crawling] },
+    Finding { complaint: :loose, spread: :small_end, movements: [:crawling] },
   ])
 }
 
 test "sizes that are half tight and half loose have both complaints" {
   expect judge(sizes("TTLL TTLL TTLL")) == :flawed([
-    Finding { complaint: :tight, spread: :every_size },
-    Finding { complaint: :loose, spread: :every_size },
+    Finding { complaint: :tight, spread: :every_size, movements: [:crawling] },
+    Finding { complaint: :loose, spread: :every_size, movements: [:crawling] },
   ])
 }
 
@@ -93,6 +97,51 @@ test "equal shares neither rise nor fall, however many wearers each size has" {
   expect tight("Trr TTrrrr TTT") == :one_size
   expect tight("rrr TTT TTr TTTTrr") == :large_end
   expect tight("TTTTrr TTr TTT rrr") == :small_end
+}
+
+// Where an area's only finding is placed, and its movements.
+fn finding(text: Str) -> (Spread, List<Movement>) {
+  :flawed([only]) = judge(answers(text)) else panic("it has one finding")
+  (only.spread, only.movements)
+}
+
+test "a single size's movement is looked for in that size alone" {
+  expect finding("RRT RRR RRR | RTR RTR RRR | RRT RRT RRR RRR RRR") == (:one_size, [:reaching])
+}
+
+test "an end's movement is looked for from the size where the complaint begins" {
+  expect finding("RTR RRR RRR | RTR RRR RRR | RRT RRT RRR | RTT RTT RTR")
+    == (:large_end, [:crawling])
+  expect finding("RLL RLL RLR | RRL RRL RRR | RLR RRR RRR | RLR RRR RRR")
+    == (:small_end, [:crawling])
+
+  // A share that rises toward the end isn't yet a complaint.
+  expect finding("RRR RRR RRR | RTR RRR RRR | RTT RRT RRR") == (:large_end, [:crawling])
+}
+
+test "any other finding's movement is looked for in the sizes that are free of it too" {
+  expect finding("RTR RTR RRR | RRT RRR RRR | RTT RRT RRR | RRT RRR RRR")
+    == (:scattered, [:crawling])
+  expect finding("TRR RRR RRR | TRR RRR RRR | RTR TTR RRR |") == (:undecided, [:standing])
+}
+
+test "a size with fewer than three wearers has no say in the movement" {
+  expect finding("RTR RTT RRR | TRT TRT | RTR RTT RRR | RTT RTT RRR") == (:every_size, [:reaching])
+  expect finding("RRR RRR RRR | RTR RTT RRR | TRT TRT | RTT RTT RRR | RRT")
+    == (:large_end, [:reaching])
+  expect finding("TRR TRR | RTR TTR RRR | TRR") == (:undecided, [:reaching])
+}
+
+test "a loose answer plays no part if its wearer counts as tight" {
+  expect judge(answers("LRR LLR RLT RLT | LRR LLR RLT RLT")) == :flawed([
+    Finding { complaint: :tight, spread: :every_size, movements: [:crawling] },
+    Finding { complaint: :loose, spread: :every_size, movements: [:standing] },
+  ])
+}
+
+test "movements that tie for most are all named, in their order" {
+  expect finding("RRT TRR RRR | RRR RRR RRR") == (:one_size, [:standing, :crawling])
+  expect finding("RRL RLR LRR | RRR RRR RRR") == (:one_size, [:standing, :reaching, :crawling])
 }
 
 type Few = Int where 0 <= it <= 4

@@ -1,7 +1,7 @@
 // Shortcuts that scenes use to set up a trial.
 import calls { Edit, ExportCall, Seen }
 import server/scenarios { Call, Reply, TestClient }
-import ../share/fit { Fit, Rating, Report }
+import ../share/fit { Report, rating }
 import ../share/jacket { Area, Sheet, SizeName, TrialDetails }
 import ../share/size_chart { Length, Measurement, SizeChart, SizeRange, body, usual_chart }
 import ./account { joined }
@@ -81,21 +81,6 @@ pub fn report(size: Str, shoulders: Str = "RRR", cuffs: Str = "RRR", waist: Str 
 // A report on the charted sheet, with one letter for how the shoulders count.
 pub fn measured_report(size: Str, chest: Length, waist: Length, shoulders: Str = "R") -> Report {
   Report { size, ratings: [rating("Shoulders", "RR{shoulders}")], measurements: body(chest, waist) }
-}
-
-pub fn rating(area: Str, letters: Str) -> Rating {
-  Rating {
-    area,
-    standing: fit_for(letters[0]),
-    reaching: fit_for(letters[1]),
-    crawling: fit_for(letters[2]),
-  }
-}
-
-table fit_for(letter: u8) -> Fit {
-  'T'  => :tight
-  'L'  => :loose
-  else => :right
 }
 
 pub fn first_save(revision_id: Str, first: Report) -> ExportCall<Report?> {

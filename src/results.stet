@@ -112,8 +112,8 @@ export query of_revision(cutter: Staff, db: State, id: Text) -> Results {
     invariant areas.size == position
     invariant every i, done in areas { is_result_of(done, sheet, i, reports) }
 
-    tallies = sheet.sizes.map(size => tally.of_size(reports, size, position))
-    areas.push(AreaResult { area, verdict: verdict.judge(tallies), tallies })
+    said = sheet.sizes.map(size => tally.ratings_in(reports, size, position))
+    areas.push(AreaResult { area, tallies: verdict.tallies_of(said), verdict: verdict.judge(said) })
   }
 
   Results {
@@ -149,8 +149,11 @@ spec fn adds_up(shown: Results, sheet: Sheet, reports: [Report]) -> Bool {
 }
 
 spec fn is_result_of(shown: AreaResult, sheet: Sheet, position: Int, reports: [Report]) -> Bool {
+  said =
+    sheet.sizes.map(size => reports.filter(it => it.size == size).map(it => it.ratings[position]))
   sheet.areas.get(position) == shown.area
-    and shown.verdict == verdict.judge(shown.tallies)
+    and shown.verdict == verdict.judge(said)
+    and shown.tallies == verdict.tallies_of(said)
     and shown.tallies.size == sheet.sizes.size
     and every i, counted in shown.tallies {
       tally.is_tally_of(counted, reports, sheet.sizes[i], position)

@@ -21,9 +21,11 @@ test "each area is counted by size and judged" {
     expect shown.areas[0].tallies.map(it => (it.tight, it.right, it.loose))
       == [(3, 0, 0), (2, 1, 1), (2, 1, 0), (0, 2, 0)]
     expect shown.areas.map(area => area.verdict) == [
-      :flawed([Finding { complaint: :tight, spread: :every_size }]),
-      :flawed([Finding { complaint: :loose, spread: :small_end }]),
-      :flawed([Finding { complaint: :tight, spread: :one_size }]),
+      :flawed([Finding { complaint: :tight, spread: :every_size, movements: [:reaching] }]),
+      :flawed([Finding { complaint: :loose, spread: :small_end, movements: [:standing] }]),
+      :flawed([
+        Finding { complaint: :tight, spread: :one_size, movements: [:standing, :crawling] },
+      ]),
     ]
   })
 }
@@ -187,7 +189,7 @@ type ChartActions = List<ChartAction> where it.size <= 16
 fn Answer.report(self) -> Report {
   Report {
     size: size_names[@size],
-    ratings: [helpers.rating("Shoulders", @shoulders.letters)],
+    ratings: [fit.rating("Shoulders", @shoulders.letters)],
     measurements: body(@build.chest, @build.waist),
   }
 }

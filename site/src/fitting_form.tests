@@ -1,5 +1,6 @@
 import test_tabs { BrowserTab, css }
 import server/scenarios { wait }
+import /share/fit { rating }
 import /share/jacket { Area, Sheet }
 import /src/account { signed_in }
 import /src/helpers { open_trial, report, saved_report, small_sheet, wearer_on }
@@ -103,7 +104,7 @@ test "the form starts over if the cutter changes the areas" {
     click_all(tab, ["M", "Next", "Waist tight", "Next", the_rest, "Next", the_rest, "Next"])
     tab.click("Send my fitting")
     expect saved_report(ann, trial.revision_id)
-      == Report { size: "M", ratings: [helpers.rating("Waist", "TRR")] }
+      == Report { size: "M", ratings: [rating("Waist", "TRR")] }
   })
 }
 
@@ -169,7 +170,7 @@ test "however the areas change, a resumed fitting keeps each answer under its ow
     click_all(tab, ["Stand", the_rest, "Next", the_rest, "Next", the_rest, "Next"])
     tab.click("Send my fitting")
     expect saved_report(ann, trial.revision_id)
-      == Report { size: "L", ratings: listed.map(it => helpers.rating(it.area.name, it.letters)) }
+      == Report { size: "L", ratings: listed.map(it => rating(it.area.name, it.letters)) }
   })
 }
 

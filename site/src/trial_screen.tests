@@ -1,9 +1,9 @@
 import test_tabs { css }
 import server/scenarios { becomes_true }
-import /share/fit { Report }
+import /share/fit { Report, rating }
 import /share/jacket { Area, Sheet }
 import /src/account { signed_in }
-import /src/helpers { first_save, open_trial, rating, report, wearer_on, worn_trial }
+import /src/helpers { first_save, open_trial, report, wearer_on, worn_trial }
 import /src/main { play }
 import /src/people { invited }
 

@@ -1,5 +1,6 @@
 // The cutter alters the pattern by these words, so each finding's are written out in full.
 import messages
+import /share/fit { Rating }
 import /share/jacket { Area }
 
 with Intl = messages.English {}
@@ -8,7 +9,8 @@ with Intl = messages.English {}
 fn said_of(spread: Spread, complaint: Complaint) -> Text {
   (free, flawed) = (Tally { right: 3 }, Tally { tight: 2, loose: 2 })
   sizes = ["S", "M", "L"].map(name => SizeCount { name, wearers: 3 })
-  words = headline(Finding { complaint, spread }, [free, flawed, flawed], sizes)
+  words =
+    headline(Finding { complaint, spread, movements: [:reaching] }, [free, flawed, flawed], sizes)
   "{words}. {cause(spread)}: {advice(spread, complaint)} ({finding_tone(spread, complaint).name})"
 }
 
@@ -39,14 +41,15 @@ test "no other flaw sends the cutter to the basic pattern or the grading" {
     == "Loose in M and L so far. Too early to place: Find wearers for more of the range before you change anything. (partly_loose)"
 }
 
-// The color and words under an area's chart, for as many of the sizes S to 2XL as there are
-// tallies.
-fn summary_of(tallies: [Tally]) -> (Tone, Text) {
+// The color and words under an area's chart, for as many of the sizes S to 2XL as are given.
+fn summary_of(said: [List<Rating>]) -> (Tone, Text) {
   names = ["S", "M", "L", "XL", "2XL"]
-  sizes =
-    List.filled_by(tallies.size, i => SizeCount { name: names[i], wearers: tallies[i].wearers() })
+  sizes = List.filled_by(said.size, i => SizeCount { name: names[i], wearers: said[i].size })
   area = Area { name: "Waist", zone: :waist }
-  summary(AreaResult { area, tallies, verdict: verdict.judge(tallies) }, sizes)
+  summary(
+    AreaResult { area, tallies: verdict.tallies_of(said), verdict: verdict.judge(said) },
+    sizes,
+  )
 }
 
 fn words_on(wearers: Str) -> Text { summary_of(verdict.sizes(wearers)).1 }
@@ -92,9 +95,16 @@ type Counts = List<(Few, Few, Few)> where it.size <= 5
 test "a summary tells of any split size, and is the same without the thin sizes' wearers" (
   counts: Counts,
 ) {
-  tallies = counts.map(it => Tally { tight: it.0, right: it.1, loose: it.2 })
-  said = summary_of(tallies)
+  // Each size binds and hangs in movements of its own, so that a thin one could tip the count.
+  worn = List.filled_by(counts.size, i => {
+    (binding, hanging) = [("TRR", "RLL"), ("RTL", "LRR"), ("RTT", "RRL")][i % 3]
+    (tight, right, loose) = counts[i]
+    letters = List.filled(tight, binding) + List.filled(right, "RRR") + List.filled(loose, hanging)
+    letters.map(it => fit.rating("Waist", it))
+  })
+
+  said = summary_of(worn)
   lacks_half = counts.any(((t, r, l)) => t + r + l >= 3 and 2 * max(t, max(r, l)) < t + r + l)
   expect said.1.contains("Wearers disagree in") == lacks_half
-  expect said == summary_of(tallies.map(it => if it.wearers() < 3 { Tally {} } else { it }))
+  expect said == summary_of(worn.map(size => size.filter(_ => size.size >= 3)))
 }

@@ -61,6 +61,9 @@ pub view ResultsDiagram(shown: Results) {
           "One in a single size belongs to that size, unless it's the end of a steady rise. It's too early to place until a size has been judged on each side where the range goes on."
         </li>
         <li>
+          "Each finding names the movement in which its complaint is made most, or all that tie. That goes by the wearers who count as making it: in that size for a single size, in the judged sizes from where it begins for an end of the range, and otherwise in every size judged."
+        </li>
+        <li>
           "Wearers disagree in a judged size if it has neither complaint, but fewer than half of them count as right. The area then isn't said to fit."
         </li>
       </ol>

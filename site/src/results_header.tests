@@ -52,7 +52,7 @@ test "two large wearers in M only make it tight if there's no chart" {
       expect shown == ["Fits in every size", two_in_the_wrong_size]
       expect counts == ["3 in S", "3 in M", "3 in L"]
     } else {
-      expect shown == ["Tight in M only", "11 wearers counted."]
+      expect shown == ["Tight in M only, most often when crawling", "11 wearers counted."]
       expect counts == ["3 in S", "5 in M", "3 in L"]
     }
   })
@@ -83,7 +83,7 @@ test "a wearer who is counted anyway stays so until they change a measurement, a
     (id, ben) = (trial_with_two_in_the_wrong_size(cutter).revision_id, signed_in("ben"))
     open_fitting(cutter, id, "ben").click("Count anyway")
     with_ben: List<Text> = [
-      "Tight in M only",
+      "Tight in M only, most often when crawling",
       "10 wearers counted. 1 left out for wearing the wrong size.",
     ]
     expect results(cutter, id) == with_ben
@@ -113,7 +113,8 @@ test "a corrected size counts by itself, and setting aside outranks counting any
     expect results(cutter, id) == ["Fits in every size", "10 wearers counted."]
 
     tab.click("Count it again")
-    expect results(cutter, id) == ["Tight in M only", "11 wearers counted."]
+    expect results(cutter, id)
+      == ["Tight in M only, most often when crawling", "11 wearers counted."]
     tab.click("Don't count anyway")
     expect results(cutter, id)
       == ["Fits in every size", "10 wearers counted. 1 left out for wearing the wrong size."]

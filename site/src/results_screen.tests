@@ -2,7 +2,7 @@ import test_tabs { BrowserTab, css, role }
 import server/scenarios { becomes_true, wait }
 import /share/jacket { Sheet }
 import /src/account { signed_in }
-import /src/helpers { first_save, open_trial, report, wearer_on, worn_trial }
+import /src/helpers { TestTrial, first_save, open_trial, report, wearer_on, worn_trial }
 import /src/main { play }
 
 with scenarios, test_tabs
@@ -26,9 +26,9 @@ test "the verdicts and the diagram leave out a size until its third wearer repor
       "These verdicts are provisional. A size counts once it has three wearers, which takes 1 more in XL.",
     ]
     expect tab.texts(css(".findings .swatch")) == [
-      "Shoulders: Tight across every size judged",
-      "Cuffs: Grows loose toward the small end, in S and M",
-      "Waist: Tight in M only",
+      "Shoulders: Tight across every size judged, most often when reaching",
+      "Cuffs: Grows loose toward the small end, in S and M, most often when standing",
+      "Waist: Tight in M only, most often when standing and crawling",
     ]
     expect tab.texts(css(".findings .badge")) == ["Basic pattern", "Grading", "Single size"]
     expect tab.texts(css(".findings small"))[1] == "Take off more with each step down in size."
@@ -42,9 +42,9 @@ test "the verdicts and the diagram leave out a size until its third wearer repor
     expect becomes_true(20s, () => tab.count(css(".alert")) == 0)
     expect tones(tab) == ["right", "loose", "tight"]
     expect tab.texts(css(".findings .swatch")) == [
-      "Shoulders: Grows tight toward the small end, in S, M, and L",
-      "Cuffs: Loose in S, M, and XL, with no trend",
-      "Waist: Tight in M and XL, with no trend",
+      "Shoulders: Grows tight toward the small end, in S, M, and L, most often when reaching",
+      "Cuffs: Loose in S, M, and XL, with no trend, most often when standing",
+      "Waist: Tight in M and XL, with no trend, most often when crawling",
     ]
   })
 }
@@ -61,8 +61,10 @@ test "one size's wearers can raise a complaint, but can't place it" {
       tab.reload()
     }
 
-    expect tab.texts(css(".findings .swatch"))
-      == ["Waist: Tight in L so far", "Shoulders and Cuffs: No flaw found"]
+    expect tab.texts(css(".findings .swatch")) == [
+      "Waist: Tight in L so far, in all three movements alike",
+      "Shoulders and Cuffs: No flaw found",
+    ]
   })
 }
 
@@ -177,8 +179,8 @@ test "an area that's loose at one end and tight at the other gets both findings"
     expect tones(tab) == ["right", "right", "mixed"]
     tab.visit("/revisions/{trial.revision_id}")
     expect tab.texts(css(".findings .swatch"))[..2] == [
-      "Waist: Grows tight toward the large end, in M and L",
-      "Waist: Grows loose toward the small end, in S and M",
+      "Waist: Grows tight toward the large end, in M and L, most often when crawling",
+      "Waist: Grows loose toward the small end, in S and M, most often when standing",
     ]
     expect tab.texts(css(".findings small"))[0] == "Add more with each step up in size."
     tab.click("M")
@@ -198,8 +200,11 @@ test "once every size has three wearers, the verdicts speak for the whole range"
     }
 
     tab = cutter.open_tab("/revisions/{trial.revision_id}")
-    expect tab.texts(css(".charts .swatch"))
-      == ["Tight across every size", "Fits in every size", "Fits in every size"]
+    expect tab.texts(css(".charts .swatch")) == [
+      "Tight across every size, most often when reaching",
+      "Fits in every size",
+      "Fits in every size",
+    ]
     expect tab.texts(css(".findings small"))
       == ["Add ease to the basic pattern, and grade it again."]
   })
@@ -218,8 +223,8 @@ test "a flaw in the basic pattern is listed first, wherever its area is on the s
 
     tab = cutter.open_tab("/revisions/{trial.revision_id}")
     expect tab.texts(css(".findings .swatch")) == [
-      "Waist: Loose across every size judged",
-      "Shoulders: Tight in M only",
+      "Waist: Loose across every size judged, most often when crawling",
+      "Shoulders: Tight in M only, most often when standing",
       "Cuffs: No flaw found",
     ]
     expect tones(tab) == ["partly_tight", "right", "loose"]
@@ -265,15 +270,15 @@ test "split sizes are listed after every area's findings, with advice of their o
     helpers.wear_shoulders(trial, "TRL RRR TTT TTT", waist: "LLL")
     tab = cutter.open_tab("/revisions/{trial.revision_id}")
     expect tab.texts(css(".findings .swatch")) == [
-      "Waist: Loose across every size",
-      "Shoulders: Grows tight toward the large end, in L and XL",
+      "Waist: Loose across every size, in all three movements alike",
+      "Shoulders: Grows tight toward the large end, in L and XL, most often when crawling",
       "Shoulders: Wearers disagree in S",
       "Cuffs: No flaw found",
     ]
     expect tab.texts(css(".findings .tone-split + small"))
       == ["Check that they wore the right size before you change the pattern."]
     expect tab.texts(css(".charts .swatch"))[0]
-      == "Grows tight toward the large end, in L and XL. Wearers disagree in S"
+      == "Grows tight toward the large end, in L and XL, most often when crawling. Wearers disagree in S"
     expect tones(tab) == ["partly_tight", "right", "loose"]
   })
 }
@@ -307,5 +312,80 @@ test "with a chart, the advice where wearers disagree is about the size's range"
       == ["See whether that size's range is too wide before you change the pattern."]
     tab.click("How a verdict is reached")
     expect tab.has_text(css("details"), "is left out, unless a cutter counts it anyway")
+  })
+}
+
+// Gives the small sheet's sizes these answers for the shoulders. The wearers are named as in "M2".
+fn wear(trial: TestTrial, sizes: [Str]) {
+  for position, answers in sizes {
+    size = helpers.small_sheet().sizes[position]
+    for i, letters in answers.words().list() {
+      _ = wearer_on(trial, "{size}{i}").send(first_save(trial.revision_id, report(size, letters)))
+    }
+  }
+}
+
+test "a finding's movement reads the same wherever the verdict is shown" {
+  play(() => {
+    cutter = signed_in("admin")
+    trial = open_trial(cutter)
+    wear(trial, ["RTR RTT RRR"; 4])
+    words = "Tight across every size, most often when reaching"
+    tab = cutter.open_tab("/")
+    expect tab.attribute(css(".zone-shoulders"), "data-tip") == "Shoulders: {words}"
+
+    tab.visit("/revisions/{trial.revision_id}")
+    expect tab.attribute(css(".zone-shoulders"), "data-tip") == "Shoulders: {words}"
+    expect tab.texts(css(".findings .swatch"))[0] == "Shoulders: {words}"
+    expect tab.texts(css(".charts .swatch"))[0] == words
+    tab.click("How a verdict is reached")
+    expect tab.has_text(css("details"), "Each finding names the movement")
+
+    tab.click(css(".charts > :first-child"))
+    expect tab.texts(css("hgroup .swatch")) == [words]
+
+    _ = helpers.open_next_revision(cutter, trial)
+    tab.visit("/trials/{trial.id}")
+    expect tab.texts(css("tbody .swatch"))[..2] == [words, "No verdict yet"]
+  })
+}
+
+test "the movement follows a correction, and leaves out a fitting that's set aside" {
+  play(() => {
+    cutter = signed_in("admin")
+    trial = open_trial(cutter)
+    id = trial.revision_id
+    wear(trial, ["RRT RRR RRR", "RTR RTR RRR", "RRT RRR RRR", "RRT RRR RRR"])
+    tab = cutter.open_tab("/revisions/{id}")
+    expect tab.texts(css(".charts .swatch"))[0] == "Tight in M only, most often when reaching"
+
+    helpers.correct(signed_in("M0"), id, report("M", "RRT"))
+    tab.reload()
+    tied = "Tight in M only, most often when reaching and crawling"
+    expect tab.texts(css(".charts .swatch"))[0] == tied
+
+    _ = wearer_on(trial, "max").send(first_save(id, report("M", "RRT")))
+    tab.reload()
+    expect tab.texts(css(".charts .swatch"))[0] == "Tight in M only, most often when crawling"
+    helpers.set_aside(cutter, id, "max")
+    tab.reload()
+    expect tab.texts(css(".charts .swatch"))[0] == tied
+  })
+}
+
+test "a wearer in the wrong size has no say in the movement, unless they're counted anyway" {
+  play(() => {
+    cutter = signed_in("admin")
+    id = helpers.trial_with_two_in_the_wrong_size(cutter).revision_id
+    var reaching = helpers.measured_report("M", 100, 86)
+    reaching.ratings[0].reaching = :tight
+    for name in ["M0", "M1"] { helpers.correct(signed_in(name), id, reaching) }
+    tab = cutter.open_tab("/revisions/{id}")
+    expect tab.texts(css(".charts .swatch")) == ["Tight in M only, most often when reaching"]
+
+    helpers.count_anyway(cutter, id, "ben")
+    tab.reload()
+    expect tab.texts(css(".charts .swatch"))
+      == ["Tight in M only, most often when reaching and crawling"]
   })
 }

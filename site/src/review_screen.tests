@@ -70,7 +70,8 @@ test "setting a fitting aside changes the verdicts, and tells its wearer why" {
       tab.downloads()[0].text().replace(`"`, "").lines().count(it => it.ends_with("No liner"))
     expect marked == 3  // one row for each of Bo's areas
     tab.click("Verdicts")
-    expect tab.texts(css(".findings .swatch"))[0] == "Shoulders: Tight in M and L so far"
+    expect tab.texts(css(".findings .swatch"))[0]
+      == "Shoulders: Tight in M and L so far, most often when reaching"
     for target in ["Fittings", "bo", "Count it again", "All fittings"] { tab.click(target) }
     expect tab.has_text(css("main header"), "12 wearers counted.")
   })

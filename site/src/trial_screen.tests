@@ -34,9 +34,9 @@ test "revisions are compared by their areas' names, wherever those are listed" {
     expect tab.count(css("article:last-child .zone-waist.tone-partly_tight")) == 1
     expect tab.texts(css("tbody b")) == ["waist", "Shoulders", "Cuffs"]
     expect tab.texts(css("tbody .swatch, tbody .muted"))[..4] == [
-      "Tight in M only (provisional)",
+      "Tight in M only, most often when standing and crawling (provisional)",
       "Fits in the sizes judged (provisional)",
-      "Tight across every size judged (provisional)",
+      "Tight across every size judged, most often when reaching (provisional)",
       "Not listed",
     ]
   })
@@ -49,11 +49,12 @@ test "the comparison marks a verdict as provisional until every size has three w
     _ = helpers.open_next_revision(cutter, trial)
     tab = cutter.open_tab("/trials/{trial.id}")
     expect tab.texts(css("tbody .swatch"))[4..]
-      == ["Tight in M only (provisional)", "No verdict yet"]
+      == ["Tight in M only, most often when standing and crawling (provisional)", "No verdict yet"]
 
     _ = wearer_on(trial, "max").send(first_save(trial.revision_id, report("XL")))
     tab.reload()
-    expect tab.texts(css("tbody .swatch"))[4] == "Tight in M and XL, with no trend"
+    expect tab.texts(css("tbody .swatch"))[4]
+      == "Tight in M and XL, with no trend, most often when crawling"
   })
 }
 

@@ -1,5 +1,6 @@
 // How a verdict is put into words and colors.
 import locale
+import ../../share/fit { Movement }
 import ../../share/tally { Complaint, Tally }
 import ../../share/verdict { Finding, Spread }
 import ../../src/results { AreaResult, Results, SizeCount }
@@ -51,7 +52,7 @@ fn size_names(tallies: [Tally], sizes: [SizeCount], is_named: fn(Tally) -> Bool)
 pub fn headline(finding: Finding, tallies: [Tally], sizes: [SizeCount]) -> Text {
   names = size_names(tallies, sizes, size => size.has(finding.complaint))
   (complaint, named) = (finding.complaint, locale.list(names))
-  match finding.spread {
+  place = match finding.spread {
     :every_size if names.size == sizes.size => "{complaint.label} across every size"
     :every_size => "{complaint.label} across every size judged"
     :large_end => "Grows {complaint.name} toward the large end, in {named}"
@@ -60,6 +61,13 @@ pub fn headline(finding: Finding, tallies: [Tally], sizes: [SizeCount]) -> Text 
     :scattered => "{complaint.label} in {named}, with no trend"
     :undecided => "{complaint.label} in {named} so far"
   }
+
+  "{place}, {when(finding.movements)}"
+}
+
+fn when(movements: [Movement]) -> Text {
+  if movements.size == Movement.all.size { return "in all three movements alike" }
+  "most often when {movements.map(it => it.name).join(" and ")}"
 }
 
 pub fn disagreement(tallies: [Tally], sizes: [SizeCount]) -> Text {

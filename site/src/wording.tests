@@ -16,29 +16,29 @@ fn said_of(spread: Spread, complaint: Complaint) -> Text {
 
 test "a flaw in the basic pattern is mended the right way, and gets the full color" {
   expect said_of(:every_size, :tight)
-    == "Tight across every size judged. Basic pattern: Add ease to the basic pattern, and grade it again. (tight)"
+    == "Tight across every size judged, most often when reaching. Basic pattern: Add ease to the basic pattern, and grade it again. (tight)"
   expect said_of(:every_size, :loose)
-    == "Loose across every size judged. Basic pattern: Take ease out of the basic pattern, and grade it again. (loose)"
+    == "Loose across every size judged, most often when reaching. Basic pattern: Take ease out of the basic pattern, and grade it again. (loose)"
 }
 
 test "a flaw in the grading is mended the right way, at the right end" {
   expect said_of(:large_end, :tight)
-    == "Grows tight toward the large end, in M and L. Grading: Add more with each step up in size. (partly_tight)"
+    == "Grows tight toward the large end, in M and L, most often when reaching. Grading: Add more with each step up in size. (partly_tight)"
   expect said_of(:large_end, :loose)
-    == "Grows loose toward the large end, in M and L. Grading: Add less with each step up in size. (partly_loose)"
+    == "Grows loose toward the large end, in M and L, most often when reaching. Grading: Add less with each step up in size. (partly_loose)"
   expect said_of(:small_end, :tight)
-    == "Grows tight toward the small end, in M and L. Grading: Take off less with each step down in size. (partly_tight)"
+    == "Grows tight toward the small end, in M and L, most often when reaching. Grading: Take off less with each step down in size. (partly_tight)"
   expect said_of(:small_end, :loose)
-    == "Grows loose toward the small end, in M and L. Grading: Take off more with each step down in size. (partly_loose)"
+    == "Grows loose toward the small end, in M and L, most often when reaching. Grading: Take off more with each step down in size. (partly_loose)"
 }
 
 test "no other flaw sends the cutter to the basic pattern or the grading" {
   expect said_of(:one_size, :loose)
-    == "Loose in M and L only. Single size: Check that size's pieces, and measure its sample. (partly_loose)"
+    == "Loose in M and L only, most often when reaching. Single size: Check that size's pieces, and measure its sample. (partly_loose)"
   expect said_of(:scattered, :tight)
-    == "Tight in M and L, with no trend. Several sizes: Measure those samples before you change the pattern. (partly_tight)"
+    == "Tight in M and L, with no trend, most often when reaching. Several sizes: Measure those samples before you change the pattern. (partly_tight)"
   expect said_of(:undecided, :loose)
-    == "Loose in M and L so far. Too early to place: Find wearers for more of the range before you change anything. (partly_loose)"
+    == "Loose in M and L so far, most often when reaching. Too early to place: Find wearers for more of the range before you change anything. (partly_loose)"
 }
 
 // The color and words under an area's chart, for as many of the sizes S to 2XL as are given.
@@ -56,17 +56,19 @@ fn words_on(wearers: Str) -> Text { summary_of(verdict.sizes(wearers)).1 }
 fn tone_on(wearers: Str) -> Tone { summary_of(verdict.sizes(wearers)).0 }
 
 test "a complaint is too early to place while it may go on into sizes that aren't judged" {
-  expect words_on("rrr rrr TTT TT TT") == "Tight in L so far (provisional)"
+  expect words_on("rrr rrr TTT TT TT")
+    == "Tight in L so far, most often when crawling (provisional)"
   expect words_on("rrr rrr TTT TTT TT")
-    == "Grows tight toward the large end, in L and XL (provisional)"
-  expect words_on(". LLL rrr rrr") == "Loose in M so far (provisional)"
-  expect words_on("rrr LLL rrr rrr") == "Loose in M only"
+    == "Grows tight toward the large end, in L and XL, most often when crawling (provisional)"
+  expect words_on(". LLL rrr rrr") == "Loose in M so far, most often when crawling (provisional)"
+  expect words_on("rrr LLL rrr rrr") == "Loose in M only, most often when crawling"
 }
 
 test "unworn sizes don't hold back a single size that's hemmed in, or a steady rise" {
-  expect words_on("rrr . TTT . rrr") == "Tight in L only (provisional)"
-  expect words_on("TTT rrr rrr . .") == "Tight in S only (provisional)"
-  expect words_on("rrr rrT TTT .") == "Grows tight toward the large end, in L (provisional)"
+  expect words_on("rrr . TTT . rrr") == "Tight in L only, most often when crawling (provisional)"
+  expect words_on("TTT rrr rrr . .") == "Tight in S only, most often when crawling (provisional)"
+  expect words_on("rrr rrT TTT .")
+    == "Grows tight toward the large end, in L, most often when crawling (provisional)"
 }
 
 test "an area with no finding names each size where the wearers disagree" {
@@ -77,16 +79,43 @@ test "an area with no finding names each size where the wearers disagree" {
 
 test "wearers don't disagree in a size where half of them say the same" {
   expect words_on("rrr TrrL rrr") == "Fits in every size"
-  expect words_on("rrr TTLL rrr") == "Tight in M only. Loose in M only"
+  expect words_on("rrr TTLL rrr")
+    == "Tight in M only, most often when crawling. Loose in M only, most often when crawling"
 }
 
 test "an area with findings keeps their color, and its split sizes follow them" {
   expect words_on("TrL rrr TTT TTT")
-    == "Grows tight toward the large end, in L and XL. Wearers disagree in S"
+    == "Grows tight toward the large end, in L and XL, most often when crawling. Wearers disagree in S"
   expect tone_on("TrL rrr TTT TTT") == :partly_tight
   expect words_on("TrL TTLL TrL .")
-    == "Tight in M only. Loose in M only. Wearers disagree in S and L (provisional)"
+    == "Tight in M only, most often when crawling. Loose in M only, most often when crawling. Wearers disagree in S and L (provisional)"
   expect tone_on("TrL TTLL TrL .") == :mixed
+}
+
+fn words_for(answers: Str) -> Text { summary_of(verdict.answers(answers)).1 }
+
+fn in_each_size(answers: Str) -> Text { words_for(List.filled(4, answers).join("|")) }
+
+test "a finding ends with the movement in which its complaint is made most" {
+  expect words_for("RTR RRR RRR | RTR RRR RRR | RRT RRT RRR | RTT RTT RTR")
+    == "Grows tight toward the large end, in L and XL, most often when crawling"
+  expect words_for("RTR RTR RRR | RRT RRR RRR | RTT RRT RRR | RRT RRR RRR")
+    == "Tight in S and L, with no trend, most often when crawling"
+}
+
+test "an area with two findings has a movement for each" {
+  expect in_each_size("LRR LLR RLT RLT")
+    == "Tight across every size, most often when crawling. Loose across every size, most often when standing"
+}
+
+test "three movements that tie are alike, but an area with no finding has no movement" {
+  expect in_each_size("TTT TTT RRR") == "Tight across every size, in all three movements alike"
+  expect in_each_size("RRT RRR RRR") == "Fits in every size"
+}
+
+test "the movement comes before any split sizes, and before the word provisional" {
+  expect words_for("TRR LRR RRR | RRR RRR RRR | RTR RTR RTR |")
+    == "Tight in L so far, most often when reaching. Wearers disagree in S (provisional)"
 }
 
 type Few = Int where 0 <= it <= 3

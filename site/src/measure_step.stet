@@ -6,7 +6,18 @@ import ./size_wording
 // The draft only takes the chart's unit and names when the first number is typed. If the form began
 // with them, a change to the chart would keep an unsent fitting from coming back by itself.
 pub view MeasureStep(chart: SizeChart, is_asked_again: Bool, edit body: Draft<List<Measured>>) {
+  var last_typed: (Int, Text)? = none
+
+  // A number that's being typed keeps its zeros.
+  fn shown(position: Int) -> Text {
+    if not is_for(@body, chart) { return "" }
+    entry = @body[position].length
+    if @last_typed == (position, Text(entry.text())) { return entry.text() }
+    size_wording.shortened(entry).text()
+  }
+
   fn enter(position: Int, typed: Str) {
+    @last_typed = (position, Text(typed))
     if not is_for(@body, chart) { start_over(edit @body, chart) }
 
     // Some phones' number pads have a comma and no point, and no length has thousands.
@@ -33,7 +44,7 @@ pub view MeasureStep(chart: SizeChart, is_asked_again: Bool, edit body: Draft<Li
           <input
             inputmode="decimal"
             autocomplete="off"
-            value={if is_for(@body, chart) { @body[i].length.text() } else { "" }}
+            value={shown(i)}
             on.input={enter(i, value)}
           />
         </label>

@@ -92,6 +92,32 @@ test "measurements are kept unsent, corrected and withdrawn with their fitting" 
   })
 }
 
+test "saved measurements come back with no trailing zeros, and sending them again changes nothing" {
+  play(() => {
+    cutter = signed_in("admin")
+    trial = charted_trial(cutter)
+    (ann, id) = (wearer_on(trial, "ann"), trial.revision_id)
+    sent = measured_report("L", 100, 86.5)
+    _ = ann.send(first_save(id, sent))
+    helpers.count_anyway(cutter, id, "ann")
+    tab = ann.open_tab("/fittings/{id}")
+    tab.click("Change my answers")
+    expect tab.value("Chest (cm)") == "100" and tab.value("Waist (cm)") == "86.5"
+    click_all(tab, ["Send", "Send my fitting"])
+    expect tab.address() == "/fittings/{id}" and saved_report(ann, id) == sent
+    expect cutter.open_tab("/revisions/{id}").has_text(css("main header"), "1 wearer counted.")
+
+    tab.click("Change my answers")
+    for typed in ["100.", "100.0", "100.00", "100.50", "100.500"] {
+      tab.type("Chest (cm)", typed)
+      expect tab.value("Chest (cm)") == typed
+    }
+
+    tab.type("Waist (cm)", "86")
+    expect tab.value("Chest (cm)") == "100.500"
+  })
+}
+
 // How the wearer's page comes to know that the chart has changed.
 type News = while_open | after_closing | on_sending
 

@@ -5,9 +5,10 @@ import unicode
 import extra/data_table
 import ../../share/jacket { AreaName, SizeName, is_same_name }
 import ../../share/size_chart {
-  Measurement, Measurements, SizeChart, SizeRange, Unit, max_measurements,
+  Length, Measurement, Measurements, SizeChart, SizeRange, Unit, max_measurements,
 }
 import ./sheet_lists { RemoveButton }
+import ./size_wording { shortened }
 
 // The screen holds `typed`, so that it doesn't save without a measurement that isn't added yet.
 pub view SizeChartEditor(sizes: List<SizeName>, edit chart: Draft<SizeChart?>, edit typed: Text) {
@@ -162,8 +163,27 @@ view RangeTable(sizes: List<Text>, edit measurements: Draft<Measurements>) {
 
 view RangeFields(label: Str, edit range: Draft<SizeRange>) {
   <div class="ends">
-    <div><input aria-label="{label}, from" inputmode="decimal" value={edit @range.low}/></div>
+    <div><EndField label="{label}, from" end={edit @range.low}/></div>
     <span>"–"</span>
-    <div><input aria-label="{label}, to" inputmode="decimal" value={edit @range.high}/></div>
+    <div><EndField label="{label}, to" end={edit @range.high}/></div>
   </div>
+}
+
+// The field is tied to a copy, so that showing a saved 88.00 as 88 isn't an edit of the sheet.
+view EndField(label: Str, edit end: Draft<Length>) {
+  var entry = shortened(@end)
+
+  task follow_end {
+    restart on Text(@end.text())
+
+    if @end.text() != @entry.text() { @entry = shortened(@end) }
+  }
+
+  <input
+    aria-label={label}
+    inputmode="decimal"
+    value={edit @entry}
+    form-part={edit @end}
+    on.input={@end = @entry}
+  />
 }

@@ -1,4 +1,4 @@
-import test_tabs { BrowserTab, css }
+import test_tabs { BrowserTab, css, open_blank_tab }
 import server/scenarios { wait }
 import /share/jacket { Sheet }
 import /share/size_chart { measurement, usual_chart }
@@ -134,5 +134,60 @@ test "two cutters who change the chart at once keep each range under its size an
     for _ in 0..2 { tab.click("Save") }
     expect saved_sheet(cutter, id).chart?.measurements
       == [hip, measurement("Waist", [(72, 84), (80, 93), (88, 100)])]
+  })
+}
+
+fn range_shown(tab: BrowserTab, cell: Str) -> List<Text> {
+  [tab.value("{cell}, from"), tab.value("{cell}, to")]
+}
+
+test "a saved range comes back with no trailing zeros, but one that's being typed keeps them" {
+  play(() => {
+    cutter = signed_in("admin")
+    tab = cutter.open_tab("/revisions/{charted_trial(cutter).revision_id}/sheet")
+    expect range_shown(tab, "Waist in L") == ["88", "100"]
+    enter_range(tab, "Chest in S", "88.00", "96.50")
+    expect range_shown(tab, "Chest in S") == ["88.00", "96.50"]
+    for target in ["Save", "Edit sizes and areas"] { tab.click(target) }
+    expect range_shown(tab, "Chest in S") == ["88", "96.5"]
+    expect not tab.has_text(css("body"), "hasn't been saved")
+
+    tab.type("Chest in S, to", "97.100")
+    wait(2s)
+    tab.reload()
+    expect range_shown(tab, "Chest in S") == ["88", "97.100"]
+    tab.click("Discard")
+    expect range_shown(tab, "Chest in S") == ["88", "96.5"]
+  })
+}
+
+test "another cutter's range comes in with no trailing zeros, and doesn't clash with untouched ones" {
+  is_reloaded = each(true, false)
+  play(() => {
+    cutter = signed_in("admin")
+    id = charted_trial(cutter).revision_id
+    tab = cutter.open_tab("/revisions/{id}/sheet")
+    wait(2s)
+    var theirs = usual_chart()
+    theirs.measurements[0].ranges[0].high = 97.5
+    helpers.set_sheet(cutter, id, charted_sheet(theirs))
+    if is_reloaded { tab.reload() } else { wait(20s) }
+    expect range_shown(tab, "Chest in S") == ["88", "97.5"]
+    tab.click("Save")
+    expect tab.is_visible("Edit sizes and areas") and saved_sheet(cutter, id).chart == theirs
+  })
+}
+
+test "a range may be typed with the decimal mark of the cutter's language" {
+  play(() => {
+    cutter = signed_in("admin")
+    id = charted_trial(cutter).revision_id
+    cutter.open_tab("/").close()  // This signs the browser in.
+    tab = open_blank_tab("admin")
+    tab.set_language("de")
+    tab.visit("/revisions/{id}/sheet")
+    tab.type("Chest in S, to", "96,5")
+    tab.click("Save")
+    expect saved_sheet(cutter, id).chart?.measurements[0].ranges[0].high == 96.5
   })
 }

@@ -1,9 +1,20 @@
 // How measurements and the size chart are put into words.
+import editing { Draft }
 import locale
 import ../../share/jacket { SizeName }
 import ../../share/size_chart { Length, Measured, Measurement, SizeRange, Unit }
 
 pub fn length(measured: Length, unit: Unit) -> Text { "{locale.number(measured)} {unit.symbol}" }
+
+// A draft spells a saved 86.5 as "86.50". An entry that isn't a length is left for its owner to mend.
+pub fn shortened(take entry: Draft<Length>) -> Draft<Length> {
+  if entry.value() is some(entered) {
+    short = entry.text().without_trailing_zeros()
+    editing.enter(edit entry, entered.text(), shown: short)
+  }
+
+  entry
+}
 
 pub fn ends(of: SizeRange) -> Text { "{locale.number(of.low)}–{locale.number(of.high)}" }
 

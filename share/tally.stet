@@ -28,12 +28,27 @@ pub fn Tally.new(fits: [Fit]) -> Tally {
 pub fn ratings_in(reports: [Report], size: Str, area: Size) -> List<Rating> {
   require reports.all(report => area < report.ratings.size)
 
+  claim identical(result, said_in(reports, size, area))
   claim is_tally_of(overall(result), reports, size, area)
 
-  reports.filter(report => report.size == size).map(report => report.ratings[area])
+  var said = List<Rating>()
+  for i, report in reports {
+    invariant identical(said, said_in(reports[..i], size, area))
+    invariant is_tally_of(overall(said), reports[..i], size, area)
+
+    if report.size == size { said.push(report.ratings[area]) }
+  }
+
+  said
+}
+
+pub spec fn said_in(reports: [Report], size: Str, area: Int) -> [Rating] {
+  reports.filter(it => it.size == size).filter_map(it => it.ratings.get(area))
 }
 
 pub fn overall(ratings: [Rating]) -> Tally {
+  claim result.wearers() == ratings.size
+
   Tally {
     tight: ratings.count(it => it.overall() == :tight),
     right: ratings.count(it => it.overall() == :right),

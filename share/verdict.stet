@@ -43,6 +43,23 @@ pub fn judge(sizes: [List<Rating>]) -> Verdict {
     }
   }
 
+  // This says which movements a finding names in every case.
+  claim if result is :flawed(found) {
+    every finding in found {
+      finding.movements == movements_by_the_rules(sizes, finding.complaint, finding.spread)
+    }
+  }
+
+  // The cutter is always given a movement, and never sent to alter for one in which nobody made
+  // that complaint.
+  claim if result is :flawed(found) {
+    every finding in found {
+      not finding.movements.is_empty() and every movement in finding.movements {
+        is_felt(sizes, finding.complaint, finding.spread, movement)
+      }
+    }
+  }
+
   counted = tallies_of(sizes)
   if with_enough(counted).is_empty() { return :too_few_wearers }
   var findings = List<Finding>()
@@ -62,10 +79,22 @@ pub fn judge(sizes: [List<Rating>]) -> Verdict {
 
 pub fn tallies_of(sizes: [List<Rating>]) -> List<Tally> { sizes.map(size => tally.overall(size)) }
 
-// The movements in which a finding's complaint is made most, in the order that they're tried.
+// The movements in which a finding's complaint is made most, in the order of `Movement`.
 fn most_often(sizes: [List<Rating>], complaint: Complaint, spread: Spread) -> List<Movement> {
-  times = Movement.all.map(movement => times_made(sizes, complaint, spread, movement))
-  Movement.all.filter(movement => times.all(other => times[Int(movement)] >= other))
+  proved require spread_of(tallies_of(sizes), complaint) == spread
+  claim result == movements_by_the_rules(sizes, complaint, spread)
+  claim not result.is_empty()
+  claim every movement in result { is_felt(sizes, complaint, spread, movement) }
+
+  standing = times_made(sizes, complaint, spread, :standing)
+  reaching = times_made(sizes, complaint, spread, :reaching)
+  crawling = times_made(sizes, complaint, spread, :crawling)
+  most = max(standing, max(reaching, crawling))
+
+  // Some size has the complaint, so the movements can't all tie at nothing.
+  prove any size in sizes { tally.overall(size).has(complaint) }
+  prove any movement: Movement { is_felt(sizes, complaint, spread, movement) }
+  Movement.all.filter(movement => [standing, reaching, crawling][Int(movement)] == most)
 }
 
 // How many of the wearers who count as making a finding's complaint made it in this movement.
@@ -75,13 +104,24 @@ fn times_made(
   spread: Spread,
   movement: Movement,
 ) -> Int {
-  sizes
-    .filter(size => is_looked_in(tally.overall(size), complaint, spread))
-    .sum(
-      size => size.count(
-        it => it.overall() == complaint.fit and it.during(movement) == complaint.fit
-      )
+  proved require spread_of(tallies_of(sizes), complaint) == spread
+  claim result == times_by_the_rules(sizes, complaint, spread, movement)
+  claim result >= 0 and (result > 0) == is_felt(sizes, complaint, spread, movement)
+
+  var times = 0
+  for i, size in sizes {
+    invariant times == range_list(0, i).sum(j => times_in(sizes, j, complaint, spread, movement))
+    invariant times >= 0 and (times > 0) == is_felt(sizes[..i], complaint, spread, movement)
+
+    prove is_looked_in(tally.overall(size), complaint, spread)
+      == is_where_to_look(tallies_of(sizes), i, complaint, spread)
+    if not is_looked_in(tally.overall(size), complaint, spread) { continue }
+    times += size.count(
+      it => it.overall() == complaint.fit and it.during(movement) == complaint.fit
     )
+  }
+
+  times
 }
 
 // A complaint that grows toward an end is in each judged size from where it begins, and no other.
@@ -381,7 +421,90 @@ spec fn is_free_of(size: Tally, complaint: Complaint) -> Bool {
   size.wearers() >= 3 and not size.has(complaint)
 }
 
+spec fn movements_by_the_rules(
+  sizes: [List<Rating>],
+  complaint: Complaint,
+  spread: Spread,
+) -> [Movement] {
+  [Movement.standing, :reaching, :crawling].filter(movement => every other: Movement {
+    times_by_the_rules(sizes, complaint, spread, movement)
+      >= times_by_the_rules(sizes, complaint, spread, other)
+  })
+}
+
+spec fn times_by_the_rules(
+  sizes: [List<Rating>],
+  complaint: Complaint,
+  spread: Spread,
+  movement: Movement,
+) -> Int {
+  range_list(0, sizes.size).sum(i => times_in(sizes, i, complaint, spread, movement))
+}
+
+spec fn times_in(
+  sizes: [List<Rating>],
+  position: Int,
+  complaint: Complaint,
+  spread: Spread,
+  movement: Movement,
+) -> Int {
+  size = sizes.get(position) else return 0
+  if not is_where_to_look(tallies_of(sizes), position, complaint, spread) { return 0 }
+  size.count(rating => complains(rating, complaint, movement))
+}
+
+spec fn is_where_to_look(
+  tallies: [Tally],
+  position: Int,
+  complaint: Complaint,
+  spread: Spread,
+) -> Bool {
+  tallies.get(position) is some(here) and here.wearers() >= 3 and match spread {
+    :one_size => here.has(complaint)
+    :large_end => any i, size in tallies { i <= position and size.has(complaint) }
+    :small_end => any i, size in tallies { i >= position and size.has(complaint) }
+    else => true
+  }
+}
+
+// This wearer counts as making the complaint, and made it in this movement.
+spec fn complains(rating: Rating, complaint: Complaint, movement: Movement) -> Bool {
+  answer = match movement {
+    :standing => rating.standing
+    :reaching => rating.reaching
+    :crawling => rating.crawling
+  }
+
+  binds = rating.standing == :tight or rating.reaching == :tight or rating.crawling == :tight
+  if complaint == :tight { answer == :tight } else { answer == :loose and not binds }
+}
+
+// Some wearer of a judged size made the complaint in this movement. If one size or one end is
+// blamed, it's a size that has the complaint.
+spec fn is_felt(
+  sizes: [List<Rating>],
+  complaint: Complaint,
+  spread: Spread,
+  movement: Movement,
+) -> Bool {
+  any size in sizes {
+    size.size >= 3
+      and (if spread is :one_size | :large_end | :small_end { tally.overall(size).has(complaint) })
+      and any rating in size { complains(rating, complaint, movement) }
+  }
+}
+
 // ## Proofs
+
+// Whichever movements its wearers complain in, an area has the same findings, in the same places.
+pub proof fn movements_change_no_finding(these: [List<Rating>], those: [List<Rating>]) {
+  require tallies_of(these) == tallies_of(those)
+  claim match (judge(these), judge(those)) {
+    (:flawed(ours), :flawed(theirs)) =>
+      ours.map(it => (it.complaint, it.spread)) == theirs.map(it => (it.complaint, it.spread))
+    (ours, theirs) => ours == theirs
+  }
+}
 
 // While some size has too few wearers, the basic pattern is blamed just when three sizes have the
 // complaint, on both sides of the middle, and none is free of it.
@@ -421,17 +544,60 @@ spec fn differ_only_in_thin_sizes(these: [Tally], those: [Tally]) -> Bool {
   }
 }
 
+spec fn agree_in_judged_sizes(these: [List<Rating>], those: [List<Rating>]) -> Bool {
+  these.size == those.size
+    and every i, size in these { size == those[i] or (size.size < 3 and those[i].size < 3) }
+}
+
 // Whatever is said in the sizes that have fewer than three wearers, the verdict is the same, with
 // the movements that it names.
 pub proof fn thin_sizes_change_no_verdict(these: [List<Rating>], those: [List<Rating>]) {
-  require these.size == those.size
-  require every i, size in these { size == those[i] or (size.size < 3 and those[i].size < 3) }
+  require agree_in_judged_sizes(these, those)
   claim judge(these) == judge(those)
 
   thin_sizes_change_nothing(tallies_of(these), tallies_of(those))
+  if spread_of(tallies_of(these), :tight) is some(spread) {
+    thin_sizes_name_no_movement(these, those, :tight, spread)
+  }
+
+  if spread_of(tallies_of(these), :loose) is some(spread) {
+    thin_sizes_name_no_movement(these, those, :loose, spread)
+  }
 }
 
-// Nor do they change where a complaint is placed, or the sizes that a verdict names.
+proof fn thin_sizes_name_no_movement(
+  these: [List<Rating>],
+  those: [List<Rating>],
+  complaint: Complaint,
+  spread: Spread,
+) {
+  require agree_in_judged_sizes(these, those)
+  claim movements_by_the_rules(these, complaint, spread)
+    == movements_by_the_rules(those, complaint, spread)
+
+  prove every i in 0..these.size {
+    tallies_of(these)[i].has(complaint) == tallies_of(those)[i].has(complaint)
+  }
+
+  prove every i in 0..these.size {
+    is_where_to_look(tallies_of(these), i, complaint, spread)
+      == is_where_to_look(tallies_of(those), i, complaint, spread)
+  }
+
+  prove every movement: Movement {
+    every i in 0..these.size {
+      times_in(these, i, complaint, spread, movement)
+        == times_in(those, i, complaint, spread, movement)
+    }
+  }
+
+  prove every movement: Movement {
+    times_by_the_rules(these, complaint, spread, movement)
+      == times_by_the_rules(those, complaint, spread, movement)
+  }
+}
+
+// Those sizes don't change where a complaint is placed either, or which sizes a verdict names.
 pub proof fn thin_sizes_change_nothing(these: [Tally], those: [Tally]) {
   require differ_only_in_thin_sizes(these, those)
   claim every complaint: Complaint { spread_of(these, complaint) == spread_of(those, complaint) }

@@ -107,15 +107,6 @@ export query of_revision(cutter: Staff, db: State, id: Text) -> Results {
   inclusions = access.fittings_of(db, cutter, id)
     .map(((wearer_id, fitting)) => db.inclusion((id, wearer_id), fitting.report, sheet))
 
-  var areas = List<AreaResult>()
-  for position, area in sheet.areas {
-    invariant areas.size == position
-    invariant every i, done in areas { is_result_of(done, sheet, i, reports) }
-
-    said = sheet.sizes.map(size => tally.ratings_in(reports, size, position))
-    areas.push(AreaResult { area, tallies: verdict.tallies_of(said), verdict: verdict.judge(said) })
-  }
-
   Results {
     trial_name: access.trial(db, cutter, revision.trial_id).details.name,
     revision: ShownRevision(id, revision),
@@ -126,8 +117,25 @@ export query of_revision(cutter: Staff, db: State, id: Text) -> Results {
       name,
       wearers: reports.count(it => it.size == name),
     }),
-    areas,
+    areas: judge_areas(sheet, reports),
   }
+}
+
+fn judge_areas(sheet: Sheet, reports: [Report]) -> List<AreaResult> {
+  claim result.size == sheet.areas.size
+  claim every i, area in result { is_result_of(area, sheet, i, reports) }
+
+  var areas = List<AreaResult>()
+  for position, area in sheet.areas {
+    invariant areas.size == position
+    invariant every i, done in areas { is_result_of(done, sheet, i, reports) }
+
+    said = sheet.sizes.map(size => tally.ratings_in(reports, size, position))
+    prove identical(said, sheet.sizes.map(size => tally.said_in(reports, size, position)))
+    areas.push(AreaResult { area, tallies: verdict.tallies_of(said), verdict: verdict.judge(said) })
+  }
+
+  areas
 }
 
 spec fn is_left_out_by_chart(db: State, key: (Text, Text), report: Report, sheet: Sheet) -> Bool {
@@ -149,8 +157,7 @@ spec fn adds_up(shown: Results, sheet: Sheet, reports: [Report]) -> Bool {
 }
 
 spec fn is_result_of(shown: AreaResult, sheet: Sheet, position: Int, reports: [Report]) -> Bool {
-  said =
-    sheet.sizes.map(size => reports.filter(it => it.size == size).map(it => it.ratings[position]))
+  said = sheet.sizes.map(size => tally.said_in(reports, size, position))
   sheet.areas.get(position) == shown.area
     and shown.verdict == verdict.judge(said)
     and shown.tallies == verdict.tallies_of(said)

@@ -6,7 +6,7 @@ import ../../share/size_chart { Length, Measured, Measurement, SizeRange, Unit }
 
 pub fn length(measured: Length, unit: Unit) -> Text { "{locale.number(measured)} {unit.symbol}" }
 
-// A draft spells a saved 86.5 as "86.50". An entry that isn't a length is left for its owner to mend.
+// A draft spells a saved 86.5 as "86.50". An entry that isn't a valid length stays as it was typed.
 pub fn shortened(take entry: Draft<Length>) -> Draft<Length> {
   if entry.value() is some(entered) {
     short = entry.text().without_trailing_zeros()

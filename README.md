@@ -4,7 +4,7 @@ Firefighters report where a trial jacket binds or hangs loose, and the app tells
 
 1. A cutter starts a trial, lists its first revision's sizes and areas, adds a size chart if they have one, opens it and prints hang tags.
 2. A firefighter joins with the code on the tag, gives their measurements if there's a chart, and rates each area while standing, reaching and crawling.
-3. The cutter gets a colored jacket, a verdict and a chart for each area, and can compare revisions to see whether an alteration worked. Wearers whose size doesn't suit them are left out, unless the cutter counts them anyway.
+3. The cutter gets a colored jacket, a chart for each area and a verdict that says in which movement it binds or hangs loose, and can compare revisions to see whether an alteration worked. Wearers whose size doesn't suit them are left out, unless the cutter counts them anyway.
 
 NOTES.md has the rules.
 
@@ -35,14 +35,17 @@ For the results that the server sends (src/results.stet, and share/fit.stet, siz
 - A size suits a wearer just when each of their measurements lies in its range, ends included. Nobody with a measurement outside the range of the size that they wore is in any count that a verdict rests on, unless a cutter chose to count them.
 - The numbers in the wrong size and with no size are just those whom the chart leaves out, by whether any size suits them. Neither has a fitting that's set aside or counted anyway.
 - A wearer counts as tight if any movement was, as right if all three were, and otherwise as loose.
-- Nothing that's said in a size with fewer than three wearers changes a verdict, or which sizes are split or have a complaint.
+- Nothing that's said in a size with fewer than three wearers changes a verdict, the movements that it names, or which sizes are split or have a complaint.
 - A complaint gets exactly one finding if, in some size with three wearers or more, at least half make it. That holds for both complaints of an area that's tight and loose. An area with neither is never called flawed.
 - An area with no finding has the verdict that wearers disagree just when some size is split, as NOTES.md defines that. No area is said to fit while fewer than half count as right in a size with three wearers or more.
 - Each finding is the basic pattern, the large end, the small end, a single size, no trend or too early to place just as NOTES.md says. `spread_by_the_rules` is that wording as a formula, so it's worth reading beside it.
 - Whatever that formula says, the basic pattern is never blamed while a judged size is free of the complaint, nor a single size while another has it, or while there are sizes on one side of it and none of them has three wearers.
 - Nor is an end blamed while a judged size nearer that end is free of the complaint, or while no size on its side of the middle has it. Nor is it if, among the sizes that have the complaint, its share falls more than once toward that end and never rises.
+- Each finding names the movements in which its complaint is made most, in their order, just as NOTES.md says. `movements_by_the_rules` is that wording as a formula.
+- Whatever that formula says, a finding names at least one movement, and only those in which some wearer of a judged size made that complaint. If one size or one end is blamed, that wearer's size has the complaint.
+- As long as each size has the same numbers of tight, right and loose wearers, the movements that they complained in make no difference to which findings an area has, or where they place the flaw.
 
-These stop at the server's reply. Of the page, it's only proved that an area's summary has the color for "fits", "wearers disagree" or "no verdict" just when that's its verdict, that a verdict's summary says "provisional" while any size has too few wearers, and that the marks for one size have the colors that its counts call for, and are never green where fewer than half count as right (site/src/wording.stet). It's also proved that the marks in one lane of a plot are a given width apart (site/src/body_plot.stet), but that this width clears a mark on the screen was only seen in pictures. Naming the split sizes, alone or after an area's findings, and what's listed under "No flaw found" are only tested.
+These stop at the server's reply. Of the page, it's only proved that an area's summary has the color for "fits", "wearers disagree" or "no verdict" just when that's its verdict, that a verdict's summary says "provisional" while any size has too few wearers, and that the marks for one size have the colors that its counts call for, and are never green where fewer than half count as right (site/src/wording.stet). It's also proved that the marks in one lane of a plot are a given width apart (site/src/body_plot.stet), but that this width clears a mark on the screen was only seen in pictures. Putting a finding's movements into words, naming the split sizes, alone or after an area's findings, and what's listed under "No flaw found" are only tested.
 
 For privacy (src/privacy.stet, access.stet and main.stet):
 - Whatever other people's fittings and measurements are, whichever of those are set aside, and whichever fittings are counted anyway, their own included, a firefighter gets the same reply or refusal when they read their name, their trials or a jacket, join a trial, or save or withdraw a fitting. That covers the exports that privacy.stet lists, so add any new one there. It says nothing of how long a reply takes.
@@ -60,7 +63,7 @@ The proofs take on trust Stet's store, and that its sign-in tells each export wh
 - That a wearer's replies don't depend on who else has joined, on a draft, on what the cutter changed or on anyone's email address, and that only cutters reach the results. These tests find new routes by themselves. They note that `trials/list` shows a firefighter nothing, which is as it should be.
 - That a new revision copies the latest, the order of revisions, and that setting aside, counting again, taking back "Count anyway" and replacing a code do what was asked.
 - The list of fittings, a fitting's screen, an area's notes, who is in its plots and where, the comparison of revisions, the hang tags and the CSV.
-- That the form asks for measurements first, names the sizes that suit, warns of one that doesn't, and asks again if the chart changes. That a chart's ranges move with their size.
+- That the form asks for measurements first, names the sizes that suit, warns of one that doesn't, and asks again if the chart changes. That a chart's ranges move with their size, and that saved numbers come back with no trailing zeros.
 - That a wearer's unsent answers and a cutter's unsaved sizes, areas and chart come back, and that agreeing to delete, withdraw or replace something does nothing if it has changed meanwhile.
 - Screens that are out of date, people acting at once, lost replies and crashes.
 - Accounts, and the rest of the page: its diagram, charts, wording, tables and forms.

@@ -16,43 +16,56 @@ NOTES.md has the rules.
 The server starts with no settings, but those two add the first admin, who is a cutter too and can appoint others on the People screen. Admins can demote or disable each other. `stet run` prints the mail that it would send, such as the code to sign up. It needs Node 22.15 or later, and some tests need Chromium.
 
 ## What's proved
-For every change to the saved data, whichever route makes it (src/state.stet):
+The proofs are about the server, apart from the few under "The page". That a form sends what was typed, and that a screen shows what the server sent, is only tested. The proofs take on trust Stet's store, and that its sign-in says who is calling and keeps firefighters out of the cutters' calls. An admin counts as a cutter throughout.
+
+**Saved data,** whichever request changes it (src/state.stet):
 - Only a cutter changes a trial or a revision, sets a fitting aside, counts it again, counts it anyway or takes that back.
-- A set-aside mark outlasts any correction or withdrawal of its fitting.
-- A choice to count a fitting anyway goes when its size or a measurement changes or it's withdrawn, and outlasts any other correction.
-- Nobody is put on a trial by someone else, a cutter doesn't join one, and a wearer stays on until it's deleted.
+- A fitting that's set aside stays so, even if its wearer corrects it, or withdraws it and sends another.
+- "Count anyway" ends when the wearer changes their size or a measurement, or withdraws. No other correction ends it.
+- Nobody is put on a trial by someone else, and a cutter doesn't join one. A wearer stays on a trial until it's deleted.
 - Only its wearer saves or withdraws a fitting, and only on an open revision of a trial that they've joined.
-- No change removes one fitting and adds another, as moving it to another revision would.
-- A revision starts as a draft, never becomes one again, and keeps its trial and number. A trial never gets a second draft while it has one.
+- No request moves a fitting to another revision.
+- A revision starts as a draft, never becomes one again, and keeps its trial and number. A trial has one draft at a time.
 - Only a draft is deleted, or a trial that has nothing but a draft.
-- A revision that has a fitting keeps its sizes, its areas and its chart, or its lack of one.
-- Every saved fitting names one of its revision's sizes, rates each of its areas once, in their order, and has just its chart's measurements, in the chart's unit. A new release also checks this of the rows that it starts with.
+- While a revision has a fitting, its sizes and areas can't change, and a chart can't be added, changed or removed.
+- Every fitting names one of its revision's sizes, rates each of its areas once, and has just the chart's measurements, in the chart's unit. A new release also checks this of the fittings that it starts with.
 
-A complete fitting from a wearer on an open revision is accepted and saved as sent, unless their earlier one has changed meanwhile (src/fittings.stet). Counting a fitting anyway only succeeds if it's as the cutter was shown it (src/review.stet). That other valid requests are accepted is only tested.
+**Requests** (src/fittings.stet and review.stet):
+- A wearer's complete fitting of an open revision is accepted and saved as sent, unless their earlier one has changed meanwhile. That other valid requests are accepted is only tested.
+- "Count anyway" is refused if the fitting has changed since the cutter's page was sent it.
 
-For the results that the server sends (src/results.stet, and share/fit.stet, size_chart.stet, inclusion.stet, tally.stet and verdict.stet):
-- They count every fitting of that revision once, in its own size, apart from those that are set aside, and those that are off the chart and not counted anyway. So do the charts by movement.
-- A size suits a wearer just when each of their measurements lies in its range, ends included. Nobody with a measurement outside the range of the size that they wore is in any count that a verdict rests on, unless a cutter chose to count them.
-- The numbers in the wrong size and with no size are just those whom the chart leaves out, by whether any size suits them. Neither has a fitting that's set aside or counted anyway.
+**Who is counted** in one revision's results (src/results.stet, and share/fit.stet, size_chart.stet, inclusion.stet and tally.stet):
+- Each fitting of that revision counts once, in the size that was worn, and so it does in the counts by movement. The only ones left out are those that are set aside, and those whose size doesn't suit their wearer and that aren't counted anyway.
+- A size suits a wearer just when each of their measurements lies in its range, ends included.
+- Each fitting that the chart leaves out is reported as in the wrong size if another size suits its wearer, and otherwise as having no size. Neither number includes one that's set aside or counted anyway.
 - A wearer counts as tight if any movement was, as right if all three were, and otherwise as loose.
-- Nothing that's said in a size with fewer than three wearers changes a verdict, the movements that it names, or which sizes are split or have a complaint.
-- A complaint gets exactly one finding if, in some size with three wearers or more, at least half make it. That holds for both complaints of an area that's tight and loose. An area with neither is never called flawed.
-- An area with no finding has the verdict that wearers disagree just when some size is split, as NOTES.md defines that. No area is said to fit while fewer than half count as right in a size with three wearers or more.
-- Each finding is the basic pattern, the large end, the small end, a single size, no trend or too early to place just as NOTES.md says. `spread_by_the_rules` is that wording as a formula, so it's worth reading beside it.
-- Whatever that formula says, the basic pattern is never blamed while a judged size is free of the complaint, nor a single size while another has it, or while there are sizes on one side of it and none of them has three wearers.
-- Nor is an end blamed while a judged size nearer that end is free of the complaint, or while no size on its side of the middle has it. Nor is it if, among the sizes that have the complaint, its share falls more than once toward that end and never rises.
-- Each finding names the movements in which its complaint is made most, in their order, just as NOTES.md says. `movements_by_the_rules` is that wording as a formula.
-- Whatever that formula says, a finding names at least one movement, and only those in which some wearer of a judged size made that complaint. If one size or one end is blamed, that wearer's size has the complaint.
-- As long as each size has the same numbers of tight, right and loose wearers, the movements that they complained in make no difference to which findings an area has, or where they place the flaw.
 
-These stop at the server's reply. Of the page, it's only proved that an area's summary has the color for "fits", "wearers disagree" or "no verdict" just when that's its verdict, that a verdict's summary says "provisional" while any size has too few wearers, and that the marks for one size have the colors that its counts call for, and are never green where fewer than half count as right (site/src/wording.stet). It's also proved that the marks in one lane of a plot are a given width apart (site/src/body_plot.stet), but that this width clears a mark on the screen was only seen in pictures. Putting a finding's movements into words, naming the split sizes, alone or after an area's findings, and what's listed under "No flaw found" are only tested.
+**Verdicts** (share/verdict.stet). A size is *judged* once three of its wearers are counted, and *has a complaint* if at least half of them then make it.
+- Nothing that's said in a size that isn't judged changes a verdict, or the sizes and movements that it names.
+- An area gets one finding if some size has the complaint "tight", one if some size has "loose", and no others.
+- An area with no finding gets "Wearers disagree" just when fewer than half count as right in some judged size. So it's never said to fit then.
+- Each finding is placed, and its movements are named, by the rules in NOTES.md under "Placing a complaint" and "Naming the movement". What's proved is those rules written as formulas, `spread_by_the_rules` and `movements_by_the_rules`.
 
-For privacy (src/privacy.stet, access.stet and main.stet):
-- Whatever other people's fittings and measurements are, whichever of those are set aside, and whichever fittings are counted anyway, their own included, a firefighter gets the same reply or refusal when they read their name, their trials or a jacket, join a trial, or save or withdraw a fitting. That covers the exports that privacy.stet lists, so add any new one there. It says nothing of how long a reply takes.
-- Queries and mutations can look inside a saved fitting only through one function, which shows it just to its wearer and to cutters.
-- The functions that find a firefighter's trials and revisions give only trials that they've joined, and no drafts.
+In case those formulas have a mistake, these are proved separately:
+- The basic pattern is never blamed while a judged size is free of the complaint.
+- A single size is never blamed while another has the complaint, or while there are sizes on one side of it and none of them is judged.
+- An end of the range is only blamed if a size on its side of the middle has the complaint, and every judged size from the first that has it to that end has it too.
+- Nor is an end blamed if the complaint fades toward it: that is, among the sizes that have it, the share of wearers who make it falls more than once and never rises.
+- A finding names at least one movement, and only those in which some wearer of a judged size made that complaint. If one size or one end is blamed, that wearer's size has the complaint.
+- While each size has the same numbers of tight, right and loose wearers, the movements never change which findings an area has, or where they place the flaw.
 
-The proofs take on trust Stet's store, and that its sign-in tells each export who is calling and keeps firefighters out of those that take `Staff`.
+**The page** (site/src/wording.stet and body_plot.stet):
+- The color that's chosen for an area is the one for "fits", "wearers disagree" or "no verdict" just when that's its verdict.
+- The words on an area's card end with "(provisional)" if it has a verdict while some size isn't judged. The list "What the fittings say" leaves that to a banner, which is only tested.
+- The colors that are chosen for one size's jacket follow that size's counts, and are never green where fewer than half count as right.
+- Marks that are side by side in a plot are kept a set distance apart. That this clears them on the screen was only seen in pictures.
+
+The rest of what a cutter reads is only tested. That includes a finding's words, the sizes and movements in them, its advice, whether it's colored tight or loose, what's listed under "No flaw found", and that a trial's screen puts each verdict under the right revision.
+
+**Privacy** (src/privacy.stet, access.stet and main.stet):
+- Nothing that a firefighter is told depends on other people's fittings or measurements, on which of those are set aside, or on whether any fitting is counted anyway, even their own. That covers reading their name, their trials or a jacket, joining a trial, and saving or withdrawing a fitting, with any refusal. It doesn't cover how long a reply takes, or a new kind of request until that's added to privacy.stet.
+- A request can only read a saved fitting through one check, which lets in just its wearer and the cutters.
+- Looking up a firefighter's trials finds only those that they've joined, and looking up a revision for them never finds a draft. That every reply uses those lookups is only tested.
 
 ## What's checked as it runs
 - Only a cutter sets someone else's name.

@@ -32,3 +32,36 @@ I saw each of these. They follow NOTES.md or look deliberate, but could hurt som
 6. **Two cutters can overwrite each other's ranges.** One changes M's Chest, while the other saves a new size XL with its ranges. The first then sees XL's Chest as blank, and Save says "This is required." Only after they've filled it in are they told of the other's change. "Keep mine" then replaces the saved range, which they were never shown, and "Use theirs" drops their change to M.
 7. **Withdrawing leaves an unsent correction on the device.** The dialog says "Your answers will be deleted", but the next form quotes the unsent measurement or note. Another account on that device isn't shown a wearer's unsent answers.
 8. **One person can make a size's verdict alone,** as README.md says. Three accounts with the trial's code were enough for "Tight in M so far".
+
+## 2027-01-09, a second review, at 33dc7e2
+I found three more bugs, all on the page. The first saves answers that a wearer never gave. The code hasn't changed since the review above, so its two bugs stand.
+
+That review worked in scenes, so I ran the built server, and drove Chromium against it with key presses, clicks and printing to PDF. I found no wrong verdict, leak or loss of saved data in these:
+- An upgrade from the release before size charts, with old pages open and unsent answers in them. That release refuses the upgraded data, as README.md says.
+- Four kills while ten wearers were saving, with over 2,000 saves before each. A second server on the same data, DATA_THERE with none, and a changed ADMIN_EMAIL.
+- Plain HTTP under a local name, sending while offline, and a revision that closes, an account that's disabled and a fitting that's withdrawn under an open form.
+- Signing up from a hang tag's link, inviting an address that has an account, demoting a cutter who is reading a fitting, and Back after signing out.
+- Numbers typed a key at a time and through a reload, an unsaved sheet that another cutter changes meanwhile, the list's filters, the CSV's download and a home screen with 200 trials.
+
+`stet release` passes. This machine lacks the tools for `--verify` and `stet deploy docker`, so I didn't try those, or a backup.
+
+### Bugs
+**1. The arrow keys change the answers for other areas.**
+- Input: on a revision with the usual areas, a wearer on the Stand step presses "Everything else feels right", and clicks Loose for Shoulders. They press the down arrow four times, as if to scroll, and finish and send the form.
+- Right answer: no other area changes. Each area's three choices are one group, and the arrow keys stay within it. README.md has the wearer rate each area, and any tight movement makes an area tight for them.
+- What it did: it saved Chest as loose and Upper back as tight, in place of right, and both count. The keys run on from one area's choices into the next's, choosing as they go, and only the changed marks show it. One press is enough: the left arrow on the first area's Tight made the last area loose. Going back doesn't undo it, since right and then left on Shoulders' Loose left the next area tight.
+
+**2. A printed chart leaves out the largest sizes.**
+- Input: the twelve sizes are 34, 36 and so on up to 56, each with three wearers. Those in 52, 54 and 56 say that the shoulders are tight when reaching. The cutter prints the results on Letter paper.
+- Right answer: a bar for each size, with the last three red. SPEC.md says that the app "charts every area across the sizes", and NOTES.md allows 24.
+- What it did: each chart stopped at 52, above a printed scroll bar. So Shoulders has one red bar, under which it says "Grows tight toward the large end, in 52, 54, and 56".
+
+**3. A long size name garbles its hang tag.**
+- Input: the trial is "Structural turnout coat", and its sizes include "Medium Short" and "MEDIUM LONG", which are within the limit of 12 characters. The cutter prints the hang tags.
+- Right answer: the jacket's name and "Revision 1" can be read, since the form tells a wearer to check the revision on the tag.
+- What it did: the first tag reads "Str / uct / ura / l / tur / no / ut / coa / t" and "Revi / sion / 1", with a line for each piece. The second has one letter to a line.
+
+### For the owner to decide
+1. **On a desktop screen, a chart shows only its first seven or eight sizes,** however wide the window is. With bug 2's input, every bar in view was green, on the results and in all four charts on the area's screen. Each chart has to be scrolled sideways by itself.
+2. **A size that's added in the wrong place spoils the verdicts for good.** Adding XS to the usual sizes puts it after 2XL, and Save and "Open it for fittings" don't question that. With XS and S tight, it's then "Tight in S and XS, with no trend", where the right order would blame the small end. The editor does say "Smallest first", but the order can't be mended once there's a fitting, short of starting a new revision and asking everyone again.
+3. **Someone who has been invited can't create an account from a hang tag.** They're mailed a code, and only after entering it are told to use their invitation. If that has expired, they have to ask to be invited again. NOTES.md says that "anyone can create an account".

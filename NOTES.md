@@ -1,8 +1,5 @@
 # Notes
 
-## Open question
-- Should a size with fewer than three wearers have a say in which movement is named? The ticket says to look "across the range" or "to that end", but the movement is part of the verdict, and such a size never changes one. So it has no say.
-
 ## Rules that always hold
 Who may see and do what:
 - A visitor sees nothing but the forms for signing in.
@@ -39,7 +36,7 @@ Trials and fittings:
 - A firefighter has one fitting of each revision, and can correct its size. They can't try a second size, since they'd then count twice for each area.
 - A revision lists 2 to 24 sizes and 1 to 24 areas. Names that differ only in case are the same, and two areas can't share a part of the diagram.
 - A revision starts as a draft, copied from the one before, and a trial has one draft at a time. Several revisions may be open at once, and a closed one can be opened again, but none goes back to being a draft.
-- A cutter's unsaved changes to a revision's sizes, areas and chart stay on their device until they save or cancel. Save waits while a size, an area or a measurement is entered and not yet added.
+- A cutter's unsaved changes to a revision's sizes, areas and chart stay on their device until they save or cancel, or until the revision's first fitting arrives, which ends them. Save waits while a size, an area or a measurement is entered and not yet added.
 - Only a draft can be deleted, or a trial that has nothing but a draft. A first revision only goes with its trial.
 - A cutter or an admin can't join a trial as a wearer. Nobody leaves a trial, or is taken off it, unless it's deleted.
 - Replacing a trial's code stops the old one working. Those who have joined stay on. A cutter is stopped once if someone else has replaced it since they were asked.
@@ -81,7 +78,7 @@ Placing a complaint:
 
 Naming the movement:
 - Each finding ends with the movement in which its complaint is made most, as in "Tight in M only, most often when reaching". That's part of the verdict wherever it's shown, and comes before "Wearers disagree in M" and "(provisional)". An area with two findings has a movement for each.
-- For a single size, it's looked for in that size. For an end of the range, it's looked for from the first size that has the complaint to that end. For any other finding, it's looked for across the range. Only judged sizes are looked in.
+- For a single size, it's looked for in that size. For an end of the range, it's looked for from the first size that has the complaint to that end. For any other finding, it's looked for across the range. Only judged sizes are looked in, so a size with fewer than three wearers has no say in which movement is named.
 - Each wearer there who counts as making the complaint adds one to every movement in which they made it. So the loose answers of a wearer who counts as tight play no part.
 - Two movements that tie for most are both named, in the order standing, reaching, crawling. If all three tie, the words are "in all three movements alike".
 

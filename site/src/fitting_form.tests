@@ -1,9 +1,9 @@
 import test_tabs { BrowserTab, css }
 import server/scenarios { wait }
 import /share/fit { rating }
-import /share/jacket { Area, Sheet }
+import /share/jacket { Area, Sheet, usual_sheet }
 import /src/account { signed_in }
-import /src/helpers { open_trial, report, saved_report, small_sheet, wearer_on }
+import /src/helpers { charted_trial, open_trial, report, saved_report, small_sheet, wearer_on }
 import /src/main { play }
 
 with scenarios, test_tabs
@@ -227,5 +227,34 @@ test "a form doesn't overwrite another device's fitting until its wearer says so
     expect saved_report(ann, trial.revision_id)?.size == "S"
     click_all(tab, ["Keep mine", "Send my fitting"])
     expect saved_report(ann, trial.revision_id) == report("L", "LTR", cuffs: "LRR", waist: "RRL")
+  })
+}
+
+test "pressing the down arrow as if to scroll changes no other area's answer" {
+  play(() => {
+    trial = charted_trial(signed_in("admin"), usual_sheet())
+    ann = wearer_on(trial, "ann")
+    tab = ann.open_tab("/fittings/{trial.revision_id}/edit")
+    click_all(tab, ["M", "Next", the_rest, "Shoulders loose"])
+    for _ in 0..4 { tab.press("down") }
+    expect tab.is_checked("Shoulders tight")  // The keys go round: tight, right, loose and tight.
+
+    click_all(tab, ["Next", the_rest, "Next", the_rest, "Next", "Send my fitting"])
+    expect saved_report(ann, trial.revision_id)?.ratings == usual_sheet().areas.map(area => {
+      rating(area.name, if area.name == "Shoulders" { "TRR" } else { "RRR" })
+    })
+  })
+}
+
+test "the left arrow stays in the first area, and Tab goes on to the next without choosing" {
+  play(() => {
+    trial = charted_trial(signed_in("admin"), usual_sheet())
+    tab = wearer_on(trial, "ann").open_tab("/fittings/{trial.revision_id}/edit")
+    click_all(tab, ["M", "Next", "Collar tight"])
+    tab.press("left")
+    expect tab.is_checked("Collar loose") and tab.count(css(".fits :checked")) == 1
+    tab.press("tab")
+    expect tab.is_focused("Shoulders tight")
+    expect tab.is_checked("Collar loose") and tab.count(css(".fits :checked")) == 1
   })
 }

@@ -1,6 +1,6 @@
 import test_tabs { BrowserTab, css }
 import server/scenarios { wait }
-import /share/fit { rating }
+import /share/fit { Fit, Movement, rating }
 import /share/jacket { Area, Sheet, usual_sheet }
 import /src/account { signed_in }
 import /src/helpers { charted_trial, open_trial, report, saved_report, small_sheet, wearer_on }
@@ -256,5 +256,66 @@ test "the left arrow stays in the first area, and Tab goes on to the next withou
     tab.press("tab")
     expect tab.is_focused("Shoulders tight")
     expect tab.is_checked("Collar loose") and tab.count(css(".fits :checked")) == 1
+  })
+}
+
+// All that a wearer can do among one area's choices.
+type Input = click(Fit) | press(Key)
+type Key = up | down | left | right | space
+type AreaPosition = Int where 0 <= it <= 2
+
+// What the step shows for each of the small sheet's areas.
+fn shown_answers(tab: BrowserTab) -> List<Fit?> {
+  small_sheet().areas
+    .map(area => Fit.all.first_where(it => tab.is_checked("{area.name} {it.name}")))
+}
+
+test "nothing that's done among one area's choices changes another's answer, or leaves the area" (
+  movement: Movement,
+  position: AreaPosition,
+  inputs: List<Input>,
+  is_correction: Bool,
+) {
+  set_time_limit(3m)
+  play(() => {
+    trial = open_trial(signed_in("admin"))
+    ann = wearer_on(trial, "ann")
+    if is_correction {
+      _ = ann.send(helpers.first_save(trial.revision_id, report("M")))
+    }
+
+    tab = ann.open_tab("/fittings/{trial.revision_id}/edit")
+    click_all(tab, ["M", "Next"])
+    for _ in 0..Int(movement) { click_all(tab, [the_rest, "Next"]) }
+
+    area = small_sheet().areas[position].name
+    var expected = shown_answers(tab)
+    tab.focus("{area} right")
+    for input in inputs {
+      match input {
+        :click(fit) => tab.click("{area} {fit.name}")
+        :press(key) => tab.press(key.name)
+      }
+
+      expected[position] = shown_answers(tab)[position]
+      expect shown_answers(tab) == expected
+      expect Fit.all.any(it => tab.is_focused("{area} {it.name}"))
+    }
+
+    tab.press("tab")
+    expect shown_answers(tab) == expected
+    if small_sheet().areas.get(position + 1) is some(next) {
+      expect Fit.all.any(it => tab.is_focused("{next.name} {it.name}"))
+    } else {
+      expect tab.is_focused(the_rest)
+    }
+
+    for _ in Int(movement)..3 { click_all(tab, [the_rest, "Next"]) }
+    tab.click("Send my fitting")
+    saved = saved_report(ann, trial.revision_id) else panic("it was sent")
+    for during in Movement.all {
+      expect saved.ratings.map(it => it.during(during))
+        == expected.map(fit => if during == movement { fit else :right } else { :right })
+    }
   })
 }

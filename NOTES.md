@@ -16,6 +16,7 @@ Fittings:
 - A fitting is only saved, changed or withdrawn while its revision is open, by someone on that trial.
 - A fitting names one of its revision's sizes, and rates each of its areas once for standing, reaching and crawling.
 - A fitting has each measurement on its revision's chart, in the chart's unit, and no others.
+- Nothing that a wearer does among one area's choices changes their answer for another. The arrow keys stay among its three, and Tab goes on to the next area without choosing anything.
 
 Verdicts:
 - Each wearer counts once per area.

@@ -71,9 +71,9 @@ pub view MovementStep(movement: Movement, areas: List<Area>, edit ratings: Draft
       for i, rating in @ratings key i {
         area = rating.area.text()
         match movement {
-          :standing => <FitChoice area={area} fit={edit @ratings[i].standing}/>
-          :reaching => <FitChoice area={area} fit={edit @ratings[i].reaching}/>
-          :crawling => <FitChoice area={area} fit={edit @ratings[i].crawling}/>
+          :standing => <FitChoice position={i} area={area} fit={edit @ratings[i].standing}/>
+          :reaching => <FitChoice position={i} area={area} fit={edit @ratings[i].reaching}/>
+          :crawling => <FitChoice position={i} area={area} fit={edit @ratings[i].crawling}/>
         }
       }
       <button type="button" on.click={rate_the_rest_right()}>"Everything else feels right"</button>
@@ -84,12 +84,13 @@ pub view MovementStep(movement: Movement, areas: List<Area>, edit ratings: Draft
   </div>
 }
 
-view FitChoice(area: Str, edit fit: Draft<Fit>) {
+// The browser groups radio buttons by their `name`, and keeps the arrow keys within a group.
+view FitChoice(position: Int, area: Str, edit fit: Draft<Fit>) {
   <div class="fits" role="radiogroup" aria-label={area}>
     <b>{area}</b>
     for choice in Fit.all {
       <label class="choice tone-{choice.name}">
-        <input type="radio" aria-label="{area} {choice.name}" value={choice} checked={edit @fit}/>
+        <input type="radio" name="fit-{position}" aria-label="{area} {choice.name}" value={choice} checked={edit @fit}/>
         {choice.label}
       </label>
     }

@@ -1,0 +1,102 @@
+import test_tabs { BrowserTab, css }
+import server/scenarios { TestClient }
+import /share/fit { Report, rating }
+import /share/jacket { Sheet, SizeName, usual_sheet }
+import /src/account { signed_in }
+import /src/helpers { charted_trial, first_save, wearer_on }
+import /src/main { play }
+
+with scenarios, test_tabs
+
+// A sheet of paper has the width that's left between margins of three quarters of an inch.
+table Medium | width: Int | is_paper: Bool {
+  desktop    | 1280       | false
+  letter     | 672        | true
+  a4         | 650        | true
+}
+
+fn show_on(tab: BrowserTab, medium: Medium) {
+  tab.resize(medium.width, 800)
+  tab.set_printing(medium.is_paper)
+}
+
+// 34, 36 and so on.
+fn even_sizes(count: Int, suffix: Str = "") -> List<SizeName> {
+  List.filled_by(count, i => "{34 + 2 * i}{suffix}")
+}
+
+// Each bar's one color, from left to right.
+fn colors(tab: BrowserTab, chart: Int) -> Text {
+  List
+    .filled_by(12, i => {
+      bar = ".charts > :nth-child({chart}) .column:nth-child({i + 1})"
+      expect tab.texts(css("{bar} .segment")) == ["3"]
+      if tab.is_visible(css("{bar} .tone-tight")) { "T" } else { "R" }
+    })
+    .join("")
+}
+
+fn expect_one_row(tab: BrowserTab, sizes: [SizeName]) {
+  expect not tab.overflows_horizontally(css("html, .chart, .column b"))
+  for chart in 1..=tab.count(css(".chart")) {
+    names = css(".charts > :nth-child({chart}) .column b")
+    expect tab.texts(names) == sizes
+    boxes = tab.bounding_boxes(names)
+    for i in 1..boxes.size {
+      expect boxes[i].y == boxes[0].y and boxes[i].x >= boxes[i - 1].x + boxes[i - 1].width
+    }
+  }
+}
+
+test "the largest of twelve sizes are in view, on a desktop and on paper" {
+  set_time_limit(3m)
+  play(() => {
+    cutter = signed_in("admin")
+    sheet = Sheet { ..usual_sheet(), sizes: even_sizes(12) }
+    trial = charted_trial(cutter, sheet)
+    for position, size in sheet.sizes {
+      ratings = sheet.areas.map(area => {
+        rating(area.name, if area.name == "Shoulders" and position >= 9 { "RTR" } else { "RRR" })
+      })
+
+      for i in 0..3 {
+        _ = wearer_on(trial, "w{size}{i}")
+          .send(first_save(trial.revision_id, Report { size, ratings }))
+      }
+    }
+
+    verdict = "Grows tight toward the large end, in 52, 54, and 56, most often when reaching"
+    tab = cutter.open_tab("/revisions/{trial.revision_id}")
+    for medium in [Medium.desktop, :letter] {
+      show_on(tab, medium)
+      expect_one_row(tab, sheet.sizes)
+      expect colors(tab, 2) == "RRRRRRRRRTTT"
+      expect tab.texts(css(".charts > :nth-child(2) .swatch")) == [verdict]
+    }
+
+    tab.click(css(".charts > :nth-child(2)"))
+    for medium in [Medium.desktop, :letter] {
+      show_on(tab, medium)
+      expect_one_row(tab, sheet.sizes)
+      expect [1, 2, 3, 4].map(chart => colors(tab, chart))
+        == ["RRRRRRRRRTTT", "RRRRRRRRRRRR", "RRRRRRRRRTTT", "RRRRRRRRRRRR"]
+      expect tab.texts(css("hgroup .swatch")) == [verdict]
+    }
+  })
+}
+
+test "24 sizes with long names are all in view, in order, on a desktop and on paper" {
+  set_time_limit(3m)
+  play(() => {
+    cutter = signed_in("admin")
+    sizes = even_sizes(24, " Regular")
+    id = charted_trial(cutter, Sheet { ..helpers.small_sheet(), sizes }).revision_id
+    for address in ["/revisions/{id}", "/revisions/{id}/areas/0"] {
+      tab = cutter.open_tab(address)
+      for medium in Medium.all {
+        show_on(tab, medium)
+        expect_one_row(tab, sizes)
+      }
+    }
+  })
+}

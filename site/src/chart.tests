@@ -100,3 +100,51 @@ test "24 sizes with long names are all in view, in order, on a desktop and on pa
     }
   })
 }
+
+type NumberOfSizes = Int where 2 <= it <= 24
+type NameLength = Int where 1 <= it <= 12
+
+// What follows a size's first letter, for as long as its name goes on.
+table Spelling | rest: Str {
+  digits       | "00000000000"
+  word         | "egularshort"
+  words        | "4 Long Tall"
+  widest       | "WWWWWWWWWWW"
+}
+
+fn expect_whole_charts(tab: BrowserTab, sizes: [SizeName]) {
+  for medium in Medium.all {
+    show_on(tab, medium)
+    expect_one_row(tab, sizes)
+  }
+
+  // A phone has no room for one row, but leaves nothing out either.
+  tab.set_printing(false)
+  tab.resize(360, 800)
+  expect not tab.overflows_horizontally(css("html, .chart, .column b"))
+}
+
+test "whatever a revision's sizes, no chart or plot leaves one out or cuts off its name" (
+  count: NumberOfSizes,
+  length: NameLength,
+  spelling: Spelling,
+) {
+  set_time_limit(3m)
+  sizes: List<SizeName> =
+    List.filled_by(count, i => "{Char(u8('A' + i))}{spelling.rest[..length - 1].trim()}")
+  play(() => {
+    cutter = signed_in("admin")
+    chart = helpers.even_chart(sizes)
+    id = charted_trial(cutter, Sheet { ..helpers.small_sheet(), sizes, chart }).revision_id
+    tab = cutter.open_tab("/revisions/{id}")
+    expect_whole_charts(tab, sizes)
+
+    tab.visit("/revisions/{id}/areas/0")
+    expect_whole_charts(tab, sizes)
+    for medium in Medium.all {
+      show_on(tab, medium)
+      expect tab.texts(css(".plot .size b")) == sizes + sizes
+      expect not tab.overflows_horizontally(css(".plot .rows, .plot .size"))
+    }
+  })
+}

@@ -29,6 +29,7 @@ Verdicts:
 - An area is never said to fit while a size with enough wearers has a complaint there, or while fewer than half count as right in such a size.
 - A movement is only named if some wearer made that complaint in it.
 - Naming a movement never changes which findings an area has, or where they place the flaw.
+- On paper or a desktop screen, a chart never leaves out a size.
 
 ## Other rules
 Trials and fittings:
@@ -47,6 +48,10 @@ Trials and fittings:
 - The fittings of someone who is disabled, or is made a cutter, still count. A new cutter stays on the trials that they had joined and may go on reporting there, though they now see the results and what changed, and decide whether their own fitting counts.
 - An area is followed from one revision to the next by its name.
 - In the CSV, a cell that a spreadsheet would run or change, such as the size 10-12, starts with an apostrophe.
+
+Charts:
+- In a window 1280 pixels wide or more, and on upright Letter or A4 paper, a chart has all its sizes in one row, with their names and counts readable. Names that wouldn't fit side by side on paper are turned to run down the page, on screen too.
+- Where the row doesn't fit, as on a phone, it goes on in a second one, and doesn't scroll.
 
 The size chart:
 - A revision may have a chart, which a new revision copies. It has one unit, centimeters or inches, and 1 to 4 measurements, whose names follow the rules for areas' names. Changing the unit doesn't convert the numbers.

@@ -44,7 +44,6 @@ main { overflow-wrap: anywhere }
 .back-link:hover { color: var(--foreground) }
 
 .cards { display: grid; gap: 1rem; grid-template-columns: repeat(auto-fill, minmax(min(100%, 20rem), 1fr)) }
-.cards.charts { grid-template-columns: repeat(auto-fill, minmax(min(100%, 16rem), 1fr)) }
 .cards > * { min-width: 0; align-content: start }
 .cards:empty { display: none }
 .tile { color: inherit; text-decoration: none; --jacket-max-width: 10rem }

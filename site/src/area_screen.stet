@@ -2,7 +2,7 @@
 // wearers wrote.
 import ../../src/results { NotedRating }
 import ./body_plot { BodyPlots }
-import ./chart { Chart, ChartLegend }
+import ./chart { Chart, ChartCards, ChartLegend }
 import ./diagram { FitSwatch, Swatch }
 import ./layout { BackLink, Shell }
 import ./results_screen { ThinSizes }
@@ -23,7 +23,7 @@ view AreaScreen(id: Text, position: Int) at "/revisions/{id}/areas/{position}" i
       <hgroup><h1>{result.area.name}</h1><p><Swatch tone={tone}>{words}</Swatch></p></hgroup>
     </header>
     <ThinSizes shown={@shown}/>
-    <div class="cards charts">
+    <ChartCards sizes={@shown.sizes}>
       <article class="card stack">
         <h2>"Counted as"</h2>
         <Chart label="All movements" sizes={@shown.sizes} tallies={result.tallies}/>
@@ -34,7 +34,7 @@ view AreaScreen(id: Text, position: Int) at "/revisions/{id}/areas/{position}" i
           <Chart label={split.movement.label} sizes={@shown.sizes} tallies={split.tallies}/>
         </article>
       }
-    </div>
+    </ChartCards>
     <ChartLegend/>
     if @shown.revision.sheet.chart is some(chart) {
       <BodyPlots revision_id={id} chart={chart} wearers={@detail.plotted}/>

@@ -1,5 +1,8 @@
-.rows { display: grid; grid-template-columns: fit-content(6rem) minmax(14rem, 1fr); column-gap: 0.9rem; padding-inline-end: 0.8rem; overflow-x: auto }
-.size-row { display: grid; grid-column: 1 / -1; grid-template-columns: subgrid; align-items: center; padding-block: 0.5rem; border-block-end: 1px solid var(--border) }
+.rows { display: grid; grid-template-columns: fit-content(6rem) minmax(14rem, 1fr); column-gap: 0.9rem; padding-inline-end: 1rem }
+@media screen {
+  .rows { overflow-x: auto }
+}
+.size-row { display: grid; grid-column: 1 / -1; grid-template-columns: subgrid; align-items: center; padding-block: 0.5rem; border-block-end: 1px solid var(--border); break-inside: avoid }
 .size { display: grid; line-height: 1.25 }
 small { font-size: 0.7rem; color: var(--muted-foreground); white-space: nowrap }
 

@@ -1,5 +1,12 @@
-.chart { display: flex; overflow-x: auto }
-.column { flex: 1 0 1.9rem; display: grid; gap: 0.3rem; text-align: center; font-size: 0.75rem; align-content: start }
+/* A card has room for a whole row of columns and its own padding, if the page has. */
+.charts { grid-template-columns: repeat(auto-fill, minmax(min(100%, max(16rem, var(--columns) * var(--column) + 3rem)), 1fr)) }
+.charts > :global(*) { break-inside: avoid }
+
+/* Where it hasn't, as on a phone, the columns go on in another row, so that none is hidden. */
+.chart { display: grid; row-gap: 1rem; grid-template-columns: repeat(auto-fit, minmax(var(--column), 1fr)) }
+.column { display: grid; gap: 0.3rem; text-align: center; font-size: 0.75rem; align-content: start }
+.column b { margin-inline: 2px }
+.turned-names .column b { margin: 0; justify-self: center; writing-mode: vertical-rl; white-space: nowrap }
 
 .bar { position: relative; display: flex; flex-direction: column; height: 8rem; margin-inline: 3px; border-radius: 4px; background: var(--muted); print-color-adjust: exact }
 .bar::before { content: ""; position: absolute; inset: 50% -3px auto; border-top: 1px dashed var(--seam); opacity: 0.6 }

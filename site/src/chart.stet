@@ -3,7 +3,32 @@
 import ../../share/tally { Tally }
 import ../../src/results { SizeCount }
 import ./diagram { Swatch, Tone }
+import ./size_wording
 import ./wording
+
+// These are in rem. A row of that width fits on upright Letter or A4 paper, and has 24 of the
+// narrowest columns.
+const widest_row = 36.0
+const narrowest_column = 1.5
+const letter_width = 0.6
+const name_margins = 0.3
+
+// Goes around the cards that have charts of these sizes, and makes them wide enough. If the sizes'
+// names wouldn't fit side by side, they're turned to run down the page.
+pub view ChartCards(sizes: List<SizeCount>, children: view()) {
+  live letters = sizes.map(size => size_wording.longest_word(size.name)).max() else 0
+  live name_width = max(narrowest_column, F64(@letters) * letter_width + name_margins)
+  live is_turned = @name_width * F64(sizes.size) > widest_row
+
+  <div
+    class="cards charts"
+    class.turned-names={@is_turned}
+    style.--columns="{sizes.size}"
+    style.--column="{if @is_turned { narrowest_column } else { @name_width }}rem"
+  >
+    children()
+  </div>
+}
 
 // Tab stops at each bar to show its counts, unless the chart is in a link that leads to those.
 pub view Chart(label: Str, sizes: List<SizeCount>, tallies: List<Tally>, is_in_link: Bool = false) {

@@ -4,7 +4,7 @@ import locale
 import ../../share/tally { min_wearers }
 import ../../share/verdict { Finding }
 import ../../src/results { AreaResult, Results }
-import ./chart { Chart, ChartLegend }
+import ./chart { Chart, ChartCards, ChartLegend }
 import ./diagram { Swatch }
 import ./layout { Shell }
 import ./results_header { ResultsHeader }
@@ -23,11 +23,11 @@ view ResultsScreen(id: Text) at "/revisions/{id}" in Shell {
   <section>
     <h2>"Every area across the sizes"</h2>
     <ChartLegend/>
-    <div class="cards charts">
+    <ChartCards sizes={@shown.sizes}>
       for i, result in @shown.areas key result.area.name {
         <AreaCard position={i} result={result} shown={@shown}/>
       }
-    </div>
+    </ChartCards>
   </section>
 }
 

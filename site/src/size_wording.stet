@@ -20,6 +20,11 @@ pub fn ends(of: SizeRange) -> Text { "{locale.number(of.low)}–{locale.number(o
 
 pub fn range(of: SizeRange, unit: Unit) -> Text { "{ends(of)} {unit.symbol}" }
 
+// How many characters the longest word of a size's name has.
+pub fn longest_word(size: Str) -> Int {
+  size.words().list().map(word => word.char_count()).max() else 0
+}
+
 pub fn heading(measurement: Measurement, unit: Unit) -> Text {
   "{measurement.name} ({unit.symbol})"
 }

@@ -1,7 +1,7 @@
 import test_tabs { BrowserTab, css }
 import server/scenarios { TestClient }
 import /share/fit { Report, rating }
-import /share/jacket { Sheet, SizeName, usual_sheet }
+import /share/jacket { Area, Sheet, SizeName, usual_sheet }
 import /src/account { signed_in }
 import /src/helpers { charted_trial, first_save, wearer_on }
 import /src/main { play }
@@ -145,6 +145,50 @@ test "whatever a revision's sizes, no chart or plot leaves one out or cuts off i
       show_on(tab, medium)
       expect tab.texts(css(".plot .size b")) == sizes + sizes
       expect not tab.overflows_horizontally(css(".plot .rows, .plot .size"))
+    }
+  })
+}
+
+test "however thin a share of a bar is, its count can be read, and the bar stays in proportion" {
+  set_time_limit(3m)
+
+  // Each area has one of these splits of twenty wearers into loose, right and tight.
+  shares = [0, 1, 9, 10, 19]
+  splits = shares
+    .flat_map(loose => shares.map(right => [loose, right, 20 - loose - right]))
+    .filter(split => split[2] >= 0)
+  areas = List.filled_by(splits.size, i => Area { name: "Area {i}", zone: :undrawn })
+  play(() => {
+    cutter = signed_in("admin")
+    trial = charted_trial(cutter, Sheet { sizes: even_sizes(24), areas })
+    for wearer in 0..20 {
+      ratings = List.filled_by(areas.size, i => {
+        said = "L".repeat(splits[i][0]) + "R".repeat(splits[i][1]) + "T".repeat(splits[i][2])
+        rating(areas[i].name, "RR{Char(said[wearer])}")
+      })
+
+      answers = Report { size: "80", ratings }
+      _ = wearer_on(trial, "w{wearer}").send(first_save(trial.revision_id, answers))
+    }
+
+    tab = cutter.open_tab("/revisions/{trial.revision_id}")
+    show_on(tab, :a4)
+    for chart, split in splits {
+      bar = ".charts > :nth-child({chart + 1}) .column:last-child .bar"
+      (whole, counts) = (tab.bounding_box(css(bar)), split.filter(count => count > 0))
+      for i, segment in tab.bounding_boxes(css("{bar} .segment")) {
+        expect (segment.height - whole.height * F64(counts[i]) / 20.0).abs() < 0.1
+      }
+
+      numbers = css("{bar} :not(:has(*))")
+      expect tab.texts(numbers) == counts.map(count => "{count}")
+      var bottom = whole.y
+      for number in tab.bounding_boxes(numbers) {
+        expect number.height >= 14.0 and number.y >= bottom
+        bottom = number.y + number.height
+      }
+
+      expect bottom <= whole.y + whole.height
     }
   })
 }

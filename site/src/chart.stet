@@ -51,7 +51,7 @@ view Column(size: Str, counted: Tally, is_in_link: Bool) {
     aria-label={@description}
     data-tip={@description}
   >
-    <div class="bar">
+    <div class="bar" style.--loose-share="{percent(counted.loose, counted.wearers())}%">
       <Segment tone={:loose} count={counted.loose} total={counted.wearers()}/>
       <Segment tone={:right} count={counted.right} total={counted.wearers()}/>
       <Segment tone={:tight} count={counted.tight} total={counted.wearers()}/>
@@ -62,10 +62,14 @@ view Column(size: Str, counted: Tally, is_in_link: Bool) {
 
 view Segment(tone: Tone, count: Int, total: Int) {
   if count > 0 {
-    <span class="segment tone-{tone.name}" style.height="{F64(count) * 100.0 / F64(total)}%">
-      "{count}"
+    <span class="segment tone-{tone.name}" style.height="{percent(count, total)}%">
+      <span class="count">"{count}"</span>
     </span>
   }
+}
+
+fn percent(count: Int, total: Int) -> F64 {
+  if count == 0 { 0.0 } else { F64(count) * 100.0 / F64(total) }
 }
 
 pub view ChartLegend() {

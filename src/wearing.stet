@@ -1,6 +1,7 @@
 // How a firefighter joins a trial, and what they see of it.
 import calls
 import server/backend { Tx, User }
+import ../share/codes
 import ../share/fit { Reason, Report }
 import ../share/jacket { Area, SizeName, TrialDetails }
 import ../share/size_chart { SizeChart }
@@ -51,8 +52,13 @@ export query my_jacket(user: User, db: State, revision_id: Text) -> MyJacket {
   MyJacket { trial: trial.details, revision: shown(db, user, revision_id, revision) }
 }
 
-// Joining a second time changes nothing.
 export mutation join(_: User, edit db: State, edit tx: Tx, code: Text) {
+  // Whatever their role, someone who is on a trial isn't refused its code, and nothing changes.
+  claim if (old db).trials.find(it => it.code, codes.from_typed(code)) is some((id, _))
+      and (old db).wearers.has((id, tx.user_id)) {
+    succeeds and identical(db, old db)
+  }
+
   key = (access.trial_to_join(db, tx.role, code), Text(tx.user_id))
   if not db.wearers.has(key) { db.wearers.insert(key, tx.now) }
 }

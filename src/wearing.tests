@@ -124,3 +124,37 @@ test "a cutter who never joined a trial has no My fittings" with test_tabs {
     expect not tab.screen().contains("My fittings")
   })
 }
+
+test "whatever a wearer's role has become, each way to their fittings leads there" with test_tabs {
+  set_time_limit(3m)
+  role = each(Role.firefighter, :cutter, :admin)
+  play(() => {
+    admin = signed_in("admin")
+    (trial, _) = (open_trial(admin), open_trial(admin, "Someone else's trial"))
+    ann = wearer_on(trial, "ann")
+    _ = ann.send(first_save(trial.revision_id, report("M")))
+    give_role(admin, "ann", role)
+
+    // Each way starts where the last one has ended.
+    (see, back) = ("See my fitting of revision 1", css(".back-link"))
+    ways: List<List<Text>> = [
+      [in_nav("My fittings")],
+      ["Account", in_nav("My fittings")],
+      [see, back],
+      [see, "Change my answers", back],
+      [see, "Withdraw", "Withdraw it"],
+      ["Start a fitting of revision 1", back],
+    ]
+    tab = ann.open_tab("/")
+    for way in ways {
+      click_all(tab, way)
+      expect tab.texts(css("h1, article h2")) == ["My fittings", "Turnout coat"]
+      expect tab.texts(css(".shell > header [aria-current]")) == ["My fittings"]
+      expect tab.is_visible("Join the trial") == (role == :firefighter)
+    }
+
+    tab.visit("/join/{trial.code.lower_ascii()}")
+    if role == :firefighter { tab.click("Join the trial") }
+    expect tab.texts(css("h1, article h2")) == ["My fittings", "Turnout coat"]
+  })
+}

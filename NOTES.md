@@ -7,7 +7,7 @@ Who may see and do what:
 - A firefighter sees only their own fittings. They see no results, counts or names of other wearers.
 - A firefighter learns nothing of anyone else's measurements, and isn't shown whether a cutter chose to count their own fitting anyway.
 - Only a pattern cutter changes a trial or a revision, or sees the results. Every cutter sees every trial, and each fitting with its wearer's name. An admin is a cutter who also gives out roles.
-- Nobody is put on a trial by someone else.
+- Nobody is put on a trial by someone else, and a cutter or an admin can't join one.
 - Nobody writes, changes or withdraws someone else's fitting, not even an admin.
 
 Fittings:
@@ -40,12 +40,13 @@ Trials and fittings:
 - A revision starts as a draft, copied from the one before, and a trial has one draft at a time. Several revisions may be open at once, and a closed one can be opened again, but none goes back to being a draft.
 - A cutter's unsaved changes to a revision's sizes, areas and chart stay on their device until they save or cancel, or until the revision's first fitting arrives, which ends them. Save waits while a size, an area or a measurement is entered and not yet added.
 - Only a draft can be deleted, or a trial that has nothing but a draft. A first revision only goes with its trial.
-- A cutter or an admin can't join a trial as a wearer. Nobody leaves a trial, or is taken off it, unless it's deleted.
+- Nobody leaves a trial, or is taken off it, unless it's deleted.
 - Replacing a trial's code stops the old one working. Those who have joined stay on. A cutter is stopped once if someone else has replaced it since they were asked.
 - If the cutter changes the areas before the first fitting, a wearer's unsent form starts over, and offers to bring back their answers. Those go by each area's name, and any new area is still to be rated.
 - Wearers aren't told what changed in a revision, since that could sway their ratings.
 - A cutter can set a fitting aside, even after its revision closes, with a reason that its wearer sees. It stays out of the results, however its wearer changes or resends it, until a cutter counts it again.
 - The fittings of someone who is disabled, or is made a cutter, still count. A new cutter stays on the trials that they had joined and may go on reporting there, though they now see the results and what changed, and decide whether their own fitting counts.
+- A cutter who is on a trial has "My fittings" beside "Trials", where they correct, withdraw or start a fitting as any wearer does. It has no form for a code. That trial's hang tag takes them straight there, and any other's refuses them. A cutter who is on no trial has no "My fittings".
 - An area is followed from one revision to the next by its name.
 - In the CSV, a cell that a spreadsheet would run or change, such as the size 10-12, starts with an apostrophe.
 

@@ -30,8 +30,9 @@ The proofs are about the server, apart from the few under "The page". That a for
 - While a revision has a fitting, its sizes and areas can't change, and a chart can't be added, changed or removed.
 - Every fitting names one of its revision's sizes, rates each of its areas once, and has just the chart's measurements, in the chart's unit. A new release also checks this of the fittings that it starts with.
 
-**Requests** (src/fittings.stet and review.stet):
-- A wearer's complete fitting of an open revision is accepted and saved as sent, unless their earlier one has changed meanwhile. That other valid requests are accepted is only tested.
+**Requests** (src/fittings.stet, review.stet and wearing.stet):
+- A wearer's complete fitting of an open revision is accepted and saved as sent, unless their earlier one has changed meanwhile.
+- Someone who is on a trial isn't refused its current code, even once they're a cutter, and entering it again changes nothing. That other valid requests are accepted is only tested.
 - "Count anyway" is refused if the fitting has changed since the cutter's page was sent it.
 
 **Who is counted** in one revision's results (src/results.stet, and share/fit.stet, size_chart.stet, inclusion.stet and tally.stet):
@@ -63,7 +64,7 @@ In case those formulas have a mistake, these are proved separately:
 The rest of what a cutter reads is only tested. That includes a finding's words, the sizes and movements in them, its advice, whether it's colored tight or loose, what's listed under "No flaw found", and that a trial's screen puts each verdict under the right revision.
 
 **Privacy** (src/privacy.stet, access.stet and main.stet):
-- Nothing that a firefighter is told depends on other people's fittings or measurements, on which of those are set aside, or on whether any fitting is counted anyway, even their own. That covers reading their name, their trials or a jacket, joining a trial, and saving or withdrawing a fitting, with any refusal. It doesn't cover how long a reply takes, or a new kind of request until that's added to privacy.stet.
+- Nothing that a firefighter is told depends on other people's fittings or measurements, on which of those are set aside, or on whether any fitting is counted anyway, even their own. That covers reading their name, their trials or a jacket, asking whether they're on a trial, joining a trial, and saving or withdrawing a fitting, with any refusal. It doesn't cover how long a reply takes, or a new kind of request until that's added to privacy.stet.
 - A request can only read a saved fitting through one check, which lets in just its wearer and the cutters.
 - Looking up a firefighter's trials finds only those that they've joined, and looking up a revision for them never finds a draft. That every reply uses those lookups is only tested.
 
@@ -78,6 +79,7 @@ The rest of what a cutter reads is only tested. That includes a finding's words,
 - The list of fittings, a fitting's screen, an area's notes, who is in its plots and where, the comparison of revisions, the hang tags and the CSV.
 - That the form asks for measurements first, names the sizes that suit, warns of one that doesn't, and asks again if the chart changes. That a chart's ranges move with their size, and that saved numbers come back with no trailing zeros.
 - That no click or key among one area's choices changes the answer for another.
+- That a wearer who is made a cutter can still reach their fittings, from their home screen and their trial's hang tag.
 - That each chart shows every size, which is measured in Chromium at the widths of a desktop, of paper and of a phone. How a printout breaks into sheets was only seen in pictures.
 - That a wearer's unsent answers and a cutter's unsaved sizes, areas and chart come back, and that agreeing to delete, withdraw or replace something does nothing if it has changed meanwhile.
 - Screens that are out of date, people acting at once, lost replies and crashes.

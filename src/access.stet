@@ -27,10 +27,17 @@ pub fn trials_joined_by(db: State, user: User) -> List<(Text, Trial)> {
   keys.filter_map(((id, _)) => db.trials.get(id).map(saved => (Text(id), saved)))
 }
 
+// Returns the id of the trial that has this code, if the wearer is already on it.
+pub fn joined_trial_with(db: State, wearer_id: Str, typed_code: Str) -> Text? {
+  (id, _) = try db.trials.find(it => it.code, codes.from_typed(typed_code))
+  if db.wearers.has((id, wearer_id)) { id } else { none }
+}
+
 // Returns the id of the trial that has this code.
-pub fn trial_to_join(db: State, role: Int, typed_code: Str) -> Text {
+pub fn trial_to_join(db: State, wearer_id: Str, role: Int, typed_code: Str) -> Text {
   claim if succeeds { db.trials.row(result)?.code == codes.from_typed(typed_code) }
 
+  if joined_trial_with(db, wearer_id, typed_code) is some(joined) { return joined }
   if role >= Role.cutter.rank() {
     fail calls.forbidden("You're signed in as a pattern cutter, and only firefighters join trials.")
   }

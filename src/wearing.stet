@@ -46,6 +46,14 @@ export query my_trials(user: User, db: State) -> List<MyTrial> {
   })
 }
 
+export query is_on_any_trial(user: User, db: State) -> Bool {
+  not access.trials_joined_by(db, user).is_empty()
+}
+
+export query is_on_trial(user: User, db: State, code: Text) -> Bool {
+  access.joined_trial_with(db, user.id, code) is not none
+}
+
 export query my_jacket(user: User, db: State, revision_id: Text) -> MyJacket {
   revision = access.revision_to_wear(db, user.id, revision_id)
   trial = db.trials.get(revision.trial_id) else fail calls.not_found()
@@ -59,6 +67,6 @@ export mutation join(_: User, edit db: State, edit tx: Tx, code: Text) {
     succeeds and identical(db, old db)
   }
 
-  key = (access.trial_to_join(db, tx.role, code), Text(tx.user_id))
+  key = (access.trial_to_join(db, tx.user_id, tx.role, code), Text(tx.user_id))
   if not db.wearers.has(key) { db.wearers.insert(key, tx.now) }
 }

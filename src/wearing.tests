@@ -122,6 +122,8 @@ test "a cutter who never joined a trial has no My fittings" with test_tabs {
     tab = invited("cat", :cutter).0.open_tab("/")
     expect tab.texts(css(".shell > header nav a")) == ["Trials", "People", "Account"]
     expect not tab.screen().contains("My fittings")
+    tab.visit("/fittings")
+    expect tab.texts(css("h1")) == ["Trials"]
   })
 }
 

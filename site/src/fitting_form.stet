@@ -25,7 +25,7 @@ view FittingFormScreen(id: Text) at "/fittings/{id}/edit" in Shell {
   live jacket = await Server.wearing.my_jacket(id)
 
   <title>"Fitting of {@jacket.trial.name}"</title>
-  <BackLink href="/">"My fittings"</BackLink>
+  <BackLink href="/fittings">"My fittings"</BackLink>
   <header><h1>"{@jacket.trial.name}, revision {@jacket.revision.number}"</h1></header>
   if not @jacket.revision.is_open {
     <p class="alert warning">"The cutter has closed this revision, so answers can't be saved."</p>

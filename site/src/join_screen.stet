@@ -1,9 +1,20 @@
 // Joining a trial by its code, which is typed in or comes in a link.
 import router
+import ../../src/account
 import ../../src/wearing
 import ./layout { Field, Shell }
 
 view JoinScreen(code: Text) at "/join/{code}" in Shell {
+  live is_cutter = await Server.account.is_cutter()
+  live is_on_trial = await Server.wearing.is_on_trial(code)
+
+  // A cutter can't join a trial, so one who is on it already isn't asked to.
+  task go_to_fittings {
+    run while @is_cutter and @is_on_trial
+
+    router.replace("/fittings")
+  }
+
   <title>"Join a trial"</title>
   <h1>"You've been asked to try a jacket"</h1>
   <CodeForm code={code}/>
@@ -16,7 +27,7 @@ pub view CodeForm(code: Str = "", is_primary: Bool = true) {
       // allow(unchecked-edit): The code comes from the link, and replaces nothing.
       await Server.wearing.join(form)
       form.reset()
-      router.replace("/")
+      router.replace("/fittings")
     }
   >
     <hgroup><h2>"Join a trial"</h2><p>"The code is on the jacket's hang tag."</p></hgroup>

@@ -7,6 +7,7 @@ import widgets/dialog
 import widgets/toasts
 import widgets/tooltips
 import ../../src/account
+import ../../src/wearing
 import ./sign_in { SignInAgain }
 
 // Goes around every screen.
@@ -35,7 +36,13 @@ pub view PlainLayout(children: view()) in Layout {
 pub view Shell(children: view()) in Layout {
   live name = await Server.account.my_name()
   live is_cutter = await Server.account.is_cutter()
+  live is_wearer = await Server.wearing.is_on_any_trial()
   live section = Text(router.segments().first() else "")
+
+  // A firefighter's fittings are their home screen. A cutter's have a link of their own.
+  live has_fittings_link = @is_cutter and @is_wearer
+  live is_in_fittings = @has_fittings_link and @section == "fittings"
+  live is_at_home = not @is_in_fittings and @section != "people" and @section != "account"
 
   task live { await Server.follow_changes() }
 
@@ -43,10 +50,15 @@ pub view Shell(children: view()) in Layout {
     <header>
       <a class="brand" href="/"><Icon name={icons.scissors}/>"Tight Across Every Size"</a>
       <nav>
-        <a href="/" aria-current={if @section != "people" and @section != "account" { "page" }}>
+        <a href="/" aria-current={if @is_at_home { "page" }}>
           <Icon name={icons.shirt}/>
           if @is_cutter { "Trials" } else { "My fittings" }
         </a>
+        if @has_fittings_link {
+          <a href="/fittings" aria-current={if @is_in_fittings { "page" }}>
+            <Icon name={icons.ruler}/>"My fittings"
+          </a>
+        }
         if @is_cutter {
           <a href="/people" aria-current={if @section == "people" { "page" }}>
             <Icon name={icons.users}/>"People"

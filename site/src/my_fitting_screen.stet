@@ -14,7 +14,7 @@ view MyFittingScreen(id: Text) at "/fittings/{id}" in Shell {
   live revision = @jacket.revision
 
   <title>"My fitting of {@jacket.trial.name}"</title>
-  <BackLink href="/">"My fittings"</BackLink>
+  <BackLink href="/fittings">"My fittings"</BackLink>
   <header>
     <hgroup>
       <h1>"{@jacket.trial.name}, revision {@revision.number}"</h1>
@@ -53,7 +53,7 @@ view WithdrawButton(revision_id: Str, report: Report) {
         is_destructive: true,
       ) {
         await Server.fittings.withdraw(revision_id, @decision.seen)
-        router.replace("/")
+        router.replace("/fittings")
       }
     }
   >

@@ -1,9 +1,26 @@
-// A firefighter's first screen.
+// A wearer's trials and fittings. It's a firefighter's first screen, and someone who has been made a
+// cutter keeps it.
+import router
+import ../../src/account
 import ../../src/wearing { MyRevision, MyTrial }
 import ./diagram { Diagram }
 import ./join_screen { CodeForm }
+import ./layout { Shell }
 
-pub view MyFittings(joined: List<MyTrial>) {
+view MyFittingsScreen() at "/fittings" in Shell {
+  live is_cutter = await Server.account.is_cutter()
+  live joined = await Server.wearing.my_trials()
+
+  task leave_if_no_wearer {
+    run while @is_cutter and @joined.is_empty()
+
+    router.replace("/")
+  }
+
+  <MyFittings joined={@joined} may_join={not @is_cutter}/>
+}
+
+pub view MyFittings(joined: List<MyTrial>, may_join: Bool = true) {
   <title>"My fittings"</title>
   <hgroup>
     <h1>"My fittings"</h1>
@@ -11,14 +28,14 @@ pub view MyFittings(joined: List<MyTrial>) {
       "Say where a trial jacket binds or hangs loose. Only you and the pattern cutters see your answers."
     </p>
   </hgroup>
-  if joined.is_empty() {
+  if joined.is_empty() and may_join {
     <CodeForm/>
   } else {
-    <div class="with-aside">
+    <div class.with-aside={may_join}>
       <div class="stack">
         for trial in joined { <TrialCard trial={trial}/> }
       </div>
-      <CodeForm is_primary={false}/>
+      if may_join { <CodeForm is_primary={false}/> }
     </div>
   }
 }

@@ -1,6 +1,6 @@
-import test_tabs { css }
+import test_tabs { BrowserTab, css }
 import server/scenarios { wait }
-import /share/jacket { Sheet }
+import /share/jacket { Sheet, SizeName }
 import /src/account { signed_in }
 import /src/helpers {
   first_save, measured_report, open_trial, report, small_sheet, wearer_on, worn_trial,
@@ -152,5 +152,55 @@ test "with a chart, the table and the spreadsheet give the measurements, and who
     tab.type(css("input[type=search]"), "wrong size")
     wait(1s)
     expect tab.texts(css(".row-link")) == ["bo"]
+  })
+}
+
+fn found_by(tab: BrowserTab, search: Str) -> List<Text> {
+  tab.type(css("input[type=search]"), search)
+  wait(1s)
+  tab.texts(css(".row-link"))
+}
+
+// The sizes are 2, 4 and so on up to 28.
+fn list_with_numbered_sizes() -> BrowserTab {
+  cutter = signed_in("admin")
+  sizes: List<SizeName> = List.filled_by(14, i => "{2 + 2 * i}")
+  trial = helpers.charted_trial(cutter, Sheet { ..small_sheet(), sizes })
+  for (name, answers) in [
+    ("Ann", report("12", "RTR")),
+    ("Bo", report("26", "TRR", cuffs: "RRL")),
+    ("Cy", report("4")),
+  ] {
+    _ = wearer_on(trial, name).send(first_save(trial.revision_id, answers))
+  }
+
+  cutter.open_tab("/revisions/{trial.revision_id}/fittings")
+}
+
+test "a search finds the rows that show a size or an answer, and sorting goes by size" {
+  play(() => {
+    tab = list_with_numbered_sizes()
+    expect found_by(tab, "12") == ["Ann"]
+    expect found_by(tab, "26") == ["Bo"]
+    expect found_by(tab, "TIGHT") == ["Ann", "Bo"]
+    expect found_by(tab, "loose") == ["Bo"]
+    expect found_by(tab, "05").is_empty()
+    expect found_by(tab, "") == ["Cy", "Ann", "Bo"]
+  })
+}
+
+test "a search finds the rows that show a measurement" {
+  play(() => {
+    cutter = signed_in("admin")
+    trial = helpers.charted_trial(cutter)
+    for (name, answers) in [
+      ("Ann", measured_report("L", 108, 94)), ("Bo", measured_report("M", 100, 86.5)),
+    ] {
+      _ = wearer_on(trial, name).send(first_save(trial.revision_id, answers))
+    }
+
+    tab = cutter.open_tab("/revisions/{trial.revision_id}/fittings")
+    expect found_by(tab, "108") == ["Ann"]
+    expect found_by(tab, "86.5") == ["Bo"]
   })
 }

@@ -1,5 +1,5 @@
-import test_tabs { open_tab }
-import server/scenarios { TestClient, anonymous, checkpoint }
+import test_tabs { css, open_tab }
+import server/scenarios { TestClient, anonymous, checkpoint, wait }
 import ./account { mailed_code, signed_in }
 import ./main { play }
 import ./people
@@ -71,5 +71,21 @@ test "an invitation to be a cutter stops working after a week" with scenarios {
     scenarios.start([])
     expect anonymous().send(Server.reset.set_password(code, "a-password")) fails e
       and e.message.contains("expired")
+  })
+}
+
+test "searching the people finds the words in their badges too" with scenarios, test_tabs {
+  play(() => {
+    (admin, (_, ann_id)) = (signed_in("admin"), invited("ann", :cutter))
+    admin.send(Server.people.set_disabled(ann_id, true))
+    admin.send(Server.people.invite("bo", "bo@example.com", :firefighter))
+    tab = admin.open_tab("/people")
+    for (search, name) in [
+      ("pattern", "ann"), ("DISABLED", "ann"), ("invited", "bo"), ("bo@", "bo"),
+    ] {
+      tab.type(css("input[type=search]"), search)
+      wait(1s)
+      expect tab.texts(css("tbody tr > :first-child")) == [name]
+    }
   })
 }

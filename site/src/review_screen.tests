@@ -1,6 +1,8 @@
-import test_tabs { BrowserTab, css }
+import test_tabs { BrowserTab, css, role }
 import server/scenarios { wait }
+import /share/fit { Fit }
 import /share/jacket { Sheet, SizeName }
+import /share/size_chart { Length, body }
 import /src/account { signed_in }
 import /src/helpers {
   first_save, measured_report, open_trial, report, small_sheet, wearer_on, worn_trial,
@@ -202,5 +204,63 @@ test "a search finds the rows that show a measurement" {
     tab = cutter.open_tab("/revisions/{trial.revision_id}/fittings")
     expect found_by(tab, "108") == ["Ann"]
     expect found_by(tab, "86.5") == ["Bo"]
+  })
+}
+
+// Each row's words as they're shown, in lower case. The first is the wearer's name.
+fn shown_words(tab: BrowserTab) -> List<List<Text>> {
+  tab.texts(css("tbody tr")).map(row => {
+    row.replace(",", "").words().list().map(word => word.lower_ascii())
+  })
+}
+
+// Some of these are part of another, or of a date, a measurement or a word in another column.
+const tricky_sizes: List<SizeName> = ["2", "8", "12", "20", "S", "M", "L", "XL", "44 Regular"]
+const tricky_lengths: List<Length> = [8, 86.5, 90, 92.25, 100, 108, 120]
+
+data Worn {
+  size: Int where 0 <= it < 9,
+  chest: Int where 0 <= it < 7,
+  waist: Int where 0 <= it < 7,
+  shoulders: Fit,
+  is_set_aside: Bool,
+}
+
+test "any word or number finds just the rows that show it" (
+  crew: (Worn, Worn, Worn),
+  has_chart: Bool,
+  hides_a_column: Bool,
+) {
+  set_time_limit(3m)
+  play(() => {
+    cutter = signed_in("admin")
+    chart = if has_chart { some(helpers.even_chart(tricky_sizes)) } else { none }
+    trial = helpers.charted_trial(cutter, Sheet { ..small_sheet(), sizes: tricky_sizes, chart })
+    for (name, worn) in [("amy", crew.0), ("bob", crew.1), ("kim", crew.2)] {
+      var answers = report(tricky_sizes[worn.size])
+      answers.ratings[0].reaching = worn.shoulders
+      if has_chart {
+        answers.measurements = body(tricky_lengths[worn.chest], tricky_lengths[worn.waist])
+      }
+
+      _ = wearer_on(trial, name).send(first_save(trial.revision_id, answers))
+      if worn.is_set_aside { helpers.set_aside(cutter, trial.revision_id, name) }
+    }
+
+    tab = cutter.open_tab("/revisions/{trial.revision_id}/fittings")
+    searches = shown_words(tab).flat_map(row => copy row)
+      + tricky_sizes.flat_map(size => size.words().list().map(word => word.lower_ascii()))
+      + List.filled_by(9, i => "{i}")
+      + List.filled_by(9, i => i.zero_pad(2))
+    if hides_a_column {
+      for target in ["Columns", role(:menuitemcheckbox, "Shoulders")] { tab.click(target) }
+      tab.press("escape")
+    }
+
+    rows = shown_words(tab)
+    for search in Set.of(searches) {
+      expect (search, found_by(tab, search.upper_ascii()))
+        == (search, rows.filter(row => row.has(search)).map(row => row[0]))
+    }
   })
 }

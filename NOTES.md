@@ -48,6 +48,8 @@ Trials and fittings:
 - The fittings of someone who is disabled, or is made a cutter, still count. A new cutter stays on the trials that they had joined and may go on reporting there, though they now see the results and what changed, and decide whether their own fitting counts.
 - A cutter who is on a trial has "My fittings" beside "Trials", where they correct, withdraw or start a fitting as any wearer does. It has no form for a code. That trial's hang tag takes them straight there, and any other's refuses them. A cutter who is on no trial has no "My fittings".
 - An area is followed from one revision to the next by its name.
+- A search of the list of fittings finds the rows that show each of its words, in any column that isn't hidden, whatever their case. A number or a word of a size's name has to be whole, so 2 doesn't find 12 or 2027, nor L find XL. Any other word may be part of a longer one, as a half-typed name is.
+- A search of the people finds the words "Invited" and "Disabled" too.
 - In the CSV, a cell that a spreadsheet would run or change, such as the size 10-12, starts with an apostrophe.
 
 Charts:

@@ -76,7 +76,7 @@ The rest of what a cutter reads is only tested. That includes a finding's words,
 ## What's only tested
 - That a wearer's replies don't depend on who else has joined, on a draft, on what the cutter changed or on anyone's email address, and that only cutters reach the results. These tests find new routes by themselves. They note that `trials/list` shows a firefighter nothing, which is as it should be.
 - That a new revision copies the latest, the order of revisions, and that setting aside, counting again, taking back "Count anyway" and replacing a code do what was asked.
-- The list of fittings, a fitting's screen, an area's notes, who is in its plots and where, the comparison of revisions, the hang tags and the CSV.
+- The list of fittings and its search, a fitting's screen, an area's notes, who is in its plots and where, the comparison of revisions, the hang tags and the CSV.
 - That the form asks for measurements first, names the sizes that suit, warns of one that doesn't, and asks again if the chart changes. That a chart's ranges move with their size, and that saved numbers come back with no trailing zeros.
 - That no click or key among one area's choices changes the answer for another.
 - That a wearer who is made a cutter can still reach their fittings, from their home screen and their trial's hang tag.

@@ -1,4 +1,5 @@
 // The cutters' list of accounts. For anyone else the query is refused, and they get the error page.
+import fields
 import icons { Icon }
 import extra/data_table { DataTable, FilterOption }
 import widgets/menus { Menu, MenuItem }
@@ -13,36 +14,50 @@ table role_label(role: Role) -> Str {
   :admin       => "Admin"
 }
 
+// The badges' words are in the row so that a search finds them.
+data Row { person: Person, invited: Text?, disabled: Text? }
+
+Row is fields.Fields
+
 view PeopleScreen() at "/people" in Shell {
   live everyone = await Server.people.list()
   live is_admin = await Server.account.is_admin()
+  live rows = @everyone.map(person => Row {
+    person,
+    invited: if person.is_invited { "Invited" } else { none },
+    disabled: if person.is_disabled { "Disabled" } else { none },
+  })
+
   live columns = [
-    data_table.column("name", "Name"),
-    data_table.column("email", "Email"),
-    data_table.column("role", "Role", options: Role.all.map(it => FilterOption {
-      value: it.name,
-      label: role_label(it),
-    })),
+    data_table.column("person.name", "Name"),
+    data_table.column("person.email", "Email"),
+    data_table.column(
+      "person.role",
+      "Role",
+      options: Role.all.map(it => FilterOption { value: it.name, label: role_label(it) }),
+      also_shows: ["invited", "disabled"],
+    ),
     data_table.actions_column("Actions"),
   ]
-  live table = data_table.table(@everyone, person => person.id, @columns, default_sort: "name")
+  live table = data_table.table(@rows, row => row.person.id, @columns, default_sort: "person.name")
 
   <title>"People"</title>
   <h1>"People"</h1>
   <div class="with-aside">
     <div>
       <DataTable table={@table} label="People">
-        view cell(person, field) {
+        view cell(row, field) {
+          person = row.person
           match field {
-            "role" => {
+            "person.role" => {
               "{role_label(person.role)} "
-              if person.is_invited { <span class="badge">"Invited"</span> }
-              if person.is_disabled { <span class="badge danger">"Disabled"</span> }
+              if row.invited is some(words) { <span class="badge">{words}</span> }
+              if row.disabled is some(words) { <span class="badge danger">{words}</span> }
             }
             "actions" => {
               if person.may_change { <PersonMenu person={person} is_admin={@is_admin}/> }
             }
-            else => "{@table.cell_text(person, field)}"
+            else => "{@table.cell_text(row, field)}"
           }
         }
       </DataTable>

@@ -3,8 +3,8 @@ import browser
 import fields
 import icons { Icon }
 import locale
-import extra/data_table { Column, DataTable, FilterOption }
-import ../../share/fit { Report }
+import extra/data_table { Column, DataTable, FilterOption, Query }
+import ../../share/fit { Fit, Report }
 import ../../share/inclusion { Inclusion }
 import ../../share/jacket { Sheet }
 import ../../src/results
@@ -12,24 +12,63 @@ import ../../src/review { ListedFitting }
 import ./diagram { FitSwatch }
 import ./layout { Shell }
 import ./results_header { ResultsHeader }
+import ./row_search
 import ./size_wording
 import ./spreadsheet
 
-// `size` is the size's position, as in "03", so that the column sorts from small to large.
-data Row { id: Text, wearer: Text, size: Text, sent: Moment, inclusion: Inclusion, report: Report }
+// `size` is the size's position, as in "03", so that the column sorts from small to large. `shown`
+// has the text of all the row's cells, for a search to read.
+data Row {
+  id: Text,
+  wearer: Text,
+  size: Text,
+  sent: Moment,
+  inclusion: Inclusion,
+  report: Report,
+  shown: Text,
+}
 
 Row is fields.Fields
 
-fn Row.new(fitting: ListedFitting, sheet: Sheet) -> Row {
+fn Row.new(fitting: ListedFitting, sheet: Sheet, searched: [Column]) -> Row {
   position = sheet.sizes.find(fitting.report.size) else sheet.sizes.size
-  Row {
+  var row = Row {
     id: fitting.wearer_id,
     wearer: fitting.wearer,
     size: position.zero_pad(2),
     sent: fitting.saved_at,
     inclusion: fitting.inclusion,
     report: fitting.report,
+    shown: "",
   }
+
+  row.shown = searched.map(column => row.text_in(column.field)).join(" ")
+  row
+}
+
+// All that a cell shows.
+fn Row.text_in(self, field: Str) -> Text {
+  match field {
+    "wearer" => "{@wearer} {@badge() else ""}"
+    "size" => @report.size
+    "inclusion" => @inclusion.label
+    "sent" => locale.moment_date(@sent)
+    else => if field.strip_prefix("measured:") is some(name) {
+      @report.measurements.first_where(it => it.name == name).map(it => locale.number(it.length))
+        else ""
+    } else {
+      @fit_in(field)?.label else ""
+    }
+  }
+}
+
+// What follows the wearer's name. With a chart, a column says this instead.
+fn Row.badge(self) -> Text? {
+  if @inclusion == :set_aside and @report.measurements.is_empty() { @inclusion.label } else { none }
+}
+
+fn Row.fit_in(self, field: Str) -> Fit? {
+  @report.rating_of(try field.strip_prefix("area:"))?.overall()
 }
 
 fn columns_for(sheet: Sheet) -> List<Column> {
@@ -39,7 +78,7 @@ fn columns_for(sheet: Sheet) -> List<Column> {
   })
 
   var columns: List<Column> = [
-    data_table.column("wearer", "Wearer"),
+    data_table.column("wearer", "Wearer", also_shows: ["shown"]),
     data_table.column("size", "Size", options: sizes),
   ]
   if sheet.chart is some(chart) {
@@ -65,9 +104,25 @@ fn columns_for(sheet: Sheet) -> List<Column> {
 view ReviewScreen(id: Text) at "/revisions/{id}/fittings" in Shell {
   live shown = await Server.results.of_revision(id)
   live listed = await Server.review.list(id)
-  live rows = @listed.map(fitting => Row(fitting, @shown.revision.sheet))
+  var query = Query {}
+  live words = @query.search_words()
   live columns = columns_for(@shown.revision.sheet)
-  live table = data_table.table(@rows, row => row.id, @columns, default_sort: "size,wearer")
+  live choices = data_table.column_choices()
+  live searched = @choices.arrange(@columns).filter(it => not it.hidden and not @words.is_empty())
+  live rows = @listed.map(fitting => Row(fitting, @shown.revision.sheet, @searched))
+  live size_words = row_search.words_of(@shown.revision.sheet.sizes)
+
+  // The table then searches these again, and keeps them all, since it reads `shown` too.
+  live found = @rows.filter(row => row_search.finds(@words, row.shown, @size_words))
+  live table = data_table.table(
+    @found,
+    row => row.id,
+    @columns,
+    @query,
+    default_sort: "size,wearer",
+    choices: @choices,
+    on.query: @query = value,
+  )
   live file_name = "{@shown.trial_name} revision {@shown.revision.number}.csv"
 
   <ResultsHeader shown={@shown} is_on_fittings={true}/>
@@ -91,26 +146,14 @@ view ReviewScreen(id: Text) at "/revisions/{id}/fittings" in Shell {
 }
 
 view Cell(revision_id: Str, row: Row, field: Str) {
-  match field {
-    "wearer" => {
-      <a class="row-link" href="/revisions/{revision_id}/fittings/{row.id}">{row.wearer}</a>
-
-      // With a chart, a column says this.
-      if row.inclusion == :set_aside and row.report.measurements.is_empty() {
-        " " <span class="badge warning">"Set aside"</span>
-      }
-    }
-    "inclusion" => <span class="badge" class.warning={not row.inclusion.is_counted}>
-      {row.inclusion.label}
-    </span>
-    "size" => "{row.report.size}"
-    "sent" => "{locale.moment_date(row.sent)}"
-    else => if field.strip_prefix("measured:") is some(name) {
-      taken = row.report.measurements.first_where(it => it.name == name) else return
-      "{locale.number(taken.length)}"
-    } else {
-      area = field.strip_prefix("area:") else return
-      if row.report.rating_of(area) is some(rating) { <FitSwatch fit={rating.overall()}/> }
-    }
+  if field == "wearer" {
+    <a class="row-link" href="/revisions/{revision_id}/fittings/{row.id}">{row.wearer}</a>
+    if row.badge() is some(badge) { " " <span class="badge warning">{badge}</span> }
+  } else if field == "inclusion" {
+    <span class="badge" class.warning={not row.inclusion.is_counted}>{row.text_in(field)}</span>
+  } else if row.fit_in(field) is some(fit) {
+    <FitSwatch fit={fit}/>
+  } else {
+    "{row.text_in(field)}"
   }
 }

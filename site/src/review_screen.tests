@@ -191,6 +191,22 @@ test "a search finds the rows that show a size or an answer, and sorting goes by
   })
 }
 
+test "a search takes part of a word but not of a number, and works with the filters" {
+  play(() => {
+    tab = list_with_numbered_sizes()
+    expect found_by(tab, "an") == ["Ann"] and found_by(tab, "tig 26") == ["Bo"]
+    expect found_by(tab, "2").is_empty() and tab.is_visible("Try other words, or fewer filters.")
+    tab.click("Clear filters")
+    expect tab.texts(css(".row-link")) == ["Cy", "Ann", "Bo"]
+
+    tab.click("Filter by Size")
+    for size in ["4", "26"] { tab.click(role(:checkbox, size)) }
+    tab.press("escape")
+    expect tab.texts(css(".row-link")) == ["Cy", "Bo"]
+    expect found_by(tab, "tight") == ["Bo"]
+  })
+}
+
 test "a search finds the rows that show a measurement" {
   play(() => {
     cutter = signed_in("admin")
@@ -253,7 +269,7 @@ test "any word or number finds just the rows that show it" (
       + List.filled_by(9, i => "{i}")
       + List.filled_by(9, i => i.zero_pad(2))
     if hides_a_column {
-      for target in ["Columns", role(:menuitemcheckbox, "Shoulders")] { tab.click(target) }
+      for target in ["Columns", role(:checkbox, "Shoulders")] { tab.click(target) }
       tab.press("escape")
     }
 

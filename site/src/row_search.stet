@@ -1,0 +1,36 @@
+// Which rows of the list of fittings a search finds. A table's own search takes any part of a word,
+// so that 2 would find 2027, and the size L would find XL and Loose.
+import text_search
+import ../../share/jacket { SizeName }
+
+// A row has to show each of the words, which are folded as `text_search.fold` does. A number or a
+// word of a size's name has to be whole. Any other may be part of a word, such as a half-typed
+// name.
+pub fn finds(words: [Text], shown: Str, size_words: [Text]) -> Bool {
+  folded = text_search.fold(shown)
+  words.all(word => if numbers_in(word) == [word] {
+    numbers_in(folded).has(word)
+  } else if size_words.has(word) {
+    folded.words().list().has(word)
+  } else {
+    folded.contains(word)
+  })
+}
+
+pub fn words_of(sizes: [SizeName]) -> List<Text> {
+  text_search.fold(sizes.join(" ")).words().list().map(word => Text(word))
+}
+
+const decimal_marks = ascii_set(".,")
+
+// A number has one decimal mark at most, so the date 01.03.2027 is three numbers.
+fn numbers_in(text: Str) -> List<Text> {
+  spaced = text.bytes.map(c => if c.is_digit() or decimal_marks.has(c) { c } else { ' ' })
+  spaced.utf8_lossy().words().list().flat_map(run => {
+    parts = run.split_in(decimal_marks).filter(part => not part.is_empty()).map(part => Text(part))
+    if parts.size == 2 { [Text(run.trim_chars(decimal_marks))] } else { parts }
+  })
+}
+
+expect numbers_in("ann. 2xl 10–12 86.5 94,25 mar 1, 01.03.2027")
+  == ["2", "10", "12", "86.5", "94,25", "1", "01", "03", "2027"]

@@ -1,0 +1,53 @@
+import test_tabs { BrowserTab, css }
+import server/scenarios
+import /share/jacket { Sheet, SizeName }
+import /share/size_chart { SizeChart }
+import /src/account { signed_in }
+import /src/helpers { even_chart, open_trial, set_sheet, small_sheet }
+import /src/main { play }
+
+with scenarios, test_tabs
+
+// Paper is Letter and then A4, inside the browser's usual margins.
+table Medium | width: Int | is_paper: Bool {
+  desktop    | 1280       | false
+  phone      | 320        | false
+  letter     | 739        | true
+  a4         | 717        | true
+}
+
+fn open_tags(name: Str, sizes: [SizeName], chart: SizeChart?) -> BrowserTab {
+  cutter = signed_in("admin")
+  trial = open_trial(cutter, name)
+  set_sheet(cutter, trial.revision_id, Sheet { ..small_sheet(), sizes, chart })
+  cutter.open_tab("/trials/{trial.id}/tags/1")
+}
+
+fn show_on(tab: BrowserTab, medium: Medium) {
+  tab.resize(medium.width, 800)
+  tab.set_printing(medium.is_paper)
+}
+
+// These are in pixels. A line of a size's name is at most the first, and one of any other text is
+// under the second.
+const size_line = 40.0
+const text_line = 28.0
+
+test "a long size name leaves the trial's name and the revision on one line each" {
+  set_time_limit(3m)
+  has_chart = each(false, true)
+  sizes: List<SizeName> = ["M", "Medium Short", "MEDIUM LONG", "44 Regular"]
+  play(() => {
+    chart = if has_chart { some(even_chart(sizes)) } else { none }
+    tab = open_tags("Structural turnout coat", sizes, chart)
+    for medium in Medium.all {
+      show_on(tab, medium)
+      expect tab.texts(css(".tag hgroup"))
+        == sizes.map(_ => Text("Structural turnout coat Revision 1"))
+      expect tab.bounding_boxes(css(".tag hgroup > *")).all(box => box.height < text_line)
+      for i, box in tab.bounding_boxes(css(".tag .size")) {
+        expect box.height <= size_line * F64(sizes[i].words().list().size)
+      }
+    }
+  })
+}

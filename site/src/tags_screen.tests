@@ -51,3 +51,45 @@ test "a long size name leaves the trial's name and the revision on one line each
     }
   })
 }
+
+// What a name is spelled with, over and over.
+table Spelling | letters: Str {
+  words        | "Medium Long "
+  one_word     | "Extralarge"
+  widest       | "W"
+}
+
+// A name that's this many tenths of the longest that's allowed.
+data Name { spelling: Spelling, tenths: Int where 1 <= it <= 10 }
+
+fn Name.text(self, limit: Int) -> Text {
+  @spelling.letters.repeat(limit).first_chars(limit * @tenths / 10).trim()
+}
+
+test "whatever the names on a tag, none is squeezed by another or runs over its edge" (
+  trial: Name,
+  size: Name,
+  measurement: Name?,
+) {
+  set_time_limit(3m)
+  sizes: List<SizeName> = [size.text(12), "WWWWWWWWWWWX"]
+  play(() => {
+    chart = measurement.map(name => even_chart(sizes, [name.text(30)]))
+    tab = open_tags(trial.text(80), sizes, chart)
+    for medium in Medium.all {
+      show_on(tab, medium)
+      expect not tab.overflows_horizontally(css("html, .tag, .tag *"))
+      expect tab.bounding_boxes(css(".tag hgroup p")).all(box => box.height < text_line)
+
+      // A text only takes a second line once it has the tag's whole width, as the code does.
+      whole = tab.bounding_boxes(css(".tag .code"))[0].width
+      for box in tab.bounding_boxes(css(".tag :is(h2, dt, dd)")) {
+        expect box.height < text_line or box.width > whole - 1.0
+      }
+
+      for i, box in tab.bounding_boxes(css(".tag .size")) {
+        expect 16.0 <= box.height <= size_line * F64(sizes[i].words().list().size)
+      }
+    }
+  })
+}

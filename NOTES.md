@@ -41,6 +41,7 @@ Trials and fittings:
 - A cutter's unsaved changes to a revision's sizes, areas and chart stay on their device until they save or cancel, or until the revision's first fitting arrives, which ends them. Save waits while a size, an area or a measurement is entered and not yet added.
 - Only a draft can be deleted, or a trial that has nothing but a draft. A first revision only goes with its trial.
 - Nobody leaves a trial, or is taken off it, unless it's deleted.
+- On a hang tag, a size's name that doesn't fit beside the trial's goes below it, in smaller letters if it needs them. No word is split unless it's wider than the tag.
 - Replacing a trial's code stops the old one working. Those who have joined stay on. A cutter is stopped once if someone else has replaced it since they were asked.
 - If the cutter changes the areas before the first fitting, a wearer's unsent form starts over, and offers to bring back their answers. Those go by each area's name, and any new area is still to be rated.
 - Wearers aren't told what changed in a revision, since that could sway their ratings.

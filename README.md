@@ -80,7 +80,7 @@ The rest of what a cutter reads is only tested. That includes a finding's words,
 - That the form asks for measurements first, names the sizes that suit, warns of one that doesn't, and asks again if the chart changes. That a chart's ranges move with their size, and that saved numbers come back with no trailing zeros.
 - That no click or key among one area's choices changes the answer for another.
 - That a wearer who is made a cutter can still reach their fittings, from their home screen and their trial's hang tag.
-- That each chart shows every size, which is measured in Chromium at the widths of a desktop, of paper and of a phone. How a printout breaks into sheets was only seen in pictures.
+- That each chart shows every size and count, and that no name on a hang tag is squeezed. Those are measured in Chromium, at the widths of a desktop, of paper and of a phone. How a printout breaks into sheets was only seen in pictures.
 - That a wearer's unsent answers and a cutter's unsaved sizes, areas and chart come back, and that agreeing to delete, withdraw or replace something does nothing if it has changed meanwhile.
 - Screens that are out of date, people acting at once, lost replies and crashes.
 - Accounts, and the rest of the page: its diagram, charts, wording, tables and forms.

@@ -31,7 +31,7 @@ view TagsScreen(trial_id: Text, number: Int) at "/trials/{trial_id}/tags/{number
       <div class="tag stack">
         <div class="row">
           <hgroup><h2>{@trial.details.name}</h2><p>"Revision {number}"</p></hgroup>
-          <b class="size end">{size}</b>
+          <b class="size" style.--letters="{size_wording.longest_word(size)}">{size}</b>
         </div>
         if revision.sheet.chart is some(chart) { <Ranges chart={chart} size={size}/> }
         <p>"Stand, reach and crawl in it. Then tell us where it binds or hangs loose."</p>
@@ -43,10 +43,12 @@ view TagsScreen(trial_id: Text, number: Int) at "/trials/{trial_id}/tags/{number
 }
 
 view Ranges(chart: SizeChart, size: Str) {
-  <dl class="facts">
+  <dl>
     for measurement in chart.measurements {
       range = measurement.range_of(size) else panic("a chart covers its revision's sizes")
-      <dt>{measurement.name}</dt><dd>{size_wording.range(range, chart.unit)}</dd>
+      <div class="row">
+        <dt>{measurement.name}</dt><dd>{size_wording.range(range, chart.unit)}</dd>
+      </div>
     }
   </dl>
 }

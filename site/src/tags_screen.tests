@@ -8,12 +8,12 @@ import /src/main { play }
 
 with scenarios, test_tabs
 
-// Paper is Letter and then A4, inside the browser's usual margins.
+// A sheet of paper has the width that's left between the margins when Chromium prints it.
 table Medium | width: Int | is_paper: Bool {
   desktop    | 1280       | false
   phone      | 320        | false
-  letter     | 739        | true
-  a4         | 717        | true
+  letter     | 710        | true
+  a4         | 688        | true
 }
 
 fn open_tags(name: Str, sizes: [SizeName], chart: SizeChart?) -> BrowserTab {

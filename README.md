@@ -90,7 +90,7 @@ The rest of what a cutter reads is only tested. That includes a finding's words,
 ## The code
 src/ is the server, site/ is the page, and share/ has what both use. Start at share/verdict.stet and src/state.stet.
 
-The page uses Stet's look, data_table, sortable, dialog, tabs, menus, toasts, tooltips and icons. It leaves out combobox's MultiSelect for a revision's sizes, since their order matters and its chips can't be dragged. The charts, the plots and the jacket are drawn by hand, as there's no part for them.
+The page uses Stet's look, data_table, sortable, dialog, tabs, menus, toasts, tooltips and icons. It leaves out combobox's MultiSelect for a revision's sizes, since their order matters and its chips can't be dragged. The list of fittings narrows its rows before data_table's search does, since that takes any part of a number. The charts, the plots and the jacket are drawn by hand, as there's no part for them.
 
 ## Putting it online
 Stet's pages are experimental, and `stet doc KNOWN.pages` lists their known bugs.

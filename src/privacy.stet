@@ -76,13 +76,19 @@ pub fn other_queries_are_the_same(user: User, here: State, there: State) -> Proo
   proof_only(identical(first, second))
 }
 
-pub fn being_on_a_trial_is_the_same(user: User, here: State, there: State, code: Text) -> ProofOnly<Bool>
-    fails nothing {
+pub fn being_on_a_trial_is_the_same(
+  user: User,
+  here: State,
+  there: State,
+  code: Text,
+) -> ProofOnly<Bool> fails nothing {
   proved require differ_only_in_others_fittings(here, there, user)
   claim result
 
-  first = outcome(() => (wearing.is_on_any_trial(user, here), wearing.is_on_trial(user, here, code)))
-  second = outcome(() => (wearing.is_on_any_trial(user, there), wearing.is_on_trial(user, there, code)))
+  first =
+    outcome(() => (wearing.is_on_any_trial(user, here), wearing.is_on_trial(user, here, code)))
+  second =
+    outcome(() => (wearing.is_on_any_trial(user, there), wearing.is_on_trial(user, there, code)))
   proof_only(identical(first, second))
 }
 

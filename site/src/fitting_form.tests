@@ -297,8 +297,9 @@ test "nothing that's done among one area's choices changes another's answer, or 
         :press(key) => tab.press(key.name)
       }
 
-      expected[position] = shown_answers(tab)[position]
-      expect shown_answers(tab) == expected
+      shown = shown_answers(tab)
+      expected[position] = shown[position]
+      expect shown == expected
       expect Fit.all.any(it => tab.is_focused("{area} {it.name}"))
     }
 

@@ -90,7 +90,13 @@ view FitChoice(position: Int, area: Str, edit fit: Draft<Fit>) {
     <b>{area}</b>
     for choice in Fit.all {
       <label class="choice tone-{choice.name}">
-        <input type="radio" name="fit-{position}" aria-label="{area} {choice.name}" value={choice} checked={edit @fit}/>
+        <input
+          type="radio"
+          name="fit-{position}"
+          aria-label="{area} {choice.name}"
+          value={choice}
+          checked={edit @fit}
+        />
         {choice.label}
       </label>
     }

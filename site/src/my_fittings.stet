@@ -1,5 +1,5 @@
-// A wearer's trials and fittings. It's a firefighter's first screen, and someone who has been made a
-// cutter keeps it.
+// A wearer's trials and fittings. It's a firefighter's first screen, and someone who has been made
+// a cutter keeps it.
 import router
 import ../../src/account
 import ../../src/wearing { MyRevision, MyTrial }

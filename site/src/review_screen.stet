@@ -108,6 +108,8 @@ view ReviewScreen(id: Text) at "/revisions/{id}/fittings" in Shell {
   live words = @query.search_words()
   live columns = columns_for(@shown.revision.sheet)
   live choices = data_table.column_choices()
+
+  // With no search there are none, which saves working out the text of every row.
   live searched = @choices.arrange(@columns).filter(it => not it.hidden and not @words.is_empty())
   live rows = @listed.map(fitting => Row(fitting, @shown.revision.sheet, @searched))
   live size_words = row_search.words_of(@shown.revision.sheet.sizes)

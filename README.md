@@ -6,7 +6,7 @@ Firefighters report where a trial jacket binds or hangs loose, and the app tells
 2. A firefighter joins with the code on the tag, gives their measurements if there's a chart, and rates each area while standing, reaching and crawling.
 3. The cutter gets a colored jacket, a chart for each area and a verdict that says in which movement it binds or hangs loose, and can compare revisions to see whether an alteration worked. Wearers whose size doesn't suit them are left out, unless the cutter counts them anyway.
 
-NOTES.md has the rules.
+Anyone can create an account, and starts as a firefighter. A trial's code puts them on it at once, with no step to admit them. NOTES.md has the rules.
 
 ## Running it
     ADMIN_EMAIL=you@example.com ADMIN_PASSWORD=… stet run --watch    # serves it at http://127.0.0.1:8081

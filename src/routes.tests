@@ -3,6 +3,7 @@ import calls { Edit }
 import test_tabs { css }
 import server/scenarios { stored_rows, wait }
 import ../share/jacket { Sheet }
+import /site/src/tab_helpers { click_all }
 import ./account { signed_in }
 import ./fittings
 import ./helpers { draft_trial, first_save, open_trial, report, small_sheet, wearer_on }
@@ -42,7 +43,7 @@ test "agreeing to a question saves nothing if what it was about has changed sinc
       :trial | :draft => helpers.set_sheet(cutter, id, Sheet { ..small_sheet(), changes: "Wider" })
       :code => {
         other = invited("cat", :cutter).0.open_tab("/trials/{trial.id}")
-        for target in [question.asks, question.accepts] { other.click(target) }
+        click_all(other, [question.asks, question.accepts])
       }
       :fitting =>
         _ = ann.send(Server.fittings.save(id, Edit.of(some(report("M")), some(report("L")))))

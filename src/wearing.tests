@@ -1,5 +1,6 @@
 import test_tabs { BrowserTab, css, open_tab }
 import server/scenarios { TestClient }
+import /site/src/tab_helpers { click_all }
 import ./account { join_by_form, joined, signed_in }
 import ./helpers { draft_trial, first_save, open_trial, report, saved_report, wearer_on }
 import ./main { play }
@@ -56,10 +57,6 @@ test "a firefighter doesn't see a draft, and a cutter can't be a wearer" {
     expect wearer_on(trial, "ann").send(Server.wearing.my_trials())[0].revisions.is_empty()
     expect cutter.send(Server.wearing.join(trial.code)) fails e and e.kind is :forbidden
   })
-}
-
-fn click_all(tab: BrowserTab, targets: [Str]) {
-  for target in targets { tab.click(target) }
 }
 
 fn give_role(admin: TestClient, name: Str, role: Role) {

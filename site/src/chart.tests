@@ -5,20 +5,12 @@ import /share/jacket { Area, Sheet, SizeName, usual_sheet }
 import /src/account { signed_in }
 import /src/helpers { charted_trial, first_save, wearer_on }
 import /src/main { play }
+import ./tab_helpers { Medium, show_on }
 
 with scenarios, test_tabs
 
-// A sheet of paper has the width that's left between margins of three quarters of an inch.
-table Medium | width: Int | is_paper: Bool {
-  desktop    | 1280       | false
-  letter     | 672        | true
-  a4         | 650        | true
-}
-
-fn show_on(tab: BrowserTab, medium: Medium) {
-  tab.resize(medium.width, 800)
-  tab.set_printing(medium.is_paper)
-}
+const phones: List<Medium> = [:phone, :small_phone]
+const desktop_and_paper: List<Medium> = Medium.all.filter(it => not phones.has(it))
 
 // 34, 36 and so on.
 fn even_sizes(count: Int, suffix: Str = "") -> List<SizeName> {
@@ -67,7 +59,7 @@ test "the largest of twelve sizes are in view, on a desktop and on paper" {
 
     verdict = "Grows tight toward the large end, in 52, 54, and 56, most often when reaching"
     tab = cutter.open_tab("/revisions/{trial.revision_id}")
-    for medium in [Medium.desktop, :letter] {
+    for medium in [Medium.desktop, :letter_wide_margins] {
       show_on(tab, medium)
       expect_one_row(tab, sheet.sizes)
       expect colors(tab, 2) == "RRRRRRRRRTTT"
@@ -75,7 +67,7 @@ test "the largest of twelve sizes are in view, on a desktop and on paper" {
     }
 
     tab.click(css(".charts > :nth-child(2)"))
-    for medium in [Medium.desktop, :letter] {
+    for medium in [Medium.desktop, :letter_wide_margins] {
       show_on(tab, medium)
       expect_one_row(tab, sheet.sizes)
       expect [1, 2, 3, 4].map(chart => colors(tab, chart))
@@ -93,7 +85,7 @@ test "24 sizes with long names are all in view, in order, on a desktop and on pa
     id = charted_trial(cutter, Sheet { ..helpers.small_sheet(), sizes }).revision_id
     for address in ["/revisions/{id}", "/revisions/{id}/areas/0"] {
       tab = cutter.open_tab(address)
-      for medium in Medium.all {
+      for medium in desktop_and_paper {
         show_on(tab, medium)
         expect_one_row(tab, sizes)
       }
@@ -113,15 +105,16 @@ table Spelling | rest: Str {
 }
 
 fn expect_whole_charts(tab: BrowserTab, sizes: [SizeName]) {
-  for medium in Medium.all {
+  for medium in desktop_and_paper {
     show_on(tab, medium)
     expect_one_row(tab, sizes)
   }
 
   // A phone has no room for one row, but leaves nothing out either.
-  tab.set_printing(false)
-  tab.resize(360, 800)
-  expect not tab.overflows_horizontally(css("html, .chart, .column b"))
+  for medium in phones {
+    show_on(tab, medium)
+    expect not tab.overflows_horizontally(css("html, .chart, .column b"))
+  }
 }
 
 test "whatever a revision's sizes, no chart or plot leaves one out or cuts off its name" (
@@ -141,7 +134,7 @@ test "whatever a revision's sizes, no chart or plot leaves one out or cuts off i
 
     tab.visit("/revisions/{id}/areas/0")
     expect_whole_charts(tab, sizes)
-    for medium in Medium.all {
+    for medium in desktop_and_paper {
       show_on(tab, medium)
       expect tab.texts(css(".plot .size b")) == sizes + sizes
       expect not tab.overflows_horizontally(css(".plot .rows, .plot .size"))
@@ -172,7 +165,7 @@ test "however thin a share of a bar is, its count can be read, and the bar stays
     }
 
     tab = cutter.open_tab("/revisions/{trial.revision_id}")
-    show_on(tab, :a4)
+    show_on(tab, :a4_wide_margins)
     for chart, split in splits {
       bar = ".charts > :nth-child({chart + 1}) .column:last-child .bar"
       (whole, counts) = (tab.bounding_box(css(bar)), split.filter(count => count > 0))

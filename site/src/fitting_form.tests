@@ -5,12 +5,9 @@ import /share/jacket { Area, Sheet, usual_sheet }
 import /src/account { signed_in }
 import /src/helpers { charted_trial, open_trial, report, saved_report, small_sheet, wearer_on }
 import /src/main { play }
+import ./tab_helpers { click_all }
 
 with scenarios, test_tabs
-
-fn click_all(tab: BrowserTab, targets: [Str]) {
-  for target in targets { tab.click(target) }
-}
 
 const the_rest = "Everything else feels right"
 

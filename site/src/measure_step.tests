@@ -8,12 +8,9 @@ import /src/helpers {
   charted_sheet, charted_trial, first_save, measured_report, saved_report, wearer_on,
 }
 import /src/main { play }
+import ./tab_helpers { click_all }
 
 with scenarios, test_tabs
-
-fn click_all(tab: BrowserTab, targets: [Str]) {
-  for target in targets { tab.click(target) }
-}
 
 fn measure(tab: BrowserTab, chest: Str, waist: Str, unit: Str = "cm") {
   tab.type("Chest ({unit})", chest)

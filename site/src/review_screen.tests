@@ -8,6 +8,7 @@ import /src/helpers {
   first_save, measured_report, open_trial, report, small_sheet, wearer_on, worn_trial,
 }
 import /src/main { play }
+import ./tab_helpers { click_all }
 
 with scenarios, test_tabs
 
@@ -74,7 +75,7 @@ test "setting a fitting aside changes the verdicts, and tells its wearer why" {
     tab.click("Verdicts")
     expect tab.texts(css(".findings .swatch"))[0]
       == "Shoulders: Tight in M and L so far, most often when reaching"
-    for target in ["Fittings", "bo", "Count it again", "All fittings"] { tab.click(target) }
+    click_all(tab, ["Fittings", "bo", "Count it again", "All fittings"])
     expect tab.has_text(css("main header"), "12 wearers counted.")
   })
 }
@@ -269,7 +270,7 @@ test "any word or number finds just the rows that show it" (
       + List.filled_by(9, i => "{i}")
       + List.filled_by(9, i => i.zero_pad(2))
     if hides_a_column {
-      for target in ["Columns", role(:checkbox, "Shoulders")] { tab.click(target) }
+      click_all(tab, ["Columns", role(:checkbox, "Shoulders")])
       tab.press("escape")
     }
 

@@ -3,6 +3,7 @@ import server/scenarios { wait }
 import /src/account { signed_in }
 import /src/helpers { draft_trial, first_save, open_trial, report, wearer_on }
 import /src/main { play }
+import ./tab_helpers { click_all }
 
 with scenarios, test_tabs
 
@@ -98,7 +99,7 @@ test "Cancel discards what hasn't been saved" {
     tab = open_sheet()
     tab.click("Remove S")
     wait(2s)
-    for target in ["Cancel", "Edit sizes and areas", "Save"] { tab.click(target) }
+    click_all(tab, ["Cancel", "Edit sizes and areas", "Save"])
     expect tab.texts(css("dd"))[0] == "S, M, L, XL"
   })
 }

@@ -7,6 +7,7 @@ import /src/helpers {
   charted_sheet, charted_trial, first_save, open_trial, report, saved_sheet, wearer_on,
 }
 import /src/main { play }
+import ./tab_helpers { click_all }
 
 with scenarios, test_tabs
 
@@ -39,7 +40,7 @@ test "a cutter adds a chart, which lasts through a reload, and removes it" {
       measurements: [measurement("Chest", [(34.5, 38), (38, 38), (40, 44.25)])],
     }
 
-    for target in ["Edit sizes and areas", "Remove the chart", "Save"] { tab.click(target) }
+    click_all(tab, ["Edit sizes and areas", "Remove the chart", "Save"])
     expect saved_sheet(cutter, id) == charted_sheet(none)
   })
 }
@@ -148,7 +149,7 @@ test "a saved range comes back with no trailing zeros, but one that's being type
     expect range_shown(tab, "Waist in L") == ["88", "100"]
     enter_range(tab, "Chest in S", "88.00", "96.50")
     expect range_shown(tab, "Chest in S") == ["88.00", "96.50"]
-    for target in ["Save", "Edit sizes and areas"] { tab.click(target) }
+    click_all(tab, ["Save", "Edit sizes and areas"])
     expect range_shown(tab, "Chest in S") == ["88", "96.5"]
     expect not tab.has_text(css("body"), "hasn't been saved")
 

@@ -5,27 +5,15 @@ import /share/size_chart { SizeChart }
 import /src/account { signed_in }
 import /src/helpers { even_chart, open_trial, set_sheet, small_sheet }
 import /src/main { play }
+import ./tab_helpers { Medium, show_on }
 
 with scenarios, test_tabs
-
-// A sheet of paper has the width that's left between the margins when Chromium prints it.
-table Medium | width: Int | is_paper: Bool {
-  desktop    | 1280       | false
-  phone      | 320        | false
-  letter     | 710        | true
-  a4         | 688        | true
-}
 
 fn open_tags(name: Str, sizes: [SizeName], chart: SizeChart?) -> BrowserTab {
   cutter = signed_in("admin")
   trial = open_trial(cutter, name)
   set_sheet(cutter, trial.revision_id, Sheet { ..small_sheet(), sizes, chart })
   cutter.open_tab("/trials/{trial.id}/tags/1")
-}
-
-fn show_on(tab: BrowserTab, medium: Medium) {
-  tab.resize(medium.width, 800)
-  tab.set_printing(medium.is_paper)
 }
 
 // These are in pixels. A line of a size's name is at most the first, and one of any other text is

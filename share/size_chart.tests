@@ -1,6 +1,6 @@
 const sizes: List<SizeName> = ["S", "M", "L"]
 
-// The ticket's chart.
+// The chart that most tests use. S, M and L meet at the chest, and overlap at the waist.
 pub fn usual_chart() -> SizeChart {
   SizeChart {
     unit: :centimeters,

@@ -186,7 +186,7 @@ fn set_up_users(name: Str) -> Customer {
   ((clerk, _), (leaver, leaver_id)) =
     (invited("clerk-{name}", :cutter), invited("left-{name}", :cutter))
 
-  charted = helpers.charted_trial(admin, Sheet { ..helpers.charted_sheet(), changes: "For {name}" })
+  charted = open_trial(admin, sheet: Sheet { ..helpers.charted_sheet(), changes: "For {name}" })
   user.send(Server.wearing.join(charted.code))
   _ = user.send(first_save(charted.revision_id, measured_report("M", 108, 90)))
 

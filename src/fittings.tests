@@ -69,7 +69,7 @@ test "a chart can't be changed or removed after the first fitting" {
     var wider = usual_chart()
     wider.measurements[0].ranges[1].high = 108
     for chart in [none, some(wider), some(SizeChart { ..usual_chart(), unit: :inches })] {
-      expect helpers.set_sheet(cutter, id, charted_sheet(chart)) fails e
+      expect helpers.set_sheet(cutter, id, Sheet { ..charted_sheet(), chart }) fails e
         and e.message.contains("can't be added, changed or removed")
     }
 
@@ -101,7 +101,7 @@ test "a fitting needs just the chart's measurements, in its unit and within the 
     }
 
     expect saved_report(ann, id) is none
-    helpers.set_sheet(cutter, id, charted_sheet(none))
+    helpers.set_sheet(cutter, id, helpers.shoulders_sheet())
     expect ann.send(first_save(id, valid)) fails e and e.kind is :invalid
     helpers.set_sheet(cutter, id, charted_sheet())
     expect helpers.send_altered(call, `"length":100.00`, `"length":300`).status() == 200

@@ -25,28 +25,37 @@ pub fn small_sheet() -> Sheet {
 }
 
 // The sizes are S, M and L, and the one area is Shoulders.
-pub fn charted_sheet(chart: SizeChart? = some(usual_chart())) -> Sheet {
-  Sheet { sizes: ["S", "M", "L"], areas: [Area { name: "Shoulders", zone: :shoulders }], chart }
+pub fn shoulders_sheet() -> Sheet {
+  Sheet { sizes: ["S", "M", "L"], areas: [Area { name: "Shoulders", zone: :shoulders }] }
 }
 
-// Starts a trial whose draft has the small sheet.
-pub fn draft_trial(cutter: TestClient, name: Str = "Turnout coat") -> TestTrial {
+pub fn charted_sheet(chart: SizeChart = usual_chart()) -> Sheet {
+  Sheet { ..shoulders_sheet(), chart }
+}
+
+pub fn draft_trial(
+  cutter: TestClient,
+  name: Str = "Turnout coat",
+  sheet: Sheet = small_sheet(),
+) -> TestTrial {
   id = cutter.send(Server.trials.create(TrialDetails { name }))
   shown = cutter.send(Server.trials.one(id))
-  set_sheet(cutter, shown.revisions[0].id, small_sheet())
+  set_sheet(cutter, shown.revisions[0].id, sheet)
   TestTrial { id, revision_id: shown.revisions[0].id, code: shown.code }
 }
 
-pub fn open_trial(cutter: TestClient, name: Str = "Turnout coat") -> TestTrial {
-  trial = draft_trial(cutter, name)
+pub fn open_trial(
+  cutter: TestClient,
+  name: Str = "Turnout coat",
+  sheet: Sheet = small_sheet(),
+) -> TestTrial {
+  trial = draft_trial(cutter, name, sheet)
   set_open(cutter, trial.revision_id, true)
   trial
 }
 
-pub fn charted_trial(cutter: TestClient, sheet: Sheet = charted_sheet()) -> TestTrial {
-  trial = open_trial(cutter)
-  set_sheet(cutter, trial.revision_id, sheet)
-  trial
+pub fn charted_trial(cutter: TestClient, chart: SizeChart = usual_chart()) -> TestTrial {
+  open_trial(cutter, sheet: charted_sheet(chart))
 }
 
 pub fn saved_sheet(cutter: TestClient, revision_id: Str) -> Sheet {
@@ -174,7 +183,7 @@ pub fn send_altered(call: Call, valid: Str, altered: Str) -> Reply {
 // Wearers whose sizes suit them give RRR in S, RRT in M and RRR in L, and are named as in "M2". Ben
 // and Bob, whom only L suits, wear M and say tight. Nobody is measured if there's no chart.
 pub fn trial_with_two_in_the_wrong_size(cutter: TestClient, has_chart: Bool = true) -> TestTrial {
-  trial = charted_trial(cutter, if has_chart { charted_sheet() } else { charted_sheet(none) })
+  trial = open_trial(cutter, sheet: if has_chart { charted_sheet() } else { shoulders_sheet() })
   var crew = ["ben", "bob"].map(name => (Text(name), measured_report("M", 108, 90, "T")))
   for i in 0..3 {
     crew.push(("S{i}", measured_report("S", 92, 78)))

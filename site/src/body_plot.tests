@@ -80,7 +80,7 @@ test "a plot has only its own area's ratings, and needs a chart but no wearers"
     with scenarios, test_tabs {
   play(() => {
     cutter = signed_in("admin")
-    trial = helpers.charted_trial(cutter, helpers.charted_sheet(none))
+    trial = helpers.open_trial(cutter, sheet: helpers.shoulders_sheet())
     tab = cutter.open_tab("/revisions/{trial.revision_id}/areas/0")
     expect tab.count(css(".plot")) == 0
 

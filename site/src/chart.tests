@@ -3,7 +3,7 @@ import server/scenarios { TestClient }
 import /share/fit { Report, rating }
 import /share/jacket { Area, Sheet, SizeName, usual_sheet }
 import /src/account { signed_in }
-import /src/helpers { charted_trial, first_save, wearer_on }
+import /src/helpers { first_save, open_trial, wearer_on }
 import /src/main { play }
 import ./tab_helpers { Medium, show_on }
 
@@ -45,7 +45,7 @@ test "the largest of twelve sizes are in view, on a desktop and on paper" {
   play(() => {
     cutter = signed_in("admin")
     sheet = Sheet { ..usual_sheet(), sizes: even_sizes(12) }
-    trial = charted_trial(cutter, sheet)
+    trial = open_trial(cutter, sheet: sheet)
     for position, size in sheet.sizes {
       ratings = sheet.areas.map(area => {
         rating(area.name, if area.name == "Shoulders" and position >= 9 { "RTR" } else { "RRR" })
@@ -82,7 +82,7 @@ test "24 sizes with long names are all in view, in order, on a desktop and on pa
   play(() => {
     cutter = signed_in("admin")
     sizes = even_sizes(24, " Regular")
-    id = charted_trial(cutter, Sheet { ..helpers.small_sheet(), sizes }).revision_id
+    id = open_trial(cutter, sheet: Sheet { ..helpers.small_sheet(), sizes }).revision_id
     for address in ["/revisions/{id}", "/revisions/{id}/areas/0"] {
       tab = cutter.open_tab(address)
       for medium in desktop_and_paper {
@@ -128,7 +128,7 @@ test "whatever a revision's sizes, no chart or plot leaves one out or cuts off i
   play(() => {
     cutter = signed_in("admin")
     chart = helpers.even_chart(sizes)
-    id = charted_trial(cutter, Sheet { ..helpers.small_sheet(), sizes, chart }).revision_id
+    id = open_trial(cutter, sheet: Sheet { ..helpers.small_sheet(), sizes, chart }).revision_id
     tab = cutter.open_tab("/revisions/{id}")
     expect_whole_charts(tab, sizes)
 
@@ -153,7 +153,7 @@ test "however thin a share of a bar is, its count can be read, and the bar stays
   areas = List.filled_by(splits.size, i => Area { name: "Area {i}", zone: :undrawn })
   play(() => {
     cutter = signed_in("admin")
-    trial = charted_trial(cutter, Sheet { sizes: even_sizes(24), areas })
+    trial = open_trial(cutter, sheet: Sheet { sizes: even_sizes(24), areas })
     for wearer in 0..20 {
       ratings = List.filled_by(areas.size, i => {
         said = "L".repeat(splits[i][0]) + "R".repeat(splits[i][1]) + "T".repeat(splits[i][2])

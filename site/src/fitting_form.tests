@@ -3,7 +3,7 @@ import server/scenarios { wait }
 import /share/fit { Fit, Movement, rating }
 import /share/jacket { Area, Sheet, usual_sheet }
 import /src/account { signed_in }
-import /src/helpers { charted_trial, open_trial, report, saved_report, small_sheet, wearer_on }
+import /src/helpers { open_trial, report, saved_report, small_sheet, wearer_on }
 import /src/main { play }
 import ./tab_helpers { click_all }
 
@@ -229,7 +229,7 @@ test "a form doesn't overwrite another device's fitting until its wearer says so
 
 test "pressing the down arrow as if to scroll changes no other area's answer" {
   play(() => {
-    trial = charted_trial(signed_in("admin"), usual_sheet())
+    trial = open_trial(signed_in("admin"), sheet: usual_sheet())
     ann = wearer_on(trial, "ann")
     tab = ann.open_tab("/fittings/{trial.revision_id}/edit")
     click_all(tab, ["M", "Next", the_rest, "Shoulders loose"])
@@ -245,7 +245,7 @@ test "pressing the down arrow as if to scroll changes no other area's answer" {
 
 test "the left arrow stays in the first area, and Tab goes on to the next without choosing" {
   play(() => {
-    trial = charted_trial(signed_in("admin"), usual_sheet())
+    trial = open_trial(signed_in("admin"), sheet: usual_sheet())
     tab = wearer_on(trial, "ann").open_tab("/fittings/{trial.revision_id}/edit")
     click_all(tab, ["M", "Next", "Collar tight"])
     tab.press("left")

@@ -5,7 +5,8 @@ import /share/jacket { Sheet }
 import /share/size_chart { body, usual_chart }
 import /src/account { signed_in }
 import /src/helpers {
-  charted_sheet, charted_trial, first_save, measured_report, saved_report, wearer_on,
+  charted_sheet, charted_trial, first_save, measured_report, saved_report, shoulders_sheet,
+  wearer_on,
 }
 import /src/main { play }
 import ./tab_helpers { click_all }
@@ -124,7 +125,7 @@ test "if the unit changes before they send, a wearer is measured again and keeps
   is_reloaded = each(true, false)
   play(() => {
     cutter = signed_in("admin")
-    trial = charted_trial(cutter, charted_sheet(SizeChart { ..usual_chart(), unit: :inches }))
+    trial = charted_trial(cutter, SizeChart { ..usual_chart(), unit: :inches })
     (ann, id) = (wearer_on(trial, "ann"), trial.revision_id)
     var tab = ann.open_tab("/fittings/{id}/edit")
     measure(tab, "40", "34", "in")
@@ -162,8 +163,8 @@ test "a wearer is only measured again if the chart now asks for something else" 
   is_reloaded = each(true, false)
   play(() => {
     cutter = signed_in("admin")
-    trial =
-      charted_trial(cutter, if change == :added { charted_sheet(none) } else { charted_sheet() })
+    sheet = if change == :added { shoulders_sheet() } else { charted_sheet() }
+    trial = helpers.open_trial(cutter, sheet: sheet)
     (ann, id) = (wearer_on(trial, "ann"), trial.revision_id)
     tab = ann.open_tab("/fittings/{id}/edit")
     if change != :added { measure(tab, "100", "86") }
@@ -176,7 +177,7 @@ test "a wearer is only measured again if the chart now asks for something else" 
     helpers.set_sheet(
       cutter,
       id,
-      charted_sheet(if change == :removed { none } else { some(chart) }),
+      if change == :removed { shoulders_sheet() } else { charted_sheet(chart) },
     )
     if is_reloaded { tab.reload() }
     wait(20s)
@@ -222,7 +223,7 @@ test "a form doesn't overwrite another device's measurements until its wearer sa
 test "an unsent correction in inches isn't merged into a fitting that was resent in centimeters" {
   play(() => {
     cutter = signed_in("admin")
-    trial = charted_trial(cutter, charted_sheet(SizeChart { ..usual_chart(), unit: :inches }))
+    trial = charted_trial(cutter, SizeChart { ..usual_chart(), unit: :inches })
     (ann, id) = (wearer_on(trial, "ann"), trial.revision_id)
     in_inches = Report { ..measured_report("M", 40, 34), measurements: body(40, 34, :inches) }
     _ = ann.send(first_save(id, in_inches))
@@ -243,7 +244,7 @@ test "an unsent correction in inches isn't merged into a fitting that was resent
 test "answers that are brought back after the areas and the unit change have no measurements" {
   play(() => {
     cutter = signed_in("admin")
-    trial = charted_trial(cutter, charted_sheet(SizeChart { ..usual_chart(), unit: :inches }))
+    trial = charted_trial(cutter, SizeChart { ..usual_chart(), unit: :inches })
     tab = wearer_on(trial, "ann").open_tab("/fittings/{trial.revision_id}/edit")
     measure(tab, "40", "34", "in")
     rate(tab)

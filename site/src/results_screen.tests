@@ -234,12 +234,7 @@ test "a flaw in the basic pattern is listed first, wherever its area is on the s
 test "an area whose wearers disagree isn't passed on any screen" {
   play(() => {
     cutter = signed_in("admin")
-    trial = open_trial(cutter)
-    helpers.set_sheet(cutter, trial.revision_id, Sheet {
-      ..helpers.small_sheet(),
-      sizes: ["S", "M", "L"],
-    })
-
+    trial = open_trial(cutter, sheet: Sheet { ..helpers.small_sheet(), sizes: ["S", "M", "L"] })
     helpers.wear_shoulders(trial, "TRL TRL TRL")
     words = "Wearers disagree in S, M, and L"
     tab = cutter.open_tab("/")

@@ -31,9 +31,8 @@ test "the table and the spreadsheet have every fitting" {
 test "a spreadsheet can't take a size or a note for a date or a number" {
   play(() => {
     cutter = signed_in("admin")
-    trial = open_trial(cutter)
     sheet = Sheet { ..small_sheet(), sizes: ["10-12", "1/2", "08", "38", "2XL"] }
-    helpers.set_sheet(cutter, trial.revision_id, sheet)
+    trial = open_trial(cutter, sheet: sheet)
     for i, size in sheet.sizes {
       var answers = report(size)
       answers.ratings[0].note = "3/4"
@@ -168,7 +167,7 @@ fn found_by(tab: BrowserTab, search: Str) -> List<Text> {
 fn list_with_numbered_sizes() -> BrowserTab {
   cutter = signed_in("admin")
   sizes: List<SizeName> = List.filled_by(14, i => "{2 + 2 * i}")
-  trial = helpers.charted_trial(cutter, Sheet { ..small_sheet(), sizes })
+  trial = open_trial(cutter, sheet: Sheet { ..small_sheet(), sizes })
   for (name, answers) in [
     ("Ann", report("12", "RTR")),
     ("Bo", report("26", "TRR", cuffs: "RRL")),
@@ -252,7 +251,7 @@ test "any word or number finds just the rows that show it" (
   play(() => {
     cutter = signed_in("admin")
     chart = if has_chart { some(helpers.even_chart(tricky_sizes)) } else { none }
-    trial = helpers.charted_trial(cutter, Sheet { ..small_sheet(), sizes: tricky_sizes, chart })
+    trial = open_trial(cutter, sheet: Sheet { ..small_sheet(), sizes: tricky_sizes, chart })
     for (name, worn) in [("amy", crew.0), ("bob", crew.1), ("kim", crew.2)] {
       var answers = report(tricky_sizes[worn.size])
       answers.ratings[0].reaching = worn.shoulders

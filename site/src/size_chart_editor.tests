@@ -4,7 +4,8 @@ import /share/jacket { Sheet }
 import /share/size_chart { measurement, usual_chart }
 import /src/account { signed_in }
 import /src/helpers {
-  charted_sheet, charted_trial, first_save, open_trial, report, saved_sheet, wearer_on,
+  charted_sheet, charted_trial, first_save, open_trial, report, saved_sheet, shoulders_sheet,
+  wearer_on,
 }
 import /src/main { play }
 import ./tab_helpers { click_all }
@@ -24,7 +25,7 @@ fn enter_range(tab: BrowserTab, cell: Str, low: Str, high: Str) {
 test "a cutter adds a chart, which lasts through a reload, and removes it" {
   play(() => {
     cutter = signed_in("admin")
-    id = charted_trial(cutter, charted_sheet(none)).revision_id
+    id = open_trial(cutter, sheet: shoulders_sheet()).revision_id
     tab = cutter.open_tab("/revisions/{id}/sheet")
     tab.click("Add a size chart")
     tab.type("Unit", "Inches")
@@ -41,7 +42,7 @@ test "a cutter adds a chart, which lasts through a reload, and removes it" {
     }
 
     click_all(tab, ["Edit sizes and areas", "Remove the chart", "Save"])
-    expect saved_sheet(cutter, id) == charted_sheet(none)
+    expect saved_sheet(cutter, id) == shoulders_sheet()
   })
 }
 

@@ -3,7 +3,7 @@ import server/scenarios
 import /share/jacket { Sheet, SizeName }
 import /share/size_chart { SizeChart }
 import /src/account { signed_in }
-import /src/helpers { even_chart, open_trial, set_sheet, small_sheet }
+import /src/helpers { even_chart, open_trial, small_sheet }
 import /src/main { play }
 import ./tab_helpers { Medium, show_on }
 
@@ -11,8 +11,7 @@ with scenarios, test_tabs
 
 fn open_tags(name: Str, sizes: [SizeName], chart: SizeChart?) -> BrowserTab {
   cutter = signed_in("admin")
-  trial = open_trial(cutter, name)
-  set_sheet(cutter, trial.revision_id, Sheet { ..small_sheet(), sizes, chart })
+  trial = open_trial(cutter, name, Sheet { ..small_sheet(), sizes, chart })
   cutter.open_tab("/trials/{trial.id}/tags/1")
 }
 

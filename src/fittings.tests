@@ -5,7 +5,7 @@ import ../share/size_chart { Measured, SizeChart, body, usual_chart }
 import ./account { joined, signed_in }
 import ./helpers {
   charted_sheet, charted_trial, first_save, measured_report, open_trial, report, saved_report,
-  small_sheet, wearer_on,
+  small_sheet, wear, wearer_on,
 }
 import ./main { play }
 import ./revisions
@@ -35,7 +35,7 @@ test "sizes and areas are fixed by the first fitting" {
   play(() => {
     cutter = signed_in("admin")
     trial = open_trial(cutter)
-    _ = wearer_on(trial, "ann").send(first_save(trial.revision_id, report("M")))
+    wear(trial, "ann", report("M"))
     sheet = small_sheet()
     for changed in [
       Sheet { ..sheet, sizes: ["XL", "L", "M", "S"] },
@@ -53,7 +53,7 @@ test "a chart can't be added after the first fitting" {
   play(() => {
     cutter = signed_in("admin")
     trial = open_trial(cutter)
-    _ = wearer_on(trial, "ann").send(first_save(trial.revision_id, report("M")))
+    wear(trial, "ann", report("M"))
     charted = Sheet { ..small_sheet(), chart: helpers.even_chart(small_sheet().sizes) }
     expect helpers.set_sheet(cutter, trial.revision_id, charted) fails e
       and e.message.contains("a size chart can't be added")
@@ -65,7 +65,7 @@ test "a chart can't be changed or removed after the first fitting" {
     cutter = signed_in("admin")
     trial = charted_trial(cutter)
     id = trial.revision_id
-    _ = wearer_on(trial, "ann").send(first_save(id, measured_report("M", 100, 86)))
+    wear(trial, "ann", measured_report("M", 100, 86))
     var wider = usual_chart()
     wider.measurements[0].ranges[1].high = 108
     for chart in [none, some(wider), some(SizeChart { ..usual_chart(), unit: :inches })] {

@@ -96,6 +96,11 @@ pub fn first_save(revision_id: Str, first: Report) -> ExportCall<Report?> {
   Server.fittings.save(revision_id, Edit.of(none, some(first)))
 }
 
+// Someone new joins the trial, and sends a fitting of its first revision.
+pub fn wear(trial: TestTrial, name: Str, answers: Report) {
+  _ = wearer_on(trial, name).send(first_save(trial.revision_id, answers))
+}
+
 pub fn saved_report(wearer: TestClient, revision_id: Str) -> Report? {
   wearer.send(Server.wearing.my_jacket(revision_id)).revision.report
 }
@@ -150,22 +155,29 @@ pub fn worn_trial(cutter: TestClient) -> TestTrial {
     ("kim", report("XL", "RRR", cuffs: "LLL", waist: "TTT")),
     ("lee", report("XL", "RRR", cuffs: "LLL", waist: "TTT")),
   ] {
-    _ = wearer_on(trial, name).send(first_save(trial.revision_id, answers))
+    wear(trial, name, answers)
   }
 
   trial
 }
 
-// Each word is a size of the small sheet, with a letter for what each of its wearers says of the
-// shoulders. They all say the same of the other areas.
-pub fn wear_shoulders(trial: TestTrial, shoulders: Str, waist: Str = "RRR") {
-  for position, letters in shoulders.words().list() {
-    size = small_sheet().sizes[position]
-    for i, letter in letters.bytes {
-      answers = report(size, "RR{Char(letter)}", waist: waist)
-      _ = wearer_on(trial, "{size}{i}").send(first_save(trial.revision_id, answers))
-    }
+// Bars divide the sizes, and each word is a wearer, who is named as in "M2". `answers` makes their
+// report from their size and their word.
+pub fn wear_sizes(
+  trial: TestTrial,
+  wearers: Str,
+  sizes: [SizeName] = small_sheet().sizes,
+  answers: fn(Str, Str) -> Report,
+) {
+  for position, words in wearers.split('|').list() {
+    size = sizes[position]
+    for i, word in words.words().list() { wear(trial, "{size}{i}", answers(size, word)) }
   }
+}
+
+// Each word is what a wearer says of the shoulders. They all say the same of the other areas.
+pub fn wear_shoulders(trial: TestTrial, wearers: Str, waist: Str = "RRR") {
+  wear_sizes(trial, wearers, (size, shoulders) => report(size, shoulders, waist: waist))
 }
 
 // Every size has the range 90–100 for each of these measurements.
@@ -193,7 +205,7 @@ pub fn trial_with_two_in_the_wrong_size(cutter: TestClient, has_chart: Bool = tr
 
   for (name, answers) in crew {
     sent = if has_chart { answers } else { Report { ..answers, measurements: [] } }
-    _ = wearer_on(trial, name).send(first_save(trial.revision_id, sent))
+    wear(trial, name, sent)
   }
 
   trial

@@ -3,7 +3,7 @@ import tasks
 import server/scenarios { kill, start }
 import ./account { signed_in }
 import ./fittings
-import ./helpers { first_save, measured_report, open_trial, report, seen_fitting, wearer_on }
+import ./helpers { first_save, measured_report, open_trial, report, seen_fitting, wear, wearer_on }
 import ./main { play }
 import ./results
 import ./wearing
@@ -53,7 +53,7 @@ test "only a cutter counts a fitting anyway, even once it's closed, and only if 
     trial = helpers.charted_trial(cutter)
     (ann, id) = (wearer_on(trial, "ann"), trial.revision_id)
     _ = ann.send(first_save(id, measured_report("M", 108, 90)))
-    _ = wearer_on(trial, "bo").send(first_save(id, measured_report("M", 100, 86)))
+    wear(trial, "bo", measured_report("M", 100, 86))
     helpers.set_open(cutter, id, false)
     expect cutter.send(Server.review.count_anyway(id, seen_fitting(cutter, id, "bo"))) fails e
       and e.message == "That fitting isn't off the chart."

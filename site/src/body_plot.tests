@@ -90,7 +90,7 @@ test "a plot has only its own area's ratings, and needs a chart but no wearers"
     expect tab.count(css(".plot .band")) == 6 and tab.count(css(".plot .mark")) == 0
 
     answers = Report { ..helpers.report("S", "TTT", cuffs: "RLR"), measurements: body(92, 78) }
-    _ = helpers.wearer_on(trial, "ann").send(helpers.first_save(trial.revision_id, answers))
+    helpers.wear(trial, "ann", answers)
     tab.reload()
     expect marks(tab, row(1, 1)) == ["ann, 92 cm: Loose"]
   })

@@ -3,7 +3,7 @@ import server/scenarios { TestClient }
 import /share/fit { Report, rating }
 import /share/jacket { Area, Sheet, SizeName, usual_sheet }
 import /src/account { signed_in }
-import /src/helpers { first_save, open_trial, wearer_on }
+import /src/helpers { open_trial, wear }
 import /src/main { play }
 import ./tab_helpers { Medium, show_on }
 
@@ -46,16 +46,13 @@ test "the largest of twelve sizes are in view, on a desktop and on paper" {
     cutter = signed_in("admin")
     sheet = Sheet { ..usual_sheet(), sizes: even_sizes(12) }
     trial = open_trial(cutter, sheet: sheet)
-    for position, size in sheet.sizes {
-      ratings = sheet.areas.map(area => {
-        rating(area.name, if area.name == "Shoulders" and position >= 9 { "RTR" } else { "RRR" })
-      })
-
-      for i in 0..3 {
-        _ = wearer_on(trial, "w{size}{i}")
-          .send(first_save(trial.revision_id, Report { size, ratings }))
-      }
-    }
+    wearers = List.filled(9, "RRR RRR RRR") + List.filled(3, "RTR RTR RTR")
+    helpers.wear_sizes(trial, wearers.join("|"), sheet.sizes, (size, shoulders) => Report {
+      size,
+      ratings: sheet.areas.map(area => {
+        rating(area.name, if area.name == "Shoulders" { shoulders } else { "RRR" })
+      }),
+    })
 
     verdict = "Grows tight toward the large end, in 52, 54, and 56, most often when reaching"
     tab = cutter.open_tab("/revisions/{trial.revision_id}")
@@ -161,7 +158,7 @@ test "however thin a share of a bar is, its count can be read, and the bar stays
       })
 
       answers = Report { size: "80", ratings }
-      _ = wearer_on(trial, "w{wearer}").send(first_save(trial.revision_id, answers))
+      wear(trial, "w{wearer}", answers)
     }
 
     tab = cutter.open_tab("/revisions/{trial.revision_id}")

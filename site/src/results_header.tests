@@ -29,7 +29,7 @@ test "the results tell a wearer in the wrong size from one whom no size suits" {
       ("bo", measured_report("M", 104.01, 90)),
       ("cy", measured_report("M", 90, 95)),
     ] {
-      _ = helpers.wearer_on(trial, name).send(first_save(trial.revision_id, answers))
+      helpers.wear(trial, name, answers)
     }
 
     expect results(cutter, trial.revision_id) == [

@@ -2,7 +2,7 @@ import test_tabs { BrowserTab, css, role }
 import server/scenarios { becomes_true, wait }
 import /share/jacket { Sheet }
 import /src/account { signed_in }
-import /src/helpers { TestTrial, first_save, open_trial, report, wearer_on, worn_trial }
+import /src/helpers { open_trial, report, wear, wear_shoulders, worn_trial }
 import /src/main { play }
 
 with scenarios, test_tabs
@@ -38,7 +38,7 @@ test "the verdicts and the diagram leave out a size until its third wearer repor
     tab.click("XL")
     expect tones(tab) == ["unknown", "unknown", "unknown"]
 
-    _ = wearer_on(trial, "max").send(first_save(trial.revision_id, report("XL")))
+    wear(trial, "max", report("XL"))
     expect becomes_true(20s, () => tab.count(css(".alert")) == 0)
     expect tones(tab) == ["right", "loose", "tight"]
     expect tab.texts(css(".findings .swatch")) == [
@@ -57,7 +57,7 @@ test "one size's wearers can raise a complaint, but can't place it" {
     for name in ["ann", "bo", "cy"] {
       expect tab.is_visible("There's no verdict yet, since no size has three wearers.")
       expect tones(tab) == ["unknown", "unknown", "unknown"]
-      _ = wearer_on(trial, name).send(first_save(trial.revision_id, report("L", waist: "TTT")))
+      wear(trial, name, report("L", waist: "TTT"))
       tab.reload()
     }
 
@@ -168,13 +168,8 @@ test "an area that's loose at one end and tight at the other gets both findings"
   play(() => {
     cutter = signed_in("admin")
     trial = open_trial(cutter)
-    for (size, waists) in [("S", "LLL LRR RRR"), ("M", "LRR RLR TRR RRT"), ("L", "TTT RTR LLT")] {
-      for i, waist in waists.words().list() {
-        _ = wearer_on(trial, "{size}{i}")
-          .send(first_save(trial.revision_id, report(size, waist: waist)))
-      }
-    }
-
+    waists = "LLL LRR RRR | LRR RLR TRR RRT | TTT RTR LLT"
+    helpers.wear_sizes(trial, waists, (size, waist) => report(size, waist: waist))
     tab = cutter.open_tab("/")
     expect tones(tab) == ["right", "right", "mixed"]
     tab.visit("/revisions/{trial.revision_id}")
@@ -193,12 +188,7 @@ test "once every size has three wearers, the verdicts speak for the whole range"
   play(() => {
     cutter = signed_in("admin")
     trial = open_trial(cutter)
-    for size in ["S", "M", "L", "XL"] {
-      for i in 0..3 {
-        _ = wearer_on(trial, "{size}{i}").send(first_save(trial.revision_id, report(size, "RTR")))
-      }
-    }
-
+    wear_shoulders(trial, "RTR RTR RTR | RTR RTR RTR | RTR RTR RTR | RTR RTR RTR")
     tab = cutter.open_tab("/revisions/{trial.revision_id}")
     expect tab.texts(css(".charts .swatch")) == [
       "Tight across every size, most often when reaching",
@@ -214,13 +204,7 @@ test "a flaw in the basic pattern is listed first, wherever its area is on the s
   play(() => {
     cutter = signed_in("admin")
     trial = open_trial(cutter)
-    for (size, shoulders) in [("S", "RRR"), ("M", "TRR"), ("L", "RRR")] {
-      for i in 0..3 {
-        answers = report(size, shoulders, waist: "RRL")
-        _ = wearer_on(trial, "{size}{i}").send(first_save(trial.revision_id, answers))
-      }
-    }
-
+    wear_shoulders(trial, "RRR RRR RRR | TRR TRR TRR | RRR RRR RRR", waist: "RRL")
     tab = cutter.open_tab("/revisions/{trial.revision_id}")
     expect tab.texts(css(".findings .swatch")) == [
       "Waist: Loose across every size judged, most often when crawling",
@@ -235,7 +219,7 @@ test "an area whose wearers disagree isn't passed on any screen" {
   play(() => {
     cutter = signed_in("admin")
     trial = open_trial(cutter, sheet: Sheet { ..helpers.small_sheet(), sizes: ["S", "M", "L"] })
-    helpers.wear_shoulders(trial, "TRL TRL TRL")
+    wear_shoulders(trial, "RRT RRR RRL | RRT RRR RRL | RRT RRR RRL")
     words = "Wearers disagree in S, M, and L"
     tab = cutter.open_tab("/")
     expect tones(tab) == ["split", "right", "right"]
@@ -262,7 +246,7 @@ test "split sizes are listed after every area's findings, with advice of their o
   play(() => {
     cutter = signed_in("admin")
     trial = open_trial(cutter)
-    helpers.wear_shoulders(trial, "TRL RRR TTT TTT", waist: "LLL")
+    wear_shoulders(trial, "RRT RRR RRL | RRR RRR RRR | RRT RRT RRT | RRT RRT RRT", waist: "LLL")
     tab = cutter.open_tab("/revisions/{trial.revision_id}")
     expect tab.texts(css(".findings .swatch")) == [
       "Waist: Loose across every size, in all three movements alike",
@@ -282,7 +266,7 @@ test "the jacket for one size marks an area that's split in that size" {
   play(() => {
     cutter = signed_in("admin")
     trial = open_trial(cutter)
-    helpers.wear_shoulders(trial, "RRR TTRLL TL")
+    wear_shoulders(trial, "RRR RRR RRR | RRT RRT RRR RRL RRL | RRT RRL")
     tab = cutter.open_tab("/revisions/{trial.revision_id}")
     expect tab.texts(css(".charts .swatch"))[0] == "Wearers disagree in M (provisional)"
     for (size, tone, mark) in [("S", "right", "✓"), ("M", "split", "≠"), ("L", "unknown", "?")] {
@@ -299,7 +283,7 @@ test "with a chart, the advice where wearers disagree is about the size's range"
     trial = helpers.charted_trial(cutter)
     for letter in ["T", "R", "L"] {
       answers = helpers.measured_report("M", 100, 86, letter)
-      _ = wearer_on(trial, letter).send(first_save(trial.revision_id, answers))
+      wear(trial, letter, answers)
     }
 
     tab = cutter.open_tab("/revisions/{trial.revision_id}")
@@ -310,21 +294,11 @@ test "with a chart, the advice where wearers disagree is about the size's range"
   })
 }
 
-// Gives the small sheet's sizes these answers for the shoulders. The wearers are named as in "M2".
-fn wear(trial: TestTrial, sizes: [Str]) {
-  for position, answers in sizes {
-    size = helpers.small_sheet().sizes[position]
-    for i, letters in answers.words().list() {
-      _ = wearer_on(trial, "{size}{i}").send(first_save(trial.revision_id, report(size, letters)))
-    }
-  }
-}
-
 test "a finding's movement reads the same wherever the verdict is shown" {
   play(() => {
     cutter = signed_in("admin")
     trial = open_trial(cutter)
-    wear(trial, ["RTR RTT RRR"; 4])
+    wear_shoulders(trial, "RTR RTT RRR | RTR RTT RRR | RTR RTT RRR | RTR RTT RRR")
     words = "Tight across every size, most often when reaching"
     tab = cutter.open_tab("/")
     expect tab.attribute(css(".zone-shoulders"), "data-tip") == "Shoulders: {words}"
@@ -350,7 +324,7 @@ test "the movement follows a correction, and leaves out a fitting that's set asi
     cutter = signed_in("admin")
     trial = open_trial(cutter)
     id = trial.revision_id
-    wear(trial, ["RRT RRR RRR", "RTR RTR RRR", "RRT RRR RRR", "RRT RRR RRR"])
+    wear_shoulders(trial, "RRT RRR RRR | RTR RTR RRR | RRT RRR RRR | RRT RRR RRR")
     tab = cutter.open_tab("/revisions/{id}")
     expect tab.texts(css(".charts .swatch"))[0] == "Tight in M only, most often when reaching"
 
@@ -359,7 +333,7 @@ test "the movement follows a correction, and leaves out a fitting that's set asi
     tied = "Tight in M only, most often when reaching and crawling"
     expect tab.texts(css(".charts .swatch"))[0] == tied
 
-    _ = wearer_on(trial, "max").send(first_save(id, report("M", "RRT")))
+    wear(trial, "max", report("M", "RRT"))
     tab.reload()
     expect tab.texts(css(".charts .swatch"))[0] == "Tight in M only, most often when crawling"
     helpers.set_aside(cutter, id, "max")

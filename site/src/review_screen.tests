@@ -4,9 +4,7 @@ import /share/fit { Fit }
 import /share/jacket { Sheet, SizeName }
 import /share/size_chart { Length, body }
 import /src/account { signed_in }
-import /src/helpers {
-  first_save, measured_report, open_trial, report, small_sheet, wearer_on, worn_trial,
-}
+import /src/helpers { measured_report, open_trial, report, small_sheet, wear, worn_trial }
 import /src/main { play }
 import ./tab_helpers { click_all }
 
@@ -36,7 +34,7 @@ test "a spreadsheet can't take a size or a note for a date or a number" {
     for i, size in sheet.sizes {
       var answers = report(size)
       answers.ratings[0].note = "3/4"
-      _ = wearer_on(trial, "w{i}").send(first_save(trial.revision_id, answers))
+      wear(trial, "w{i}", answers)
     }
 
     tab = cutter.open_tab("/revisions/{trial.revision_id}/fittings")
@@ -103,7 +101,7 @@ test "a fitting's screen says which measurements are out of range, and which siz
         "By the size chart, no size suits this wearer. This fitting is left out, since no size suits its wearer.",
       ),
     ] {
-      _ = wearer_on(trial, name).send(first_save(trial.revision_id, answers))
+      wear(trial, name, answers)
       tab = cutter.open_tab("/revisions/{trial.revision_id}/fittings")
       tab.click(name)
       expect tab.texts(css(".against-chart tbody :is(th, td)")).join(" ") == cells
@@ -125,7 +123,7 @@ test "with a chart, the table and the spreadsheet give the measurements, and who
       ("di", measured_report("M", 108, 90)),
       ("ed", measured_report("M", 110, 90)),
     ] {
-      _ = wearer_on(trial, name).send(first_save(id, answers))
+      wear(trial, name, answers)
     }
 
     for name in ["di", "ed"] { helpers.count_anyway(cutter, id, name) }
@@ -173,7 +171,7 @@ fn list_with_numbered_sizes() -> BrowserTab {
     ("Bo", report("26", "TRR", cuffs: "RRL")),
     ("Cy", report("4")),
   ] {
-    _ = wearer_on(trial, name).send(first_save(trial.revision_id, answers))
+    wear(trial, name, answers)
   }
 
   cutter.open_tab("/revisions/{trial.revision_id}/fittings")
@@ -214,7 +212,7 @@ test "a search finds the rows that show a measurement" {
     for (name, answers) in [
       ("Ann", measured_report("L", 108, 94)), ("Bo", measured_report("M", 100, 86.5)),
     ] {
-      _ = wearer_on(trial, name).send(first_save(trial.revision_id, answers))
+      wear(trial, name, answers)
     }
 
     tab = cutter.open_tab("/revisions/{trial.revision_id}/fittings")
@@ -259,7 +257,7 @@ test "any word or number finds just the rows that show it" (
         answers.measurements = body(tricky_lengths[worn.chest], tricky_lengths[worn.waist])
       }
 
-      _ = wearer_on(trial, name).send(first_save(trial.revision_id, answers))
+      wear(trial, name, answers)
       if worn.is_set_aside { helpers.set_aside(cutter, trial.revision_id, name) }
     }
 

@@ -1,7 +1,7 @@
 import test_tabs { BrowserTab, css }
 import server/scenarios { wait }
 import /src/account { signed_in }
-import /src/helpers { draft_trial, first_save, open_trial, report, wearer_on }
+import /src/helpers { draft_trial, open_trial, report, wear }
 import /src/main { play }
 import ./tab_helpers { click_all }
 
@@ -113,7 +113,7 @@ test "unsaved sizes don't come back to a revision that has been worn meanwhile" 
     tab.type("What changed in this revision", "First cut")
     wait(2s)
     tab.click("Account")
-    _ = wearer_on(trial, "ann").send(first_save(trial.revision_id, report("S")))
+    wear(trial, "ann", report("S"))
     tab.visit("/revisions/{trial.revision_id}/sheet")
     tab.click("Save")
     expect tab.is_visible("S, M, L, XL") and tab.is_visible("First cut")

@@ -4,8 +4,7 @@ import /share/jacket { Sheet }
 import /share/size_chart { measurement, usual_chart }
 import /src/account { signed_in }
 import /src/helpers {
-  charted_sheet, charted_trial, first_save, open_trial, report, saved_sheet, shoulders_sheet,
-  wearer_on,
+  charted_sheet, charted_trial, open_trial, report, saved_sheet, shoulders_sheet, wear,
 }
 import /src/main { play }
 import ./tab_helpers { click_all }
@@ -115,7 +114,7 @@ test "an unsaved chart is dropped if the revision is worn meanwhile" {
     add_measurement(tab, "Chest")
     tab.type("What changed in this revision", "First cut")
     wait(2s)
-    _ = wearer_on(trial, "ann").send(first_save(trial.revision_id, report("S")))
+    wear(trial, "ann", report("S"))
     if each(true, false) { tab.reload() } else { wait(20s) }
     tab.click("Save")
     expect saved_sheet(cutter, trial.revision_id)

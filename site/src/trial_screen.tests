@@ -3,7 +3,7 @@ import server/scenarios { becomes_true }
 import /share/fit { Report, rating }
 import /share/jacket { Area, Sheet }
 import /src/account { signed_in }
-import /src/helpers { first_save, open_trial, report, wearer_on, worn_trial }
+import /src/helpers { first_save, open_trial, report, wear, worn_trial }
 import /src/main { play }
 import /src/people { invited }
 
@@ -51,7 +51,7 @@ test "the comparison marks a verdict as provisional until every size has three w
     expect tab.texts(css("tbody .swatch"))[4..]
       == ["Tight in M only, most often when standing and crawling (provisional)", "No verdict yet"]
 
-    _ = wearer_on(trial, "max").send(first_save(trial.revision_id, report("XL")))
+    wear(trial, "max", report("XL"))
     tab.reload()
     expect tab.texts(css("tbody .swatch"))[4]
       == "Tight in M and XL, with no trend, most often when crawling"
@@ -79,7 +79,7 @@ test "a fitting that arrives while the sizes are being edited fixes them" {
     tab = cutter.open_tab("/revisions/{trial.revision_id}/sheet")
     tab.click("Remove S")
     tab.type("What changed in this revision", "First cut")
-    _ = wearer_on(trial, "ann").send(first_save(trial.revision_id, report("S")))
+    wear(trial, "ann", report("S"))
     expect becomes_true(20s, () => tab.has_text(css("form"), "This revision has been worn"))
     tab.click("Save")
     expect tab.is_visible("S, M, L, XL") and tab.is_visible("First cut")

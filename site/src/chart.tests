@@ -3,7 +3,7 @@ import server/scenarios { TestClient }
 import /share/fit { Report, rating }
 import /share/jacket { Area, Sheet, SizeName, usual_sheet }
 import /src/account { signed_in }
-import /src/helpers { open_trial, wear }
+import /src/helpers { open_trial, wear, worn_trial }
 import /src/main { play }
 import ./tab_helpers { Medium, show_on }
 
@@ -180,5 +180,32 @@ test "however thin a share of a bar is, its count can be read, and the bar stays
 
       expect bottom <= whole.y + whole.height
     }
+  })
+}
+
+// What a screen reader says of the small sheet's four bars, in a chart that's counted from 1.
+pub fn bars(tab: BrowserTab, chart: Int) -> List<Text> {
+  [1, 2, 3, 4].map(
+    size => tab.name_of(css(".charts > :nth-child({chart}) .column:nth-child({size})"))
+  )
+}
+
+test "each bar shows one size's wearers, in proportion" {
+  play(() => {
+    cutter = signed_in("admin")
+    tab = cutter.open_tab("/revisions/{worn_trial(cutter).revision_id}")
+    expect tab.texts(css(".charts h3")) == ["Shoulders", "Cuffs", "Waist"]
+    expect bars(tab, 2) == [
+      "S: 0 tight, 0 right, 3 loose",
+      "M: 1 tight, 1 right, 2 loose",
+      "L: 0 tight, 3 right, 0 loose",
+      "XL: 0 tight, 0 right, 2 loose, too few to count",
+    ]
+    expect tab.texts(css(".thin b")) == ["XL", "XL", "XL"]
+
+    cuffs_in_m = ".charts > :nth-child(2) .column:nth-child(2)"
+    expect tab.texts(css("{cuffs_in_m} .segment")) == ["2", "1", "1"]
+    expect tab.attribute(css("{cuffs_in_m} .tone-loose"), "style")?.contains("50") == true
+    expect tab.attribute(css("{cuffs_in_m} .tone-tight"), "style")?.contains("25") == true
   })
 }

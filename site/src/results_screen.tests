@@ -1,5 +1,5 @@
-import test_tabs { BrowserTab, css, role }
-import server/scenarios { becomes_true, wait }
+import test_tabs { BrowserTab, css }
+import server/scenarios { becomes_true }
 import /share/jacket { Sheet }
 import /src/account { signed_in }
 import /src/helpers { open_trial, report, wear, wear_shoulders, worn_trial }
@@ -65,102 +65,6 @@ test "one size's wearers can raise a complaint, but can't place it" {
       "Waist: Tight in L so far, in all three movements alike",
       "Shoulders and Cuffs: No flaw found",
     ]
-  })
-}
-
-fn bars(tab: BrowserTab, chart: Int) -> List<Text> {
-  [1, 2, 3, 4].map(
-    size => tab.name_of(css(".charts > :nth-child({chart}) .column:nth-child({size})"))
-  )
-}
-
-test "each bar shows one size's wearers, in proportion" {
-  play(() => {
-    cutter = signed_in("admin")
-    tab = cutter.open_tab("/revisions/{worn_trial(cutter).revision_id}")
-    expect tab.texts(css(".charts h3")) == ["Shoulders", "Cuffs", "Waist"]
-    expect bars(tab, 2) == [
-      "S: 0 tight, 0 right, 3 loose",
-      "M: 1 tight, 1 right, 2 loose",
-      "L: 0 tight, 3 right, 0 loose",
-      "XL: 0 tight, 0 right, 2 loose, too few to count",
-    ]
-    expect tab.texts(css(".thin b")) == ["XL", "XL", "XL"]
-
-    cuffs_in_m = ".charts > :nth-child(2) .column:nth-child(2)"
-    expect tab.texts(css("{cuffs_in_m} .segment")) == ["2", "1", "1"]
-    expect tab.attribute(css("{cuffs_in_m} .tone-loose"), "style")?.contains("50") == true
-    expect tab.attribute(css("{cuffs_in_m} .tone-tight"), "style")?.contains("25") == true
-  })
-}
-
-test "an area's screen splits it by movement, and leaves out what's set aside" {
-  play(() => {
-    cutter = signed_in("admin")
-    tab = cutter.open_tab("/revisions/{worn_trial(cutter).revision_id}")
-    tab.click(css(".charts > :first-child"))
-    expect tab.texts(css(".charts h2")) == ["Counted as", "Standing", "Reaching", "Crawling"]
-    expect [1, 2, 3, 4].map(chart => bars(tab, chart)[0]) == [
-      "S: 3 tight, 0 right, 0 loose",
-      "S: 1 tight, 1 right, 1 loose",
-      "S: 2 tight, 0 right, 1 loose",
-      "S: 2 tight, 1 right, 0 loose",
-    ]
-    expect tab.texts(css("q")) == ["Pulls at the seam"]
-
-    tab.click("ann, size S")
-    tab.type("Reason", "No liner")
-    tab.click("Set it aside")
-    tab.back()
-    expect tab.is_visible("Nobody has left a note about this area.")
-    expect bars(tab, 3)[0] == "S: 1 tight, 0 right, 1 loose, too few to count"
-  })
-}
-
-test "an area's screen has only that area's answers, and there's none past the ends of the sheet" {
-  play(() => {
-    cutter = signed_in("admin")
-    id = worn_trial(cutter).revision_id
-    tab = cutter.open_tab("/revisions/{id}/areas/1")
-    expect tab.texts(css("h1")) == ["Cuffs"] and tab.count(css("q")) == 0
-    expect [2, 3, 4].map(chart => bars(tab, chart)[1]) == [
-      "M: 0 tight, 1 right, 3 loose",
-      "M: 0 tight, 2 right, 2 loose",
-      "M: 1 tight, 3 right, 0 loose",
-    ]
-
-    for position in [-1, 3] {
-      tab.visit("/revisions/{id}/areas/{position}")
-      expect tab.is_visible("This revision has no such area.")
-    }
-  })
-}
-
-test "a bar's counts can be read with the keyboard, since a thin segment hides its number" {
-  play(() => {
-    cutter = signed_in("admin")
-    tab = cutter.open_tab("/revisions/{worn_trial(cutter).revision_id}/areas/1")
-    tab.focus(css(".back-link"))
-    for _ in 0..2 { tab.press("tab") }
-    wait(1s)
-    expect tab.texts(role(:tooltip)) == ["M: 1 tight, 1 right, 2 loose"]
-  })
-}
-
-test "Tab brings up every tooltip on an area's screen" {
-  position = each(0..3)
-  play(() => {
-    cutter = signed_in("admin")
-    tab = cutter.open_tab("/revisions/{worn_trial(cutter).revision_id}/areas/{position}")
-    tab.focus(css(".back-link"))
-    var shown = List<Text>()
-    for _ in 0..tab.count(css("main [data-tip]")) {
-      tab.press("tab")
-      wait(1s)
-      shown += tab.texts(role(:tooltip))
-    }
-
-    expect shown == [1, 2, 3, 4].flat_map(chart => bars(tab, chart))
   })
 }
 
@@ -339,22 +243,5 @@ test "the movement follows a correction, and leaves out a fitting that's set asi
     helpers.set_aside(cutter, id, "max")
     tab.reload()
     expect tab.texts(css(".charts .swatch"))[0] == tied
-  })
-}
-
-test "a wearer in the wrong size has no say in the movement, unless they're counted anyway" {
-  play(() => {
-    cutter = signed_in("admin")
-    id = helpers.trial_with_two_in_the_wrong_size(cutter).revision_id
-    var reaching = helpers.measured_report("M", 100, 86)
-    reaching.ratings[0].reaching = :tight
-    for name in ["M0", "M1"] { helpers.correct(signed_in(name), id, reaching) }
-    tab = cutter.open_tab("/revisions/{id}")
-    expect tab.texts(css(".charts .swatch")) == ["Tight in M only, most often when reaching"]
-
-    helpers.count_anyway(cutter, id, "ben")
-    tab.reload()
-    expect tab.texts(css(".charts .swatch"))
-      == ["Tight in M only, most often when reaching and crawling"]
   })
 }

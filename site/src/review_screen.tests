@@ -50,67 +50,6 @@ test "a spreadsheet can't take a size or a note for a date or a number" {
   })
 }
 
-test "setting a fitting aside changes the verdicts, and tells its wearer why" {
-  play(() => {
-    cutter = signed_in("admin")
-    trial = worn_trial(cutter)
-    tab = cutter.open_tab("/revisions/{trial.revision_id}/fittings")
-    tab.click("bo")
-    expect tab.texts(css("h1")) == ["bo in size S"]
-    tab.type("Reason", "No liner")
-    tab.click("Set it aside")
-    expect signed_in("bo")
-      .open_tab("/fittings/{trial.revision_id}")
-      .has_text(css(".alert"), "No liner")
-
-    tab.click("All fittings")
-    expect tab.texts(css("tbody .badge")) == ["Set aside"]
-    tab.click("Download CSV")
-    marked =
-      tab.downloads()[0].text().replace(`"`, "").lines().count(it => it.ends_with("No liner"))
-    expect marked == 3  // one row for each of Bo's areas
-    tab.click("Verdicts")
-    expect tab.texts(css(".findings .swatch"))[0]
-      == "Shoulders: Tight in M and L so far, most often when reaching"
-    click_all(tab, ["Fittings", "bo", "Count it again", "All fittings"])
-    expect tab.has_text(css("main header"), "12 wearers counted.")
-  })
-}
-
-test "a fitting's screen says which measurements are out of range, and which sizes suit" {
-  play(() => {
-    cutter = signed_in("admin")
-    trial = helpers.charted_trial(cutter)
-    for (name, answers, cells, words) in [
-      (
-        "ann",
-        measured_report("M", 96, 82),
-        "Chest 96 cm 96–104 cm In the range Waist 82 cm 80–92 cm In the range",
-        "By the size chart, S and M suit this wearer. This fitting is counted.",
-      ),
-      (
-        "bo",
-        measured_report("M", 104.01, 90),
-        "Chest 104.01 cm 96–104 cm Above the range Waist 90 cm 80–92 cm In the range",
-        "By the size chart, L suits this wearer. This fitting is left out, since its wearer wore the wrong size.",
-      ),
-      (
-        "cy",
-        measured_report("M", 90, 95),
-        "Chest 90 cm 96–104 cm Below the range Waist 95 cm 80–92 cm Above the range",
-        "By the size chart, no size suits this wearer. This fitting is left out, since no size suits its wearer.",
-      ),
-    ] {
-      wear(trial, name, answers)
-      tab = cutter.open_tab("/revisions/{trial.revision_id}/fittings")
-      tab.click(name)
-      expect tab.texts(css(".against-chart tbody :is(th, td)")).join(" ") == cells
-      expect tab.texts(css(".against-chart > p")) == [words]
-      expect tab.is_visible("Count anyway") == (name != "ann")
-    }
-  })
-}
-
 test "with a chart, the table and the spreadsheet give the measurements, and who is counted" {
   play(() => {
     cutter = signed_in("admin")

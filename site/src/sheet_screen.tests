@@ -1,5 +1,5 @@
 import test_tabs { BrowserTab, css }
-import server/scenarios { wait }
+import server/scenarios { becomes_true, wait }
 import /src/account { signed_in }
 import /src/helpers { draft_trial, open_trial, report, wear }
 import /src/main { play }
@@ -115,6 +115,20 @@ test "unsaved sizes don't come back to a revision that has been worn meanwhile" 
     tab.click("Account")
     wear(trial, "ann", report("S"))
     tab.visit("/revisions/{trial.revision_id}/sheet")
+    tab.click("Save")
+    expect tab.is_visible("S, M, L, XL") and tab.is_visible("First cut")
+  })
+}
+
+test "a fitting that arrives while the sizes are being edited fixes them" {
+  play(() => {
+    cutter = signed_in("admin")
+    trial = open_trial(cutter)
+    tab = cutter.open_tab("/revisions/{trial.revision_id}/sheet")
+    tab.click("Remove S")
+    tab.type("What changed in this revision", "First cut")
+    wear(trial, "ann", report("S"))
+    expect becomes_true(20s, () => tab.has_text(css("form"), "This revision has been worn"))
     tab.click("Save")
     expect tab.is_visible("S, M, L, XL") and tab.is_visible("First cut")
   })

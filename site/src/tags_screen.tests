@@ -15,6 +15,19 @@ fn open_tags(name: Str, sizes: [SizeName], chart: SizeChart?) -> BrowserTab {
   cutter.open_tab("/trials/{trial.id}/tags/1")
 }
 
+test "each hang tag gives its size's ranges" {
+  play(() => {
+    cutter = signed_in("admin")
+    tab = cutter.open_tab("/trials/{helpers.charted_trial(cutter).id}")
+    tab.click("Hang tags")
+    expect tab.texts(css(".tag .size, .tag dt, .tag dd")).chunks(5).map(tag => tag.join(" ")) == [
+      "S Chest 88–96 cm Waist 72–84 cm",
+      "M Chest 96–104 cm Waist 80–92 cm",
+      "L Chest 104–112 cm Waist 88–100 cm",
+    ]
+  })
+}
+
 // These are in pixels. A line of a size's name is at most the first, and one of any other text is
 // under the second.
 const size_line = 40.0

@@ -1,5 +1,5 @@
 import test_tabs { css }
-import server/scenarios { becomes_true }
+import server/scenarios
 import /share/fit { Report, rating }
 import /share/jacket { Area, Sheet }
 import /src/account { signed_in }
@@ -72,30 +72,10 @@ test "a cutter doesn't replace a code that another has just replaced" {
   })
 }
 
-test "a fitting that arrives while the sizes are being edited fixes them" {
-  play(() => {
-    cutter = signed_in("admin")
-    trial = open_trial(cutter)
-    tab = cutter.open_tab("/revisions/{trial.revision_id}/sheet")
-    tab.click("Remove S")
-    tab.type("What changed in this revision", "First cut")
-    wear(trial, "ann", report("S"))
-    expect becomes_true(20s, () => tab.has_text(css("form"), "This revision has been worn"))
-    tab.click("Save")
-    expect tab.is_visible("S, M, L, XL") and tab.is_visible("First cut")
-  })
-}
-
-test "a revision's card names its chart's measurements, and each hang tag gives its size's ranges" {
+test "a revision's card names its chart's measurements" {
   play(() => {
     cutter = signed_in("admin")
     tab = cutter.open_tab("/trials/{helpers.charted_trial(cutter).id}")
     expect tab.is_visible("Chest, Waist (cm)")
-    tab.click("Hang tags")
-    expect tab.texts(css(".tag .size, .tag dt, .tag dd")).chunks(5).map(tag => tag.join(" ")) == [
-      "S Chest 88–96 cm Waist 72–84 cm",
-      "M Chest 96–104 cm Waist 80–92 cm",
-      "L Chest 104–112 cm Waist 88–100 cm",
-    ]
   })
 }

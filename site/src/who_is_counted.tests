@@ -1,4 +1,5 @@
-// Who is counted on a revision that has a size chart, as the cutter's results show it.
+// Which fittings count, as the cutter's screens show it: those that are set aside, off the chart or
+// counted anyway.
 import test_tabs { BrowserTab, css }
 import server/scenarios { TestClient }
 import /share/size_chart { Hundredths, usual_chart }
@@ -7,6 +8,7 @@ import /src/helpers {
   charted_sheet, correct, first_save, measured_report, trial_with_two_in_the_wrong_size,
 }
 import /src/main { play }
+import ./tab_helpers { click_all }
 
 with scenarios, test_tabs
 
@@ -148,5 +150,49 @@ test "each revision goes by its own chart, and by the measurements that were sen
     expect results(cutter, second) == ["No verdict yet", "1 wearer counted."]
     expect results(cutter, trial.revision_id) == ["Fits in every size", two_in_the_wrong_size]
     expect helpers.saved_report(ben, trial.revision_id) == measured_report("M", 108, 90, "T")
+  })
+}
+
+test "setting a fitting aside changes the verdicts, and tells its wearer why" {
+  play(() => {
+    cutter = signed_in("admin")
+    trial = helpers.worn_trial(cutter)
+    tab = cutter.open_tab("/revisions/{trial.revision_id}/fittings")
+    tab.click("bo")
+    expect tab.texts(css("h1")) == ["bo in size S"]
+    tab.type("Reason", "No liner")
+    tab.click("Set it aside")
+    expect signed_in("bo")
+      .open_tab("/fittings/{trial.revision_id}")
+      .has_text(css(".alert"), "No liner")
+
+    tab.click("All fittings")
+    expect tab.texts(css("tbody .badge")) == ["Set aside"]
+    tab.click("Download CSV")
+    marked =
+      tab.downloads()[0].text().replace(`"`, "").lines().count(it => it.ends_with("No liner"))
+    expect marked == 3  // one row for each of Bo's areas
+    tab.click("Verdicts")
+    expect tab.texts(css(".findings .swatch"))[0]
+      == "Shoulders: Tight in M and L so far, most often when reaching"
+    click_all(tab, ["Fittings", "bo", "Count it again", "All fittings"])
+    expect tab.has_text(css("main header"), "12 wearers counted.")
+  })
+}
+
+test "a wearer in the wrong size has no say in the movement, unless they're counted anyway" {
+  play(() => {
+    cutter = signed_in("admin")
+    id = trial_with_two_in_the_wrong_size(cutter).revision_id
+    var reaching = measured_report("M", 100, 86)
+    reaching.ratings[0].reaching = :tight
+    for name in ["M0", "M1"] { correct(signed_in(name), id, reaching) }
+    tab = cutter.open_tab("/revisions/{id}")
+    expect tab.texts(css(".charts .swatch")) == ["Tight in M only, most often when reaching"]
+
+    helpers.count_anyway(cutter, id, "ben")
+    tab.reload()
+    expect tab.texts(css(".charts .swatch"))
+      == ["Tight in M only, most often when reaching and crawling"]
   })
 }

@@ -107,3 +107,57 @@ test "whatever a wearer's role has become, each way to their fittings leads ther
     expect tab.texts(css("h1, article h2")) == ["My fittings", "Turnout coat"]
   })
 }
+
+test "a cutter who is made a firefighter again has her home screen back, and can join trials" {
+  play(() => {
+    admin = signed_in("admin")
+    (own, other) = (open_trial(admin), open_trial(admin, "Wildland jacket"))
+    helpers.wear(own, "ann", report("M"))
+    for role in [Role.cutter, :firefighter] { give_role(admin, "ann", role) }
+
+    tab = signed_in("ann").open_tab("/")
+    expect tab.texts(css(".shell > header nav a")) == ["My fittings", "Account"]
+    expect tab.is_visible("You wore size M.") and tab.is_visible("Trial code")
+    tab.visit("/revisions/{own.revision_id}")
+    expect tab.is_visible("You don't have permission to do that.")
+    tab.visit("/join/{other.code}")
+    tab.click("Join the trial")
+    expect tab.texts(css("article h2")) == ["Wildland jacket", "Turnout coat"]
+  })
+}
+
+// The header's links, with a star after the one for the screen that's open.
+fn links(tab: BrowserTab) -> Text {
+  current = tab.texts(css(".shell > header [aria-current]"))
+  tab.texts(css(".shell > header nav a"))
+    .map(label => if current.has(label) { "{label}*" } else { copy label })
+    .join(", ")
+}
+
+test "each kind of user has their own links, and the one for the open screen is marked" {
+  play(() => {
+    admin = signed_in("admin")
+    trial = open_trial(admin)
+    (ann, bo) = (wearer_on(trial, "ann"), wearer_on(trial, "bo"))
+    give_role(admin, "bo", :cutter)
+    (form, results) = ("/fittings/{trial.revision_id}/edit", "/revisions/{trial.revision_id}")
+    for (user, address, expected) in [
+      (copy ann, "/", "My fittings*, Account"),
+      (copy ann, "/fittings", "My fittings*, Account"),
+      (copy ann, copy form, "My fittings*, Account"),
+      (copy ann, "/join/{trial.code}", "My fittings*, Account"),
+      (copy ann, "/account", "My fittings, Account*"),
+      (copy admin, "/", "Trials*, People, Account"),
+      (copy admin, copy results, "Trials*, People, Account"),
+      (copy admin, "/people", "Trials, People*, Account"),
+      (copy bo, "/", "Trials*, My fittings, People, Account"),
+      (copy bo, "{results}/fittings", "Trials*, My fittings, People, Account"),
+      (copy bo, copy form, "Trials, My fittings*, People, Account"),
+      (copy bo, "/account", "Trials, My fittings, People, Account*"),
+    ] {
+      tab = user.open_tab(address)
+      expect (address, links(tab)) == (address, expected)
+      tab.close()
+    }
+  })
+}

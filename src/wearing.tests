@@ -52,6 +52,31 @@ test "a firefighter doesn't see a draft, and a cutter can't be a wearer" {
     cutter = signed_in("admin")
     trial = draft_trial(cutter)
     expect wearer_on(trial, "ann").send(Server.wearing.my_trials())[0].revisions.is_empty()
-    expect cutter.send(Server.wearing.join(trial.code)) fails e and e.kind is :forbidden
+    for code in [trial.code, "no such code"] {
+      expect cutter.send(Server.wearing.join(code)) fails e and e.kind is :forbidden
+    }
+  })
+}
+
+test "a wearer's screens offer nothing to fill in on a closed revision or a draft" with test_tabs {
+  play(() => {
+    cutter = signed_in("admin")
+    trial = open_trial(cutter)
+    ann = wearer_on(trial, "ann")
+    helpers.wear(trial, "bo", helpers.report("M"))
+    helpers.set_open(cutter, trial.revision_id, false)
+    anns = ann.open_tab("/")
+    expect anns.is_visible("You haven't reported on this one. It's closed.")
+    expect not anns.screen().contains("Start a fitting")
+
+    bos = signed_in("bo").open_tab("/")
+    expect bos.is_visible("You wore size M. It's closed.")
+    bos.click("See my fitting of revision 1")
+    expect bos.is_visible("You wore size M. It's closed, so its fittings can't change.")
+    expect not bos.is_visible("Withdraw") and not bos.is_visible("Change my answers")
+
+    expect wearer_on(draft_trial(cutter), "cy")
+      .open_tab("/")
+      .is_visible("You're on this trial. The cutter hasn't opened it for fittings yet.")
   })
 }

@@ -1,6 +1,7 @@
 import test_tabs { BrowserTab, css }
 import server/scenarios { becomes_true }
-import /share/jacket { Sheet }
+import /share/fit { Report, rating }
+import /share/jacket { Area, Sheet }
 import /src/account { signed_in }
 import /src/helpers { open_trial, report, wear, wear_shoulders, worn_trial }
 import /src/main { play }
@@ -65,6 +66,23 @@ test "one size's wearers can raise a complaint, but can't place it" {
       "Waist: Tight in L so far, in all three movements alike",
       "Shoulders and Cuffs: No flaw found",
     ]
+  })
+}
+
+test "an area that isn't on the diagram has a finding and a chart, but no mark on the jacket" {
+  play(() => {
+    cutter = signed_in("admin")
+    areas = [Area { name: "Radio pocket", zone: :undrawn }, Area { name: "Cuffs", zone: :cuffs }]
+    trial = open_trial(cutter, sheet: Sheet { ..helpers.small_sheet(), areas })
+    answers = Report { size: "M", ratings: [rating("Radio pocket", "RRT"), rating("Cuffs", "RRR")] }
+    for name in ["ann", "bo", "cy"] { wear(trial, name, answers) }
+    tab = cutter.open_tab("/revisions/{trial.revision_id}")
+    expect tab.texts(css(".findings .swatch"))
+      == ["Radio pocket: Tight in M so far, most often when crawling", "Cuffs: No flaw found"]
+    expect tab.texts(css(".charts h3")) == ["Radio pocket", "Cuffs"]
+    expect tab.count(css(".charts .chart")) == 2
+    expect tab.count(css(".diagram [data-tip]")) == 1
+    expect tab.count(css(".diagram .zone-cuffs.tone-right")) == 1
   })
 }
 

@@ -144,7 +144,7 @@ test "a search takes part of a word but not of a number, and works with the filt
   })
 }
 
-test "a search finds the rows that show a measurement" {
+test "a search finds the rows that show a measurement or a size, and takes each whole" {
   play(() => {
     cutter = signed_in("admin")
     trial = helpers.charted_trial(cutter)
@@ -156,7 +156,25 @@ test "a search finds the rows that show a measurement" {
 
     tab = cutter.open_tab("/revisions/{trial.revision_id}/fittings")
     expect found_by(tab, "108") == ["Ann"]
-    expect found_by(tab, "86.5") == ["Bo"]
+    expect found_by(tab, "86.5") == ["Bo"] and found_by(tab, "86").is_empty()
+    expect found_by(tab, "l") == ["Ann"] and found_by(tab, "l 108") == ["Ann"]
+    expect found_by(tab, "m 108").is_empty()
+  })
+}
+
+test "a search reads a row's badge but not its reason, and leaves the spreadsheet whole" {
+  play(() => {
+    cutter = signed_in("admin")
+    trial = open_trial(cutter)
+    for name in ["Ann", "Bo", "Cy"] { wear(trial, name, report("M")) }
+    helpers.set_aside(cutter, trial.revision_id, "Bo")
+    tab = cutter.open_tab("/revisions/{trial.revision_id}/fittings")
+    expect found_by(tab, "set aside") == ["Bo"]
+    expect found_by(tab, "liner").is_empty() and found_by(tab, "counted").is_empty()
+
+    expect found_by(tab, "ann") == ["Ann"]
+    tab.click("Download CSV")
+    expect tab.downloads()[0].text().lines().size == 1 + 3 * 3
   })
 }
 

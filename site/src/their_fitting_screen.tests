@@ -1,8 +1,9 @@
 import test_tabs { css }
-import server/scenarios
+import server/scenarios { becomes_true }
 import /src/account { signed_in }
 import /src/helpers { measured_report, wear }
 import /src/main { play }
+import ./tab_helpers { click_all }
 
 with scenarios, test_tabs
 
@@ -37,5 +38,22 @@ test "a fitting's screen says which measurements are out of range, and which siz
       expect tab.texts(css(".against-chart > p")) == [words]
       expect tab.is_visible("Count anyway") == (name != "ann")
     }
+  })
+}
+
+test "a fitting that's withdrawn while a cutter has it open says so, and frees the sizes" {
+  play(() => {
+    cutter = signed_in("admin")
+    trial = helpers.open_trial(cutter)
+    wear(trial, "Ann", helpers.report("M"))
+    tab = cutter.open_tab("/revisions/{trial.revision_id}/fittings")
+    tab.click("Ann")
+    helpers.withdraw(signed_in("Ann"), trial.revision_id)
+    expect becomes_true(20s, () => tab.is_visible("This fitting has been withdrawn."))
+
+    tab.visit("/trials/{trial.id}")
+    expect tab.texts(css(".wearers li")) == ["Ann"]
+    click_all(tab, ["Edit sizes and areas", "Remove S", "Save"])
+    expect tab.texts(css("dd"))[0] == "M, L, XL"
   })
 }

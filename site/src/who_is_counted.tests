@@ -196,3 +196,28 @@ test "a wearer in the wrong size has no say in the movement, unless they're coun
       == ["Tight in M only, most often when reaching and crawling"]
   })
 }
+
+test "a fitting that's set aside can be counted anyway, which only tells once it's counted again" {
+  play(() => {
+    cutter = signed_in("admin")
+    trial = helpers.charted_trial(cutter)
+    id = trial.revision_id
+    helpers.wear(trial, "Ben", measured_report("M", 108, 90))
+    helpers.set_aside(cutter, id, "Ben")
+    tab = open_fitting(cutter, id, "Ben")
+    expect tab.has_text(
+      css("main"),
+      "This fitting stays out while it's set aside, whatever the chart says.",
+    )
+
+    tab.click("Count anyway")
+    expect results(cutter, id) == ["No verdict yet", "0 wearers counted."]
+    area = cutter.open_tab("/revisions/{id}/areas/0")
+    expect area.count(css(".plot")) == 2 and area.count(css(".plot .mark")) == 0
+
+    tab.click("Count it again")
+    expect results(cutter, id) == ["No verdict yet", "1 wearer counted."]
+    area.reload()
+    expect area.count(css(".plot .mark")) == 2 and area.count(css(".plot .left-out")) == 0
+  })
+}

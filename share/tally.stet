@@ -1,7 +1,7 @@
 // Counting wearers, for one area in one size.
 import ./fit { Fit, Movement, Rating, Report }
 
-// A size with fewer wearers supports no verdict.
+// A size is judged once it has this many wearers. Until then it supports no verdict.
 pub const min_wearers = 3
 
 pub table Complaint | label: Str | fit: Fit {
@@ -109,7 +109,7 @@ pub fn Tally.wearers(self) -> Int {
   Int(@tight) + @right + @loose
 }
 
-pub fn Tally.has_enough(self) -> Bool {
+pub fn Tally.is_judged(self) -> Bool {
   claim result == (@tight + @right + @loose >= 3)
 
   @wearers() >= min_wearers
@@ -124,7 +124,7 @@ pub fn Tally.count(self, complaint: Complaint) -> Size {
   }
 }
 
-// A size has a complaint if at least half of its wearers make it, and there are enough of them.
+// A size has a complaint if it's judged, and at least half of its wearers make it.
 pub fn Tally.has(self, complaint: Complaint) -> Bool {
   claim if @tight + @right + @loose < 3 {
     not result
@@ -134,7 +134,7 @@ pub fn Tally.has(self, complaint: Complaint) -> Bool {
     result == (@loose >= @right + @tight)
   }
 
-  @has_enough() and 2 * Int(@count(complaint)) >= @wearers()
+  @is_judged() and 2 * Int(@count(complaint)) >= @wearers()
 }
 
 // A size is split if fewer than half of its wearers count as right, and yet it has no complaint.
@@ -145,5 +145,5 @@ pub fn Tally.is_split(self) -> Bool {
       and @loose < @right + @tight
       and @right < @tight + @loose)
 
-  @has_enough() and not @has(:tight) and not @has(:loose) and 2 * Int(@right) < @wearers()
+  @is_judged() and not @has(:tight) and not @has(:loose) and 2 * Int(@right) < @wearers()
 }

@@ -5,7 +5,7 @@ import ./body_plot { BodyPlots }
 import ./chart { Chart, ChartCards, ChartLegend }
 import ./diagram { FitSwatch, Swatch }
 import ./layout { BackLink, Shell }
-import ./results_screen { ThinSizes }
+import ./results_screen { UnjudgedSizes }
 import ./wording
 
 view AreaScreen(id: Text, position: Int) at "/revisions/{id}/areas/{position}" in Shell {
@@ -22,7 +22,7 @@ view AreaScreen(id: Text, position: Int) at "/revisions/{id}/areas/{position}" i
     <header>
       <hgroup><h1>{result.area.name}</h1><p><Swatch tone={tone}>{words}</Swatch></p></hgroup>
     </header>
-    <ThinSizes shown={@shown}/>
+    <UnjudgedSizes shown={@shown}/>
     <ChartCards sizes={@shown.sizes}>
       <article class="card stack">
         <h2>"Counted as"</h2>

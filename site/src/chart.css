@@ -22,7 +22,7 @@
 .segment + .tone-right .count { top: clamp(var(--line), var(--loose-share), 100% - var(--line)) }
 .segment + .tone-right:not(:last-child) .count { top: clamp(var(--line), var(--loose-share), 100% - 2 * var(--line)) }
 
-.thin .segment.segment { color: var(--foreground); background: repeating-linear-gradient(135deg, color-mix(in srgb, var(--tone) 40%, var(--card)) 0 4px, var(--muted) 4px 8px) }
-.thin .count { background: none }
-.thin b { color: var(--muted-foreground); font-weight: 400 }
+.unjudged .segment.segment { color: var(--foreground); background: repeating-linear-gradient(135deg, color-mix(in srgb, var(--tone) 40%, var(--card)) 0 4px, var(--muted) 4px 8px) }
+.unjudged .count { background: none }
+.unjudged b { color: var(--muted-foreground); font-weight: 400 }
 .column:focus-visible { outline: 2px solid var(--ring); outline-offset: -2px; border-radius: 4px }

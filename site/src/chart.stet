@@ -40,12 +40,12 @@ pub view Chart(label: Str, sizes: List<SizeCount>, tallies: List<Tally>, is_in_l
 }
 
 view Column(size: Str, counted: Tally, is_in_link: Bool) {
-  live caveat = if counted.has_enough() { "" } else { ", too few to count" }
+  live caveat = if counted.is_judged() { "" } else { ", too few to count" }
   live description = "{size}: {wording.counts(counted)}{@caveat}"
 
   <div
     class="column"
-    class.thin={not counted.has_enough()}
+    class.unjudged={not counted.is_judged()}
     role="img"
     tabindex={if not is_in_link { "0" }}
     aria-label={@description}

@@ -201,7 +201,7 @@ test "each bar shows one size's wearers, in proportion" {
       "L: 0 tight, 3 right, 0 loose",
       "XL: 0 tight, 0 right, 2 loose, too few to count",
     ]
-    expect tab.texts(css(".thin b")) == ["XL", "XL", "XL"]
+    expect tab.texts(css(".unjudged b")) == ["XL", "XL", "XL"]
 
     cuffs_in_m = ".charts > :nth-child(2) .column:nth-child(2)"
     expect tab.texts(css("{cuffs_in_m} .segment")) == ["2", "1", "1"]

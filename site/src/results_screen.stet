@@ -15,7 +15,7 @@ view ResultsScreen(id: Text) at "/revisions/{id}" in Shell {
   live shown = await Server.results.of_revision(id)
 
   <ResultsHeader shown={@shown}/>
-  <ThinSizes shown={@shown}/>
+  <UnjudgedSizes shown={@shown}/>
   <div class="halves">
     <ResultsDiagram shown={@shown}/>
     <Findings shown={@shown}/>
@@ -46,13 +46,14 @@ view AreaCard(position: Int, result: AreaResult, shown: Results) {
   </a>
 }
 
-pub view ThinSizes(shown: Results) {
-  live thin = shown.sizes.filter(size => size.wearers < min_wearers)
-  live needed = locale.list(@thin.map(size => "{min_wearers - size.wearers} more in {size.name}"))
+pub view UnjudgedSizes(shown: Results) {
+  live unjudged = shown.sizes.filter(size => size.wearers < min_wearers)
+  live needed =
+    locale.list(@unjudged.map(size => "{min_wearers - size.wearers} more in {size.name}"))
 
-  if not @thin.is_empty() {
+  if not @unjudged.is_empty() {
     <p class="alert warning">
-      if @thin.size < shown.sizes.size { "These verdicts are provisional. " }
+      if @unjudged.size < shown.sizes.size { "These verdicts are provisional. " }
       "A size counts once it has three wearers, which takes {@needed}."
     </p>
   }

@@ -85,7 +85,7 @@ pub fn summary(area: AreaResult, sizes: [SizeCount]) -> (Tone, Text) {
     result.1.ends_with(" (provisional)")
   }
 
-  is_settled = area.tallies.all(size => size.has_enough())
+  is_settled = area.tallies.all(size => size.is_judged())
   (tone, words): (Tone, Text) = match area.verdict {
     :too_few_wearers => return (:unknown, "No verdict yet")
     :fits if is_settled => (:right, "Fits in every size")
@@ -131,12 +131,12 @@ pub fn marks_for_size(shown: Results, position: Int) -> List<Mark> {
   shown.areas.map(it => {
     counted = it.tallies[position]
     tone =
-      size_tone(counted.has_enough(), counted.has(:tight), counted.has(:loose), counted.is_split())
+      size_tone(counted.is_judged(), counted.has(:tight), counted.has(:loose), counted.is_split())
     Mark { zone: it.area.zone, tone, label: "{it.area.name}: {counts(counted)}" }
   })
 }
 
-table size_tone(has_enough: Bool, is_tight: Bool, is_loose: Bool, is_split: Bool) -> Tone {
+table size_tone(is_judged: Bool, is_tight: Bool, is_loose: Bool, is_split: Bool) -> Tone {
   false | _     | _     | _     => :unknown
   true  | true  | true  | _     => :mixed
   true  | true  | false | _     => :tight

@@ -121,10 +121,10 @@ test "the movement comes before any split sizes, and before the word provisional
 type Few = Int where 0 <= it <= 3
 type Counts = List<(Few, Few, Few)> where it.size <= 5
 
-test "a summary tells of any split size, and is the same without the thin sizes' wearers" (
+test "a summary tells of any split size, and is the same without the unjudged sizes' wearers" (
   counts: Counts,
 ) {
-  // Each size binds and hangs in movements of its own, so that a thin one could tip the count.
+  // Each size binds and hangs in movements of its own, so that an unjudged one could tip the count.
   worn = List.filled_by(counts.size, i => {
     (binding, hanging) = [("TRR", "RLL"), ("RTL", "LRR"), ("RTT", "RRL")][i % 3]
     (tight, right, loose) = counts[i]

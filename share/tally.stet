@@ -56,6 +56,10 @@ pub fn overall(ratings: [Rating]) -> Tally {
   }
 }
 
+pub fn tallies_of(by_size: [List<Rating>]) -> List<Tally> {
+  by_size.map(ratings => overall(ratings))
+}
+
 // Each wearer of the size counts once: as tight if any movement was, as right if all three were,
 // and otherwise as loose.
 pub spec fn is_tally_of(counted: Tally, reports: [Report], size: Str, area: Int) -> Bool {

@@ -132,7 +132,7 @@ fn judge_areas(sheet: Sheet, reports: [Report]) -> List<AreaResult> {
 
     said = sheet.sizes.map(size => tally.ratings_in(reports, size, position))
     prove identical(said, sheet.sizes.map(size => tally.said_in(reports, size, position)))
-    areas.push(AreaResult { area, tallies: verdict.tallies_of(said), verdict: verdict.judge(said) })
+    areas.push(AreaResult { area, tallies: tally.tallies_of(said), verdict: verdict.judge(said) })
   }
 
   areas
@@ -160,7 +160,7 @@ spec fn is_result_of(shown: AreaResult, sheet: Sheet, position: Int, reports: [R
   said = sheet.sizes.map(size => tally.said_in(reports, size, position))
   sheet.areas.get(position) == shown.area
     and shown.verdict == verdict.judge(said)
-    and shown.tallies == verdict.tallies_of(said)
+    and shown.tallies == tally.tallies_of(said)
     and shown.tallies.size == sheet.sizes.size
     and every i, counted in shown.tallies {
       tally.is_tally_of(counted, reports, sheet.sizes[i], position)

@@ -2,7 +2,8 @@
 import locale
 import ../../share/fit { Movement }
 import ../../share/tally { Complaint, Tally }
-import ../../share/verdict { Finding, Spread }
+import ../../share/verdict { Finding }
+import ../../share/verdict/placing { Spread }
 import ../../src/results { AreaResult, Results, SizeCount }
 import ./diagram { Mark, Tone }
 

@@ -46,10 +46,7 @@ fn summary_of(said: [List<Rating>]) -> (Tone, Text) {
   names = ["S", "M", "L", "XL", "2XL"]
   sizes = List.filled_by(said.size, i => SizeCount { name: names[i], wearers: said[i].size })
   area = Area { name: "Waist", zone: :waist }
-  summary(
-    AreaResult { area, tallies: verdict.tallies_of(said), verdict: verdict.judge(said) },
-    sizes,
-  )
+  summary(AreaResult { area, tallies: tally.tallies_of(said), verdict: verdict.judge(said) }, sizes)
 }
 
 fn words_on(wearers: Str) -> Text { summary_of(verdict.sizes(wearers)).1 }

@@ -26,14 +26,19 @@ pub fn of(report: Report, sheet: Sheet, is_set_aside: Bool, is_chosen: Bool) -> 
   }
 
   if is_set_aside { return :set_aside }
-  chart = sheet.chart else return :counted
-  if chart.suits(report.size, report.measurements) { return :counted }
+  if not is_off_chart(report, sheet) { return :counted }
   if is_chosen { return :counted_anyway }
-  if chart.sizes_suiting(sheet.sizes, report.measurements).is_empty() {
-    :no_size
-  } else {
-    :wrong_size
-  }
+  has_a_size = sheet.chart is some(chart)
+    and not chart.sizes_suiting(sheet.sizes, report.measurements).is_empty()
+  if has_a_size { :wrong_size } else { :no_size }
+}
+
+// Whether the size that was worn doesn't suit its wearer. Only such a fitting can be counted
+// anyway. It can be even while it's set aside, when its Inclusion says nothing of the chart.
+pub fn is_off_chart(report: Report, sheet: Sheet) -> Bool {
+  claim result == not is_suited(report, sheet, report.size)
+
+  sheet.chart is some(chart) and not chart.suits(report.size, report.measurements)
 }
 
 // Without a chart, any size suits anyone.

@@ -49,11 +49,7 @@ pub spec fn said_in(reports: [Report], size: Str, area: Int) -> [Rating] {
 pub fn overall(ratings: [Rating]) -> Tally {
   claim result.wearers() == ratings.size
 
-  Tally {
-    tight: ratings.count(it => it.overall() == :tight),
-    right: ratings.count(it => it.overall() == :right),
-    loose: ratings.count(it => it.overall() == :loose),
-  }
+  Tally(ratings.map(rating => rating.overall()))
 }
 
 pub fn tallies_of(by_size: [List<Rating>]) -> List<Tally> {

@@ -72,8 +72,7 @@ export mutation count_anyway(
   )
 
   check_seen(cutter, db, revision_id, seen)
-  (chart, report) = (access.revision(db, cutter, revision_id).sheet.chart, seen.value.report)
-  if chart?.suits(report.size, report.measurements) != false {
+  if not inclusion.is_off_chart(seen.value.report, access.revision(db, cutter, revision_id).sheet) {
     fail calls.invalid("That fitting isn't off the chart.")
   }
 

@@ -61,7 +61,7 @@ view Counting(revision_id: Str, sheet: Sheet, fitting: ListedFitting) {
             "Don't count anyway"
           </button>
         </div>
-      } else if not suiting.has(fitting.report.size) {
+      } else if inclusion.is_off_chart(fitting.report, sheet) {
         <div>
           <button on.click={await Server.review.count_anyway(revision_id, @decision.seen)}>
             "Count anyway"

@@ -1,7 +1,7 @@
 // What a revision's fittings add up to. Only cutters see this.
 import server/backend { Staff, User }
 import ../share/fit { Fit, Movement, Rating, Report }
-import ../share/inclusion
+import ../share/inclusion { Inclusion }
 import ../share/jacket { Area, Sheet }
 import ../share/size_chart { Measured, SizeChart }
 import ../share/tally { Tally }
@@ -9,7 +9,7 @@ import ../share/verdict { Verdict }
 import ./access
 import ./account
 import ./revisions { ShownRevision }
-import ./state { Fitting, State }
+import ./state { Revision, State }
 
 // `tallies` has one for each of the revision's sizes, in their order.
 pub data AreaResult { area: Area, tallies: List<Tally>, verdict: Verdict }
@@ -26,58 +26,46 @@ pub data Results {
   areas: List<AreaResult>,
 }
 
-// The fittings that a revision's results rest on, each with its wearer's id.
-fn counted_fittings(cutter: Staff, db: State, id: Str, sheet: Sheet) -> List<(Text, Fitting)> {
-  // They're this revision's, none has been set aside, and each wearer's size suits them unless a
-  // cutter has chosen to count them anyway.
-  claim every (wearer_id, fitting) in result {
-    db.fitting(id, wearer_id) == fitting and is_to_count(db, (id, wearer_id), fitting.report, sheet)
+// One wearer's fitting, and whether it's counted.
+data Entry { wearer_id: Text, report: Report, inclusion: Inclusion }
+
+// All of a revision's fittings. A query reads them once, and takes the rest from this list.
+fn entries_of(cutter: Staff, db: State, id: Str, sheet: Sheet) -> List<Entry> {
+  // They're this revision's. One is counted just when it hasn't been set aside, and its wearer's
+  // size suits them or a cutter has chosen to count them anyway.
+  claim every entry in result {
+    db.fitting(id, entry.wearer_id)?.report == entry.report
+      and entry.inclusion.is_counted == is_to_count(db, (id, entry.wearer_id), entry.report, sheet)
   }
 
   // The cutter is never sent to recut a size by someone who is too large or too small for it,
   // unless a cutter asked to hear them.
-  claim every (wearer_id, fitting) in result {
-    if sheet.chart is some(chart) and is_beyond_a_range(fitting.report, chart) {
-      db.counted_anyway.has((id, wearer_id))
+  claim every entry in result {
+    if entry.inclusion.is_counted
+        and sheet.chart is some(chart)
+        and is_beyond_a_range(entry.report, chart) {
+      db.counted_anyway.has((id, entry.wearer_id))
     }
   }
 
-  // No wearer is there twice, and no other is left out.
-  claim result.all_distinct(((wearer_id, _)) => wearer_id)
+  // No wearer is there twice, and none is missing.
+  claim result.all_distinct(entry => entry.wearer_id)
   claim every wearer_id: Text {
-    if db.fitting(id, wearer_id) is some(fitting)
-        and is_to_count(db, (id, wearer_id), fitting.report, sheet) {
-      result.any(((listed_id, _)) => listed_id == wearer_id)
-    }
+    if db.fitting(id, wearer_id) is not none { result.any(entry => entry.wearer_id == wearer_id) }
   }
 
-  access.fittings_of(db, cutter, id).filter(((wearer_id, fitting)) => {
-    db.inclusion((id, wearer_id), fitting.report, sheet).is_counted
+  access.fittings_of(db, cutter, id).map(((wearer_id, fitting)) => Entry {
+    wearer_id,
+    report: fitting.report,
+    inclusion: db.inclusion((id, wearer_id), fitting.report, sheet),
   })
 }
 
-spec fn is_to_count(db: State, key: (Text, Text), report: Report, sheet: Sheet) -> Bool {
-  not db.set_aside.has(key)
-    and (inclusion.is_suited(report, sheet, report.size) or db.counted_anyway.has(key))
-}
+// The reports that a revision's results rest on.
+fn counted_reports(entries: [Entry]) -> List<Report> {
+  claim result == entries.filter(it => it.inclusion.is_counted).map(it => it.report)
 
-// For some measurement, nothing that the wearer gave lies in a range of the size that they wore.
-spec fn is_beyond_a_range(report: Report, chart: SizeChart) -> Bool {
-  any asked in chart.measurements {
-    every range in asked.ranges {
-      every taken in report.measurements {
-        if range.size == report.size and taken.name == asked.name {
-          taken.length < range.low or taken.length > range.high
-        }
-      }
-    }
-  }
-}
-
-fn counted_reports(cutter: Staff, db: State, id: Str, sheet: Sheet) -> List<Report> {
-  claim result == counted_fittings(cutter, db, id, sheet).map(((_, fitting)) => fitting.report)
-
-  counted_fittings(cutter, db, id, sheet).map(((_, fitting)) => fitting.report)
+  entries.filter(it => it.inclusion.is_counted).map(it => it.report)
 }
 
 export query of_revision(cutter: Staff, db: State, id: Text) -> Results {
@@ -85,7 +73,7 @@ export query of_revision(cutter: Staff, db: State, id: Text) -> Results {
   claim if succeeds {
     db.revisions.row(id) is some(saved)
       and result.revision.id == id
-      and adds_up(result, saved.sheet, counted_reports(cutter, db, id, saved.sheet))
+      and adds_up(result, saved.sheet, counted_reports(entries_of(cutter, db, id, saved.sheet)))
   }
 
   // Each fitting that the chart alone leaves out is in one of the two numbers, and no other is.
@@ -102,17 +90,17 @@ export query of_revision(cutter: Staff, db: State, id: Text) -> Results {
   }
 
   revision = access.revision(db, cutter, id)
-  sheet = revision.sheet
-  reports = counted_reports(cutter, db, id, sheet)
-  inclusions = access.fittings_of(db, cutter, id)
-    .map(((wearer_id, fitting)) => db.inclusion((id, wearer_id), fitting.report, sheet))
+  add_up(cutter, db, id, revision, entries_of(cutter, db, id, revision.sheet))
+}
 
+fn add_up(cutter: Staff, db: State, id: Str, revision: Revision, entries: [Entry]) -> Results {
+  (sheet, reports) = (revision.sheet, counted_reports(entries))
   Results {
     trial_name: access.trial(db, cutter, revision.trial_id).details.name,
     revision: ShownRevision(id, revision),
     is_worn: db.fitting_count(id) > 0,
-    in_wrong_size: inclusions.count(it => it == :wrong_size),
-    with_no_size: inclusions.count(it => it == :no_size),
+    in_wrong_size: entries.count(it => it.inclusion == :wrong_size),
+    with_no_size: entries.count(it => it.inclusion == :no_size),
     sizes: sheet.sizes.map(name => SizeCount {
       name,
       wearers: reports.count(it => it.size == name),
@@ -136,6 +124,110 @@ fn judge_areas(sheet: Sheet, reports: [Report]) -> List<AreaResult> {
   }
 
   areas
+}
+
+pub data MovementResult { key movement: Movement, tallies: List<Tally> }
+
+pub data NotedRating { key wearer_id: Text, wearer: Text, size: Text, rating: Rating }
+
+// `is_counted` is false for a wearer who is left out by the chart.
+pub data PlottedWearer {
+  key wearer_id: Text,
+  wearer: Text,
+  size: Text,
+  measurements: List<Measured>,
+  fit: Fit,
+  is_counted: Bool,
+}
+
+// `whole` comes in the same reply so that all of a screen's charts are of the same fittings.
+pub data AreaDetail {
+  whole: Results,
+  movements: List<MovementResult>,
+  notes: List<NotedRating>,
+  plotted: List<PlottedWearer>,
+}
+
+// Breaks down the area at this position on the sheet. The lists are empty if there's no such area.
+export query of_area(cutter: Staff, db: State, id: Text, position: Int) -> AreaDetail {
+  claim succeeds == (db.revisions.row(id) is some(saved) and db.trials.has(saved.trial_id))
+  claim if succeeds and db.revisions.row(id) is some(saved) {
+    reports = counted_reports(entries_of(cutter, db, id, saved.sheet))
+    adds_up(result.whole, saved.sheet, reports)
+      and if 0 <= position < saved.sheet.areas.size {
+        splits_up(result.movements, saved.sheet, position, reports)
+      }
+  }
+
+  revision = access.revision(db, cutter, id)
+  sheet = revision.sheet
+  entries = entries_of(cutter, db, id, sheet)
+  whole = add_up(cutter, db, id, revision, entries)
+  if not (0 <= position < sheet.areas.size) {
+    return AreaDetail { whole, movements: [], notes: [], plotted: [] }
+  }
+
+  reports = counted_reports(entries)
+  movements = Movement.all.map(movement => MovementResult {
+    movement,
+    tallies: sheet.sizes.map(size => tally.during(movement, reports, size, position)),
+  })
+
+  AreaDetail {
+    whole,
+    movements,
+    notes: noted_ratings(db, entries, position),
+    plotted: if sheet.chart is none { [] } else { plotted_wearers(db, entries, position) },
+  }
+}
+
+fn noted_ratings(db: State, entries: [Entry], position: Size) -> List<NotedRating> {
+  entries
+    .filter(it => it.inclusion.is_counted and not it.report.ratings[position].note.is_blank())
+    .map(it => NotedRating {
+      wearer_id: it.wearer_id,
+      wearer: account.name_of(db, it.wearer_id),
+      size: it.report.size,
+      rating: it.report.ratings[position],
+    })
+}
+
+fn plotted_wearers(db: State, entries: [Entry], position: Size) -> List<PlottedWearer> {
+  entries.filter(it => it.inclusion != :set_aside).map(it => PlottedWearer {
+    wearer_id: it.wearer_id,
+    wearer: account.name_of(db, it.wearer_id),
+    size: it.report.size,
+    measurements: it.report.measurements,
+    fit: it.report.ratings[position].overall(),
+    is_counted: it.inclusion.is_counted,
+  })
+}
+
+// The results of each of a trial's revisions, oldest first.
+export query of_trial(cutter: Staff, db: State, id: Text) -> List<Results> {
+  access.revisions_of(db, User.of_staff(cutter), id).map(((key, _)) => of_revision(cutter, db, key))
+}
+
+// ## The rules
+// These are for the claims above. They don't ask a fitting's Inclusion, so that a slip in working
+// that out can't change them.
+
+spec fn is_to_count(db: State, key: (Text, Text), report: Report, sheet: Sheet) -> Bool {
+  not db.set_aside.has(key)
+    and (inclusion.is_suited(report, sheet, report.size) or db.counted_anyway.has(key))
+}
+
+// For some measurement, nothing that the wearer gave lies in a range of the size that they wore.
+spec fn is_beyond_a_range(report: Report, chart: SizeChart) -> Bool {
+  any asked in chart.measurements {
+    every range in asked.ranges {
+      every taken in report.measurements {
+        if range.size == report.size and taken.name == asked.name {
+          taken.length < range.low or taken.length > range.high
+        }
+      }
+    }
+  }
 }
 
 spec fn is_left_out_by_chart(db: State, key: (Text, Text), report: Report, sheet: Sheet) -> Bool {
@@ -167,94 +259,12 @@ spec fn is_result_of(shown: AreaResult, sheet: Sheet, position: Int, reports: [R
     }
 }
 
-pub data MovementResult { key movement: Movement, tallies: List<Tally> }
-
-pub data NotedRating { key wearer_id: Text, wearer: Text, size: Text, rating: Rating }
-
-// `is_counted` is false for a wearer who is left out by the chart.
-pub data PlottedWearer {
-  key wearer_id: Text,
-  wearer: Text,
-  size: Text,
-  measurements: List<Measured>,
-  fit: Fit,
-  is_counted: Bool,
-}
-
-// `whole` comes in the same reply so that all of a screen's charts are of the same fittings.
-pub data AreaDetail {
-  whole: Results,
-  movements: List<MovementResult>,
-  notes: List<NotedRating>,
-  plotted: List<PlottedWearer>,
-}
-
-// Breaks down the area at this position on the sheet. The lists are empty if there's no such area.
-export query of_area(cutter: Staff, db: State, id: Text, position: Int) -> AreaDetail {
-  claim succeeds == (db.revisions.row(id) is some(saved) and db.trials.has(saved.trial_id))
-  claim if succeeds and db.revisions.row(id) is some(saved) {
-    reports = counted_reports(cutter, db, id, saved.sheet)
-    adds_up(result.whole, saved.sheet, reports)
-      and if 0 <= position < saved.sheet.areas.size {
-        splits_up(result.movements, saved.sheet, position, reports)
-      }
-  }
-
-  whole = of_revision(cutter, db, id)
-  sheet = access.revision(db, cutter, id).sheet
-  if not (0 <= position < sheet.areas.size) {
-    return AreaDetail { whole, movements: [], notes: [], plotted: [] }
-  }
-
-  counted = counted_fittings(cutter, db, id, sheet)
-  reports = counted.map(((_, fitting)) => fitting.report)
-  movements = Movement.all.map(movement => MovementResult {
-    movement,
-    tallies: sheet.sizes.map(size => tally.during(movement, reports, size, position)),
-  })
-
-  ratings = counted.map(((wearer_id, fitting)) => NotedRating {
-    wearer_id,
-    wearer: account.name_of(db, wearer_id),
-    size: fitting.report.size,
-    rating: fitting.report.ratings[position],
-  })
-
-  notes = ratings.filter(it => not it.rating.note.is_blank())
-  AreaDetail { whole, movements, notes, plotted: plotted_wearers(cutter, db, id, sheet, position) }
-}
-
-// Everyone who isn't set aside, or nobody if there's no chart.
-fn plotted_wearers(
-  cutter: Staff,
-  db: State,
-  id: Str,
-  sheet: Sheet,
-  position: Size,
-) -> List<PlottedWearer> {
-  if sheet.chart is none { return [] }
-  access.fittings_of(db, cutter, id)
-    .filter(((wearer_id, _)) => not db.set_aside.has((id, wearer_id)))
-    .map(((wearer_id, fitting)) => PlottedWearer {
-      wearer_id,
-      wearer: account.name_of(db, wearer_id),
-      size: fitting.report.size,
-      measurements: fitting.report.measurements,
-      fit: fitting.report.ratings[position].overall(),
-      is_counted: db.inclusion((id, wearer_id), fitting.report, sheet).is_counted,
-    })
-}
-
+// Each movement has a bar for each size, with the right counts.
 spec fn splits_up(shown: [MovementResult], sheet: Sheet, position: Int, reports: [Report]) -> Bool {
   shown.map(it => it.movement) == [Movement.standing, :reaching, :crawling]
-    and every chart in shown {
-      chart.tallies.size == sheet.sizes.size and every i, counted in chart.tallies {
-        tally.is_tally_during(counted, chart.movement, reports, sheet.sizes[i], position)
+    and every bars in shown {
+      bars.tallies.size == sheet.sizes.size and every i, counted in bars.tallies {
+        tally.is_tally_during(counted, bars.movement, reports, sheet.sizes[i], position)
       }
     }
-}
-
-// The results of each of a trial's revisions, oldest first.
-export query of_trial(cutter: Staff, db: State, id: Text) -> List<Results> {
-  access.revisions_of(db, User.of_staff(cutter), id).map(((key, _)) => of_revision(cutter, db, key))
 }

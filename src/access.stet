@@ -27,26 +27,25 @@ pub fn trials_joined_by(db: State, user: User) -> List<(Text, Trial)> {
   keys.filter_map(((id, _)) => db.trials.get(id).map(saved => (Text(id), saved)))
 }
 
-// Returns the id of the trial that has this code, if the wearer is already on it.
-pub fn joined_trial_with(db: State, wearer_id: Str, typed_code: Str) -> Text? {
+// Returns the id of the trial that has this code. A code works for whoever has it.
+pub fn trial_with_code(db: State, typed_code: Str) -> Text? {
+  claim if result is some(id) { db.trials.row(id)?.code == codes.from_typed(typed_code) }
+
   (id, _) = try db.trials.find(it => it.code, codes.from_typed(typed_code))
-  if db.wearers.has((id, wearer_id)) { id } else { none }
+  id
 }
 
-// Returns the id of the trial that has this code.
-pub fn trial_to_join(db: State, wearer_id: Str, role: Int, typed_code: Str) -> Text {
-  claim if succeeds { db.trials.row(result)?.code == codes.from_typed(typed_code) }
+pub fn is_on_trial(db: State, wearer_id: Str, trial_id: Str) -> Bool {
+  db.wearers.has((trial_id, wearer_id))
+}
 
-  if joined_trial_with(db, wearer_id, typed_code) is some(joined) { return joined }
+// A wearer who is made a cutter stays on their trials, but joins no others.
+pub fn check_may_join(role: Int) {
+  claim succeeds == (role < Role.cutter.rank())
+
   if role >= Role.cutter.rank() {
     fail calls.forbidden("You're signed in as a pattern cutter, and only firefighters join trials.")
   }
-
-  (id, _) = db.trials.find(it => it.code, codes.from_typed(typed_code)) else fail calls.invalid(
-    "No trial has that code. Check it, or ask for a new one.",
-    field: "code",
-  )
-  id
 }
 
 pub fn trial(db: State, _cutter: Staff, id: Str) -> Trial {

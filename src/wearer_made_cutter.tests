@@ -147,6 +147,7 @@ test "each kind of user has their own links, and the one for the open screen is 
       (copy ann, copy form, "My fittings*, Account"),
       (copy ann, "/join/{trial.code}", "My fittings*, Account"),
       (copy ann, "/account", "My fittings, Account*"),
+      (copy ann, "/people", "My fittings, Account"),
       (copy admin, "/", "Trials*, People, Account"),
       (copy admin, copy results, "Trials*, People, Account"),
       (copy admin, "/people", "Trials, People*, Account"),

@@ -51,7 +51,7 @@ export query is_on_any_trial(user: User, db: State) -> Bool {
 }
 
 export query is_on_trial(user: User, db: State, code: Text) -> Bool {
-  access.joined_trial_with(db, user.id, code) is not none
+  access.trial_with_code(db, code) is some(id) and access.is_on_trial(db, user.id, id)
 }
 
 export query my_jacket(user: User, db: State, revision_id: Text) -> MyJacket {
@@ -67,6 +67,12 @@ export mutation join(_: User, edit db: State, edit tx: Tx, code: Text) {
     succeeds and identical(db, old db)
   }
 
-  key = (access.trial_to_join(db, tx.user_id, tx.role, code), Text(tx.user_id))
-  if not db.wearers.has(key) { db.wearers.insert(key, tx.now) }
+  found = access.trial_with_code(db, code)
+  if found is some(id) and access.is_on_trial(db, tx.user_id, id) { return }
+  access.check_may_join(tx.role)
+  trial_id = found else fail calls.invalid(
+    "No trial has that code. Check it, or ask for a new one.",
+    field: "code",
+  )
+  db.wearers.insert((trial_id, tx.user_id), tx.now)
 }

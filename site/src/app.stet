@@ -9,7 +9,6 @@ import ./fitting_form
 import ./home_screen
 import ./join_screen
 import ./my_fitting_screen
-import ./my_fittings
 import ./people_screen
 import ./reset_screens
 import ./results_screen

@@ -21,7 +21,8 @@ pub fn columns_for(sheet: Sheet) -> List<(ColumnKind, Column)> {
   if sheet.chart is some(chart) {
     for measurement in chart.measurements {
       heading = size_wording.heading(measurement, chart.unit)
-      column = data_table.column("measurement {measurement.name}", heading, numeric: true, has_data: false)
+      column =
+        data_table.column("measurement {measurement.name}", heading, numeric: true, has_data: false)
       columns.push((:measurement(measurement.name), column))
     }
 
@@ -76,9 +77,10 @@ pub fn Row.text_in(self, kind: ColumnKind) -> Text {
   match kind {
     :wearer => "{@wearer} {@badge else ""}"
     :size => @report.size
-    :measurement(name) =>
-      @report.measurements.first_where(it => it.name == name).map(it => locale.number(it.length))
-        else ""
+    :measurement(name) => @report.measurements
+        .first_where(it => it.name == name)
+        .map(it => locale.number(it.length))
+      else ""
     :inclusion => @inclusion.label
     :area(name) => @fit_in(name)?.label else ""
     :sent => locale.moment_date(@sent)

@@ -3,14 +3,14 @@ import router
 import ../../src/account
 import ../../src/wearing
 import ./layout { Field, Shell }
+import ./user_kind
 
 view JoinScreen(code: Text) at "/join/{code}" in Shell {
   live is_cutter = await Server.account.is_cutter()
   live is_on_trial = await Server.wearing.is_on_trial(code)
 
-  // A cutter can't join a trial, so one who is on it already isn't asked to.
   task go_to_fittings {
-    run while @is_cutter and @is_on_trial
+    run while user_kind.of(@is_cutter, @is_on_trial) == :cutter_on_trial
 
     router.replace("/fittings")
   }

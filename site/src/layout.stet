@@ -2,13 +2,13 @@
 import avatar { Avatar }
 import drafts
 import icons { Icon }
-import router
 import widgets/dialog
 import widgets/toasts
 import widgets/tooltips
 import ../../src/account
 import ../../src/wearing
 import ./sign_in { SignInAgain }
+import ./user_kind { Links }
 
 // Goes around every screen.
 pub view Layout(children: view()) {
@@ -36,38 +36,14 @@ pub view PlainLayout(children: view()) in Layout {
 pub view Shell(children: view()) in Layout {
   live name = await Server.account.my_name()
   live is_cutter = await Server.account.is_cutter()
-  live is_wearer = await Server.wearing.is_on_any_trial()
-  live section = Text(router.segments().first() else "")
-
-  // A firefighter's fittings are their home screen. A cutter's have a link of their own.
-  live has_fittings_link = @is_cutter and @is_wearer
-  live is_in_fittings = @has_fittings_link and @section == "fittings"
-  live is_at_home = not @is_in_fittings and @section != "people" and @section != "account"
+  live is_on_trial = await Server.wearing.is_on_any_trial()
 
   task live { await Server.follow_changes() }
 
   <div class="shell">
     <header>
       <a class="brand" href="/"><Icon name={icons.scissors}/>"Tight Across Every Size"</a>
-      <nav>
-        <a href="/" aria-current={if @is_at_home { "page" }}>
-          <Icon name={icons.shirt}/>
-          if @is_cutter { "Trials" } else { "My fittings" }
-        </a>
-        if @has_fittings_link {
-          <a href="/fittings" aria-current={if @is_in_fittings { "page" }}>
-            <Icon name={icons.ruler}/>"My fittings"
-          </a>
-        }
-        if @is_cutter {
-          <a href="/people" aria-current={if @section == "people" { "page" }}>
-            <Icon name={icons.users}/>"People"
-          </a>
-        }
-        <a href="/account" aria-current={if @section == "account" { "page" }}>
-          <Icon name={icons.key_round}/>"Account"
-        </a>
-      </nav>
+      <Links kind={user_kind.of(@is_cutter, @is_on_trial)}/>
       <div class="row">
         <span class="row wide-only"><Avatar name={@name}/>{@name}</span>
         <button class="ghost small" on.click={Server.sign_out("/")}>"Sign out"</button>

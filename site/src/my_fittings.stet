@@ -1,26 +1,9 @@
-// A wearer's trials and fittings. It's a firefighter's first screen, and someone who has been made
-// a cutter keeps it.
-import router
-import ../../src/account
+// A wearer's trials and fittings.
 import ../../src/wearing { MyRevision, MyTrial }
 import ./diagram { Diagram }
 import ./join_screen { CodeForm }
-import ./layout { Shell }
 
-view MyFittingsScreen() at "/fittings" in Shell {
-  live is_cutter = await Server.account.is_cutter()
-  live joined = await Server.wearing.my_trials()
-
-  task leave_if_no_wearer {
-    run while @is_cutter and @joined.is_empty()
-
-    router.replace("/")
-  }
-
-  <MyFittings joined={@joined} may_join={not @is_cutter}/>
-}
-
-pub view MyFittings(joined: List<MyTrial>, may_join: Bool = true) {
+pub view MyFittings(joined: List<MyTrial>, may_join: Bool) {
   <title>"My fittings"</title>
   <hgroup>
     <h1>"My fittings"</h1>

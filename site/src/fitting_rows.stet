@@ -4,7 +4,7 @@ import locale
 import extra/data_table { Column, FilterOption }
 import ../../share/fit { Fit, Report }
 import ../../share/inclusion { Inclusion }
-import ../../share/jacket { Sheet }
+import ../../share/jacket { Sheet, SizeName }
 import ../../src/review { ListedFitting }
 import ./size_wording
 
@@ -40,7 +40,7 @@ pub fn columns_for(sheet: Sheet) -> List<(ColumnKind, Column)> {
 }
 
 // A size's position, as in "03", which sorts from small to large where its name wouldn't.
-fn size_order(size: Str, sheet: Sheet) -> Text {
+fn size_order(size: SizeName, sheet: Sheet) -> Text {
   (sheet.sizes.find(size) else sheet.sizes.size).zero_pad(2)
 }
 

@@ -117,91 +117,36 @@ pub State is saved_state.Stored {
   staff_role = Role.cutter.rank()  // The lowest rank for an export that takes `Staff`.
 
   // This runs after every change, whichever mutation, job or sign-up made it. If a rule is broken,
-  // nothing is saved.
+  // nothing is saved. Each table's rules are under a heading, and not in a function of their own,
+  // since a `proved require` is only proved of each change if it stands in this one.
   fn rules(before: State, after: State, edit tx: saved_state.Tx) {
     // A new table won't compile until it's listed here. Give it a rule, or write `name: _`.
     State { names, trials, revisions, wearers, fittings, set_aside, counted_anyway } = after
     is_cutter = tx.role >= Role.cutter.rank()
 
+    // ## Names
+
     only_own_name = names.all_changes(before.names, (member_id, _, _) => member_id == tx.user_id)
     tx.guard_rule("only a cutter can set someone else's name", only_own_name or is_cutter)
 
+    // ## Trials
+
+    // This one covers revisions too.
     same_trials = trials.all_changes(before.trials, (_, _, _) => false)
       and revisions.all_changes(before.revisions, (_, _, _) => false)
     kept_trials =
       tx.keeps_rule("only a cutter changes a trial or a revision", is_cutter or same_trials)
     proved require kept_trials
 
-    same_set_aside = set_aside.all_changes(before.set_aside, (_, _, _) => false)
-    kept_set_aside =
-      tx.keeps_rule("only a cutter says which fittings count", is_cutter or same_set_aside)
-    proved require kept_set_aside
-
-    // So a withdrawal can't take a mark with it, even if the wearer has since become a cutter.
-    outlasts_fitting = set_aside.all_changes(before.set_aside, (key, _, _) => {
-      fittings.has(key) and fittings.get(key) == before.fittings.get(key)
+    only_unopened_go = trials.all_changes(before.trials, (id, _, new_row) => {
+      new_row is not none or before.revisions_in(id).all(((_, saved)) => saved.status == :draft)
     })
 
-    kept_mark =
-      tx.keeps_rule("a mark only changes on a fitting that stays as it is", outlasts_fitting)
-    proved require kept_mark
+    kept_opened_trial =
+      tx.keeps_rule("a trial is only deleted if it has nothing but a draft", only_unopened_go)
+    proved require kept_opened_trial
 
-    // `invariants` says what becomes of the choice when its fitting changes.
-    is_cutters_choice = counted_anyway.all_changes(before.counted_anyway, (key, _, chosen_at) => {
-      if fittings.get(key) == before.fittings.get(key) {
-        is_cutter and fittings.has(key)
-      } else {
-        chosen_at is none
-      }
-    })
-
-    kept_choice =
-      tx.keeps_rule("only a cutter counts a fitting anyway, or takes that back", is_cutters_choice)
-    proved require kept_choice
-
-    only_oneself = wearers.all_changes(before.wearers, (key, _, joined_at) => {
-      key.1 == tx.user_id or (is_cutter and joined_at is none)
-    })
-
-    kept_wearers = tx.keeps_rule("nobody is put on a trial by someone else", only_oneself)
-    proved require kept_wearers
-
-    only_firefighters = wearers.all_changes(before.wearers, (_, _, joined_at) => {
-      joined_at is none or not is_cutter
-    })
-
-    kept_firefighters = tx.keeps_rule("a cutter doesn't join a trial", only_firefighters)
-    proved require kept_firefighters
-
-    stays_on = wearers.all_changes(before.wearers, (key, _, joined_at) => {
-      joined_at is not none or not trials.has(key.0)
-    })
-
-    kept_on = tx.keeps_rule("a wearer stays on a trial for as long as it exists", stays_on)
-    proved require kept_on
-
-    only_own = fittings.all_changes(before.fittings, (key, _, row) => {
-      key.1 == tx.user_id and (row is none or row?.owner == tx.user_id)
-    })
-
-    kept_own = tx.keeps_rule("only its wearer saves or withdraws a fitting", only_own)
-    proved require kept_own
-
-    while_open = fittings.all_changes(before.fittings, (key, _, _) => {
-      before.revisions.get(key.0) is some(worn)
-        and worn.status == :open
-        and before.wearers.has((worn.trial_id, key.1))
-    })
-
-    kept_open =
-      tx.keeps_rule("a fitting only changes on an open revision of its wearer's trial", while_open)
-    proved require kept_open
-
-    // To move a fitting, a change would have to remove one row and add another.
-    is_unmoved = fittings.all_changes(before.fittings, (_, old_row, _) => old_row is not none)
-      or fittings.all_changes(before.fittings, (_, _, new_row) => new_row is not none)
-    kept_unmoved = tx.keeps_rule("a fitting isn't moved to another revision", is_unmoved)
-    proved require kept_unmoved
+    // ## Revisions
 
     stays_in_place = revisions.all_changes(before.revisions, (_, old_row, new_row) => {
       (some(was), some(now)) = (old_row, new_row) else return true
@@ -239,13 +184,89 @@ pub State is saved_state.Stored {
     kept_opened = tx.keeps_rule("only a draft is deleted", only_drafts_go)
     proved require kept_opened
 
-    only_unopened_go = trials.all_changes(before.trials, (id, _, new_row) => {
-      new_row is not none or before.revisions_in(id).all(((_, saved)) => saved.status == :draft)
+    // ## Wearers
+
+    only_oneself = wearers.all_changes(before.wearers, (key, _, joined_at) => {
+      key.1 == tx.user_id or (is_cutter and joined_at is none)
     })
 
-    kept_opened_trial =
-      tx.keeps_rule("a trial is only deleted if it has nothing but a draft", only_unopened_go)
-    proved require kept_opened_trial
+    kept_wearers = tx.keeps_rule("nobody is put on a trial by someone else", only_oneself)
+    proved require kept_wearers
+
+    only_firefighters = wearers.all_changes(before.wearers, (_, _, joined_at) => {
+      joined_at is none or not is_cutter
+    })
+
+    kept_firefighters = tx.keeps_rule("a cutter doesn't join a trial", only_firefighters)
+    proved require kept_firefighters
+
+    stays_on = wearers.all_changes(before.wearers, (key, _, joined_at) => {
+      joined_at is not none or not trials.has(key.0)
+    })
+
+    kept_on = tx.keeps_rule("a wearer stays on a trial for as long as it exists", stays_on)
+    proved require kept_on
+
+    // ## Fittings
+
+    only_own = fittings.all_changes(before.fittings, (key, _, row) => {
+      key.1 == tx.user_id and (row is none or row?.owner == tx.user_id)
+    })
+
+    kept_own = tx.keeps_rule("only its wearer saves or withdraws a fitting", only_own)
+    proved require kept_own
+
+    while_open = fittings.all_changes(before.fittings, (key, _, _) => {
+      before.revisions.get(key.0) is some(worn)
+        and worn.status == :open
+        and before.wearers.has((worn.trial_id, key.1))
+    })
+
+    kept_open =
+      tx.keeps_rule("a fitting only changes on an open revision of its wearer's trial", while_open)
+    proved require kept_open
+
+    // To move a fitting, a change would have to remove one row and add another.
+    is_unmoved = fittings.all_changes(before.fittings, (_, old_row, _) => old_row is not none)
+      or fittings.all_changes(before.fittings, (_, _, new_row) => new_row is not none)
+    kept_unmoved = tx.keeps_rule("a fitting isn't moved to another revision", is_unmoved)
+    proved require kept_unmoved
+
+    // ## Setting a fitting aside
+
+    same_set_aside = set_aside.all_changes(before.set_aside, (_, _, _) => false)
+    kept_set_aside = tx.keeps_rule(
+      "only a cutter sets a fitting aside, or counts it again",
+      is_cutter or same_set_aside,
+    )
+    proved require kept_set_aside
+
+    // So a fitting stays set aside through a correction or a withdrawal, even if its wearer has
+    // since become a cutter.
+    outlasts_fitting = set_aside.all_changes(before.set_aside, (key, _, _) => {
+      fittings.has(key) and fittings.get(key) == before.fittings.get(key)
+    })
+
+    kept_through_change = tx.keeps_rule(
+      "only a fitting that stays as it is can be set aside or counted again",
+      outlasts_fitting,
+    )
+    proved require kept_through_change
+
+    // ## Counting a fitting anyway
+
+    // A change to a fitting may end its being counted anyway, and `invariants` says when it does.
+    only_by_cutter = counted_anyway.all_changes(before.counted_anyway, (key, _, counted_at) => {
+      if fittings.get(key) == before.fittings.get(key) {
+        is_cutter and fittings.has(key)
+      } else {
+        counted_at is none
+      }
+    })
+
+    kept_counted_anyway =
+      tx.keeps_rule("only a cutter counts a fitting anyway, or takes that back", only_by_cutter)
+    proved require kept_counted_anyway
   }
 
   // This runs after every change too, and on all the rows when a new release starts. The results
@@ -263,7 +284,6 @@ pub State is saved_state.Stored {
 
     kept_complete = checks.keeps_rule("a fitting has its revision's size and areas", is_complete)
     proved require kept_complete
-    prove if checks.have_passed() { is_complete }
 
     stays_as_worn = revisions.all_changes(before.revisions, (id, old_row, new_row) => {
       worn = old_row else return true
@@ -280,12 +300,12 @@ pub State is saved_state.Stored {
 
       // No row is under another wearer's id, but this rule's proof has to allow for one.
       if earlier.owner != key.1 { return true }
-      is_as_chosen = new_row is some(later)
+      has_same_size_and_body = new_row is some(later)
         and earlier.read(private_rows.read_as(earlier.owner)) is some(was)
         and later.read(private_rows.read_as(later.owner)) is some(now)
         and was.report.size == now.report.size
         and was.report.measurements == now.report.measurements
-      counted_anyway.has(key) == (before.counted_anyway.has(key) and is_as_chosen)
+      counted_anyway.has(key) == (before.counted_anyway.has(key) and has_same_size_and_body)
     })
 
     kept_ending = checks.keeps_rule(
@@ -294,7 +314,8 @@ pub State is saved_state.Stored {
     )
     proved require kept_ending
 
-    // The proof about a start loses track of this without a reminder.
+    // The last line is proved of a start too, on whatever rows are stored. That proof needs the
+    // first invariant, and loses track of it unless it's restated here.
     prove if checks.have_passed() { is_complete }
     proved require if before.is_valid() and checks.have_passed() { after.is_valid() }
   }

@@ -173,16 +173,16 @@ test "only a draft is deleted, or a trial that has nothing but a draft" {
     == "a trial is only deleted if it has nothing but a draft"
 }
 
-test "only a cutter says which fittings count" {
-  rule = "only a cutter says which fittings count"
+test "only a cutter sets a fitting aside, or counts it again" {
+  rule = "only a cutter sets a fitting aside, or counts it again"
   expect refusal("cat", cutter, db => db.set_aside.put(("closed", "ann"), "No liner")) is none
   expect refusal("cat", cutter, db => db.set_aside.remove(("first", "ann"))) is none
   expect refusal("bo", db => db.set_aside.put(("closed", "ann"), "No liner")) == rule
   expect refusal("ann", db => db.set_aside.remove(("first", "ann"))) == rule
 }
 
-test "a mark outlasts a withdrawal or a correction, even by a wearer who has become a cutter" {
-  rule = "a mark only changes on a fitting that stays as it is"
+test "setting aside outlasts a withdrawal or a correction, even by a wearer who is now a cutter" {
+  rule = "only a fitting that stays as it is can be set aside or counted again"
   key = (Text("first"), Text("ann"))
   is_withdrawn = each(true, false)
   lifting = refusal("ann", cutter, db => {
@@ -200,7 +200,7 @@ fn measured_fitting(report: Report) -> Private<Fitting> {
 
 // Here the second revision has a chart, and Ann's fitting of it is off the chart and counted
 // anyway.
-fn state_with_choice() -> State {
+fn state_with_one_counted_anyway() -> State {
   var db = usual_state()
   db.revisions.put("second", Revision { ..revision(2, :open), sheet: helpers.charted_sheet() })
   db.fittings.insert(("second", "ann"), measured_fitting(measured_report("M", 108, 90)))
@@ -210,7 +210,7 @@ fn state_with_choice() -> State {
 
 test "only a cutter counts a fitting anyway or takes that back, and only on one that's there" {
   rule = "only a cutter counts a fitting anyway, or takes that back"
-  (before, now) = (state_with_choice(), Moment.epoch())
+  (before, now) = (state_with_one_counted_anyway(), Moment.epoch())
   expect refusal("cat", cutter, db => db.counted_anyway.put(("closed", "ann"), now)) is none
   expect refusal("ann", db => db.counted_anyway.put(("first", "ann"), now)) == rule
   expect refusal("cat", cutter, db => db.counted_anyway.put(("first", "bo"), now)) == rule
@@ -228,7 +228,7 @@ test "a fitting is counted anyway just until its size or measurements change" {
     (none, true),
   )
   for is_ended in [true, false] {
-    refused = refusal("ann", 0, state_with_choice(), db => {
+    refused = refusal("ann", 0, state_with_one_counted_anyway(), db => {
       match corrected {
         some(report) => db.fittings.put(key, measured_fitting(report))
         none => db.fittings.remove(key)

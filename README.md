@@ -1,94 +1,62 @@
 # Tight Across Every Size
 
-Firefighters report where a trial jacket binds or hangs loose, and the app tells the pattern cutter whether the flaw is in the basic pattern, in the grading or in one size.
+This is a web app for a clothing maker who is trying out a jacket on firefighters. Each firefighter wears one size, and rates each area of it as tight, right or loose while standing, reaching and crawling. The pattern cutter gets a colored jacket, a chart for each area, and a verdict that says whether a flaw is in the basic pattern, grows toward one end of the range or belongs to one size. After an alteration, the cutter opens a new revision and compares the two. A revision can also have a size chart, which leaves out the wearers whose size doesn't suit them.
 
-1. A cutter starts a trial, lists its first revision's sizes and areas, adds a size chart if they have one, opens it and prints hang tags.
-2. A firefighter joins with the code on the tag, gives their measurements if there's a chart, and rates each area while standing, reaching and crawling.
-3. The cutter gets a colored jacket, a chart for each area and a verdict that says in which movement it binds or hangs loose, and can compare revisions to see whether an alteration worked. Wearers whose size doesn't suit them are left out, unless the cutter counts them anyway.
+SPEC.md is the owner's brief, and NOTES.md has the rules.
 
-Anyone can create an account, and starts as a firefighter. A trial's code puts them on it at once, with no step to admit them. NOTES.md has the rules.
+## From starting the server to a verdict
+You need Stet, and Node 22.15 or later. Start the server from this folder, and leave it running:
 
-## Running it
-    ADMIN_EMAIL=you@example.com ADMIN_PASSWORD=… stet run --watch    # serves it at http://127.0.0.1:8081
+    ADMIN_EMAIL=cutter@example.com ADMIN_PASSWORD=try-a-jacket stet run
+
+Those two settings add the first admin, who is a pattern cutter too. The server saves its data in data/, and prints its mail in the terminal instead of sending it.
+
+1. Open http://127.0.0.1:8080, and sign in with that address and password.
+2. Press "New trial", enter "Turnout coat" as the jacket, and press "Start the trial". Its first revision has the sizes S to 2XL and eight areas, which will do here.
+3. Press "Open it for fittings", and then "Copy link". In a real trial you'd press "Hang tags", and tie that link and the trial's code to each jacket.
+4. Wearers make their own accounts, and anyone who does starts as a firefighter. Open the link in a private window, and press "Create an account". Enter ann@example.com, the name Ann and the password try-a-jacket, and press "Join". Find "Your code to join" in the terminal, among the requests that it logs, enter the code from the next line, and press "Join" again.
+5. Press "Join the trial", which needs nobody's approval, and then "Start a fitting". Choose M and press "Next".
+6. There's a step for each movement. On each, press "Everything else feels right" and then "Next", but on the one for reaching, first choose Tight for Shoulders. Press "Send my fitting", and then "Sign out".
+7. A size needs three wearers, so repeat steps 4 to 6 for bo@example.com and cy@example.com.
+8. In the cutter's window, press "See results". Under "What the fittings say" you'll read:
+
+       Shoulders: Tight in M so far, most often when reaching
+
+It says "so far" because one size can't show where a flaw lies. If three wearers of S and three of XL say the same, it becomes "Tight across every size judged", and the advice is to add ease to the basic pattern. If they find the shoulders right, it becomes "Tight in M only".
+
+A cutter can also invite wearers by mail, on the People screen. That's where an admin appoints more cutters and admins too.
+
+## What's proved
+These hold for every input. The proofs trust Stet's store, and trust its sign-in to say who is calling and to keep firefighters out of the cutters' calls. A size is *judged* once three of its wearers are counted, and it *has a complaint* if at least half of them then make it.
+
+- **Only the right people change things** (src/state.stet). Only a cutter changes a trial or a revision, sets a fitting aside or counts one anyway. Only its wearer saves or withdraws a fitting, and only on an open revision of a trial that they joined themselves. A cutter can't join a trial.
+- **A fitting stays as it was worn** (src/state.stet and fittings.stet). It has one of its revision's sizes, each of its areas and just its chart's measurements, and the revision can't then change those. A complete fitting is saved as it was sent, unless its wearer's earlier one has changed meanwhile. No request moves it to another revision.
+- **The right fittings are counted** (src/results.stet and state.stet). In a revision's results, each counts once, in the size that was worn, and as tight if any movement was. The only ones left out are those that are set aside, and those whose size doesn't suit their wearer and that aren't counted anyway. A wearer can't undo being set aside, and a new size or measurement ends being counted anyway.
+- **A verdict follows the rules** (share/verdict.stet). An area has a finding for each complaint that some size has, and no others. Each is placed, and its movements are named, by formulas that were written from NOTES.md. Nothing that's said in a size that isn't judged changes a verdict.
+- **A verdict doesn't mislead in these ways,** even if those formulas have a mistake. The basic pattern isn't blamed while a judged size is free of the complaint, nor one size while another has it, nor an end of the range unless a size on that side has it. An area isn't said to fit while fewer than half of a judged size count as right. A movement is only named if someone made the complaint in it.
+- **Fittings are private** (src/privacy.stet). No reply to a firefighter about their trials or fittings depends on anyone else's fitting, or on whether any fitting is counted anyway. That doesn't cover how long a reply takes, or a new kind of request until it's added to that file.
+
+The code has smaller claims too, such as those on a revision's drafts and on which color a verdict gets.
+
+## What's only tested
+- The screens are only tested. That includes that a form sends what was entered and keeps it while it's unsent, and that the words, charts, plots, search, hang tags and CSV show what the server sent. Charts and tags are measured in Chromium, but how a printout breaks into sheets was only seen in pictures.
+- So is the rest of privacy: that only cutters reach the results, and that a wearer learns nothing of who else has joined, of drafts, of what the cutter changed or of anyone's address.
+- So are accounts, an area's notes and who is in its plots, and that a cutter's requests do what was asked.
+- So is what happens with screens that are out of date, people who act at once, lost replies and crashes.
+
+The limits on names and numbers, that a chart has a range for every size, that no two trials share a code, and that only a cutter sets someone else's name are checked on every call.
+
+A wearer is an account, so nothing stops one person with a trial's code from joining three times and making a size's verdict alone. Measurements are whatever a wearer types.
+
+## Working on it
+The server is in src/, the page is in site/, and share/ has what both use. Start with share/verdict.stet, which judges an area, and src/state.stet, which says what's saved and how it may change. A .tests file is beside the code that it tests, or is named for a rule that spans several files. The tests share src/helpers.tests and site/src/tab_helpers.tests.
+
+These two commands check a change, and some of the tests need Chromium:
+
     stet prove
     stet test --scripts
 
-The server starts with no settings, but those two add the first admin, who is a cutter too and can appoint others on the People screen. Admins can demote or disable each other. `stet run` prints the mail that it would send, such as the code to sign up. It needs Node 22.15 or later, and some tests need Chromium.
-
-## What's proved
-The proofs are about the server, apart from the few under "The page". That a form sends what was typed, and that a screen shows what the server sent, is only tested. The proofs take on trust Stet's store, and that its sign-in says who is calling and keeps firefighters out of the cutters' calls. An admin counts as a cutter throughout.
-
-**Saved data,** whichever request changes it (src/state.stet):
-- Only a cutter changes a trial or a revision, sets a fitting aside, counts it again, counts it anyway or takes that back.
-- A fitting that's set aside stays so, even if its wearer corrects it, or withdraws it and sends another.
-- "Count anyway" ends when the wearer changes their size or a measurement, or withdraws. No other correction ends it.
-- Nobody is put on a trial by someone else, and a cutter doesn't join one. A wearer stays on a trial until it's deleted.
-- Only its wearer saves or withdraws a fitting, and only on an open revision of a trial that they've joined.
-- No request moves a fitting to another revision.
-- A revision starts as a draft, never becomes one again, and keeps its trial and number. A trial has one draft at a time.
-- Only a draft is deleted, or a trial that has nothing but a draft.
-- While a revision has a fitting, its sizes and areas can't change, and a chart can't be added, changed or removed.
-- Every fitting names one of its revision's sizes, rates each of its areas once, and has just the chart's measurements, in the chart's unit. A new release also checks this of the fittings that it starts with.
-
-**Requests** (src/fittings.stet, review.stet and wearing.stet):
-- A wearer's complete fitting of an open revision is accepted and saved as sent, unless their earlier one has changed meanwhile.
-- Someone who is on a trial isn't refused its current code, even once they're a cutter, and entering it again changes nothing. That other valid requests are accepted is only tested.
-- "Count anyway" is refused if the fitting has changed since the cutter's page was sent it.
-
-**Who is counted** in one revision's results (src/results.stet, and share/fit.stet, size_chart.stet, inclusion.stet and tally.stet):
-- Each fitting of that revision counts once, in the size that was worn, and so it does in the counts by movement. The only ones left out are those that are set aside, and those whose size doesn't suit their wearer and that aren't counted anyway.
-- A size suits a wearer just when each of their measurements lies in its range, ends included.
-- Each fitting that the chart leaves out is reported as in the wrong size if another size suits its wearer, and otherwise as having no size. Neither number includes one that's set aside or counted anyway.
-- A wearer counts as tight if any movement was, as right if all three were, and otherwise as loose.
-
-**Verdicts** (share/verdict.stet). A size is *judged* once three of its wearers are counted, and *has a complaint* if at least half of them then make it.
-- Nothing that's said in a size that isn't judged changes a verdict, or the sizes and movements that it names.
-- An area gets one finding if some size has the complaint "tight", one if some size has "loose", and no others.
-- An area with no finding gets "Wearers disagree" just when fewer than half count as right in some judged size. So it's never said to fit then.
-- Each finding is placed, and its movements are named, by the rules in NOTES.md under "Placing a complaint" and "Naming the movement". What's proved is those rules written as formulas, `spread_by_the_rules` and `movements_by_the_rules`.
-
-In case those formulas have a mistake, these are proved separately:
-- The basic pattern is never blamed while a judged size is free of the complaint.
-- A single size is never blamed while another has the complaint, or while there are sizes on one side of it and none of them is judged.
-- An end of the range is only blamed if a size on its side of the middle has the complaint, and every judged size from the first that has it to that end has it too.
-- Nor is an end blamed if the complaint fades toward it: that is, among the sizes that have it, the share of wearers who make it falls more than once and never rises.
-- A finding names at least one movement, and only those in which some wearer of a judged size made that complaint. If one size or one end is blamed, that wearer's size has the complaint.
-- While each size has the same numbers of tight, right and loose wearers, the movements never change which findings an area has, or where they place the flaw.
-
-**The page** (site/src/wording.stet and body_plot.stet):
-- The color that's chosen for an area is the one for "fits", "wearers disagree" or "no verdict" just when that's its verdict.
-- The words on an area's card end with "(provisional)" if it has a verdict while some size isn't judged. The list "What the fittings say" leaves that to a banner, which is only tested.
-- The colors that are chosen for one size's jacket follow that size's counts, and are never green where fewer than half count as right.
-- Marks that are side by side in a plot are kept a set distance apart. That this clears them on the screen was only seen in pictures.
-
-The rest of what a cutter reads is only tested. That includes a finding's words, the sizes and movements in them, its advice, whether it's colored tight or loose, what's listed under "No flaw found", and that a trial's screen puts each verdict under the right revision.
-
-**Privacy** (src/privacy.stet, access.stet and main.stet):
-- Nothing that a firefighter is told depends on other people's fittings or measurements, on which of those are set aside, or on whether any fitting is counted anyway, even their own. That covers reading their name, their trials or a jacket, asking whether they're on a trial, joining a trial, and saving or withdrawing a fitting, with any refusal. It doesn't cover how long a reply takes, or a new kind of request until that's added to privacy.stet.
-- A request can only read a saved fitting through one check, which lets in just its wearer and the cutters.
-- Looking up a firefighter's trials finds only those that they've joined, and looking up a revision for them never finds a draft. That every reply uses those lookups is only tested.
-
-## What's checked as it runs
-- Only a cutter sets someone else's name.
-- The limits on names, sizes, areas, measurements and their numbers, and that no two trials share a code.
-- That a chart has a range for each of its revision's sizes, with the lower end first.
-
-## What's only tested
-- That a wearer's replies don't depend on who else has joined, on a draft, on what the cutter changed or on anyone's email address, and that only cutters reach the results. These tests find new routes by themselves. They note that `trials/list` shows a firefighter nothing, which is as it should be.
-- That a new revision copies the latest, the order of revisions, and that setting aside, counting again, taking back "Count anyway" and replacing a code do what was asked.
-- The list of fittings and its search, a fitting's screen, an area's notes, who is in its plots and where, the comparison of revisions, the hang tags and the CSV.
-- That the form asks for measurements first, names the sizes that suit, warns of one that doesn't, and asks again if the chart changes. That a chart's ranges move with their size, and that saved numbers come back with no trailing zeros.
-- That no click or key among one area's choices changes the answer for another.
-- That a wearer who is made a cutter can still reach their fittings, from their home screen and their trial's hang tag.
-- That each chart shows every size and count, and that no name on a hang tag is squeezed. Those are measured in Chromium, at the widths of a desktop, of paper and of a phone. How a printout breaks into sheets was only seen in pictures.
-- That a wearer's unsent answers and a cutter's unsaved sizes, areas and chart come back, and that agreeing to delete, withdraw or replace something does nothing if it has changed meanwhile.
-- Screens that are out of date, people acting at once, lost replies and crashes.
-- Accounts, and the rest of the page: its diagram, charts, wording, tables and forms.
-
-"Each wearer" in all of this means each account. Nothing stops one person who has a trial's code from joining under several email addresses, and making a size's verdict alone. Measurements are whatever a wearer types.
-
-## The code
-src/ is the server, site/ is the page, and share/ has what both use. Start at share/verdict.stet and src/state.stet.
+The tests note that `trials/list` shows a firefighter nothing, which is as it should be.
 
 The page uses Stet's look, data_table, sortable, dialog, tabs, menus, toasts, tooltips and icons. It leaves out combobox's MultiSelect for a revision's sizes, since their order matters and its chips can't be dragged. The list of fittings narrows its rows before data_table's search does, since that takes any part of a number. The charts, the plots and the jacket are drawn by hand, as there's no part for them.
 

@@ -22,7 +22,7 @@ Verdicts:
 - The basic pattern is never blamed while a judged size is free of the complaint.
 - An end of the range is never blamed unless a size on its side of the middle has the complaint.
 - One size is never blamed while there are sizes on one side of it and none of them is judged.
-- An area is never said to fit, or shown green, while a judged size has a complaint there, or fewer than half of its wearers count as right.
+- An area is never said to fit while a judged size has a complaint there, or fewer than half of its wearers count as right.
 - A movement is only named if some wearer made that complaint in it. Movements have no say in which findings an area has, or where they place the flaw.
 - On paper or a desktop screen, a chart never leaves out a size.
 
@@ -77,7 +77,7 @@ Naming the movement:
 
 When wearers disagree:
 - A judged size is *split* when neither complaint reaches half, and fewer than half count as right. It's free of each complaint.
-- An area with no finding but a split size has the verdict "Wearers disagree in M", naming each split size, smallest first. That has a color and a mark of its own, in the legend and on the jacket, for the whole range or for a split size.
+- An area with no finding but a split size has the verdict "Wearers disagree in M", naming each split size, smallest first. That has a color and a mark of its own, which an area also gets on the jacket for a size where it's split. So it's never shown green, or listed under "No flaw found".
 - An area with findings takes its color from them, and the same words follow theirs.
 - The list of what the fittings say gives those words after all the findings, with the advice "Check that they wore the right size before you change the pattern." With a chart, the advice is "See whether that size's range is too wide before you change the pattern."
 

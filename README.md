@@ -30,8 +30,8 @@ A cutter can also invite wearers by mail, on the People screen. That's where an 
 These hold for every input. The proofs trust Stet's store, and trust its sign-in to say who is calling and to keep firefighters out of the cutters' calls. A size is *judged* once three of its wearers are counted, and it *has a complaint* if at least half of them then make it.
 
 - **Only the right people change things** (src/state.stet). Only a cutter changes a trial or a revision, sets a fitting aside or counts one anyway. Only its wearer saves or withdraws a fitting, and only on an open revision of a trial that they joined themselves. A cutter can't join a trial.
-- **A fitting stays as it was worn** (src/state.stet and fittings.stet). It has one of its revision's sizes, each of its areas and just its chart's measurements, and the revision can't then change those. A complete fitting is saved as it was sent, unless its wearer's earlier one has changed meanwhile. No request moves it to another revision.
-- **The right fittings are counted** (src/results.stet and state.stet). In a revision's results, each counts once, in the size that was worn, and as tight if any movement was. The only ones left out are those that are set aside, and those whose size doesn't suit their wearer and that aren't counted anyway. A wearer can't undo being set aside, and a new size or measurement ends being counted anyway.
+- **A fitting stays as it was worn** (src/state.stet and fittings.stet). It has one of its revision's sizes, each of its areas and just its chart's measurements, and the revision can't then change those. A complete fitting of an open revision is saved as it was sent, unless its wearer's earlier one has changed meanwhile. No request moves it to another revision.
+- **The right fittings are counted** (src/results.stet and state.stet). In a revision's results, each counts once, in the size that was worn, and as tight if any movement was. The only ones left out are those that are set aside, and those whose size doesn't suit their wearer and that aren't counted anyway. One that's set aside stays so until a cutter counts it again, and one is no longer counted anyway once its size or a measurement changes.
 - **A verdict follows the rules** (share/verdict.stet). An area has a finding for each complaint that some size has, and no others. Each is placed, and its movements are named, by formulas that were written from NOTES.md. Nothing that's said in a size that isn't judged changes a verdict.
 - **A verdict doesn't mislead in these ways,** even if those formulas have a mistake. The basic pattern isn't blamed while a judged size is free of the complaint, nor one size while another has it, nor an end of the range unless a size on that side has it. An area isn't said to fit while fewer than half of a judged size count as right. A movement is only named if someone made the complaint in it.
 - **Fittings are private** (src/privacy.stet). No reply to a firefighter about their trials or fittings depends on anyone else's fitting, or on whether any fitting is counted anyway. That doesn't cover how long a reply takes, or a new kind of request until it's added to that file.
@@ -41,7 +41,7 @@ The code has smaller claims too, such as those on a revision's drafts and on whi
 ## What's only tested
 - The screens are only tested. That includes that a form sends what was entered and keeps it while it's unsent, and that the words, charts, plots, search, hang tags and CSV show what the server sent. Charts and tags are measured in Chromium, but how a printout breaks into sheets was only seen in pictures.
 - So is the rest of privacy: that only cutters reach the results, and that a wearer learns nothing of who else has joined, of drafts, of what the cutter changed or of anyone's address.
-- So are accounts, an area's notes and who is in its plots, and that a cutter's requests do what was asked.
+- So are accounts, the list of fittings, an area's notes, who is in its plots and the comparison of revisions, and that a cutter's requests and a wearer's other ones are carried out.
 - So is what happens with screens that are out of date, people who act at once, lost replies and crashes.
 
 The limits on names and numbers, that a chart has a range for every size, that no two trials share a code, and that only a cutter sets someone else's name are checked on every call.

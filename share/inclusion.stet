@@ -34,7 +34,7 @@ pub fn of(report: Report, sheet: Sheet, is_set_aside: Bool, is_chosen: Bool) -> 
 }
 
 // Whether the size that was worn doesn't suit its wearer. Only such a fitting can be counted
-// anyway. It can be even while it's set aside, when its Inclusion says nothing of the chart.
+// anyway. That goes for one that's set aside too, whose Inclusion says nothing of the chart.
 pub fn is_off_chart(report: Report, sheet: Sheet) -> Bool {
   claim result == not is_suited(report, sheet, report.size)
 

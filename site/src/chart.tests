@@ -1,5 +1,5 @@
 import test_tabs { BrowserTab, css }
-import server/scenarios { TestClient }
+import server/scenarios
 import /share/fit { Report, rating }
 import /share/jacket { Area, Sheet, SizeName, usual_sheet }
 import /src/account { signed_in }

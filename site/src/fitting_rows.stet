@@ -11,7 +11,8 @@ import ./size_wording
 // What a column shows. A measurement or an area goes by its name.
 pub type ColumnKind = wearer | size | measurement(Text) | inclusion | area(Text) | sent
 
-// The columns in their order, each with its kind.
+// The columns in their order, each with its kind. A Row has no field for a measurement or an area,
+// so those columns just get a name that no other has.
 pub fn columns_for(sheet: Sheet) -> List<(ColumnKind, Column)> {
   sizes = sheet.sizes.map(size => FilterOption { value: size_order(size, sheet), label: size })
   var columns: List<(ColumnKind, Column)> = [

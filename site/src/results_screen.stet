@@ -97,7 +97,7 @@ view Findings(shown: Results) {
         </li>
       }
       for result in shown.areas
-          if result.tallies.any(size => size.is_split())
+          if result.tallies.any(tally => tally.is_split())
           key result.area.name {
         <li>
           <div>

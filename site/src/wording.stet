@@ -51,7 +51,7 @@ fn size_names(tallies: [Tally], sizes: [SizeCount], is_named: fn(Tally) -> Bool)
 }
 
 pub fn headline(finding: Finding, tallies: [Tally], sizes: [SizeCount]) -> Text {
-  names = size_names(tallies, sizes, size => size.has(finding.complaint))
+  names = size_names(tallies, sizes, tally => tally.has(finding.complaint))
   (complaint, named) = (finding.complaint, locale.list(names))
   place = match finding.spread {
     :every_size if names.size == sizes.size => "{complaint.label} across every size"
@@ -72,7 +72,7 @@ fn when(movements: [Movement]) -> Text {
 }
 
 pub fn disagreement(tallies: [Tally], sizes: [SizeCount]) -> Text {
-  "Wearers disagree in {locale.list(size_names(tallies, sizes, size => size.is_split()))}"
+  "Wearers disagree in {locale.list(size_names(tallies, sizes, tally => tally.is_split()))}"
 }
 
 pub fn summary(area: AreaResult, sizes: [SizeCount]) -> (Tone, Text) {
@@ -82,11 +82,11 @@ pub fn summary(area: AreaResult, sizes: [SizeCount]) -> (Tone, Text) {
   claim (result.0 == :unknown) == (area.verdict is :too_few_wearers)
 
   // Wherever these words are shown, a verdict that some size has had no say in says so.
-  claim if area.verdict is not :too_few_wearers and area.tallies.any(size => size.wearers() < 3) {
+  claim if area.verdict is not :too_few_wearers and area.tallies.any(tally => tally.wearers() < 3) {
     result.1.ends_with(" (provisional)")
   }
 
-  is_settled = area.tallies.all(size => size.is_judged())
+  is_settled = area.tallies.all(tally => tally.is_judged())
   (tone, words): (Tone, Text) = match area.verdict {
     :too_few_wearers => return (:unknown, "No verdict yet")
     :fits if is_settled => (:right, "Fits in every size")
@@ -94,7 +94,10 @@ pub fn summary(area: AreaResult, sizes: [SizeCount]) -> (Tone, Text) {
     :split => (:split, disagreement(area.tallies, sizes))
     :flawed(findings) => {
       var parts = findings.map(finding => headline(finding, area.tallies, sizes))
-      if area.tallies.any(size => size.is_split()) { parts.push(disagreement(area.tallies, sizes)) }
+      if area.tallies.any(tally => tally.is_split()) {
+        parts.push(disagreement(area.tallies, sizes))
+      }
+
       (
         if findings is [only] { finding_tone(only.spread, only.complaint) } else { :mixed },
         parts.join(". "),
